@@ -53,3 +53,13 @@ pub fn Truss.free_joints(self) -> List<Int> {
 pub fn Truss.span_of(self, strut: Strut) -> Vector {
   @joints[strut.to].place - @joints[strut.from].place
 }
+
+// The joints that the road rests on, from left to right.
+pub fn Truss.deck(self) -> List<Int> {
+  var found = List<Int>()
+  for index, joint in @joints {
+    if joint.place.y == 0.0 { found.push(index) }
+  }
+
+  found.sorted_by(index => @joints[index].place.x)
+}
