@@ -1,0 +1,93 @@
+// What the two gauges show. From here on everything is in whole numbers, so the same coins always
+// give exactly the same reading, however they came to be there.
+import ./coins { Coins }
+import ./framework { Framework }
+import ./truss { Truss }
+
+pub table Gauge | number: Int {
+  first         | 1
+  second        | 2
+}
+
+// A gauge is good to one mark, so it takes two to be sure of a difference.
+pub const readable_marks = 2
+
+// Sags are added up in millionths of a mark, and only the total is rounded.
+const parts_per_mark = 1_000_000
+
+// The joints that the two gauges touch.
+pub data Gauges { first: Int, second: Int } where first != second
+
+pub fn Gauges.joint_of(self, gauge: Gauge) -> Int {
+  if gauge == :first { @first } else { @second }
+}
+
+// If the other gauge is on that joint, the two change places.
+pub fn Gauges.moved(self, gauge: Gauge, joint: Int) -> Gauges {
+  claim result.joint_of(gauge) == joint
+
+  match gauge {
+    :first => Gauges { first: joint, second: if joint == @second { @first } else { @second } }
+    :second => Gauges { first: if joint == @first { @second } else { @first }, second: joint }
+  }
+}
+
+// One test of a bridge.
+pub data Setup { coins: Coins, gauges: Gauges }
+
+// How far down each gauge's joint has moved, in marks.
+pub data Reading { first: Int, second: Int }
+
+pub fn Reading.on(self, gauge: Gauge) -> Int {
+  if gauge == :first { @first } else { @second }
+}
+
+pub fn Reading.minus(self, other: Reading) -> Reading {
+  Reading { first: @first - other.first, second: @second - other.second }
+}
+
+// Whether a person could tell the two apart, on either gauge.
+pub fn are_apart(a: Reading, b: Reading) -> Bool {
+  claim result == not (-1 <= a.first - b.first <= 1 and -1 <= a.second - b.second <= 1)
+
+  (a.first - b.first).abs() >= readable_marks or (a.second - b.second).abs() >= readable_marks
+}
+
+// How one bridge answers to coins. Row j has how far joint j sags for one coin on each joint. A
+// framework is linear, so the sag under many coins is the sum of their sags.
+pub type Response { rows: List<List<Int>> }
+
+// Solves the framework for a coin on each joint in turn.
+pub fn Response.new(truss: Truss, soft: [Int]) -> Response {
+  framework = Framework(truss, soft)
+  count = truss.joints.size
+  var rows = List.filled(count, List<Int>())
+  for loaded in 0..count {
+    one_coin = List.filled_by(count, joint => if joint == loaded { 1.0 } else { 0.0 })
+    for joint, movement in framework.movements(one_coin) { rows[joint].push(in_parts(-movement.y)) }
+  }
+
+  Response { rows }
+}
+
+fn in_parts(marks: F64) -> Int {
+  (marks * F64(parts_per_mark)).round().to_int() else panic("a sag isn't a number")
+}
+
+pub fn Response.reading(self, setup: Setup) -> Reading {
+  // With the coins off, any bridge is exactly where it began.
+  claim if (every stack in setup.coins.stacks { stack == 0 }) {
+    result == Reading { first: 0, second: 0 }
+  }
+
+  Reading {
+    first: @sag(setup.coins, setup.gauges.first),
+    second: @sag(setup.coins, setup.gauges.second),
+  }
+}
+
+fn Response.sag(self, coins: Coins, joint: Int) -> Int {
+  var parts = 0
+  for loaded, stack in coins.stacks { parts += stack * @rows[joint][loaded] }
+  (parts + parts_per_mark / 2).floor_div(parts_per_mark)
+}
