@@ -41,6 +41,10 @@ fn index_of(joints: [Joint], name: Str) -> Int {
 
 // The joints that can sag, and so are worth a coin or a gauge.
 pub fn Truss.free_joints(self) -> List<Int> {
+  claim every index in result {
+    0 <= index < @joints.size and @joints[index].support == :free
+  }
+
   var found = List<Int>()
   for index, joint in @joints {
     if joint.support == :free { found.push(index) }
