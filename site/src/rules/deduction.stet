@@ -6,18 +6,21 @@ import ./survey { Survey }
 // Comparing every pair of a few hundred suspects would be slow, so advice goes by a sample.
 const sample_size = 24
 
-// The suspects that could have given this reading.
+// Whether the suspect could have given this reading.
+pub fn fits(survey: Survey, suspect: Int, setup: Setup, reading: Reading) -> Bool {
+  not are_apart(survey.expected(suspect, setup), reading)
+}
+
 pub fn survivors(survey: Survey, suspects: [Int], setup: Setup, reading: Reading) -> List<Int> {
-  suspects.filter(suspect => not are_apart(survey.expected(suspect, setup), reading))
+  suspects.filter(suspect => fits(survey, suspect, setup, reading))
 }
 
 // The trial that confuses the fewest pairs of suspects. Of those that tie, it takes the one whose
 // closest pair is furthest apart, since that's the easiest to read.
 pub fn best_trial(survey: Survey, suspects: [Int]) -> Setup {
   sample = sample_of(suspects)
-  best =
-    survey.trials.min_by(setup => confusion(sample.map(suspect => survey.expected(suspect, setup))))
-  best else panic("a bridge has no trials")
+  survey.trials.min_by(setup => confusion(sample.map(suspect => survey.expected(suspect, setup))))
+    else panic("a bridge has no trials")
 }
 
 fn sample_of(suspects: [Int]) -> List<Int> {

@@ -1,0 +1,120 @@
+// One attempt at a puzzle: the readings that were taken, and the struts that were replaced.
+import ./deduction
+import ./gauges { Reading, Setup, are_apart }
+import ./puzzle { Puzzle }
+
+pub data Note { setup: Setup, reading: Reading }
+
+// Why a reading can't be taken.
+pub type Obstacle = cart_was_sent | no_coins | already_read | no_readings_left
+
+pub type Round {
+  pub readonly puzzle: Puzzle,
+  pub readonly notes: List<Note>,
+  pub readonly replaced: List<Int>,
+  pub readonly was_helped: Bool,
+  pub readonly is_cart_sent: Bool,
+}
+  claim every note in @notes { note.reading == @puzzle.reading(note.setup) }
+  claim @notes.size <= @puzzle.survey.bridge.readings_allowed()
+  claim @replaced.size <= @puzzle.survey.bridge.most
+
+pub fn Round.new(take puzzle: Puzzle) -> Round {
+  Round { puzzle, notes: [], replaced: [], was_helped: false, is_cart_sent: false }
+}
+
+pub fn Round.readings_left(self) -> Int { @puzzle.survey.bridge.readings_allowed() - @notes.size }
+pub fn Round.spares_left(self) -> Int { @puzzle.survey.bridge.most - @replaced.size }
+
+// The position of the note that was made of this setup.
+pub fn Round.note_of(self, setup: Setup) -> Int? { @notes.find_where(note => note.setup == setup) }
+
+pub fn Round.obstacle_to(self, setup: Setup) -> Obstacle? {
+  if @is_cart_sent { return :cart_was_sent }
+  if @note_of(setup) is not none { return :already_read }
+  if @readings_left() == 0 { return :no_readings_left }
+  if setup.coins.hung() == 0 { return :no_coins }
+  none
+}
+
+pub fn Round.take_reading(edit self, setup: Setup) {
+  // A reading is never wasted on an empty bridge, or on a test that's been made.
+  spec is_new = setup.coins.hung() > 0 and every note in old @notes { note.setup != setup }
+  claim if is_new and old @readings_left() > 0 and not old @is_cart_sent {
+    @notes == old @notes + [Note { setup, reading: @puzzle.reading(setup) }]
+  } else {
+    identical(self, old self)
+  }
+
+  if @obstacle_to(setup) is none { @notes.push(Note { setup, reading: @puzzle.reading(setup) }) }
+}
+
+// The suspects that fit the first `count` notes.
+pub fn Round.suspects_after(self, count: Int) -> List<Int> {
+  require 0 <= count <= @notes.size
+
+  // The notebook never crosses off the truth.
+  claim result.has(@puzzle.culprit)
+  claim every suspect in 0..@puzzle.survey.suspects.size {
+    result.has(suspect) == every note in @notes[..count] {
+      not are_apart(@puzzle.survey.expected(suspect, note.setup), note.reading)
+    }
+  }
+
+  survey = @puzzle.survey.value
+  prove survey.all_suspects()[@puzzle.culprit] == @puzzle.culprit
+  survey.all_suspects().filter(suspect => {
+    @notes[..count].all(note => deduction.fits(survey, suspect, note.setup, note.reading))
+  })
+}
+
+pub fn Round.suspects(self) -> List<Int> { @suspects_after(@notes.size) }
+
+// Suggests a test, at the cost of a star.
+pub fn Round.ask_for_hint(edit self) -> Setup {
+  if not @is_cart_sent { @was_helped = true }
+  deduction.best_trial(@puzzle.survey.value, @suspects())
+}
+
+// Fits a spare in place of the strut, or takes back one that's there. Returns false if there's no
+// spare to fit, or it's too late.
+pub fn Round.toggle_spare(edit self, strut: Int) -> Bool {
+  claim result == (not old @is_cart_sent and (old @replaced.has(strut) or old @spares_left() > 0))
+  claim every other: Int {
+    @replaced.has(other) == (old @replaced.has(other) != (result and other == strut))
+  }
+
+  if @is_cart_sent { return false }
+  if @replaced.has(strut) {
+    @replaced.retain(other => other != strut)
+    return true
+  }
+
+  if @spares_left() == 0 { return false }
+  @replaced.push(strut)
+  true
+}
+
+pub fn Round.send_cart(edit self) { @is_cart_sent = true }
+
+// The soft struts that are still in the bridge once the spares are in.
+pub fn Round.missed(self) -> List<Int> {
+  claim every strut: Int {
+    result.has(strut) == (@puzzle.soft_struts().has(strut) and not @replaced.has(strut))
+  }
+
+  @puzzle.soft_struts().filter(strut => not @replaced.has(strut))
+}
+
+pub type Star = crossed | within_par | unaided
+
+pub fn Round.stars(self) -> List<Star> {
+  claim result.has(:crossed)
+    == (@is_cart_sent and every strut in @puzzle.soft_struts() { @replaced.has(strut) })
+
+  if not @is_cart_sent or not @missed().is_empty() { return [] }
+  var stars: List<Star> = [:crossed]
+  if @notes.size <= @puzzle.survey.bridge.par { stars.push(:within_par) }
+  if not @was_helped { stars.push(:unaided) }
+  stars
+}

@@ -1,0 +1,52 @@
+import ./bridges { Bridge }
+import ./coins { Coins }
+import ./gauges { Gauges }
+import ./survey { Survey }
+
+const strut_bc = 6
+
+fn footbridge_round() -> Round {
+  Round(Puzzle.if_fair(Frozen.of(Survey(:footbridge)), strut_bc) else panic("BC is fair"))
+}
+
+fn purse_on(joint: Int) -> Setup {
+  Setup { coins: Coins.all_on(joint, 7), gauges: Gauges { first: 2, second: 4 } }
+}
+
+test "a reading is noted once, and there are only four" {
+  var round = footbridge_round()
+  expect round.obstacle_to(Setup { ..purse_on(2), coins: Coins(7) }) == :no_coins
+  round.take_reading(purse_on(2))
+  round.take_reading(purse_on(2))
+  expect round.notes.map(note => note.reading) == [Reading { first: 36, second: 23 }]
+  expect round.obstacle_to(purse_on(2)) == :already_read
+
+  for joint in [1, 3, 4, 5] { round.take_reading(purse_on(joint)) }
+  expect round.notes.size == 4 and round.obstacle_to(purse_on(5)) == :no_readings_left
+}
+
+test "the stars are for crossing, for keeping to par, and for taking no hint" {
+  (readings, is_helped, strut) = (each(2, 3), each(false, true), each(strut_bc, 0))
+  var round = footbridge_round()
+  for joint in 1..=readings { round.take_reading(purse_on(joint)) }
+  if is_helped { _ = round.ask_for_hint() }
+  expect round.toggle_spare(strut) and round.stars().is_empty()
+
+  round.send_cart()
+  expect round.stars().has(:crossed) == (strut == strut_bc)
+  expect round.stars().has(:within_par) == (strut == strut_bc and readings == 2)
+  expect round.stars().has(:unaided) == (strut == strut_bc and not is_helped)
+}
+
+test "following the hints finds the faults within par" (bridge: Bridge) {
+  survey = Frozen.of(Survey(bridge))
+  for seed in 0..10 {
+    var round = Round(Puzzle.deal(survey, seed))
+    while round.suspects().size > 1 and round.notes.size < bridge.par {
+      hint = round.ask_for_hint()
+      round.take_reading(hint)
+    }
+
+    expect round.suspects() == [round.puzzle.culprit]
+  }
+}
