@@ -67,3 +67,6 @@ pub fn Truss.deck(self) -> List<Int> {
 
   found.sorted_by(index => @joints[index].place.x)
 }
+
+// The distance from one bank to the other.
+pub fn Truss.length(self) -> F64 { @joints.map(joint => joint.place.x).max() else 0.0 }

@@ -1,0 +1,27 @@
+// What the coins do to each strut of a sound bridge. The colors come from here, so they can't give
+// the faults away.
+import ./coins { Coins }
+import ./framework { Framework }
+import ./truss { Truss }
+
+// A force below this many coins doesn't show.
+const least_force = 0.05
+
+pub type Work = stretched | squeezed | spared
+
+// `force` is in coins, and is never negative.
+pub data Strain { work: Work, force: F64 }
+
+pub fn strains(truss: Truss, coins: Coins) -> List<Strain> {
+  Framework(truss, []).tensions(coins.weights()).map(strain_of)
+}
+
+fn strain_of(tension: F64) -> Strain {
+  if tension.abs() < least_force { return Strain { work: :spared, force: 0.0 } }
+  Strain { work: if tension > 0.0 { :stretched } else { :squeezed }, force: tension.abs() }
+}
+
+// Such as "squeezed by 2.5 coins".
+pub fn Strain.description(self) -> Text {
+  if @work == :spared { "spared" } else { "{@work.name} by {@force.to_fixed(1)} coins" }
+}

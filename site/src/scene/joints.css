@@ -1,0 +1,23 @@
+.pin, .stack-of-coins { scale: var(--piece-scale); outline: none; }
+.reach { fill: transparent; }
+.head { fill: light-dark(#8b8890, #7b7984); stroke: var(--outline); stroke-width: 1.5; }
+.pin text { fill: white; font-size: 15px; font-weight: 700; text-anchor: middle; }
+
+.pin[role="button"] { cursor: pointer; }
+.pin[role="button"] .head { fill: #3b342d; stroke: var(--brass); stroke-width: 2.5; }
+.pin[role="button"]:hover .reach { fill: #f0b93a66; }
+:focus-visible > .reach { stroke: var(--foreground); stroke-width: 2.5; }
+
+.stack-of-coins { cursor: grab; }
+.thread { stroke: var(--foreground); stroke-width: 2; stroke-linecap: round; }
+.coin { fill: var(--brass); stroke: #7d5610; stroke-width: 1.2; }
+.stack-of-coins:hover .coin { fill: #ffd469; }
+.count { fill: var(--foreground); font-size: 16px; font-weight: 700; }
+
+@media (prefers-reduced-motion: no-preference) {
+  .coin { animation: drop 0.18s ease-out; }
+}
+
+@keyframes drop {
+  from { translate: 0 16px; opacity: 0; }
+}

@@ -1,0 +1,32 @@
+// The joints, and the coins that hang from them. Each is drawn with its joint at the origin.
+
+const thread_length = 30
+const coin_thickness = 7
+
+pub view Pin(name: Str, ...g) {
+  <g class="pin" ...>
+    <circle class="reach" r="24"/>
+    <circle class="head" r="13"/>
+    <text dy="0.36em">{name}</text>
+  </g>
+}
+
+pub view Stack(count: Int, ...g) {
+  live bottom = thread_length + count * coin_thickness
+
+  <g class="stack-of-coins" ...>
+    <rect class="reach" x="-26" y="20" width="52" height={@bottom - 8}/>
+    <path class="thread" d="M0 0V{@bottom + 4}m-9 0h18"/>
+    for i in 0..count {
+      <rect
+        class="coin"
+        x={-17 + i * 7 % 3 - 1}
+        y={thread_length + i * coin_thickness + 2}
+        width="34"
+        height={coin_thickness}
+        rx="3"
+      />
+    }
+    <text class="count" x="24" y={@bottom}>"{count}"</text>
+  </g>
+}

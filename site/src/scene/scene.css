@@ -1,0 +1,12 @@
+svg {
+  --piece-scale: 1;
+  display: block;
+  width: 100%;
+  user-select: none;
+  -webkit-tap-highlight-color: transparent;
+}
+
+/* On a phone the picture shrinks, so the things that a finger has to hit are drawn larger. */
+@media (max-width: 40rem) {
+  svg { --piece-scale: 1.55; }
+}

@@ -1,0 +1,41 @@
+// Where a truss stands in the picture, whose y runs downward.
+import ../rules/truss { Truss }
+import ../rules/vector { Vector }
+
+pub const width = 960.0
+pub const height = 480.0
+pub const water_level = 436.0
+
+// The picture's units for each of the truss's.
+const scale = 40.0
+
+// Movements are drawn at this many units a mark, which shows the sag but hardly shows a fault.
+const magnification = 0.45
+
+// Where each joint is drawn when nothing hangs from the bridge.
+pub fn rest_places(truss: Truss) -> List<Vector> {
+  heights = truss.joints.map(joint => joint.place.y)
+  middle =
+    Vector { x: truss.length(), y: (heights.min() else 0.0) + (heights.max() else 0.0) } / 2.0
+
+  // The truss is set a little high, since coins hang below it.
+  center = Vector { x: width / 2.0, y: height / 2.0 - 26.0 }
+  truss.joints.map(joint => center + flipped(joint.place - middle) * scale)
+}
+
+pub fn bent_places(truss: Truss, movements: [Vector]) -> List<Vector> {
+  var places = rest_places(truss)
+  for joint, movement in movements { places[joint] += flipped(movement) * magnification }
+  places
+}
+
+fn flipped(vector: Vector) -> Vector { Vector { x: vector.x, y: -vector.y } }
+
+// The road's two ends, when the bridge is at rest.
+pub fn road_ends(truss: Truss) -> (Vector, Vector) {
+  (deck, places) = (truss.deck(), rest_places(truss))
+  (places[deck[0]], places[deck[deck.size - 1]])
+}
+
+// An SVG transform that puts a drawing's origin at `place`.
+pub fn moved_to(place: Vector) -> Text { "translate({place.x.to_fixed(2)} {place.y.to_fixed(2)})" }

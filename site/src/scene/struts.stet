@@ -1,0 +1,44 @@
+// The struts, colored by the work that they'd do in a sound bridge.
+import ../rules/strain { Strain }
+import ../rules/vector { Vector }
+import ./stage
+
+// A force of this many coins gets the full color.
+const full_force = 7.0
+
+// The strut is drawn along the x axis, with its middle at the origin.
+pub view Strut(name: Str, from: Vector, to: Vector, strain: Strain) {
+  live half = (to - from).length() / 2.0
+
+  <g
+    class="strut {strain.work.name}"
+    aria-label="Strut {name}, {strain.description()}"
+    data-strut={name}
+    transform="{stage.moved_to(from.toward(to, 0.5))} rotate({(to - from).degrees()})"
+  >
+    <rect class="wood" x={-@half} y="-6.5" width={2.0 * @half} height="13" rx="6"/>
+    <rect
+      class="tint"
+      x={-@half}
+      y="-5.5"
+      width={2.0 * @half}
+      height="11"
+      opacity={tint_of(strain)}
+    />
+    <path class="arrows" d={arrows_for(strain)}/>
+  </g>
+}
+
+// Even a light force gets a clear tint, so that it isn't taken for none.
+fn tint_of(strain: Strain) -> F64 {
+  if strain.work == :spared { 0.0 } else { 0.3 + 0.7 * min(strain.force / full_force, 1.0) }
+}
+
+// The arrows say the same as the colors, for those who can't tell red from blue.
+fn arrows_for(strain: Strain) -> Str {
+  match strain.work {
+    :stretched => "M-22 -3.5l-5 3.5l5 3.5M22 -3.5l5 3.5l-5 3.5"
+    :squeezed => "M-27 -3.5l5 3.5l-5 3.5M27 -3.5l-5 3.5l5 3.5"
+    :spared => ""
+  }
+}
