@@ -14,4 +14,16 @@
   --squeezed: #f04a2a;
 }
 
-body { background: var(--paper); }
+html, body { background: var(--paper); }
+
+.panel {
+  margin: 0;
+  padding: 0.75rem 1rem;
+  border: 1px solid var(--border);
+  border-radius: 14px;
+  background: var(--card);
+  box-shadow: 0 1px 3px #3b2a1014;
+}
+
+.panel h2 { margin: 0; font-size: 1.1rem; }
+.panel p { margin: 0; }

@@ -1,12 +1,17 @@
 import widgets/toasts
-import ./play
+import ./panels/header { Header }
+import ./panels/purse { Purse }
 import ./scene/scene { Scene }
 
 view Page() {
-  <main>
-    <h1>"Find the Soft Strut"</h1>
-    <Scene/>
-    <button on.click={play.lift_all_coins()}>"Lift all"</button>
+  <div class="page">
+    <Header/>
+    <main>
+      <section class="panel model" aria-label="The model">
+        <Scene/>
+        <Purse/>
+      </section>
+    </main>
     <toasts.ToastList/>
-  </main>
+  </div>
 }

@@ -28,3 +28,17 @@ test "a seventh coin is refused, with a reason" {
   tab.click("Lift a coin from C")
   expect tab.count(css(".coin")) == 5
 }
+
+test "another bridge starts with no coins, and the address names its puzzle" {
+  tab = open_tab("/?bridge=camelback&deal=7")
+  expect tab.count(css(".strut")) == 17 and tab.address() == "/?bridge=camelback&deal=7"
+  tab.click("Hang a coin from E")
+  tab.click("Viaduct")
+  expect tab.count(css(".strut")) == 21 and tab.count(css(".coin")) == 0
+  expect tab.address().starts_with("/?bridge=viaduct&deal=")
+}
+
+test "an address that makes no sense gives the first bridge" {
+  tab = open_tab(each("/?bridge=rope&deal=many", "/?deal=-5", "/?deal=99999999999999999999"))
+  expect tab.count(css(".strut")) == 11
+}

@@ -1,4 +1,5 @@
 // The round that's being played, and the test that's set up on its bridge.
+import router
 import widgets/toasts
 import ./rules/bridges { Bridge }
 import ./rules/coins { Coins }
@@ -10,8 +11,14 @@ import ./rules/strain
 import ./rules/survey { Survey }
 import ./rules/truss { Truss }
 
-pub var round = Round(Puzzle.deal(Frozen.of(Survey(Bridge.footbridge)), Random.below(1_000_000)))
-pub var setup = first_setup(Bridge.footbridge.truss())
+const deal_count = 1_000_000
+
+// A bridge and a seed are all that it takes to deal the same puzzle again.
+data Deal { bridge: Bridge, seed: Int }
+
+var deal = deal_in_address()
+pub var round = round_for(@deal)
+pub var setup = first_setup(@deal.bridge.truss())
 
 pub live bridge = @round.puzzle.survey.bridge
 pub live truss = @bridge.truss()
@@ -20,6 +27,28 @@ pub live strains = strain.strains(@truss, @setup.coins)
 // How the real bridge bends, soft struts and all.
 pub live movements =
   Framework(@truss, @round.puzzle.soft_struts()).movements(@setup.coins.weights())
+
+fn deal_in_address() -> Deal {
+  named = Bridge.from_name(router.query("bridge") else "") else :footbridge
+  Deal { bridge: named, seed: router.query("deal")?.to_int() else Random.below(deal_count) }
+}
+
+task keep_deal_in_address {
+  restart on @deal
+
+  router.replace("?bridge={@deal.bridge.name}&deal={@deal.seed}")
+}
+
+fn round_for(dealt: Deal) -> Round {
+  Round(Puzzle.deal(Frozen.of(Survey(dealt.bridge)), dealt.seed))
+}
+
+// Hides new faults in the bridge.
+pub fn start(chosen: Bridge) {
+  @deal = Deal { bridge: chosen, seed: Random.below(deal_count) }
+  @round = round_for(@deal)
+  @setup = first_setup(chosen.truss())
+}
 
 fn first_setup(truss: Truss) -> Setup {
   free = truss.free_joints()

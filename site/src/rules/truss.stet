@@ -70,3 +70,9 @@ pub fn Truss.deck(self) -> List<Int> {
 
 // The distance from one bank to the other.
 pub fn Truss.length(self) -> F64 { @joints.map(joint => joint.place.x).max() else 0.0 }
+
+// The center of the smallest box that holds the truss.
+pub fn Truss.middle(self) -> Vector {
+  heights = @joints.map(joint => joint.place.y)
+  Vector { x: @length(), y: (heights.min() else 0.0) + (heights.max() else 0.0) } / 2.0
+}

@@ -14,12 +14,9 @@ const magnification = 0.45
 
 // Where each joint is drawn when nothing hangs from the bridge.
 pub fn rest_places(truss: Truss) -> List<Vector> {
-  heights = truss.joints.map(joint => joint.place.y)
-  middle =
-    Vector { x: truss.length(), y: (heights.min() else 0.0) + (heights.max() else 0.0) } / 2.0
-
   // The truss is set a little high, since coins hang below it.
   center = Vector { x: width / 2.0, y: height / 2.0 - 26.0 }
+  middle = truss.middle()
   truss.joints.map(joint => center + flipped(joint.place - middle) * scale)
 }
 

@@ -1,0 +1,10 @@
+.page {
+  display: grid;
+  grid-template-columns: minmax(0, 1fr);
+  gap: 0.75rem;
+  max-width: 88rem;
+  margin: auto;
+  padding: 0.6rem clamp(0.5rem, 2vw, 1.5rem) 2rem;
+}
+
+.model { padding: 0; overflow: hidden; }

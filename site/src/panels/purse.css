@@ -1,0 +1,52 @@
+.strip {
+  display: flex;
+  flex-wrap: wrap;
+  align-items: center;
+  gap: 0.5rem 0.75rem;
+  padding: 0.4rem 1rem;
+}
+
+.purse { display: flex; gap: 0.2rem; }
+
+.slot {
+  width: 1.3rem;
+  height: 1.3rem;
+  border: 1.5px dashed var(--input);
+  border-radius: 50%;
+}
+
+.slot.full {
+  border: 1.5px solid #8d6414;
+  background: var(--brass);
+  box-shadow: inset 0 0 0 2px #ffdf8a;
+}
+
+ul {
+  display: flex;
+  gap: 0.75rem;
+  margin: 0 0 0 auto;
+  padding: 0;
+  color: var(--muted-foreground);
+  font-size: 0.8rem;
+}
+
+li { display: flex; align-items: center; gap: 0.3rem; margin: 0; }
+
+.swatch {
+  width: 1.8rem;
+  height: 0.8rem;
+  border: 1px solid var(--outline);
+  border-radius: 0.4rem;
+  background: var(--wood);
+  color: #231c14;
+  line-height: 0.55rem;
+  text-align: center;
+}
+
+.stretched { background: var(--stretched); }
+.squeezed { background: var(--squeezed); }
+
+@media (max-width: 40rem) {
+  .intro { display: none; }
+  ul { margin: 0; }
+}
