@@ -14,6 +14,9 @@
   --squeezed: #f04a2a;
 }
 
+.gauge-first { --gauge: light-dark(#0b7d62, #4fd1ae); }
+.gauge-second { --gauge: light-dark(#8343c9, #c59bff); }
+
 html, body { background: var(--paper); }
 
 .panel {

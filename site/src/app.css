@@ -7,4 +7,5 @@
   padding: 0.6rem clamp(0.5rem, 2vw, 1.5rem) 2rem;
 }
 
+main { display: grid; gap: 0.75rem; }
 .model { padding: 0; overflow: hidden; }

@@ -1,5 +1,6 @@
 import widgets/toasts
 import ./panels/header { Header }
+import ./panels/instruments { Instruments }
 import ./panels/purse { Purse }
 import ./scene/scene { Scene }
 
@@ -11,6 +12,7 @@ view Page() {
         <Scene/>
         <Purse/>
       </section>
+      <Instruments/>
     </main>
     <toasts.ToastList/>
   </div>

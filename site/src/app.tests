@@ -1,4 +1,5 @@
 import test_tabs { BrowserTab, css, open_tab, wait }
+import ./helpers { hang, measure, open_footbridge, place_gauges }
 
 with test_tabs
 
@@ -41,4 +42,47 @@ test "another bridge starts with no coins, and the address names its puzzle" {
 test "an address that makes no sense gives the first bridge" {
   tab = open_tab(each("/?bridge=rope&deal=many", "/?deal=-5", "/?deal=99999999999999999999"))
   expect tab.count(css(".strut")) == 11
+}
+
+// What a gauge would read if the bridge were sound, what it does read, and the difference.
+fn figures(tab: BrowserTab, gauge: Str) -> List<Text> { tab.texts(css(".gauge-{gauge} dd")) }
+
+// rules/deduction.tests works out these sags by hand.
+test "the gauges keep their secret until they're read" {
+  tab = open_footbridge()
+  hang(tab, "CCCCCC")
+  place_gauges(tab, "C", "E")
+  expect figures(tab, "first") == ["28", "?", "?"] and tab.count(css(".needle.unread")) == 2
+
+  tab.click("Read the gauges")
+  expect figures(tab, "first") == ["28", "36", "+8"]
+  expect figures(tab, "second") == ["19", "23", "+4"]
+  expect tab.attribute(css(".gauge-first .pointer"), "style") == "rotate: -4deg;"
+  expect tab.attribute(css(".gauge-first .needle"), "style") == "rotate: 12deg;"
+  expect tab.is_visible("3 readings left · par is 2")
+}
+
+test "a test that's set up again shows its reading, and can't be paid for twice" {
+  tab = open_footbridge()
+  measure(tab, "CCCCCC", "C", "E")
+  tab.click("Lift a coin from C")
+  expect figures(tab, "first") == ["23", "?", "?"]
+  hang(tab, "C")
+  expect figures(tab, "first") == ["28", "36", "+8"]
+  expect tab.is_disabled("Read the gauges") and tab.is_visible("This test is in the notebook.")
+}
+
+test "with the coins off, both gauges are back at zero" {
+  tab = open_footbridge()
+  measure(tab, "BCCDF", "C", "E")
+  tab.click("Lift all")
+  expect figures(tab, "first") == ["0", "0", "0"] and figures(tab, "second") == ["0", "0", "0"]
+  expect tab.is_disabled("Read the gauges") and tab.is_visible("Hang some coins first.")
+}
+
+test "the readings run out" {
+  tab = open_footbridge()
+  for joint in ["B", "C", "D", "E"] { measure(tab, joint, "C", "E") }
+  hang(tab, "F")
+  expect tab.is_disabled("Read the gauges") and tab.is_visible("The notebook is full.")
 }

@@ -4,7 +4,7 @@ import widgets/toasts
 import ./rules/bridges { Bridge }
 import ./rules/coins { Coins }
 import ./rules/framework { Framework }
-import ./rules/gauges { Gauges, Setup }
+import ./rules/gauges { Gauge, Gauges, Reading, Setup }
 import ./rules/puzzle { Puzzle }
 import ./rules/round { Round }
 import ./rules/strain
@@ -20,9 +20,19 @@ var deal = deal_in_address()
 pub var round = round_for(@deal)
 pub var setup = first_setup(@deal.bridge.truss())
 
-pub live bridge = @round.puzzle.survey.bridge
+pub live survey = @round.puzzle.survey
+pub live bridge = @survey.bridge
 pub live truss = @bridge.truss()
 pub live strains = strain.strains(@truss, @setup.coins)
+
+pub live sound_reading = @survey.sound.reading(@setup)
+
+// What the gauges show, once they've been read. With no coins on, looking is free.
+pub live reading: Reading? = if @setup.coins.hung() == 0 or @round.note_of(@setup) is not none {
+  @round.puzzle.reading(@setup)
+} else {
+  none
+}
 
 // How the real bridge bends, soft struts and all.
 pub live movements =
@@ -63,3 +73,7 @@ pub fn hang_coin(joint: Int) {
 pub fn lift_coin(joint: Int) { _ = @setup.coins.lift(joint) }
 
 pub fn lift_all_coins() { @setup.coins = Coins(@truss.joints.size) }
+
+pub fn move_gauge(gauge: Gauge, joint: Int) { @setup.gauges = @setup.gauges.moved(gauge, joint) }
+
+pub fn take_reading() { @round.take_reading(@setup) }

@@ -1,4 +1,4 @@
-.pin, .stack-of-coins { scale: var(--piece-scale); outline: none; }
+.pin, .stack-of-coins, .probe { scale: var(--piece-scale); outline: none; }
 .reach { fill: transparent; }
 .head { fill: light-dark(#8b8890, #7b7984); stroke: var(--outline); stroke-width: 1.5; }
 .pin text { fill: white; font-size: 15px; font-weight: 700; text-anchor: middle; }
@@ -13,6 +13,13 @@
 .coin { fill: var(--brass); stroke: #7d5610; stroke-width: 1.2; }
 .stack-of-coins:hover .coin { fill: #ffd469; }
 .count { fill: var(--foreground); font-size: 16px; font-weight: 700; }
+
+.probe { cursor: grab; }
+.plunger { stroke: var(--gauge); stroke-width: 5; stroke-linecap: round; }
+.case { fill: var(--gauge); stroke: var(--outline); stroke-width: 1.2; }
+.face { fill: var(--card); }
+.probe text { fill: var(--gauge); font-size: 17px; font-weight: 700; text-anchor: middle; }
+.probe:hover .reach { fill: color-mix(in srgb, var(--gauge) 25%, transparent); }
 
 @media (prefers-reduced-motion: no-preference) {
   .coin { animation: drop 0.18s ease-out; }

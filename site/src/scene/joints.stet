@@ -1,4 +1,5 @@
-// The joints, and the coins that hang from them. Each is drawn with its joint at the origin.
+// The joints, and the coins and gauges on them. Each is drawn with its joint at the origin.
+import ../rules/gauges { Gauge }
 
 const thread_length = 30
 const coin_thickness = 7
@@ -28,5 +29,15 @@ pub view Stack(count: Int, ...g) {
       />
     }
     <text class="count" x="24" y={@bottom}>"{count}"</text>
+  </g>
+}
+
+pub view Probe(gauge: Gauge, ...g) {
+  <g class="probe gauge-{gauge.name}" ...>
+    <circle class="reach" cy="-46" r="26"/>
+    <path class="plunger" d="M0 -32V-14"/>
+    <circle class="case" cy="-46" r="17"/>
+    <circle class="face" cy="-46" r="12"/>
+    <text y="-46" dy="0.36em">"{gauge.number}"</text>
   </g>
 }

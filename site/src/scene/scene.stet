@@ -1,6 +1,7 @@
 // The picture of the bridge, which is also where it's played with.
 import ../play
-import ./joints { Pin, Stack }
+import ../rules/gauges { Gauge }
+import ./joints { Pin, Probe, Stack }
 import ./landscape { Backdrop, Ground, River }
 import ./stage
 import ./struts { Strut }
@@ -21,6 +22,11 @@ pub view Scene() {
     }
     for i, place in @places key i {
       <g transform={stage.moved_to(place)}><Joint joint={i}/></g>
+    }
+    for gauge in Gauge.all {
+      <g transform={stage.moved_to(@places[play.setup.gauges.joint_of(gauge)])}>
+        <Probe gauge={gauge}/>
+      </g>
     }
     <River/>
   </svg>

@@ -1,0 +1,23 @@
+// Steps that the page's tests share.
+import test_tabs { BrowserTab, open_tab }
+
+// The footbridge, with BC soft.
+pub fn open_footbridge() -> BrowserTab { open_tab("/?bridge=footbridge&deal=3") }
+
+// Hangs one coin for each letter.
+pub fn hang(tab: BrowserTab, joints: Str) {
+  for joint in joints.chars { tab.click("Hang a coin from {joint}") }
+}
+
+pub fn place_gauges(tab: BrowserTab, first: Str, second: Str) {
+  tab.type("Gauge 1 on", first)
+  tab.type("Gauge 2 on", second)
+}
+
+// Sets up a test from scratch, and reads it.
+pub fn measure(tab: BrowserTab, joints: Str, first: Str, second: Str) {
+  if tab.is_enabled("Lift all") { tab.click("Lift all") }
+  hang(tab, joints)
+  place_gauges(tab, first, second)
+  tab.click("Read the gauges")
+}

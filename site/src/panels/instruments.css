@@ -1,0 +1,45 @@
+.instruments {
+  display: flex;
+  flex-wrap: wrap;
+  align-items: center;
+  justify-content: space-around;
+  gap: 0.75rem 1rem;
+  padding-block: 0.6rem;
+}
+
+.instrument { display: flex; align-items: center; gap: 0.75rem; }
+.figures { display: grid; gap: 0.4rem; }
+
+label {
+  display: flex;
+  align-items: center;
+  gap: 0.4rem;
+  color: var(--gauge);
+  font-weight: 700;
+  white-space: nowrap;
+}
+
+select { width: 3.4rem; }
+
+dl {
+  display: grid;
+  grid-template-columns: 1fr auto;
+  align-items: baseline;
+  gap: 0 0.5rem;
+  margin: 0;
+}
+
+dt { margin: 0; color: var(--muted-foreground); font-weight: 400; }
+dd { margin: 0; font-variant-numeric: tabular-nums; text-align: right; }
+.extra { color: var(--gauge); font-size: 1.25rem; font-weight: 700; }
+
+.reader { display: grid; gap: 0.25rem; width: 11.5rem; text-align: center; }
+.reader button { min-height: 2.75rem; margin-top: 1rem; }
+.reader p { font-size: 0.8rem; }
+.obstacle { min-height: 1lh; color: var(--muted-foreground); }
+
+@media (max-width: 40rem) {
+  .instrument { flex-direction: column; gap: 0.4rem; }
+  .reader { order: -1; width: 100%; }
+  .reader button { margin-top: 0.25rem; }
+}

@@ -1,0 +1,74 @@
+// The two gauges, and the button that reads them.
+import icons { Icon }
+import ../play
+import ../rules/gauges { Gauge }
+import ../rules/round { Obstacle }
+import ../words
+import ./dial { Dial }
+
+pub view Instruments() {
+  <section class="panel instruments" aria-label="Gauges">
+    for gauge in Gauge.all { <Instrument gauge={gauge}/> }
+    <ReadButton/>
+  </section>
+}
+
+view Instrument(gauge: Gauge) {
+  live sound = play.sound_reading.on(gauge)
+  live actual = play.reading?.on(gauge)
+
+  <div class="instrument gauge-{gauge.name}">
+    <Dial sound={@sound} actual={@actual}/>
+    <div class="figures">
+      <JointChoice gauge={gauge}/>
+      <dl>
+        <dt>"If sound"</dt>
+        <dd>{words.plain(@sound)}</dd>
+        <dt>"Measured"</dt>
+        <dd>{@actual.map(marks => words.plain(marks)) else "?"}</dd>
+        <dt>"Extra sag"</dt>
+        <dd class="extra">{@actual.map(marks => words.signed(marks - @sound)) else "?"}</dd>
+      </dl>
+    </div>
+  </div>
+}
+
+view JointChoice(gauge: Gauge) {
+  <label>
+    "Gauge {gauge.number} on"
+    <select
+      value={play.setup.gauges.joint_of(gauge)}
+      disabled={play.round.is_cart_sent}
+      on.change={play.move_gauge(gauge, value)}
+    >
+      for joint in play.truss.free_joints() {
+        <option value={joint}>{play.truss.joints[joint].name}</option>
+      }
+    </select>
+  </label>
+}
+
+view ReadButton() {
+  live obstacle = play.round.obstacle_to(play.setup)
+  live left = play.round.readings_left()
+
+  <div class="reader">
+    <button class="primary" disabled={@obstacle is not none} on.click={play.take_reading()}>
+      <Icon name={icons.gauge}/>
+      "Read the gauges"
+    </button>
+    <p class="allowance">
+      "{@left.with_noun("reading", "readings")} left · par is {play.bridge.par}"
+    </p>
+    <p class="obstacle">
+      if @obstacle is some(found) { {explanation_of(found)} }
+    </p>
+  </div>
+}
+
+table explanation_of(obstacle: Obstacle) -> Str {
+  :no_coins         => "Hang some coins first."
+  :already_read     => "This test is in the notebook."
+  :no_readings_left => "The notebook is full."
+  :cart_was_sent    => "The cart has been sent."
+}
