@@ -5,6 +5,7 @@ import ./rules/bridges { Bridge }
 import ./rules/coins { Coins }
 import ./rules/framework { Framework }
 import ./rules/gauges { Gauge, Gauges, Reading, Setup }
+import ./rules/grip { Grip, Piece }
 import ./rules/puzzle { Puzzle }
 import ./rules/round { Round }
 import ./rules/strain
@@ -19,6 +20,7 @@ data Deal { bridge: Bridge, seed: Int }
 var deal = deal_in_address()
 pub var round = round_for(@deal)
 pub var setup = first_setup(@deal.bridge.truss())
+pub var grip: Grip? = none
 
 pub live survey = @round.puzzle.survey
 pub live bridge = @survey.bridge
@@ -57,7 +59,7 @@ fn round_for(dealt: Deal) -> Round {
 pub fn start(chosen: Bridge) {
   @deal = Deal { bridge: chosen, seed: Random.below(deal_count) }
   @round = round_for(@deal)
-  @setup = first_setup(chosen.truss())
+  set_up(first_setup(chosen.truss()))
 }
 
 fn first_setup(truss: Truss) -> Setup {
@@ -66,14 +68,42 @@ fn first_setup(truss: Truss) -> Setup {
   Setup { coins: Coins(truss.joints.size), gauges }
 }
 
-pub fn hang_coin(joint: Int) {
-  if not @setup.coins.hang(joint) { toasts.show("All six coins are hanging. Lift one first.") }
+// Any other change ends a drag, which would undo that change with its next move.
+pub fn set_up(take next: Setup) {
+  @grip = none
+  @setup = next
 }
 
-pub fn lift_coin(joint: Int) { _ = @setup.coins.lift(joint) }
+pub fn hang_coin(joint: Int) {
+  var next = @setup
+  if next.coins.hang(joint) {
+    set_up(next)
+  } else {
+    toasts.show("All six coins are hanging. Lift one first.")
+  }
+}
 
-pub fn lift_all_coins() { @setup.coins = Coins(@truss.joints.size) }
+pub fn lift_coin(joint: Int) {
+  var next = @setup
+  if next.coins.lift(joint) { set_up(next) }
+}
 
-pub fn move_gauge(gauge: Gauge, joint: Int) { @setup.gauges = @setup.gauges.moved(gauge, joint) }
+pub fn lift_all_coins() { set_up(Setup { ..@setup, coins: Coins(@truss.joints.size) }) }
+
+pub fn move_gauge(gauge: Gauge, joint: Int) {
+  set_up(Setup { ..@setup, gauges: @setup.gauges.moved(gauge, joint) })
+}
+
+pub fn pick_up(piece: Piece) { @grip = Grip { piece, before: @setup } }
+
+pub fn drag_to(joint: Int) {
+  if @grip is some(grip) { @setup = grip.setup_at(joint) }
+}
+
+pub fn let_go() { @grip = none }
+
+pub fn put_back() {
+  if @grip is some(grip) { set_up(grip.before) }
+}
 
 pub fn take_reading() { @round.take_reading(@setup) }

@@ -1,0 +1,90 @@
+// The bridge while it's being tested, with its coins and gauges.
+import ../play
+import ../rules/gauges { Gauge }
+import ./dragging
+import ./joints { Pin, Probe, Stack }
+import ./stage
+import ./struts { Strut }
+
+const settling_ms = 700.0
+
+pub view Bench() {
+  live target = stage.bent_places(play.truss, play.movements)
+  var places = stage.rest_places(play.truss)
+
+  // The bridge bounces a little on its way to each new shape, and then takes that shape exactly.
+  task settle {
+    restart on @target
+
+    start = copy @places
+    began = await Window.next_frame()
+    while not Window.matches_media("(prefers-reduced-motion: reduce)") {
+      time = (await Window.next_frame() - began) / settling_ms
+      if time >= 1.0 { break }
+      share = 1.0 - (-5.0 * time).exp() * (14.0 * time).cos()
+      @places = List.filled_by(start.size, i => start[i].toward(@target[i], share))
+    }
+
+    @places = @target
+  }
+
+  for i, strut in play.truss.struts key i {
+    <Strut
+      name={strut.name}
+      from={@places[strut.from]}
+      to={@places[strut.to]}
+      strain={play.strains[i]}
+    />
+  }
+  for i, place in @places key i {
+    <g transform={stage.moved_to(place)}>
+      if play.truss.joints[i].support == :free {
+        <Hook joint={i}/>
+      } else {
+        <Pin name={play.truss.joints[i].name}/>
+      }
+    </g>
+  }
+  for gauge in Gauge.all {
+    <g transform={stage.moved_to(@places[play.setup.gauges.joint_of(gauge)])} aria-hidden="true">
+      <Probe gauge={gauge} on.pointerdown={dragging.press(:probe(gauge), event)} on.pointermove={}/>
+    </g>
+  }
+}
+
+view Hook(joint: Int) {
+  live name = play.truss.joints[joint].name
+  live count = play.setup.coins.stacks[joint]
+
+  // This group stays when its coins are dragged away, so that it keeps hold of the pointer.
+  <g
+    on.pointerdown={dragging.press(:stack(joint), event)}
+    on.pointermove={}
+    on.click={if not dragging.has_traveled { play.lift_coin(joint) }}
+  >
+    if @count > 0 {
+      <Stack count={@count} role="button" tabindex="-1" aria-label="Lift a coin from {@name}"/>
+    }
+  </g>
+  <Pin
+    name={@name}
+    role="button"
+    tabindex="0"
+    aria-label="Hang a coin from {@name}"
+    on.click={play.hang_coin(joint)}
+    on.keydown={press_key(joint, event)}
+  />
+}
+
+fn press_key(joint: Int, event: KeyEvent) {
+  if event.ctrl or event.meta or event.alt { return }
+  match event.key {
+    "Enter" | " " => play.hang_coin(joint)
+    "Backspace" | "Delete" => play.lift_coin(joint)
+    "1" => play.move_gauge(:first, joint)
+    "2" => play.move_gauge(:second, joint)
+    else => return
+  }
+
+  event.prevent_default()
+}

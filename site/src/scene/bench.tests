@@ -1,0 +1,107 @@
+import test_tabs { BrowserTab, css, wait }
+import ../helpers { hang, open_footbridge, place_gauges }
+
+with test_tabs
+
+// Such as "C2 E1".
+fn stacks(tab: BrowserTab) -> Text {
+  var found = List<Text>()
+  for joint in ["B", "C", "D", "E", "F"] {
+    for count in tab.texts(css("[aria-label='Lift a coin from {joint}'] .count")) {
+      found.push("{joint}{count}")
+    }
+  }
+
+  found.join(" ")
+}
+
+fn gauge_joints(tab: BrowserTab) -> List<Text> { tab.texts(css("option:checked")) }
+
+fn shape(tab: BrowserTab) -> List<Text?> {
+  ["AB", "BD", "CE", "DE", "FG"].map(name => tab.attribute(css("[data-strut={name}]"), "transform"))
+}
+
+test "the bridge sags under coins, and is exactly as it was once they're lifted" {
+  tab = open_footbridge()
+  at_rest = shape(tab)
+  hang(tab, "CCCCCC")
+  wait(1s)
+
+  // The middle of CE is at rest at 294, and its ends sag by 36.13 and 23.47 marks, at 0.45 a mark.
+  expect (at_rest[2] else "").contains(" 294.00)") and (shape(tab)[2] else "").contains(" 307.41)")
+
+  for _ in 0..6 { tab.click("Lift a coin from C") }
+  wait(1s)
+  expect shape(tab) == at_rest
+}
+
+test "a stack that's dragged over another leaves it alone, and joins the one it's dropped on" {
+  tab = open_footbridge()
+  hang(tab, "CCDF")
+  wait(1s)
+  tab.hover("Lift a coin from C")
+  tab.pointer_down()
+  tab.hover("Hang a coin from D")
+  expect stacks(tab) == "D3 F1"
+  tab.hover("Hang a coin from F")
+  tab.pointer_up()
+  expect stacks(tab) == "D1 F3"
+}
+
+test "a stack that's dragged away and back loses no coin, but the next click lifts one" {
+  tab = open_footbridge()
+  hang(tab, "CC")
+  wait(1s)
+  tab.hover("Lift a coin from C")
+  tab.pointer_down()
+  tab.hover("Hang a coin from E")
+  tab.hover("Hang a coin from C")
+  tab.pointer_up()
+  expect stacks(tab) == "C2"
+  tab.click("Lift a coin from C")
+  expect stacks(tab) == "C1"
+}
+
+test "Escape puts a dragged stack back" {
+  tab = open_footbridge()
+  hang(tab, "CC")
+  wait(1s)
+  tab.hover("Lift a coin from C")
+  tab.pointer_down()
+  tab.hover("Hang a coin from E")
+  tab.press("escape")
+  tab.hover("Hang a coin from F")
+  tab.pointer_up()
+  expect stacks(tab) == "C2"
+}
+
+test "a gauge is dragged to a joint, but never to a support" {
+  tab = open_footbridge()
+  place_gauges(tab, "B", "E")
+  tab.drag(css(".probe.gauge-first"), "Hang a coin from D")
+  expect gauge_joints(tab) == ["D", "E"]
+  tab.drag(css(".probe.gauge-first"), "Hang a coin from E")
+  expect gauge_joints(tab) == ["E", "D"]
+  tab.drag(css(".probe.gauge-second"), css(".pin", text: "G"))
+  expect gauge_joints(tab) == ["E", "F"] and stacks(tab) == ""
+}
+
+test "a touch that's interrupted puts the gauge back" {
+  tab = open_footbridge()
+  place_gauges(tab, "B", "E")
+  tab.finger_down(css(".probe.gauge-first"), 20, 20)
+  tab.finger_move("Hang a coin from F", 20, 20)
+  expect gauge_joints(tab) == ["F", "E"]
+  tab.cancel_touch()
+  expect gauge_joints(tab) == ["B", "E"]
+}
+
+test "the keys hang and lift coins, and place the gauges" {
+  tab = open_footbridge()
+  for key in ["enter", "space", "enter", "backspace", "2"] {
+    tab.press_in("Hang a coin from D", key)
+  }
+
+  tab.press_in("Hang a coin from F", "1")
+  expect stacks(tab) == "D2" and gauge_joints(tab) == ["F", "D"]
+}
