@@ -10,6 +10,7 @@
   --wood: #f6ead0;
   --outline: light-dark(#5c4a33, #14110d);
   --brass: #f0b93a;
+  --lit: #ffd83d;
   --stretched: #2589f0;
   --squeezed: #f04a2a;
 }

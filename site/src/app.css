@@ -7,5 +7,12 @@
   padding: 0.6rem clamp(0.5rem, 2vw, 1.5rem) 2rem;
 }
 
-main { display: grid; gap: 0.75rem; }
+main {
+  display: grid;
+  grid-template-columns: minmax(0, 1fr) clamp(19rem, 30%, 26rem);
+  align-items: start;
+  gap: 0.75rem;
+}
+
+.column { display: grid; grid-template-columns: minmax(0, 1fr); gap: 0.75rem; }
 .model { padding: 0; overflow: hidden; }

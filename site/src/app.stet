@@ -1,6 +1,8 @@
 import widgets/toasts
+import widgets/tooltips
 import ./panels/header { Header }
 import ./panels/instruments { Instruments }
+import ./panels/outlook { Outlook }
 import ./panels/purse { Purse }
 import ./play
 import ./scene/scene { Scene }
@@ -9,12 +11,18 @@ view Page() {
   <div class="page" on.keydown.escape={play.put_back()}>
     <Header/>
     <main>
-      <section class="panel model" aria-label="The model">
-        <Scene/>
-        <Purse/>
-      </section>
-      <Instruments/>
+      <div class="column">
+        <section class="panel model" aria-label="The model">
+          <Scene/>
+          <Purse/>
+        </section>
+        <Instruments/>
+      </div>
+      <div class="column">
+        <Outlook/>
+      </div>
     </main>
+    <tooltips.Tooltips/>
     <toasts.ToastList/>
   </div>
 }

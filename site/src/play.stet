@@ -22,11 +22,15 @@ pub var round = round_for(@deal)
 pub var setup = first_setup(@deal.bridge.truss())
 pub var grip: Grip? = none
 
+// The struts that the pointer is on, which light up both on the bridge and in the forecast.
+pub var lit_struts: List<Int> = []
+
 pub live survey = @round.puzzle.survey
 pub live bridge = @survey.bridge
 pub live truss = @bridge.truss()
 pub live strains = strain.strains(@truss, @setup.coins)
 
+pub live suspects = @round.suspects()
 pub live sound_reading = @survey.sound.reading(@setup)
 
 // What the gauges show, once they've been read. With no coins on, looking is free.
@@ -59,6 +63,7 @@ fn round_for(dealt: Deal) -> Round {
 pub fn start(chosen: Bridge) {
   @deal = Deal { bridge: chosen, seed: Random.below(deal_count) }
   @round = round_for(@deal)
+  @lit_struts = []
   set_up(first_setup(chosen.truss()))
 }
 
@@ -107,3 +112,11 @@ pub fn put_back() {
 }
 
 pub fn take_reading() { @round.take_reading(@setup) }
+
+pub fn take_hint() { set_up(@round.ask_for_hint()) }
+
+pub fn light(take struts: List<Int>) { @lit_struts = struts }
+
+pub fn is_lit(suspect: Int) -> Bool {
+  @survey.suspects[suspect].struts.any(strut => @lit_struts.has(strut))
+}

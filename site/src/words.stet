@@ -11,3 +11,15 @@ pub fn plain(number: Int) -> Text {
 }
 
 expect [3, 0, -2].map(signed) == ["+3", "0", "−2"]
+
+// Lists up to `most` of the names, and counts the rest.
+pub fn shortened(names: [Text], most: Int) -> Text {
+  if names.size <= most {
+    names.join(", ")
+  } else {
+    "{names[..most].join(", ")} and {names.size - most} more"
+  }
+}
+
+expect shortened(["AB", "CD"], 2) == "AB, CD"
+expect shortened(["AB", "CD", "EF"], 2) == "AB, CD and 1 more"

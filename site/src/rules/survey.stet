@@ -91,7 +91,7 @@ pub fn Survey.expected(self, suspect: Int, setup: Setup) -> Reading {
 
 pub fn Survey.all_suspects(self) -> List<Int> { List.filled_by(@suspects.size, i => i) }
 
-// Such as "BC", or "BC + DE".
+// Such as "BC", or "BC+DE".
 pub fn Survey.name_of(self, suspect: Int) -> Text {
-  @suspects[suspect].struts.map(strut => @truss.struts[strut].name).join(" + ")
+  @suspects[suspect].struts.map(strut => @truss.struts[strut].name).join("+")
 }

@@ -6,5 +6,5 @@ test "the suspects are each strut, each pair, or both" {
 
 test "a suspect is named by its struts" {
   expect Survey(:footbridge).name_of(3) == "BD"
-  expect Survey(:fish_belly).name_of(1) == "AC + EG"
+  expect Survey(:fish_belly).name_of(1) == "AC+EG"
 }

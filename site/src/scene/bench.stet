@@ -34,6 +34,9 @@ pub view Bench() {
       from={@places[strut.from]}
       to={@places[strut.to]}
       strain={play.strains[i]}
+      class.lit={play.lit_struts.has(i)}
+      on.pointerenter={play.light([i])}
+      on.pointerleave={play.light([])}
     />
   }
   for i, place in @places key i {

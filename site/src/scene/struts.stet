@@ -7,7 +7,7 @@ import ./stage
 const full_force = 7.0
 
 // The strut is drawn along the x axis, with its middle at the origin.
-pub view Strut(name: Str, from: Vector, to: Vector, strain: Strain) {
+pub view Strut(name: Str, from: Vector, to: Vector, strain: Strain, ...g) {
   live half = (to - from).length() / 2.0
 
   <g
@@ -15,7 +15,9 @@ pub view Strut(name: Str, from: Vector, to: Vector, strain: Strain) {
     aria-label="Strut {name}, {strain.description()}"
     data-strut={name}
     transform="{stage.moved_to(from.toward(to, 0.5))} rotate({(to - from).degrees()})"
+    ...
   >
+    <rect class="glow" x={-@half} y="-15" width={2.0 * @half} height="30" rx="15"/>
     <rect class="wood" x={-@half} y="-6.5" width={2.0 * @half} height="13" rx="6"/>
     <rect
       class="tint"

@@ -1,0 +1,48 @@
+// The forecast's panel, which says how good the test that's set up would be.
+import icons { Icon }
+import ../play
+import ../rules/forecast
+import ./chart { Chart }
+
+// A test that has been read is shown as it was then, so that it's clear whom it crossed off.
+live note = play.round.note_of(play.setup)
+live suspects = play.round.suspects_after(@note else play.round.notes.size)
+live outcomes = forecast.outcomes(play.survey.value, @suspects, play.setup)
+live measured = @note.map(index => play.round.notes[index].reading.minus(play.sound_reading))
+
+pub view Outlook() {
+  <section class="panel" aria-labelledby="forecast-title">
+    <header>
+      <h2 id="forecast-title">"Forecast"</h2>
+      <button
+        class="small ghost"
+        data-tip="Sets up a good test, and costs a star"
+        disabled={
+          play.round.is_cart_sent or play.round.readings_left() == 0 or play.suspects.size == 1
+        }
+        on.click={play.take_hint()}
+      >
+        <Icon name={icons.lightbulb}/>
+        "Hint"
+      </button>
+    </header>
+    <p class="muted">
+      "Each square is what one suspect would read. Squares that overlap can't be told apart."
+    </p>
+    <Chart key={play.bridge} outcomes={@outcomes} measured={@measured}/>
+    <p class="verdict">{verdict()}</p>
+  </section>
+}
+
+fn verdict() -> Text {
+  count = @suspects.size
+  if @note is some(index) {
+    return "This reading left {play.round.suspects_after(index + 1).size} of {count.with_noun("suspect", "suspects")}."
+  }
+
+  worst = forecast.worst_case(@outcomes)
+  if count == 1 { return "Only one suspect is left." }
+  if play.setup.coins.hung() == 0 { return "With no coins on, all {count} suspects look alike." }
+  if worst == 1 { return "This test is sure to find the answer." }
+  "At worst, this test leaves {worst} of {count} suspects."
+}

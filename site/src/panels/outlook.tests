@@ -1,0 +1,64 @@
+import test_tabs { BrowserTab, css }
+import ../helpers { hang, measure, open_footbridge, place_gauges }
+
+with test_tabs
+
+fn tips(tab: BrowserTab, text: Str) -> Int { tab.count(css(".square[data-tip='{text}']")) }
+
+// rules/deduction.tests works out these sags by hand.
+test "each suspect's square is at the extra sag that it would cause" {
+  tab = open_footbridge()
+  expect tab.is_visible("With no coins on, all 11 suspects look alike.")
+  hang(tab, "CCCCCC")
+  place_gauges(tab, "C", "E")
+  expect tips(tab, "AB, BC: +8 and +4") == 2 and tips(tab, "CE: +8 and +8") == 1
+  expect tab.texts(css("text.name")).has("AB, BC")
+
+  // EG would read +1 and +2, AC +3 and +2, and EF or FG +2 and +4.
+  expect tab.is_visible("At worst, this test leaves 2 of 11 suspects.")
+  expect tab.count(css(".sight")) == 0 and tab.count(css(".square.cleared")) == 0
+}
+
+test "a reading crosses off the squares that it misses" {
+  tab = open_footbridge()
+  measure(tab, "CCCCCC", "C", "E")
+  expect tab.is_visible("This reading left 2 of 11 suspects.")
+  expect tab.count(css(".square.cleared")) == 9
+  expect tab.count(css(".square:not(.cleared)[data-tip^='AB, BC']")) == 2
+
+  tab.click("Lift a coin from C")
+  expect tab.count(css(".square")) == 2
+  expect tab.is_visible("At worst, this test leaves 2 of 2 suspects.")
+}
+
+test "the cross hairs are on the culprit's square, and gauge 1 runs across" {
+  tab = open_footbridge()
+  tab.set_reduced_motion(true)
+  measure(tab, "CCCCCC", "C", "E")
+  sight = tab.bounding_box(css(".sight rect"))
+  for square in tab.bounding_boxes(css(".square:not(.cleared)")) {
+    expect square.x.is_near(sight.x, 2.0) and square.y.is_near(sight.y, 2.0)
+  }
+
+  above = tab.bounding_box(css(".square[data-tip^='CE']"))
+  expect above.x.is_near(sight.x, 2.0) and above.y < sight.y - sight.height
+}
+
+test "a hint sets up a test that tells the last suspects apart" {
+  tab = open_footbridge()
+  measure(tab, "CCCCCC", "C", "E")
+  tab.click("Hint")
+  expect tab.is_visible("This test is sure to find the answer.")
+  tab.click("Read the gauges")
+  expect tab.is_visible("This reading left 1 of 2 suspects.") and tab.is_disabled("Hint")
+}
+
+test "a strut and its square light up together" {
+  tab = open_footbridge()
+  hang(tab, "CCCCCC")
+  place_gauges(tab, "C", "E")
+  tab.hover(css("[data-strut=CE]"))
+  expect tab.attribute(css(".square.lit"), "data-tip") == "CE: +8 and +8"
+  tab.hover(css(".square[data-tip^='BD']"))
+  expect tab.attribute(css(".strut.lit"), "data-strut") == "BD"
+}
