@@ -2,7 +2,7 @@
 import ../play
 import ../rules/gauges { Gauge }
 import ./dragging
-import ./joints { Pin, Probe, Stack }
+import ./joints { Bearing, Pin, Probe, Stack }
 import ./stage
 import ./struts { Strut }
 
@@ -44,6 +44,7 @@ pub view Bench() {
       if play.truss.joints[i].support == :free {
         <Hook joint={i}/>
       } else {
+        <Bearing support={play.truss.joints[i].support}/>
         <Pin name={play.truss.joints[i].name}/>
       }
     </g>

@@ -1,6 +1,7 @@
 .pin, .stack-of-coins, .probe { scale: var(--piece-scale); outline: none; }
 .reach { fill: transparent; }
 .head { fill: light-dark(#8b8890, #7b7984); stroke: var(--outline); stroke-width: 1.5; }
+.bearing { fill: light-dark(#6c6a70, #9a99a3); stroke: var(--outline); stroke-linejoin: round; }
 .pin text { fill: white; font-size: 15px; font-weight: 700; text-anchor: middle; }
 
 .pin[role="button"] { cursor: pointer; }

@@ -1,5 +1,6 @@
 // The joints, and the coins and gauges on them. Each is drawn with its joint at the origin.
 import ../rules/gauges { Gauge }
+import ../rules/truss { Support }
 
 const thread_length = 30
 const coin_thickness = 7
@@ -10,6 +11,17 @@ pub view Pin(name: Str, ...g) {
     <circle class="head" r="13"/>
     <text dy="0.36em">{name}</text>
   </g>
+}
+
+pub view Bearing(support: Support) {
+  match support {
+    :pin => <path class="bearing" d="M0 0l16 28h-32z"/>
+    :roller => {
+      <path class="bearing" d="M0 0l15 20h-30z"/>
+      for x in [-10, 0, 10] { <circle class="bearing" cx={x} cy="24" r="4"/> }
+    }
+    :free => {}
+  }
 }
 
 pub view Stack(count: Int, ...g) {

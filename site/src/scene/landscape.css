@@ -11,7 +11,6 @@
 .stone { fill: light-dark(#d3c6ae, #565661); }
 .mortar { stroke: light-dark(#bdae93, #45454f); stroke-width: 1.5; fill: none; }
 .masonry { stroke: light-dark(#a8987b, #383842); stroke-width: 1.5; }
-.bearing { fill: light-dark(#6c6a70, #9a99a3); stroke: var(--outline); stroke-linejoin: round; }
 
 .water {
   fill: light-dark(#72b7bde0, #1c5a6ee0);

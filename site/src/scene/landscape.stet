@@ -1,5 +1,5 @@
 // The paper landscape round the bridge, and the stonework that holds it up.
-import ../rules/truss { Support, Truss }
+import ../rules/truss { Truss }
 import ./stage
 
 // The gap between each end of the bridge and its bank's wall.
@@ -46,9 +46,8 @@ pub view Ground(truss: Truss) {
       } else if place.x == @ends.1.x {
         <g transform="scale(-1 1)"><Ledge/></g>
       } else {
-        <path class="masonry" fill="url(#stones)" d="M-22 28h44l12 300h-68z"/>
+        <path class="masonry" fill="url(#stones)" d="M-34 28h68l10 300h-88z"/>
       }
-      <Bearing support={joint.support}/>
     </g>
   }
 }
@@ -64,14 +63,5 @@ view Bank() {
 }
 
 view Ledge() {
-  <path class="masonry" fill="url(#stones)" d="M{-clearance} 28H22v12L{-clearance} 76z"/>
-}
-
-view Bearing(support: Support) {
-  if support == :pin {
-    <path class="bearing" d="M0 0l16 28h-32z"/>
-  } else {
-    <path class="bearing" d="M0 0l15 20h-30z"/>
-    for x in [-10, 0, 10] { <circle class="bearing" cx={x} cy="24" r="4"/> }
-  }
+  <path class="masonry" fill="url(#stones)" d="M{-clearance} 28H28v12L{-clearance} 76z"/>
 }
