@@ -2,8 +2,10 @@ import widgets/toasts
 import widgets/tooltips
 import ./panels/header { Header }
 import ./panels/instruments { Instruments }
+import ./panels/notebook { Notebook }
 import ./panels/outlook { Outlook }
 import ./panels/purse { Purse }
+import ./panels/repair { Repair }
 import ./play
 import ./scene/scene { Scene }
 
@@ -17,9 +19,11 @@ view Page() {
           <Purse/>
         </section>
         <Instruments/>
+        <Notebook/>
       </div>
       <div class="column">
         <Outlook/>
+        <Repair/>
       </div>
     </main>
     <tooltips.Tooltips/>

@@ -31,6 +31,7 @@ pub live truss = @bridge.truss()
 pub live strains = strain.strains(@truss, @setup.coins)
 
 pub live suspects = @round.suspects()
+pub live standings = List.filled_by(@truss.struts.size, strut => @round.standing_of(strut))
 pub live sound_reading = @survey.sound.reading(@setup)
 
 // What the gauges show, once they've been read. With no coins on, looking is free.
@@ -114,6 +115,15 @@ pub fn put_back() {
 pub fn take_reading() { @round.take_reading(@setup) }
 
 pub fn take_hint() { set_up(@round.ask_for_hint()) }
+
+// With only one spare, choosing another strut moves the spare there.
+pub fn toggle_spare(strut: Int) {
+  if @bridge.most == 1 and @round.replaced is [fitted] and fitted != strut {
+    _ = @round.toggle_spare(fitted)
+  }
+
+  if not @round.toggle_spare(strut) { toasts.show("Both spares are in use. Take one back first.") }
+}
 
 pub fn light(take struts: List<Int>) { @lit_struts = struts }
 

@@ -15,6 +15,14 @@ pub fn survivors(survey: Survey, suspects: [Int], setup: Setup, reading: Reading
   suspects.filter(suspect => fits(survey, suspect, setup, reading))
 }
 
+// What the suspects that are left say about one strut.
+pub type Standing = cleared | suspected | guilty
+
+pub fn standing_of(survey: Survey, suspects: [Int], strut: Int) -> Standing {
+  blaming = suspects.count(suspect => survey.suspects[suspect].struts.has(strut))
+  if blaming == 0 { :cleared } else if blaming == suspects.size { :guilty } else { :suspected }
+}
+
 // The trial that confuses the fewest pairs of suspects. Of those that tie, it takes the one whose
 // closest pair is furthest apart, since that's the easiest to read.
 pub fn best_trial(survey: Survey, suspects: [Int]) -> Setup {

@@ -1,5 +1,5 @@
 // One attempt at a puzzle: the readings that were taken, and the struts that were replaced.
-import ./deduction
+import ./deduction { Standing }
 import ./gauges { Reading, Setup, are_apart }
 import ./puzzle { Puzzle }
 
@@ -69,6 +69,14 @@ pub fn Round.suspects_after(self, count: Int) -> List<Int> {
 }
 
 pub fn Round.suspects(self) -> List<Int> { @suspects_after(@notes.size) }
+
+pub fn Round.standing_of(self, strut: Int) -> Standing {
+  // The player is never told that a soft strut is sound, or that a sound one is soft.
+  claim if result == :cleared { not @puzzle.soft_struts().has(strut) }
+  claim if result == :guilty { @puzzle.soft_struts().has(strut) }
+
+  deduction.standing_of(@puzzle.survey.value, @suspects(), strut)
+}
 
 // Suggests a test, at the cost of a star.
 pub fn Round.ask_for_hint(edit self) -> Setup {

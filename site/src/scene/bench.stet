@@ -4,7 +4,7 @@ import ../rules/gauges { Gauge }
 import ./dragging
 import ./joints { Bearing, Pin, Probe, Stack }
 import ./stage
-import ./struts { Strut }
+import ./struts { Strut, Tag }
 
 const settling_ms = 700.0
 
@@ -34,10 +34,18 @@ pub view Bench() {
       from={@places[strut.from]}
       to={@places[strut.to]}
       strain={play.strains[i]}
+      is_replaced={play.round.replaced.has(i)}
+      style.cursor="pointer"
+      on.click={play.toggle_spare(i)}
       class.lit={play.lit_struts.has(i)}
       on.pointerenter={play.light([i])}
       on.pointerleave={play.light([])}
     />
+
+    // Before the first reading every strut is a suspect, and tags would only be clutter.
+    if not play.round.notes.is_empty() and play.standings[i] != :cleared {
+      <Tag place={@places[strut.from].toward(@places[strut.to], 0.5)} standing={play.standings[i]}/>
+    }
   }
   for i, place in @places key i {
     <g transform={stage.moved_to(place)}>

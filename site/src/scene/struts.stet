@@ -1,4 +1,5 @@
 // The struts, colored by the work that they'd do in a sound bridge.
+import ../rules/deduction { Standing }
 import ../rules/strain { Strain }
 import ../rules/vector { Vector }
 import ./stage
@@ -7,11 +8,12 @@ import ./stage
 const full_force = 7.0
 
 // The strut is drawn along the x axis, with its middle at the origin.
-pub view Strut(name: Str, from: Vector, to: Vector, strain: Strain, ...g) {
+pub view Strut(name: Str, from: Vector, to: Vector, strain: Strain, is_replaced: Bool, ...g) {
   live half = (to - from).length() / 2.0
 
   <g
     class="strut {strain.work.name}"
+    role="img"
     aria-label="Strut {name}, {strain.description()}"
     data-strut={name}
     transform="{stage.moved_to(from.toward(to, 0.5))} rotate({(to - from).degrees()})"
@@ -28,6 +30,27 @@ pub view Strut(name: Str, from: Vector, to: Vector, strain: Strain, ...g) {
       opacity={tint_of(strain)}
     />
     <path class="arrows" d={arrows_for(strain)}/>
+    if is_replaced { <Splint half={@half - 24.0}/> }
+  </g>
+}
+
+// A steel frame marks a strut that's being replaced.
+view Splint(half: F64) {
+  <g class="splint">
+    <rect x={-half} y="-10" width={2.0 * half} height="20" rx="5"/>
+    for x in [-half + 9.0, half - 9.0] key x < 0.0 { <circle cx={x} r="2.5"/> }
+  </g>
+}
+
+// A label on a strut that the readings haven't cleared.
+pub view Tag(place: Vector, standing: Standing) {
+  <g transform={stage.moved_to(place)} aria-hidden="true">
+    <g class="tag {standing.name}">
+      <circle r="12"/>
+      <text dy="0.36em">
+        if standing == :guilty { "!" } else { "?" }
+      </text>
+    </g>
   </g>
 }
 

@@ -1,0 +1,53 @@
+// The list of struts, which shows who's still suspected and where the spares go.
+import ../play
+import ../words
+
+pub view Repair() {
+  live spares = play.round.spares_left()
+
+  <section class="panel" aria-labelledby="repair-title">
+    <header>
+      <h2 id="repair-title">"Repair"</h2>
+      <p class="muted spares">"{@spares.with_noun("spare strut", "spare struts")} left"</p>
+    </header>
+    <div class="chips" role="group" aria-label="Struts to replace">
+      for strut in struts_by_name() { <Chip strut={strut}/> }
+    </div>
+    <p class="finding">{finding()}</p>
+  </section>
+}
+
+fn struts_by_name() -> List<Int> {
+  List.filled_by(play.truss.struts.size, i => i).sorted_by(i => play.truss.struts[i].name[..])
+}
+
+view Chip(strut: Int) {
+  live name = play.truss.struts[strut].name
+  live standing = play.standings[strut]
+
+  <button
+    class="plain strut-chip {@standing.name}"
+    class.narrowed={not play.round.notes.is_empty()}
+    aria-label="Replace {@name}"
+    aria-description={@standing.name}
+    aria-pressed={play.round.replaced.has(strut)}
+    on.click={play.toggle_spare(strut)}
+    on.pointerenter={play.light([strut])}
+    on.pointerleave={play.light([])}
+  >
+    {@name}
+  </button>
+}
+
+fn finding() -> Text {
+  if play.round.notes.is_empty() {
+    return "Readings will cross off the struts that can't be soft."
+  }
+
+  names = play.suspects.map(suspect => play.survey.name_of(suspect)).sorted()
+  if names is [only] {
+    "Only {only} fits the readings."
+  } else {
+    "Still possible: {words.shortened(names, 6)}."
+  }
+}
