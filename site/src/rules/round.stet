@@ -1,4 +1,5 @@
 // One attempt at a puzzle: the readings that were taken, and the struts that were replaced.
+import ./crossing { Snap }
 import ./deduction { Standing }
 import ./gauges { Reading, Setup, are_apart }
 import ./puzzle { Puzzle }
@@ -112,6 +113,16 @@ pub fn Round.missed(self) -> List<Int> {
   }
 
   @puzzle.soft_struts().filter(strut => not @replaced.has(strut))
+}
+
+// Returns none if the cart would get across.
+pub fn Round.snap(self) -> Snap? {
+  claim (result is none) == every strut in @puzzle.soft_struts() { @replaced.has(strut) }
+  claim if result is some(snap) {
+    @puzzle.soft_struts().has(snap.strut) and not @replaced.has(snap.strut)
+  }
+
+  crossing.first_snap(@puzzle.survey.truss, @missed())
 }
 
 pub type Star = crossed | within_par | unaided

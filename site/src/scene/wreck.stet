@@ -1,0 +1,103 @@
+// The collapse that follows a snap. It's only for show, so it's a rough simulation of falling
+// sticks, in the picture's units.
+import ../rules/truss { Support, Truss }
+import ../rules/vector { Vector }
+import ./stage
+
+pub const steps_per_second = 120
+
+const gravity = 520.0
+const riverbed = 458.0
+
+// A roller that slides further than this falls off its stone.
+const bearing_reach = 30.0
+
+type Point { place: Vector, previous: Vector, home: Vector, support: Support = :free }
+
+// A strut, or half of one. Its ends are positions in the list of points.
+pub data Stick { strut: Int, from: Int, to: Int, length: F64 }
+
+// The points begin with the truss's joints, and go on to the broken ends.
+pub type Wreck { points: List<Point>, pub readonly sticks: List<Stick>, walls: (F64, F64) }
+
+// The snapped strut takes with it the others in its slice of the bridge.
+pub fn Wreck.new(truss: Truss, places: [Vector], snapped: Int) -> Wreck {
+  (left, right) = stage.road_ends(truss)
+  points = List.filled_by(places.size, i => Point {
+    ..point_at(places[i]),
+    support: truss.joints[i].support,
+  })
+
+  var wreck = Wreck { points, sticks: [], walls: (left.x - 10.0, right.x + 10.0) }
+
+  cut = cut_through(truss, snapped)
+  for i, strut in truss.struts {
+    (from, to) = (truss.joints[strut.from].place.x, truss.joints[strut.to].place.x)
+    if i == snapped or min(from, to) < cut < max(from, to) {
+      wreck.add_halves(i, strut.from, strut.to)
+    } else {
+      wreck.add_stick(i, strut.from, strut.to)
+    }
+  }
+
+  wreck
+}
+
+// A line just right of the strut's middle, so that it never runs through a joint.
+fn cut_through(truss: Truss, snapped: Int) -> F64 {
+  strut = truss.struts[snapped]
+  truss.joints[strut.from].place.toward(truss.joints[strut.to].place, 0.5).x + 0.01
+}
+
+fn point_at(place: Vector) -> Point { Point { place, previous: place, home: place } }
+
+fn Wreck.add_stick(edit self, strut: Int, from: Int, to: Int) {
+  @sticks.push(Stick {
+    strut,
+    from,
+    to,
+    length: (@points[to].place - @points[from].place).length(),
+  })
+}
+
+fn Wreck.add_halves(edit self, strut: Int, from: Int, to: Int) {
+  middle = @points[from].place.toward(@points[to].place, 0.5)
+  for end in [from, to] {
+    @points.push(point_at(middle))
+    @add_stick(strut, end, @points.size - 1)
+  }
+}
+
+pub fn Wreck.places(self) -> List<Vector> { @points.map(point => point.place) }
+
+pub fn Wreck.step(edit self) {
+  for edit point in @points { point.fall() }
+
+  // Setting one stick's length upsets its neighbors', so it takes several passes.
+  for _ in 0..12 {
+    for stick in @sticks {
+      span = @points[stick.to].place - @points[stick.from].place
+      correction = span * ((span.length() - stick.length) / max(span.length(), 1.0) / 2.0)
+      @points[stick.from].place += correction
+      @points[stick.to].place -= correction
+    }
+
+    for edit point in @points { point.meet_ground(@walls) }
+  }
+}
+
+fn Point.fall(edit self) {
+  kept_speed = if @place.y > stage.water_level { 0.85 } else { 0.992 }
+  moved = (@place - @previous) * kept_speed
+  @previous = @place
+  @place += moved + Vector { y: gravity / F64(steps_per_second * steps_per_second) }
+}
+
+fn Point.meet_ground(edit self, walls: (F64, F64)) {
+  if @support == :roller and (@place.x - @home.x).abs() > bearing_reach { @support = :free }
+  match @support {
+    :pin => @place = @home
+    :roller => @place.y = min(@place.y, @home.y)
+    :free => @place = Vector { x: @place.x.clamp(walls.0, walls.1), y: min(@place.y, riverbed) }
+  }
+}
