@@ -16,7 +16,7 @@ test "readings cross off struts, in the list and on the bridge" {
   measure(tab, "CCCCCC", "B", "E")
   expect tab.texts(css(".strut-chip.guilty")) == ["BC"]
     and tab.count(css(".strut-chip.cleared")) == 10
-  expect tab.texts(css("[data-strut=BC] + g .tag")) == ["!"]
+  expect tab.texts(css(".tag[data-tagged=BC]")) == ["!"]
   expect tab.is_visible("Only BC fits the readings.")
 }
 

@@ -1,6 +1,7 @@
 // The bridge while it's being tested, with its coins and gauges.
 import ../play
 import ../rules/gauges { Gauge }
+import ../rules/vector { Vector }
 import ./dragging
 import ./joints { Bearing, Pin, Probe, Stack }
 import ./stage
@@ -29,23 +30,7 @@ pub view Bench() {
   }
 
   for i, strut in play.truss.struts key i {
-    <Strut
-      name={strut.name}
-      from={@places[strut.from]}
-      to={@places[strut.to]}
-      strain={play.strains[i]}
-      is_replaced={play.round.replaced.has(i)}
-      style.cursor="pointer"
-      on.click={play.toggle_spare(i)}
-      class.lit={play.lit_struts.has(i)}
-      on.pointerenter={play.light([i])}
-      on.pointerleave={play.light([])}
-    />
-
-    // Before the first reading every strut is a suspect, and tags would only be clutter.
-    if not play.round.notes.is_empty() and play.standings[i] != :cleared {
-      <Tag place={@places[strut.from].toward(@places[strut.to], 0.5)} standing={play.standings[i]}/>
-    }
+    <Member strut={i} from={@places[strut.from]} to={@places[strut.to]}/>
   }
   for i, place in @places key i {
     <g transform={stage.moved_to(place)}>
@@ -64,12 +49,42 @@ pub view Bench() {
   }
 }
 
+// The repair panel has a button for each strut, which serves the keyboard.
+view Member(strut: Int, from: Vector, to: Vector) {
+  <g
+    role="presentation"
+    style.cursor="pointer"
+    on.click={play.toggle_spare(strut)}
+    on.pointerenter={play.light([strut])}
+    on.pointerleave={play.light([])}
+  >
+    <Strut
+      name={play.truss.struts[strut].name}
+      from={from}
+      to={to}
+      strain={play.strains[strut]}
+      is_replaced={play.round.replaced.has(strut)}
+      is_lit={play.lit_struts.has(strut)}
+    />
+  </g>
+
+  // Before the first reading every strut is a suspect, and tags would only be clutter.
+  if not play.round.notes.is_empty() and play.standings[strut] != :cleared {
+    <Tag
+      strut={play.truss.struts[strut].name}
+      place={from.toward(to, 0.5)}
+      standing={play.standings[strut]}
+    />
+  }
+}
+
 view Hook(joint: Int) {
   live name = play.truss.joints[joint].name
   live count = play.setup.coins.stacks[joint]
 
   // This group stays when its coins are dragged away, so that it keeps hold of the pointer.
   <g
+    role="presentation"
     on.pointerdown={dragging.press(:stack(joint), event)}
     on.pointermove={}
     on.click={if not dragging.has_traveled { play.lift_coin(joint) }}

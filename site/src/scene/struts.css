@@ -1,5 +1,5 @@
 .glow { fill: var(--lit); fill-opacity: 0; }
-.strut:global(.lit) .glow { fill-opacity: 0.75; }
+.lit .glow { fill-opacity: 0.75; }
 .wood { fill: var(--wood); stroke: var(--outline); stroke-width: 1.5; }
 .tint { fill: var(--wood); transition: opacity 0.25s, fill 0.25s; }
 .stretched .tint { fill: var(--stretched); }

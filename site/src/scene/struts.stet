@@ -8,16 +8,23 @@ import ./stage
 const full_force = 7.0
 
 // The strut is drawn along the x axis, with its middle at the origin.
-pub view Strut(name: Str, from: Vector, to: Vector, strain: Strain, is_replaced: Bool, ...g) {
+pub view Strut(
+  name: Str,
+  from: Vector,
+  to: Vector,
+  strain: Strain,
+  is_replaced: Bool,
+  is_lit: Bool,
+) {
   live half = (to - from).length() / 2.0
 
   <g
     class="strut {strain.work.name}"
+    class.lit={is_lit}
     role="img"
     aria-label="Strut {name}, {strain.description()}"
     data-strut={name}
     transform="{stage.moved_to(from.toward(to, 0.5))} rotate({(to - from).degrees()})"
-    ...
   >
     <rect class="glow" x={-@half} y="-15" width={2.0 * @half} height="30" rx="15"/>
     <rect class="wood" x={-@half} y="-6.5" width={2.0 * @half} height="13" rx="6"/>
@@ -43,9 +50,9 @@ view Splint(half: F64) {
 }
 
 // A label on a strut that the readings haven't cleared.
-pub view Tag(place: Vector, standing: Standing) {
+pub view Tag(strut: Str, place: Vector, standing: Standing) {
   <g transform={stage.moved_to(place)} aria-hidden="true">
-    <g class="tag {standing.name}">
+    <g class="tag {standing.name}" data-tagged={strut}>
       <circle r="12"/>
       <text dy="0.36em">
         if standing == :guilty { "!" } else { "?" }
