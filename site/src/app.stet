@@ -1,3 +1,4 @@
+import widgets/dialog
 import widgets/toasts
 import widgets/tooltips
 import ./panels/header { Header }
@@ -6,6 +7,7 @@ import ./panels/notebook { Notebook }
 import ./panels/outlook { Outlook }
 import ./panels/purse { Purse }
 import ./panels/repair { Repair }
+import ./panels/result { Result }
 import ./play
 import ./scene/scene { Scene }
 
@@ -18,7 +20,7 @@ view Page() {
           <Scene/>
           <Purse/>
         </section>
-        <Instruments/>
+        if play.round.is_cart_sent { <Result/> } else { <Instruments/> }
         <Notebook/>
       </div>
       <div class="column">
@@ -26,6 +28,7 @@ view Page() {
         <Repair/>
       </div>
     </main>
+    <dialog.ConfirmDialog/>
     <tooltips.Tooltips/>
     <toasts.ToastList/>
   </div>

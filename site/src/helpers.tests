@@ -1,5 +1,5 @@
 // Steps that the page's tests share.
-import test_tabs { BrowserTab, open_tab }
+import test_tabs { BrowserTab, open_tab, wait }
 
 // The footbridge, with BC soft.
 pub fn open_footbridge() -> BrowserTab { open_tab("/?bridge=footbridge&deal=3") }
@@ -20,4 +20,12 @@ pub fn measure(tab: BrowserTab, joints: Str, first: Str, second: Str) {
   hang(tab, joints)
   place_gauges(tab, first, second)
   tab.click("Read the gauges")
+}
+
+// Replaces the struts, sends the cart, and waits for the end.
+pub fn send_cart(tab: BrowserTab, struts: [Str]) {
+  for name in struts { tab.click("Replace {name}") }
+  tab.set_frame_rate(5)
+  tab.click("Send the cart")
+  wait(9s)
 }

@@ -1,5 +1,6 @@
 // The round that's being played, and the test that's set up on its bridge.
 import router
+import widgets/dialog
 import widgets/toasts
 import ./rules/bridges { Bridge }
 import ./rules/coins { Coins }
@@ -22,13 +23,16 @@ pub var round = round_for(@deal)
 pub var setup = first_setup(@deal.bridge.truss())
 pub var grip: Grip? = none
 
+// Whether the cart's trip has been shown to its end.
+pub var is_finished = false
+
 // The struts that the pointer is on, which light up both on the bridge and in the forecast.
 pub var lit_struts: List<Int> = []
 
 pub live survey = @round.puzzle.survey
 pub live bridge = @survey.bridge
 pub live truss = @bridge.truss()
-pub live strains = strain.strains(@truss, @setup.coins)
+pub live strains = strain.strains(@truss, @setup.coins.weights())
 
 pub live suspects = @round.suspects()
 pub live standings = List.filled_by(@truss.struts.size, strut => @round.standing_of(strut))
@@ -64,6 +68,7 @@ fn round_for(dealt: Deal) -> Round {
 pub fn start(chosen: Bridge) {
   @deal = Deal { bridge: chosen, seed: Random.below(deal_count) }
   @round = round_for(@deal)
+  @is_finished = false
   @lit_struts = []
   set_up(first_setup(chosen.truss()))
 }
@@ -124,6 +129,24 @@ pub fn toggle_spare(strut: Int) {
 
   if not @round.toggle_spare(strut) { toasts.show("Both spares are in use. Take one back first.") }
 }
+
+pub action send_cart() {
+  skip if running
+
+  if @round.replaced.size < @bridge.fewest {
+    detail = "At least one soft strut is still in the bridge."
+    if not await dialog.confirm("Send the cart anyway?", detail: detail, accept: "Send it") {
+      return
+    }
+  }
+
+  lift_all_coins()
+  @lit_struts = []
+  @round.send_cart()
+  Window.scroll_into_view("scene")
+}
+
+pub fn finish() { @is_finished = true }
 
 pub fn light(take struts: List<Int>) { @lit_struts = struts }
 

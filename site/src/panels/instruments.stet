@@ -36,11 +36,7 @@ view Instrument(gauge: Gauge) {
 view JointChoice(gauge: Gauge) {
   <label>
     "Gauge {gauge.number} on"
-    <select
-      value={play.setup.gauges.joint_of(gauge)}
-      disabled={play.round.is_cart_sent}
-      on.change={play.move_gauge(gauge, value)}
-    >
+    <select value={play.setup.gauges.joint_of(gauge)} on.change={play.move_gauge(gauge, value)}>
       for joint in play.truss.free_joints() {
         <option value={joint}>{play.truss.joints[joint].name}</option>
       }

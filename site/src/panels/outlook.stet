@@ -4,11 +4,20 @@ import ../play
 import ../rules/forecast
 import ./chart { Chart }
 
+// Sending the cart takes the coins off, and then the last reading stays on show.
+live setup = if play.round.is_cart_sent and play.round.notes.last() is some(last) {
+  last.setup
+} else {
+  play.setup
+}
+
 // A test that has been read is shown as it was then, so that it's clear whom it crossed off.
-live note = play.round.note_of(play.setup)
+live note = play.round.note_of(@setup)
 live suspects = play.round.suspects_after(@note else play.round.notes.size)
-live outcomes = forecast.outcomes(play.survey.value, @suspects, play.setup)
-live measured = @note.map(index => play.round.notes[index].reading.minus(play.sound_reading))
+live outcomes = forecast.outcomes(play.survey.value, @suspects, @setup)
+
+live measured =
+  @note.map(index => play.round.notes[index].reading.minus(play.survey.sound.reading(@setup)))
 
 pub view Outlook() {
   <section class="panel" aria-labelledby="forecast-title">
@@ -42,7 +51,7 @@ fn verdict() -> Text {
 
   worst = forecast.worst_case(@outcomes)
   if count == 1 { return "Only one suspect is left." }
-  if play.setup.coins.hung() == 0 { return "With no coins on, all {count} suspects look alike." }
+  if @setup.coins.hung() == 0 { return "With no coins on, all {count} suspects look alike." }
   if worst == 1 { return "This test is sure to find the answer." }
   "At worst, this test leaves {worst} of {count} suspects."
 }

@@ -1,4 +1,5 @@
 // The list of struts, which shows who's still suspected and where the spares go.
+import icons { Icon }
 import ../play
 import ../words
 
@@ -14,6 +15,14 @@ pub view Repair() {
       for strut in struts_by_name() { <Chip strut={strut}/> }
     </div>
     <p class="finding">{finding()}</p>
+    <button
+      class.primary={play.round.replaced.size >= play.bridge.fewest}
+      disabled={play.round.is_cart_sent}
+      on.click={play.send_cart()}
+    >
+      "Send the cart"
+      <Icon name={icons.arrow_right}/>
+    </button>
   </section>
 }
 
@@ -31,6 +40,7 @@ view Chip(strut: Int) {
     aria-label="Replace {@name}"
     aria-description={@standing.name}
     aria-pressed={play.round.replaced.has(strut)}
+    disabled={play.round.is_cart_sent}
     on.click={play.toggle_spare(strut)}
     on.pointerenter={play.light([strut])}
     on.pointerleave={play.light([])}

@@ -1,6 +1,5 @@
-// What the coins do to each strut of a sound bridge. The colors come from here, so they can't give
+// What a load does to each strut of a sound bridge. The colors come from here, so they can't give
 // the faults away.
-import ./coins { Coins }
 import ./framework { Framework }
 import ./truss { Truss }
 
@@ -12,8 +11,8 @@ pub type Work = stretched | squeezed | spared
 // `force` is in coins, and is never negative.
 pub data Strain { work: Work, force: F64 }
 
-pub fn strains(truss: Truss, coins: Coins) -> List<Strain> {
-  Framework(truss, []).tensions(coins.weights()).map(strain_of)
+pub fn strains(truss: Truss, weights: [F64]) -> List<Strain> {
+  Framework(truss, []).tensions(weights).map(strain_of)
 }
 
 fn strain_of(tension: F64) -> Strain {

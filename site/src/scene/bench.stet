@@ -2,6 +2,7 @@
 import ../play
 import ../rules/gauges { Gauge }
 import ../rules/vector { Vector }
+import ./cart { Cart, parking_place }
 import ./dragging
 import ./joints { Bearing, Pin, Probe, Stack }
 import ./stage
@@ -19,7 +20,7 @@ pub view Bench() {
 
     start = copy @places
     began = await Window.next_frame()
-    while not Window.matches_media("(prefers-reduced-motion: reduce)") {
+    while not stage.is_motion_reduced() {
       time = (await Window.next_frame() - began) / settling_ms
       if time >= 1.0 { break }
       share = 1.0 - (-5.0 * time).exp() * (14.0 * time).cos()
@@ -29,6 +30,7 @@ pub view Bench() {
     @places = @target
   }
 
+  <Cart truss={play.truss} places={stage.rest_places(play.truss)} x={parking_place}/>
   for i, strut in play.truss.struts key i {
     <Member strut={i} from={@places[strut.from]} to={@places[strut.to]}/>
   }

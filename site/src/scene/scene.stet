@@ -4,6 +4,7 @@ import ./bench { Bench }
 import ./dragging
 import ./landscape { Backdrop, Ground, River }
 import ./stage
+import ./trial { Trial }
 
 pub view Scene() {
   <svg
@@ -18,7 +19,7 @@ pub view Scene() {
   >
     <Backdrop/>
     <Ground truss={play.truss}/>
-    <Bench key={play.bridge}/>
+    if play.round.is_cart_sent { <Trial/> } else { <Bench key={play.bridge}/> }
     <River/>
   </svg>
 }

@@ -1,0 +1,63 @@
+// How the round ended.
+import icons { Icon }
+import ../play
+import ../rules/round { Star }
+
+pub view Result() {
+  <section class="panel result" aria-label="Result">
+    if play.is_finished { <Ending/> } else { <p class="waiting">"The cart is on its way…"</p> }
+  </section>
+}
+
+view Ending() {
+  live stars = play.round.stars()
+  live has_crossed = @stars.has(:crossed)
+
+  <div class="story">
+    <h2>
+      if @has_crossed { "The cart is safely across" } else { "The bridge gave way" }
+    </h2>
+    <p class="truth">{truth()}</p>
+    <div class="row">
+      if @has_crossed and play.bridge.next() is some(next) {
+        <button class="primary" autofocus on.click={play.start(next)}>"Next bridge"</button>
+        <button on.click={play.start(play.bridge)}>"Play again"</button>
+      } else {
+        <button class="primary" autofocus on.click={play.start(play.bridge)}>"Play again"</button>
+      }
+    </div>
+  </div>
+  <ul aria-label="Stars">
+    for star in Star.all {
+      <li class.earned={@stars.has(star)}>
+        <Icon name={icons.star}/>
+        <span class="sr-only">
+          if @stars.has(star) { "Earned: " } else { "Missed: " }
+        </span>
+        <span class="caption">{caption_of(star)}</span>
+      </li>
+    }
+  </ul>
+}
+
+fn caption_of(star: Star) -> Text {
+  match star {
+    :crossed => "Cart across"
+    :within_par => "{play.bridge.par} readings or fewer"
+    :unaided => "No hints"
+  }
+}
+
+fn truth() -> Text {
+  soft = play.round.puzzle.soft_struts()
+  fact = "{names_of(soft)} {if soft.size == 1 { "was" } else { "were" }} soft"
+  if play.round.snap() is some(snap) {
+    return "{fact}, and {names_of([snap.strut])} snapped under the cart."
+  }
+
+  "{fact}. You took {play.round.notes.size.with_noun("reading", "readings")}."
+}
+
+fn names_of(struts: [Int]) -> Text {
+  struts.map(strut => play.truss.struts[strut].name).sorted().join(" and ")
+}

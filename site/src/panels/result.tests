@@ -1,0 +1,80 @@
+import test_tabs { BrowserTab, css, open_tab, wait }
+import ../helpers { hang, measure, open_footbridge, send_cart }
+
+with test_tabs
+
+fn earned(tab: BrowserTab) -> List<Text> { tab.texts(css(".earned .caption")) }
+
+test "the right repair after two readings earns three stars, and leads to the next bridge" {
+  tab = open_footbridge()
+  measure(tab, "CCCCCC", "C", "E")
+  measure(tab, "CCCCCC", "B", "E")
+  send_cart(tab, ["BC"])
+  expect tab.is_visible("The cart is safely across")
+  expect tab.is_visible("BC was soft. You took 2 readings.")
+  expect earned(tab) == ["Cart across", "2 readings or fewer", "No hints"]
+  expect tab.count(css(".strut")) == 11 and tab.count(css(".coin")) == 0
+
+  tab.click("Next bridge")
+  expect tab.count(css(".strut")) == 17 and tab.count(css(".splint")) == 0
+  expect tab.is_visible("4 readings left · par is 2")
+}
+
+test "a hint costs a star" {
+  tab = open_footbridge()
+  tab.click("Hint")
+  send_cart(tab, ["BC"])
+  expect earned(tab) == ["Cart across", "2 readings or fewer"]
+}
+
+test "the wrong repair wrecks the bridge, and shows the strut that was soft" {
+  tab = open_footbridge()
+  send_cart(tab, ["AB"])
+  expect tab.is_visible("The bridge gave way") and earned(tab).is_empty()
+  expect tab.is_visible("BC was soft, and BC snapped under the cart.")
+  expect tab.count(css(".strut.lit")) == 2 and tab.count(css(".lit[data-strut=BC]")) == 2
+  expect not tab.is_visible("Next bridge")
+
+  tab.click("Play again")
+  expect tab.count(css(".strut")) == 11 and tab.is_enabled("Send the cart")
+}
+
+test "mending one of two soft struts isn't enough" {
+  tab = open_tab("/?bridge=fish_belly&deal=0")
+  send_cart(tab, ["CD", "AB"])
+  expect tab.is_visible("CD and FG were soft, and FG snapped under the cart.")
+}
+
+test "the cart isn't sent over an unrepaired bridge without asking" {
+  tab = open_footbridge()
+  hang(tab, "C")
+  tab.click("Send the cart")
+  tab.click("Cancel")
+  expect tab.count(css(".coin")) == 1 and tab.is_enabled("Read the gauges")
+  tab.click("Send the cart")
+  tab.click("Send it")
+  expect tab.is_visible("The cart is on its way…")
+}
+
+test "the repair can't be changed once the cart is rolling, and leaving stops it" {
+  tab = open_footbridge()
+  tab.click("Replace AB")
+  tab.click("Send the cart")
+  wait(500ms)
+  expect tab.is_disabled("Replace BC")
+    and tab.is_disabled("Send the cart")
+    and tab.is_disabled("Hint")
+
+  tab.click("Arch")
+  wait(10s)
+  expect tab.count(css(".strut")) == 17 and tab.count(css(".result")) == 0
+}
+
+test "with less motion, the ending comes at once" {
+  tab = open_footbridge()
+  tab.set_reduced_motion(true)
+  tab.click("Replace AB")
+  tab.click("Send the cart")
+  wait(200ms)
+  expect tab.is_visible("The bridge gave way")
+}

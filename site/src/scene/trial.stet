@@ -1,0 +1,103 @@
+// The bridge while the cart crosses it, and afterward.
+import ../play
+import ../rules/crossing
+import ../rules/framework { Framework }
+import ../rules/strain { Strain }
+import ../rules/vector { Vector }
+import ./cart { Cart, parking_place }
+import ./joints { Bearing, Pin }
+import ./stage
+import ./struts { Strut }
+import ./wreck { Wreck, steps_per_second }
+
+// In the truss's units a second.
+const cart_speed = 5.0
+const collapse_seconds = 3.0
+
+pub view Trial() {
+  var cart_x = parking_place
+  var wreck: Wreck? = none
+
+  live weights = crossing.cart_weights(play.truss, @cart_x)
+  live repaired = Framework(play.truss, play.round.missed())
+  live bent = stage.bent_places(play.truss, @repaired.movements(@weights))
+  live places = if @wreck is some(wreck) { wreck.places() } else { @bent }
+
+  fn roll_to(stop: F64) {
+    began = await Window.next_frame()
+    while @cart_x < stop {
+      @cart_x = min(parking_place + cart_speed * await seconds_since(began), stop)
+    }
+  }
+
+  fn collapse(snapped: Int) {
+    var falling = Wreck(play.truss, @bent, snapped), steps = 0
+    began = await Window.next_frame()
+    while F64(steps) < collapse_seconds * F64(steps_per_second) {
+      seconds = min(await seconds_since(began), collapse_seconds)
+      while F64(steps) < seconds * F64(steps_per_second) {
+        falling.step()
+        steps += 1
+      }
+
+      @wreck = falling
+    }
+  }
+
+  task play_out {
+    if play.round.snap() is some(snap) {
+      await roll_to(play.truss.joints[snap.joint].place.x)
+      await collapse(snap.strut)
+    } else {
+      await roll_to(play.truss.length() - parking_place)
+    }
+
+    play.finish()
+  }
+
+  <Cart truss={play.truss} places={@places} x={@cart_x}/>
+  if @wreck is some(wreck) {
+    for i, stick in wreck.sticks key i {
+      <Piece
+        strut={stick.strut}
+        from={@places[stick.from]}
+        to={@places[stick.to]}
+        is_soft={play.round.missed().has(stick.strut)}
+      />
+    }
+  } else {
+    strains = strain.strains(play.truss, @weights)
+    for i, strut in play.truss.struts key i {
+      <Piece strut={i} from={@places[strut.from]} to={@places[strut.to]} strain={strains[i]}/>
+    }
+  }
+  for i, joint in play.truss.joints key i {
+    <g transform={stage.moved_to(@places[i])}>
+      <Bearing support={joint.support}/>
+      <Pin name={joint.name}/>
+    </g>
+  }
+}
+
+// Waits for the next frame. For someone who has asked for less motion, time skips to the end.
+fn seconds_since(began: F64) -> F64 {
+  now = await Window.next_frame()
+  if stage.is_motion_reduced() { F64.infinity() } else { (now - began) / 1000.0 }
+}
+
+view Piece(
+  strut: Int,
+  from: Vector,
+  to: Vector,
+  strain: Strain = Strain { work: :spared, force: 0.0 },
+  is_soft: Bool = false,
+) {
+  <Strut
+    name={play.truss.struts[strut].name}
+    from={from}
+    to={to}
+    strain={strain}
+    is_replaced={play.round.replaced.has(strut)}
+    is_lit={is_soft}
+  />
+}
