@@ -30,7 +30,7 @@ pub view Bench() {
     @places = @target
   }
 
-  <Cart truss={play.truss} places={stage.rest_places(play.truss)} x={parking_place}/>
+  <Cart wheels={stage.wheels_at(play.truss, stage.rest_places(play.truss), parking_place)}/>
   for i, strut in play.truss.struts key i {
     <Member strut={i} from={@places[strut.from]} to={@places[strut.to]}/>
   }

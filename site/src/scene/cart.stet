@@ -1,6 +1,5 @@
 // The cart, with its load of ingots.
 import ../rules/crossing { ramp_length }
-import ../rules/truss { Truss }
 import ../rules/vector { Vector }
 import ./stage
 
@@ -9,17 +8,15 @@ pub const parking_place: F64 = -ramp_length - 0.1
 
 const wheel_radius = 10.0
 
-// `x` is its distance from the left bank, and `places` is where the joints are drawn.
-pub view Cart(truss: Truss, places: [Vector], x: F64) {
-  live rear = stage.road_at(truss, places, x - 0.45)
-  live front = stage.road_at(truss, places, x + 0.45)
-  live turn = (x * stage.scale / wheel_radius).to_degrees()
+pub view Cart(wheels: (Vector, Vector)) {
+  live middle = wheels.0.toward(wheels.1, 0.5)
+  live turn = (@middle.x / wheel_radius).to_degrees()
 
   <g
     class="cart"
     role="img"
     aria-label="The cart"
-    transform="{stage.moved_to(@rear.toward(@front, 0.5))} rotate({(@front - @rear).degrees()})"
+    transform="{stage.moved_to(@middle)} rotate({(wheels.1 - wheels.0).degrees()})"
   >
     <path class="ingots" d="M-25 -44l3 -10h17l3 10zM1 -44l3 -10h17l3 10zM-12 -54l3 -10h17l3 10z"/>
     <path class="body" d="M-31 -45h62l-5 25h-52z"/>

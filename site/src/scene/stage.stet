@@ -35,8 +35,13 @@ pub fn road_ends(truss: Truss) -> (Vector, Vector) {
   (places[deck[0]], places[deck[deck.size - 1]])
 }
 
+// Where the cart's rear and front wheels touch the road.
+pub fn wheels_at(truss: Truss, places: [Vector], x: F64) -> (Vector, Vector) {
+  (road_at(truss, places, x - 0.45), road_at(truss, places, x + 0.45))
+}
+
 // Where the road is drawn at a distance `x` from the left bank, if the joints are at `places`.
-pub fn road_at(truss: Truss, places: [Vector], x: F64) -> Vector {
+fn road_at(truss: Truss, places: [Vector], x: F64) -> Vector {
   (left, right) = road_ends(truss)
   var from_x = -ramp_length, from = left + Vector { x: from_x * scale }
   if x <= from_x { return left + Vector { x: x * scale } }

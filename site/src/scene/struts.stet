@@ -12,9 +12,9 @@ pub view Strut(
   name: Str,
   from: Vector,
   to: Vector,
-  strain: Strain,
-  is_replaced: Bool,
-  is_lit: Bool,
+  strain: Strain = Strain { work: :spared, force: 0.0 },
+  is_replaced: Bool = false,
+  is_lit: Bool = false,
 ) {
   live half = (to - from).length() / 2.0
 

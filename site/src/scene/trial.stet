@@ -2,13 +2,13 @@
 import ../play
 import ../rules/crossing
 import ../rules/framework { Framework }
-import ../rules/strain { Strain }
+import ../rules/strain
 import ../rules/vector { Vector }
 import ./cart { Cart, parking_place }
 import ./joints { Bearing, Pin }
 import ./stage
 import ./struts { Strut }
-import ./wreck { Wreck, steps_per_second }
+import ./wreck { Debris, Wreck, steps_per_second }
 
 // In the truss's units a second.
 const cart_speed = 5.0
@@ -22,6 +22,11 @@ pub view Trial() {
   live repaired = Framework(play.truss, play.round.missed())
   live bent = stage.bent_places(play.truss, @repaired.movements(@weights))
   live places = if @wreck is some(wreck) { wreck.places() } else { @bent }
+  live wheels = if @wreck is some(wreck) {
+    wreck.wheels()
+  } else {
+    stage.wheels_at(play.truss, @bent, @cart_x)
+  }
 
   fn roll_to(stop: F64) {
     began = await Window.next_frame()
@@ -31,7 +36,7 @@ pub view Trial() {
   }
 
   fn collapse(snapped: Int) {
-    var falling = Wreck(play.truss, @bent, snapped), steps = 0
+    var falling = Wreck(play.truss, @bent, snapped, @wheels), steps = 0
     began = await Window.next_frame()
     while F64(steps) < collapse_seconds * F64(steps_per_second) {
       seconds = min(await seconds_since(began), collapse_seconds)
@@ -55,21 +60,11 @@ pub view Trial() {
     play.finish()
   }
 
-  <Cart truss={play.truss} places={@places} x={@cart_x}/>
+  <Cart wheels={@wheels}/>
   if @wreck is some(wreck) {
-    for i, stick in wreck.sticks key i {
-      <Piece
-        strut={stick.strut}
-        from={@places[stick.from]}
-        to={@places[stick.to]}
-        is_soft={play.round.missed().has(stick.strut)}
-      />
-    }
+    <Broken debris={wreck.debris()}/>
   } else {
-    strains = strain.strains(play.truss, @weights)
-    for i, strut in play.truss.struts key i {
-      <Piece strut={i} from={@places[strut.from]} to={@places[strut.to]} strain={strains[i]}/>
-    }
+    <Whole places={@places} weights={@weights}/>
   }
   for i, joint in play.truss.joints key i {
     <g transform={stage.moved_to(@places[i])}>
@@ -85,19 +80,28 @@ fn seconds_since(began: F64) -> F64 {
   if stage.is_motion_reduced() { F64.infinity() } else { (now - began) / 1000.0 }
 }
 
-view Piece(
-  strut: Int,
-  from: Vector,
-  to: Vector,
-  strain: Strain = Strain { work: :spared, force: 0.0 },
-  is_soft: Bool = false,
-) {
-  <Strut
-    name={play.truss.struts[strut].name}
-    from={from}
-    to={to}
-    strain={strain}
-    is_replaced={play.round.replaced.has(strut)}
-    is_lit={is_soft}
-  />
+view Whole(places: List<Vector>, weights: List<F64>) {
+  live strains = strain.strains(play.truss, weights)
+
+  for i, strut in play.truss.struts key i {
+    <Strut
+      name={strut.name}
+      from={places[strut.from]}
+      to={places[strut.to]}
+      strain={@strains[i]}
+      is_replaced={play.round.replaced.has(i)}
+    />
+  }
+}
+
+// The struts that were soft are lit up.
+view Broken(debris: List<Debris>) {
+  for i, piece in debris key i {
+    <Strut
+      name={play.truss.struts[piece.strut].name}
+      from={piece.from}
+      to={piece.to}
+      is_lit={play.round.missed().has(piece.strut)}
+    />
+  }
 }

@@ -14,14 +14,17 @@ const bearing_reach = 30.0
 
 type Point { place: Vector, previous: Vector, home: Vector, support: Support = :free }
 
-// A strut, or half of one. Its ends are positions in the list of points.
-pub data Stick { strut: Int, from: Int, to: Int, length: F64 }
+// A strut or half of one, or with no `strut`, the cart. Its ends are positions in the list of
+// points.
+type Stick { strut: Int?, from: Int, to: Int, length: F64 }
 
-// The points begin with the truss's joints, and go on to the broken ends.
-pub type Wreck { points: List<Point>, pub readonly sticks: List<Stick>, walls: (F64, F64) }
+pub data Debris { strut: Int, from: Vector, to: Vector }
+
+// The points begin with the truss's joints, and go on to the broken ends and the cart's wheels.
+pub type Wreck { points: List<Point>, sticks: List<Stick>, walls: (F64, F64) }
 
 // The snapped strut takes with it the others in its slice of the bridge.
-pub fn Wreck.new(truss: Truss, places: [Vector], snapped: Int) -> Wreck {
+pub fn Wreck.new(truss: Truss, places: [Vector], snapped: Int, wheels: (Vector, Vector)) -> Wreck {
   (left, right) = stage.road_ends(truss)
   points = List.filled_by(places.size, i => Point {
     ..point_at(places[i]),
@@ -40,6 +43,7 @@ pub fn Wreck.new(truss: Truss, places: [Vector], snapped: Int) -> Wreck {
     }
   }
 
+  wreck.add_cart(wheels.0, wheels.1)
   wreck
 }
 
@@ -51,7 +55,7 @@ fn cut_through(truss: Truss, snapped: Int) -> F64 {
 
 fn point_at(place: Vector) -> Point { Point { place, previous: place, home: place } }
 
-fn Wreck.add_stick(edit self, strut: Int, from: Int, to: Int) {
+fn Wreck.add_stick(edit self, strut: Int?, from: Int, to: Int) {
   @sticks.push(Stick {
     strut,
     from,
@@ -66,6 +70,25 @@ fn Wreck.add_halves(edit self, strut: Int, from: Int, to: Int) {
     @points.push(point_at(middle))
     @add_stick(strut, end, @points.size - 1)
   }
+}
+
+// The cart is still rolling, and pitches forward as it goes over.
+fn Wreck.add_cart(edit self, rear: Vector, front: Vector) {
+  @points.push(Point { ..point_at(rear), previous: rear - Vector { x: 0.7, y: -0.9 } })
+  @points.push(Point { ..point_at(front), previous: front - Vector { x: 0.7, y: -0.4 } })
+  @add_stick(none, @points.size - 2, @points.size - 1)
+}
+
+pub fn Wreck.wheels(self) -> (Vector, Vector) {
+  (@points[@points.size - 2].place, @points[@points.size - 1].place)
+}
+
+pub fn Wreck.debris(self) -> List<Debris> {
+  @sticks.filter_map(stick => Debris {
+    strut: try stick.strut,
+    from: @points[stick.from].place,
+    to: @points[stick.to].place,
+  })
 }
 
 pub fn Wreck.places(self) -> List<Vector> { @points.map(point => point.place) }
