@@ -23,11 +23,12 @@ pub fn standing_of(survey: Survey, suspects: [Int], strut: Int) -> Standing {
   if blaming == 0 { :cleared } else if blaming == suspects.size { :guilty } else { :suspected }
 }
 
-// The trial that confuses the fewest pairs of suspects. Of those that tie, it takes the one whose
-// closest pair is furthest apart, since that's the easiest to read.
-pub fn best_trial(survey: Survey, suspects: [Int]) -> Setup {
+// The untried trial that confuses the fewest pairs of suspects. Of those that tie, it takes the one
+// whose closest pair is furthest apart, since that's the easiest to read.
+pub fn best_trial(survey: Survey, suspects: [Int], tried: [Setup]) -> Setup {
   sample = sample_of(suspects)
-  survey.trials.min_by(setup => confusion(sample.map(suspect => survey.expected(suspect, setup))))
+  untried = survey.trials.filter(setup => not tried.any(other => other.is_same_test(setup)))
+  untried.min_by(setup => confusion(sample.map(suspect => survey.expected(suspect, setup))))
     else panic("a bridge has no trials")
 }
 
@@ -51,10 +52,11 @@ fn confusion(readings: [Reading]) -> (Int, Int) {
 
 // Whether always taking the best trial leaves only `culprit` within the bridge's par.
 pub fn is_found_within_par(survey: Survey, culprit: Int) -> Bool {
-  var suspects = survey.all_suspects()
+  var suspects = survey.all_suspects(), tried = List<Setup>()
   for _ in 0..survey.bridge.par {
-    setup = best_trial(survey, suspects)
+    setup = best_trial(survey, suspects, tried)
     suspects = survivors(survey, suspects, setup, survey.expected(culprit, setup))
+    tried.push(setup)
   }
 
   suspects == [culprit]

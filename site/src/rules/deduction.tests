@@ -18,6 +18,6 @@ test "a reading keeps the suspects that are within a mark of it on both gauges" 
 test "the best trial tells any two of the footbridge's struts apart" {
   (a, b) = (each(0..11), each(0..11))
   survey = Survey(:footbridge)
-  setup = best_trial(survey, [a, b])
+  setup = best_trial(survey, [a, b], [])
   expect are_apart(survey.expected(a, setup), survey.expected(b, setup)) == (a != b)
 }

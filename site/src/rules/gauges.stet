@@ -35,6 +35,12 @@ pub fn Gauges.moved(self, gauge: Gauge, joint: Int) -> Gauges {
 // One test of a bridge.
 pub data Setup { coins: Coins, gauges: Gauges }
 
+// Changing the two gauges over tells nothing new.
+pub fn Setup.is_same_test(self, other: Setup) -> Bool {
+  swapped = other.gauges.moved(:first, other.gauges.second)
+  @coins == other.coins and (@gauges == other.gauges or @gauges == swapped)
+}
+
 // How far down each gauge's joint has moved, in marks.
 pub data Reading { first: Int, second: Int }
 

@@ -82,7 +82,7 @@ pub fn Round.standing_of(self, strut: Int) -> Standing {
 // Suggests a test, at the cost of a star.
 pub fn Round.ask_for_hint(edit self) -> Setup {
   if not @is_cart_sent { @was_helped = true }
-  deduction.best_trial(@puzzle.survey.value, @suspects())
+  deduction.best_trial(@puzzle.survey.value, @suspects(), @notes.map(note => note.setup))
 }
 
 // Fits a spare in place of the strut, or takes back one that's there. Returns false if there's no

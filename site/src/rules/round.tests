@@ -50,3 +50,16 @@ test "following the hints finds the faults within par" (bridge: Bridge) {
     expect round.suspects() == [round.puzzle.culprit]
   }
 }
+
+test "a hint is never a test that has been read, even with the gauges changed over" (
+  bridge: Bridge,
+  seed: u8,
+) {
+  var round = Round(Puzzle.deal(Frozen.of(Survey(bridge)), seed))
+  while round.readings_left() > 0 {
+    hint = round.ask_for_hint()
+    swapped = Setup { ..hint, gauges: hint.gauges.moved(:first, hint.gauges.second) }
+    expect round.note_of(hint) is none and round.note_of(swapped) is none
+    round.take_reading(if round.notes.size % 2 == 0 { hint } else { swapped })
+  }
+}

@@ -93,5 +93,5 @@ pub fn Survey.all_suspects(self) -> List<Int> { List.filled_by(@suspects.size, i
 
 // Such as "BC", or "BC+DE".
 pub fn Survey.name_of(self, suspect: Int) -> Text {
-  @suspects[suspect].struts.map(strut => @truss.struts[strut].name).join("+")
+  @suspects[suspect].struts.map(strut => @truss.struts[strut].name).sorted().join("+")
 }
