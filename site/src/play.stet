@@ -2,6 +2,7 @@
 import router
 import widgets/dialog
 import widgets/toasts
+import ./progress
 import ./rules/bridges { Bridge }
 import ./rules/coins { Coins }
 import ./rules/framework { Framework }
@@ -50,7 +51,7 @@ pub live movements =
   Framework(@truss, @round.puzzle.soft_struts()).movements(@setup.coins.weights())
 
 fn deal_in_address() -> Deal {
-  named = Bridge.from_name(router.query("bridge") else "") else :footbridge
+  named = Bridge.from_name(router.query("bridge") else "") else progress.first_uncrossed()
   Deal { bridge: named, seed: router.query("deal")?.to_int() else Random.below(deal_count) }
 }
 
@@ -66,6 +67,9 @@ fn round_for(dealt: Deal) -> Round {
 
 // Hides new faults in the bridge.
 pub fn start(chosen: Bridge) {
+  // A cart that's still rolling earns its stars.
+  if @round.is_cart_sent { finish() }
+
   @deal = Deal { bridge: chosen, seed: Random.below(deal_count) }
   @round = round_for(@deal)
   @is_finished = false
@@ -146,7 +150,10 @@ pub action send_cart() {
   Window.scroll_into_view("scene")
 }
 
-pub fn finish() { @is_finished = true }
+pub fn finish() {
+  @is_finished = true
+  progress.record(@bridge, @round.stars().size)
+}
 
 pub fn light(take struts: List<Int>) { @lit_struts = struts }
 

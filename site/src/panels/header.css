@@ -12,7 +12,7 @@ nav { display: flex; gap: 0.25rem; }
   display: grid;
   justify-items: center;
   width: 5.25rem;
-  padding: 0.25rem;
+  padding: 0.15rem 0.25rem 0.2rem;
   border-radius: var(--radius);
   color: var(--muted-foreground);
   font-size: 0.75rem;
@@ -28,6 +28,8 @@ nav { display: flex; gap: 0.25rem; }
   font-weight: 600;
 }
 
+.stars { color: color-mix(in srgb, var(--foreground) 15%, transparent); line-height: 1; }
+.won { color: light-dark(#d1920a, var(--brass)); }
 .choice svg { width: 3rem; }
 .choice path { fill: none; stroke: currentColor; stroke-width: 0.5; stroke-linecap: round; }
 

@@ -1,5 +1,7 @@
 // The title, and the choice of bridge.
+import widgets/dialog
 import ../play
+import ../progress
 import ../rules/bridges { Bridge }
 
 pub view Header() {
@@ -11,15 +13,34 @@ pub view Header() {
   </header>
 }
 
+action choose(bridge: Bridge) {
+  skip if running
+
+  if bridge == play.bridge { return }
+  if not play.round.notes.is_empty() and not play.round.is_cart_sent {
+    detail = "Your readings will be lost, and it will have new faults when you come back."
+    if not await dialog.confirm("Leave this bridge?", detail: detail, accept: "Leave") { return }
+  }
+
+  play.start(bridge)
+}
+
 view Choice(bridge: Bridge) {
+  live stars = progress.stars_on(bridge)
+
   <button
     class="plain choice"
     aria-label={bridge.title}
+    aria-description={@stars.with_noun("star", "stars")}
     aria-current={if bridge == play.bridge { "true" }}
-    on.click={if bridge != play.bridge { play.start(bridge) }}
+    on.click={choose(bridge)}
   >
     <svg viewBox="-1 -5 22 10" aria-hidden="true"><path d={outline_of(bridge)}/></svg>
     <span class="name">{bridge.title}</span>
+    <span class="stars">
+      <span class="won">{"★".repeat(@stars)}</span>
+      {"★".repeat(3 - @stars)}
+    </span>
   </button>
 }
 

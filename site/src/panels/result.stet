@@ -1,5 +1,7 @@
 // How the round ended.
+import browser
 import icons { Icon }
+import widgets/toasts
 import ../play
 import ../rules/round { Star }
 
@@ -25,6 +27,9 @@ view Ending() {
       } else {
         <button class="primary" autofocus on.click={play.start(play.bridge)}>"Play again"</button>
       }
+      <button class="ghost" on.click={await copy_link()}>
+        <Icon name={icons.link}/>"Share this puzzle"
+      </button>
     </div>
   </div>
   <ul aria-label="Stars">
@@ -38,6 +43,14 @@ view Ending() {
       </li>
     }
   </ul>
+}
+
+fn copy_link() {
+  if await Clipboard.write(window.location.href) {
+    toasts.show("Link copied. It hides the same faults.", kind: :success)
+  } else {
+    toasts.show("This browser wouldn't copy the link. It's in the address bar.")
+  }
 }
 
 fn caption_of(star: Star) -> Text {

@@ -78,3 +78,10 @@ test "with less motion, the ending comes at once" {
   wait(200ms)
   expect tab.is_visible("The bridge gave way")
 }
+
+test "the link that's shared names the puzzle that was played" {
+  tab = open_footbridge()
+  send_cart(tab, ["BC"])
+  tab.click("Share this puzzle")
+  expect (tab.copied() else "").ends_with("/?bridge=footbridge&deal=3")
+}

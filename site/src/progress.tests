@@ -1,0 +1,55 @@
+import test_tabs { BrowserTab, css, open_tab, wait }
+import ./helpers { measure, open_footbridge, send_cart }
+
+with test_tabs
+
+fn stars(tab: BrowserTab, bridge: Str) -> Text? {
+  tab.attribute(css("nav [aria-label={bridge}]"), "aria-description")
+}
+
+test "stars are kept, a worse round doesn't lower them, and a visit starts at the next bridge" {
+  tab = open_footbridge()
+  send_cart(tab, ["BC"])
+  expect stars(tab, "Footbridge") == "3 stars" and stars(tab, "Arch") == "0 stars"
+  expect tab.texts(css("[aria-current] .won")) == ["★★★"]
+
+  again = open_footbridge()
+  send_cart(again, ["AB"])
+  expect stars(again, "Footbridge") == "3 stars"
+  expect open_tab("/").address().starts_with("/?bridge=camelback&")
+}
+
+test "stars don't give the ending away, and aren't lost by leaving early" {
+  tab = open_footbridge()
+  tab.click("Replace BC")
+  tab.click("Send the cart")
+  wait(200ms)
+  expect stars(tab, "Footbridge") == "0 stars"
+  tab.click("Arch")
+  expect stars(tab, "Footbridge") == "3 stars" and stars(tab, "Arch") == "0 stars"
+}
+
+test "two tabs keep each other's stars" {
+  (first, second) = (open_footbridge(), open_tab("/?bridge=arch&deal=0"))
+  send_cart(first, ["BC"])
+  send_cart(second, ["FH"])
+  expect stars(first, "Footbridge") == "3 stars" and stars(first, "Arch") == "3 stars"
+}
+
+test "saved stars that make no sense are ignored" {
+  tab = open_footbridge()
+  tab.store(:local, "soft-strut-progress", `{"best":{"footbridge":9}}`)
+  tab.reload()
+  expect stars(tab, "Footbridge") == "0 stars"
+}
+
+test "a bridge with readings isn't left without asking" {
+  tab = open_footbridge()
+  measure(tab, "C", "C", "E")
+  tab.click("Arch")
+  tab.click("Cancel")
+  expect tab.is_visible("3 readings left · par is 2")
+  tab.click("Arch")
+  tab.click("Leave")
+  expect tab.count(css(".strut")) == 17 and tab.is_visible("4 readings left · par is 2")
+}
