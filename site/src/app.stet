@@ -1,6 +1,7 @@
 import widgets/dialog
 import widgets/toasts
 import widgets/tooltips
+import ./panels/coach { Coach }
 import ./panels/header { Header }
 import ./panels/instruments { Instruments }
 import ./panels/notebook { Notebook }
@@ -17,6 +18,7 @@ view Page() {
     <main>
       <div class="column">
         <section class="panel model" aria-label="The model">
+          <Coach/>
           <Scene/>
           <Purse/>
         </section>

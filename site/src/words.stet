@@ -1,4 +1,5 @@
-// Ways of writing numbers that several panels share.
+// Ways of writing numbers and names that several panels share.
+import ./rules/truss { Truss }
 
 // Such as "+3", "0" or "−2".
 pub fn signed(number: Int) -> Text {
@@ -23,3 +24,8 @@ pub fn shortened(names: [Text], most: Int) -> Text {
 
 expect shortened(["AB", "CD"], 2) == "AB, CD"
 expect shortened(["AB", "CD", "EF"], 2) == "AB, CD and 1 more"
+
+// Such as "BC and DE".
+pub fn strut_names(truss: Truss, struts: [Int]) -> Text {
+  struts.map(strut => truss.struts[strut].name).sorted().join(" and ")
+}

@@ -1,16 +1,22 @@
-// The title, and the choice of bridge.
+// The title, the choice of bridge, and the way to the help.
+import icons { Icon }
 import widgets/dialog
 import ../play
 import ../progress
 import ../rules/bridges { Bridge }
+import ./help { Help }
 
 pub view Header() {
+  var is_help_open = false
+
   <header>
     <h1>"Find the Soft Strut"</h1>
     <nav aria-label="Bridges">
       for bridge in Bridge.all { <Choice bridge={bridge}/> }
     </nav>
+    <button on.click={@is_help_open = true}><Icon name={icons.circle_help}/>"How to play"</button>
   </header>
+  if @is_help_open { <Help on.close={@is_help_open = false}/> }
 }
 
 action choose(bridge: Bridge) {

@@ -4,6 +4,7 @@ import icons { Icon }
 import widgets/toasts
 import ../play
 import ../rules/round { Star }
+import ../words
 
 pub view Result() {
   <section class="panel result" aria-label="Result">
@@ -63,14 +64,10 @@ fn caption_of(star: Star) -> Text {
 
 fn truth() -> Text {
   soft = play.round.puzzle.soft_struts()
-  fact = "{names_of(soft)} {if soft.size == 1 { "was" } else { "were" }} soft"
+  fact = "{words.strut_names(play.truss, soft)} {if soft.size == 1 { "was" } else { "were" }} soft"
   if play.round.snap() is some(snap) {
-    return "{fact}, and {names_of([snap.strut])} snapped under the cart."
+    return "{fact}, and {words.strut_names(play.truss, [snap.strut])} snapped under the cart."
   }
 
   "{fact}. You took {play.round.notes.size.with_noun("reading", "readings")}."
-}
-
-fn names_of(struts: [Int]) -> Text {
-  struts.map(strut => play.truss.struts[strut].name).sorted().join(" and ")
 }

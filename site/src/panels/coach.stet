@@ -1,0 +1,82 @@
+// One line above the picture that says what's going on, and what to do next.
+import ../play
+import ../rules/bridges { Bridge }
+import ../words
+
+pub view Coach() {
+  live advice = advice_now()
+
+  <p class="coach" role="status"><strong>{@advice.0}</strong> " {@advice.1}"</p>
+}
+
+fn advice_now() -> (Text, Text) {
+  if play.round.is_cart_sent { return ending() }
+  if play.suspects is [only] { return repair_advice(only) }
+  if play.round.readings_left() == 0 {
+    return ("No readings are left.", "Click the struts that you suspect most, and send the cart.")
+  }
+
+  if play.round.notes.is_empty() { return opening() }
+  left = "{play.suspects.size} suspects are left."
+  (
+    left,
+    "Drag the coins and gauges to load one while sparing another, or to pull their squares apart.",
+  )
+}
+
+fn opening() -> (Text, Text) {
+  if play.setup.coins.hung() == 0 {
+    return (
+      faults_in(play.bridge),
+      "{character_of(play.bridge)} Click a dark joint to hang a coin from it.",
+    )
+  }
+
+  (
+    "Plan your test.",
+    "Add coins, and drag them and the gauges until the forecast's squares spread out. Then read the gauges.",
+  )
+}
+
+fn repair_advice(suspect: Int) -> (Text, Text) {
+  soft = play.survey.suspects[suspect].struts
+  if soft.all(strut => play.round.replaced.has(strut)) {
+    return ("The repair is ready.", "Send the cart.")
+  }
+
+  found = "It must be {words.strut_names(play.truss, soft)}."
+  (
+    found,
+    if soft.size == 1 {
+      "Click that strut to replace it."
+    } else {
+      "Click both struts to replace them."
+    },
+  )
+}
+
+fn ending() -> (Text, Text) {
+  if not play.is_finished {
+    return ("Here comes the cart.", "It's heavier than all of your coins.")
+  }
+
+  if play.round.snap() is none {
+    ("It held.", "The bridge is sound again.")
+  } else {
+    ("It didn't hold.", "What you missed is lit up in yellow.")
+  }
+}
+
+fn faults_in(bridge: Bridge) -> Str {
+  if bridge.most == 1 { return "One strut is soft." }
+  if bridge.fewest == 2 { "Two struts are soft." } else { "One or two struts are soft." }
+}
+
+table character_of(bridge: Bridge) -> Str {
+  :footbridge => "Find it before the cart crosses."
+  :camelback  => "The outer posts are spared unless you load their feet."
+  :cantilever => "A weight on the arm lifts the span behind it."
+  :arch       => "This arch pushes against both banks."
+  :fish_belly => "Each suspect is now a pair."
+  :viaduct    => "Each span feels the other's load."
+}

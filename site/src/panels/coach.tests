@@ -1,0 +1,45 @@
+import test_tabs { BrowserTab, css, open_tab }
+import ../helpers { hang, measure, open_footbridge, send_cart }
+
+with test_tabs
+
+fn headline(tab: BrowserTab) -> Text { tab.texts(css(".coach strong")).join("") }
+
+test "the advice follows a round from start to end" {
+  tab = open_footbridge()
+  expect headline(tab) == "One strut is soft."
+  hang(tab, "C")
+  expect headline(tab) == "Plan your test."
+  measure(tab, "CCCCCC", "C", "E")
+  expect headline(tab) == "2 suspects are left."
+  measure(tab, "CCCCCC", "B", "E")
+  expect headline(tab) == "It must be BC."
+  tab.click("Replace AB")
+  expect headline(tab) == "It must be BC."
+  tab.click("Replace BC")
+  expect headline(tab) == "The repair is ready."
+  send_cart(tab, [])
+  expect headline(tab) == "It held."
+}
+
+test "someone who has run out of readings is told to guess" {
+  tab = open_footbridge()
+  for joint in ["B", "C", "D", "E"] { measure(tab, joint, "C", "E") }
+  expect headline(tab) == "No readings are left."
+  send_cart(tab, ["FG"])
+  expect headline(tab) == "It didn't hold."
+}
+
+test "the later bridges say how many struts are soft" {
+  expect headline(open_tab("/?bridge=fish_belly")) == "Two struts are soft."
+  expect headline(open_tab("/?bridge=viaduct")) == "One or two struts are soft."
+}
+
+test "the help opens and closes, and leaves the round alone" {
+  tab = open_footbridge()
+  hang(tab, "C")
+  tab.click("How to play")
+  expect tab.is_visible("Hang coins.")
+  tab.click("Back to the bridge")
+  expect not tab.is_visible("Hang coins.") and tab.count(css(".coin")) == 1
+}

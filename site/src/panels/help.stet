@@ -1,0 +1,41 @@
+// How to play.
+import widgets/dialog
+import ../rules/framework { softness }
+
+pub view Help(on.close) {
+  <dialog.Dialog aria-labelledby="help-title" on.close={on.close()}>
+    <div class="help">
+      <h2 id="help-title" tabindex="-1" autofocus>"How to play"</h2>
+      <p>
+        "A soft strut looks like any other, but it gives {softness} times as far. It only adds to the sag while it's working, and that's how you catch it."
+      </p>
+      <ol>
+        <li>
+          <strong>"Hang coins."</strong>
+          " Click a dark joint to add one, click a stack to lift one, or drag the stack to another joint. Blue struts are stretched, red ones are squeezed, and bare ones are spared."
+        </li>
+        <li>
+          <strong>"Place the gauges."</strong>
+          " Drag them to any two dark joints. The forecast shows what each suspect would read, and its square turns green when the test would single it out."
+        </li>
+        <li>
+          <strong>"Read them."</strong>
+          " Readings are few. A gauge is good to one mark, so a reading crosses off each suspect that's two or more marks away on either gauge."
+        </li>
+        <li>
+          <strong>"Repair, and send the cart."</strong>
+          " Click a strut to replace it. The cart crosses only if no soft strut is left."
+        </li>
+      </ol>
+      <p>
+        "The game is fair. A strut is only ever soft if some test can tell it from every other single strut."
+      </p>
+      <p class="muted">
+        "With the keyboard, tab to a joint. "
+        <kbd>"Enter"</kbd> " hangs a coin, " <kbd>"Backspace"</kbd> " lifts one, and "
+        <kbd>"1"</kbd> " or " <kbd>"2"</kbd> " brings a gauge."
+      </p>
+      <button class="primary" on.click={on.close()}>"Back to the bridge"</button>
+    </div>
+  </dialog.Dialog>
+}
