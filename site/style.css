@@ -6,7 +6,7 @@
   --font-heading: "Iowan Old Style", "Palatino Linotype", Palatino, Georgia, "Liberation Serif", serif;
   --radius: 10px;
 
-  --paper: light-dark(#f6f0e3, #17181c);
+  --paper: light-dark(#f6f0e3, #100e0c);
   --wood: #f6ead0;
   --outline: light-dark(#5c4a33, #14110d);
   --brass: #f0b93a;

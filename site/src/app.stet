@@ -22,12 +22,16 @@ view Page() {
           <Scene/>
           <Purse/>
         </section>
-        if play.round.is_cart_sent { <Result/> } else { <Instruments/> }
-        <Notebook/>
+        if play.round.is_cart_sent {
+          <Result/>
+        } else {
+          <div class="instruments"><Instruments/></div>
+        }
+        <div class="notebook"><Notebook/></div>
       </div>
       <div class="column">
-        <Outlook/>
-        <Repair/>
+        <div class="outlook"><Outlook/></div>
+        <div class="repair"><Repair/></div>
       </div>
     </main>
     <dialog.ConfirmDialog/>

@@ -86,3 +86,23 @@ test "the readings run out" {
   hang(tab, "F")
   expect tab.is_disabled("Read the gauges") and tab.is_visible("The notebook is full.")
 }
+
+test "the page fits a phone, a tablet and a laptop" {
+  tab = open_tab("/?bridge=viaduct&deal=1")
+  tab.click("Hint")
+  tab.click("Read the gauges")
+  for width in [320, 390, 768, 1000, 1280] {
+    tab.resize(width, 800)
+    expect not tab.overflows_horizontally(css("html"))
+    (button, panel) =
+      (tab.bounding_box("Set up reading 1 again"), tab.bounding_box(css(".notebook")))
+    expect button.x + button.width < panel.x + panel.width
+  }
+}
+
+test "random clicking never breaks the page" {
+  set_time_limit(120s)
+  tab = open_tab(each("/?bridge=footbridge&deal=3", "/?bridge=fish_belly&deal=0"))
+  tab.set_frame_rate(4)
+  tab.run_random_steps(50)
+}

@@ -12,7 +12,15 @@ text { text-anchor: middle; pointer-events: none; }
 .square.cleared { fill: var(--muted-foreground); fill-opacity: 0.08; stroke: var(--input); stroke-opacity: 0.4; }
 .square.lit { fill: var(--lit); fill-opacity: 0.6; stroke-width: 2; stroke: var(--foreground); stroke-opacity: 1; }
 
-.name { fill: var(--foreground); font-size: 11px; font-weight: 600; }
+.name {
+  fill: var(--foreground);
+  stroke: light-dark(#fdfaf1cc, #1d1e2399);
+  stroke-width: 3;
+  stroke-linejoin: round;
+  paint-order: stroke;
+  font-size: 11px;
+  font-weight: 600;
+}
 
 .sight { fill: none; stroke: var(--foreground); pointer-events: none; }
 .sight path { stroke-dasharray: 3 3; }

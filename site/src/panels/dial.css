@@ -1,8 +1,8 @@
-svg { flex: none; width: 8.25rem; }
+svg { flex: none; width: var(--dial-size); }
 .rim { fill: light-dark(#fffdf6, #1d1e23); stroke: var(--gauge); stroke-width: 6; }
 .tick { stroke: var(--muted-foreground); stroke-width: 0.9; }
 text { fill: var(--muted-foreground); font-size: 10.5px; text-anchor: middle; }
-.pointer { fill: none; stroke: var(--foreground); stroke-width: 1.3; stroke-linejoin: round; }
+.pointer { fill: var(--card); stroke: var(--foreground); stroke-width: 1.3; stroke-linejoin: round; }
 .needle { fill: var(--gauge); }
 .needle.unread { opacity: 0; }
 .hub { fill: var(--foreground); }

@@ -15,7 +15,7 @@ pub view Dial(sound: Int, actual: Int?) {
   <svg viewBox="-72 -72 144 144" aria-hidden="true">
     <circle class="rim" r="68"/>
     for marks in lowest_mark..=highest_mark by 2 { <Tick marks={marks}/> }
-    <path class="pointer" d="M0 -58l6 14h-12zM0 -44V0" style.rotate="{angle_of(sound)}deg"/>
+    <path class="pointer" d="M0 -64l5 12h-10zM0 -34V0" style.rotate="{angle_of(sound)}deg"/>
     <path
       class="needle"
       class.unread={actual is none}

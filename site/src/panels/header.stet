@@ -24,7 +24,7 @@ action choose(bridge: Bridge) {
 
   if bridge == play.bridge { return }
   if not play.round.notes.is_empty() and not play.round.is_cart_sent {
-    detail = "Your readings will be lost, and it will have new faults when you come back."
+    detail = "Your readings will be lost."
     if not await dialog.confirm("Leave this bridge?", detail: detail, accept: "Leave") { return }
   }
 

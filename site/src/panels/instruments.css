@@ -1,4 +1,5 @@
 .instruments {
+  --dial-size: 8.25rem;
   display: flex;
   flex-wrap: wrap;
   align-items: center;
@@ -37,6 +38,13 @@ dd { margin: 0; font-variant-numeric: tabular-nums; text-align: right; }
 .reader button { min-height: 2.75rem; margin-top: 1rem; }
 .reader p { font-size: 0.8rem; }
 .obstacle { min-height: 1lh; color: var(--muted-foreground); }
+
+/* Beside the forecast on a small screen, everything shrinks to stay on one row. */
+@media (60rem < width < 79rem) {
+  .instruments { --dial-size: clamp(4.5rem, 18vw - 6.25rem, 8rem); gap: 0.25rem; padding-inline: 0.25rem; }
+  .instrument { gap: 0.4rem; }
+  .reader { width: 10.25rem; }
+}
 
 @media (max-width: 40rem) {
   .instrument { flex-direction: column; gap: 0.4rem; }

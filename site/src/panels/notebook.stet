@@ -1,5 +1,6 @@
 // The readings that have been taken.
 import fields
+import icons { Icon }
 import extra/data_table
 import ../play
 import ../rules/coins { Coins }
@@ -11,12 +12,12 @@ data Entry { number: Int, coins: Text, first: Text, second: Text, suspects: Int 
 Entry is fields.Fields
 
 const columns: List<data_table.Column> = [
-  data_table.column("number", "Reading", sortable: false),
-  data_table.column("coins", "Coins", sortable: false),
-  data_table.column("first", "Gauge 1", sortable: false),
-  data_table.column("second", "Gauge 2", sortable: false),
-  data_table.column("suspects", "Suspects left", sortable: false),
-  data_table.actions_column("Set up again", width: 120),
+  data_table.column("number", "No.", sortable: false, width: 48),
+  data_table.column("coins", "Coins", sortable: false, cell_class: "wrap"),
+  data_table.column("first", "Gauge 1", sortable: false, width: 132),
+  data_table.column("second", "Gauge 2", sortable: false, width: 132),
+  data_table.column("suspects", "Suspects", sortable: false, width: 84),
+  data_table.actions_column("Set up again"),
 ]
 
 pub view Notebook() {
@@ -25,15 +26,19 @@ pub view Notebook() {
 
   <section class="panel" aria-labelledby="notebook-title">
     <h2 id="notebook-title">"Notebook"</h2>
-    <data_table.Table table={@table} label="Readings" empty="Each reading is written down here.">
-      view cell(entry, field) {
-        if field == "actions" {
-          <SetUpAgain number={entry.number}/>
-        } else {
-          {@table.cell_text(entry, field)}
+    if @entries.is_empty() {
+      <p class="muted">"Each reading is written down here."</p>
+    } else {
+      <data_table.Table table={@table} label="Readings">
+        view cell(entry, field) {
+          if field == "actions" {
+            <SetUpAgain number={entry.number}/>
+          } else {
+            {@table.cell_text(entry, field)}
+          }
         }
-      }
-    </data_table.Table>
+      </data_table.Table>
+    }
   </section>
 }
 
@@ -41,12 +46,13 @@ view SetUpAgain(number: Int) {
   note = play.round.notes.get(number - 1) else return
 
   <button
-    class="small"
+    class="small ghost icon"
+    data-tip="Set up again"
     aria-label="Set up reading {number} again"
     disabled={note.setup == play.setup or play.round.is_cart_sent}
     on.click={play.set_up(note.setup)}
   >
-    "Set up again"
+    <Icon name={icons.rotate_ccw}/>
   </button>
 }
 

@@ -11,7 +11,7 @@ test "the notebook has each test, its readings and the suspects that it left" {
   expect tab.is_visible("Each reading is written down here.")
   measure(tab, "CCCCCC", "C", "E")
   measure(tab, "CCCCEE", "E", "C")
-  expect tab.texts(css("tbody td")).filter(text => text != "Set up again") == [
+  expect tab.texts(css("tbody td")).filter(text => not text.is_empty()) == [
     "1", "6 on C", "36 at C (+8)", "23 at E (+4)", "2",
     "2", "4 on C, 2 on E", "26 at E (+4)", "32 at C (+7)", "2",
   ]

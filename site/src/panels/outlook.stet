@@ -36,11 +36,16 @@ pub view Outlook() {
       </button>
     </header>
     <p class="muted">
-      "Each square is what one suspect would read. Squares that overlap can't be told apart."
+      "Each square is what you'd read if one {kind_of_suspect()} were soft. Squares that overlap can't be told apart."
     </p>
     <Chart key={play.bridge} outcomes={@outcomes} measured={@measured}/>
     <p class="verdict">{verdict()}</p>
   </section>
+}
+
+fn kind_of_suspect() -> Str {
+  if play.bridge.most == 1 { return "strut" }
+  if play.bridge.fewest == 2 { "pair" } else { "strut or pair" }
 }
 
 fn verdict() -> Text {

@@ -65,9 +65,9 @@ fn caption_of(star: Star) -> Text {
 fn truth() -> Text {
   soft = play.round.puzzle.soft_struts()
   fact = "{words.strut_names(play.truss, soft)} {if soft.size == 1 { "was" } else { "were" }} soft"
-  if play.round.snap() is some(snap) {
-    return "{fact}, and {words.strut_names(play.truss, [snap.strut])} snapped under the cart."
-  }
+  snap = play.round.snap()
+    else return "{fact}. You took {play.round.notes.size.with_noun("reading", "readings")}."
 
-  "{fact}. You took {play.round.notes.size.with_noun("reading", "readings")}."
+  snapped = if soft.size == 1 { "it" } else { play.truss.struts[snap.strut].name }
+  "{fact}, and {snapped} snapped under the cart."
 }

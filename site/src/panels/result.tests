@@ -31,7 +31,7 @@ test "the wrong repair wrecks the bridge, and shows the strut that was soft" {
   tab = open_footbridge()
   send_cart(tab, ["AB"])
   expect tab.is_visible("The bridge gave way") and earned(tab).is_empty()
-  expect tab.is_visible("BC was soft, and BC snapped under the cart.")
+  expect tab.is_visible("BC was soft, and it snapped under the cart.")
   expect tab.count(css(".strut.lit")) == 2 and tab.count(css(".lit[data-strut=BC]")) == 2
   expect not tab.is_visible("Next bridge")
 

@@ -49,6 +49,19 @@ pub view Bench() {
       <Probe gauge={gauge} on.pointerdown={dragging.press(:probe(gauge), event)} on.pointermove={}/>
     </g>
   }
+
+  // Before the first reading every strut is a suspect, and tags would only be clutter.
+  if not play.round.notes.is_empty() { <Tags places={@places}/> }
+}
+
+view Tags(places: List<Vector>) {
+  for i, strut in play.truss.struts if play.standings[i] != :cleared key i {
+    <Tag
+      strut={strut.name}
+      place={places[strut.from].toward(places[strut.to], 0.5)}
+      standing={play.standings[i]}
+    />
+  }
 }
 
 // The repair panel has a button for each strut, which serves the keyboard.
@@ -69,15 +82,6 @@ view Member(strut: Int, from: Vector, to: Vector) {
       is_lit={play.lit_struts.has(strut)}
     />
   </g>
-
-  // Before the first reading every strut is a suspect, and tags would only be clutter.
-  if not play.round.notes.is_empty() and play.standings[strut] != :cleared {
-    <Tag
-      strut={play.truss.struts[strut].name}
-      place={from.toward(to, 0.5)}
-      standing={play.standings[strut]}
-    />
-  }
 }
 
 view Hook(joint: Int) {
@@ -97,6 +101,7 @@ view Hook(joint: Int) {
   </g>
   <Pin
     name={@name}
+    is_beckoning={play.setup.coins.hung() == 0 and play.round.notes.is_empty()}
     role="button"
     tabindex="0"
     aria-label="Hang a coin from {@name}"

@@ -2,6 +2,7 @@
 .reach { fill: transparent; }
 .head { fill: light-dark(#8b8890, #7b7984); stroke: var(--outline); stroke-width: 1.5; }
 .bearing { fill: light-dark(#6c6a70, #9a99a3); stroke: var(--outline); stroke-linejoin: round; }
+.ripple { fill: none; stroke: var(--brass); stroke-width: 2; pointer-events: none; }
 .pin text { fill: white; font-size: 15px; font-weight: 700; text-anchor: middle; }
 
 .pin[role="button"] { cursor: pointer; }
@@ -24,6 +25,11 @@
 
 @media (prefers-reduced-motion: no-preference) {
   .coin { animation: drop 0.18s ease-out; }
+  .ripple { animation: ripple 2s ease-out infinite; }
+}
+
+@keyframes ripple {
+  to { scale: 1.9; opacity: 0; }
 }
 
 @keyframes drop {

@@ -5,8 +5,9 @@ import ../rules/truss { Support }
 const thread_length = 30
 const coin_thickness = 7
 
-pub view Pin(name: Str, ...g) {
+pub view Pin(name: Str, is_beckoning: Bool = false, ...g) {
   <g class="pin" ...>
+    if is_beckoning { <circle class="ripple" r="14"/> }
     <circle class="reach" r="24"/>
     <circle class="head" r="13"/>
     <text dy="0.36em">{name}</text>
