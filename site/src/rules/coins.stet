@@ -76,6 +76,7 @@ pub fn Coins.move_stack(edit self, from: Int, to: Int) {
   @stacks[to] += moved
 }
 
+// The sag depends only on where the coins are, so this also puts the bridge back as it was.
 pub proof fn lifting_undoes_hanging(before: Coins, joint: Int) {
   require 0 <= joint < before.stacks.size and before.hung() < purse
   claim after_hanging_and_lifting(before, joint) == before

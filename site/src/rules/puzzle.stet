@@ -2,7 +2,7 @@
 import random
 import ./deduction
 import ./fairness { is_fair }
-import ./gauges { Reading, Setup }
+import ./gauges { Reading, Response, Setup }
 import ./survey { Survey }
 
 // `culprit` is the suspect that's really soft.
@@ -39,4 +39,8 @@ pub fn Puzzle.deal(survey: Frozen<Survey>, seed: Int) -> Puzzle {
 pub fn Puzzle.soft_struts(self) -> List<Int> { @survey.suspects[@culprit].struts }
 
 // What the gauges really show.
-pub fn Puzzle.reading(self, setup: Setup) -> Reading { @survey.expected(@culprit, setup) }
+pub fn Puzzle.reading(self, setup: Setup) -> Reading {
+  claim result == Response(@survey.truss, @soft_struts()).reading(setup)
+
+  @survey.expected(@culprit, setup)
+}

@@ -21,6 +21,7 @@ pub type Survey {
   claim @sound == Response(@truss, [])
   claim @singles.size == @truss.struts.size
   claim every strut, response in @singles { response == Response(@truss, [strut]) }
+  claim every suspect in @suspects { suspect.response == Response(@truss, suspect.struts) }
   claim every setup in @trials { is_available(@truss, setup) }
 
 pub fn Survey.new(bridge: Bridge) -> Survey {
