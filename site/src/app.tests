@@ -106,3 +106,23 @@ test "random clicking never breaks the page" {
   tab.set_frame_rate(4)
   tab.run_random_steps(50)
 }
+
+// The arch is the kind of bridge in which a soft strut changes the forces in the others.
+test "before a reading, the colors and the forecast don't depend on which strut is soft" {
+  var shown = List<(Text, List<Text?>)>()
+  for deal in [0, 2] {
+    tab = open_tab("/?bridge=arch&deal={deal}")
+    hang(tab, "EEEEEE")
+    labels = ["DF", "EG", "FH"].map(name => tab.attribute(css("[data-strut={name}]"), "aria-label"))
+    shown.push((tab.texts(css("main")).join(""), labels))
+  }
+
+  expect shown[0] == shown[1]
+}
+
+test "the lists of joints follow the gauges to a new bridge" {
+  tab = open_footbridge()
+  place_gauges(tab, "F", "B")
+  tab.click("Arch")
+  expect tab.texts(css("option:checked")) == ["C", "H"]
+}

@@ -105,3 +105,19 @@ test "the keys hang and lift coins, and place the gauges" {
   tab.press_in("Hang a coin from F", "1")
   expect stacks(tab) == "D2" and gauge_joints(tab) == ["F", "D"]
 }
+
+test "a finger drags a stack, and a second finger doesn't disturb it" {
+  tab = open_footbridge()
+  hang(tab, "CCC")
+  wait(1s)
+  tab.finger_down("Lift a coin from C", 20, 40)
+  tab.finger_move("Hang a coin from D", 20, 20)
+  tab.finger_down(css(".probe.gauge-first"), 20, 20, finger: 2)
+  tab.finger_up(finger: 2)
+  tab.finger_move("Hang a coin from F", 20, 20)
+  tab.finger_up()
+  expect stacks(tab) == "F3" and gauge_joints(tab) == ["B", "E"]
+  wait(1s)
+  tab.tap("Lift a coin from F")
+  expect stacks(tab) == "F2"
+}
