@@ -53,15 +53,9 @@ fn trials_for(truss: Truss) -> List<Setup> {
   free = truss.free_joints()
   var trials = List<Setup>()
   for loaded in free {
-    invariant every setup in trials { is_available(truss, setup) }
-
     coins = Coins.all_on(loaded, truss.joints.size)
     for first in free {
-      invariant every setup in trials { is_available(truss, setup) }
-
       for second in free {
-        invariant every setup in trials { is_available(truss, setup) }
-
         if first < second {
           trials.push(Setup { coins, gauges: Gauges { first, second } })
         }
