@@ -27,7 +27,7 @@ test "a seventh coin is refused, with a reason" {
   expect tab.count(css(".coin")) == 6
   expect tab.is_visible("All six coins are hanging. Lift one first.")
   tab.click("Lift a coin from C")
-  expect tab.count(css(".coin")) == 5
+  expect tab.count(css(".coin")) == 5 and tab.count(css(".purse .full")) == 1
 }
 
 test "another bridge starts with no coins, and the address names its puzzle" {

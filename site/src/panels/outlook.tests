@@ -16,6 +16,11 @@ test "each suspect's square is at the extra sag that it would cause" {
 
   // EG would read +1 and +2, AC +3 and +2, and EF or FG +2 and +4.
   expect tab.is_visible("At worst, this test leaves 2 of 11 suspects.")
+  expect tab.count(css(".square.alone")) == 5
+  for name in ["AC", "BD", "CE", "DF", "EG"] {
+    expect tab.count(css(".alone[data-tip^='{name}:']")) == 1
+  }
+
   expect tab.count(css(".sight")) == 0 and tab.count(css(".square.cleared")) == 0
 }
 
@@ -42,6 +47,22 @@ test "the cross hairs are on the culprit's square, and gauge 1 runs across" {
 
   above = tab.bounding_box(css(".square[data-tip^='CE']"))
   expect above.x.is_near(sight.x, 2.0) and above.y < sight.y - sight.height
+}
+
+fn number_in(tab: BrowserTab, target: Str, name: Str) -> F64 {
+  tab.attribute(target, name)?.to_float() else panic("that attribute isn't a number")
+}
+
+test "the axes put the reading at +8 across and +4 up" {
+  tab = open_footbridge()
+  measure(tab, "CCCCCC", "C", "E")
+  half = number_in(tab, css(".sight rect"), "width") / 2.0
+  across = ["0", "+5"].map(text => number_in(tab, css(".axis.gauge-first text", text: text), "x"))
+  up = ["0", "+5"].map(text => number_in(tab, css(".axis.gauge-second text", text: text), "y"))
+  x = number_in(tab, css(".sight rect"), "x") + half
+  y = number_in(tab, css(".sight rect"), "y") + half
+  expect (5.0 * (x - across[0]) / (across[1] - across[0])).is_near(8.0, 0.01)
+  expect (5.0 * (y - up[0]) / (up[1] - up[0])).is_near(4.0, 0.01)
 }
 
 test "a hint sets up a test that tells the last suspects apart" {
