@@ -72,6 +72,20 @@ test "a test that's set up again shows its reading, and can't be paid for twice"
   expect tab.is_disabled("Read the gauges") and tab.is_visible("This test is in the notebook.")
 }
 
+test "changing the gauges over shows the same two figures, and can't be paid for" {
+  tab = open_footbridge()
+  measure(tab, "CCCCCC", "C", "E")
+  place_gauges(tab, "E", "C")
+  expect figures(tab, "first") == ["19", "23", "+4"]
+  expect figures(tab, "second") == ["28", "36", "+8"]
+  expect tab.is_disabled("Read the gauges") and tab.is_visible("This test is in the notebook.")
+  expect tab.is_visible("3 readings left · par is 2")
+
+  // With one gauge somewhere new, it's another test.
+  place_gauges(tab, "E", "D")
+  expect figures(tab, "first") == ["19", "?", "?"] and tab.is_enabled("Read the gauges")
+}
+
 test "with the coins off, both gauges are back at zero" {
   tab = open_footbridge()
   measure(tab, "BCCDF", "C", "E")

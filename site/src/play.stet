@@ -6,7 +6,7 @@ import ./progress
 import ./rules/bridges { Bridge }
 import ./rules/coins { Coins }
 import ./rules/framework { Framework }
-import ./rules/gauges { Gauge, Gauges, Reading, Setup }
+import ./rules/gauges { Gauge, Gauges, Setup }
 import ./rules/grip { Grip, Piece }
 import ./rules/puzzle { Puzzle }
 import ./rules/round { Round }
@@ -38,13 +38,7 @@ pub live strains = strain.strains(@truss, @setup.coins.weights())
 pub live suspects = @round.suspects()
 pub live standings = List.filled_by(@truss.struts.size, strut => @round.standing_of(strut))
 pub live sound_reading = @survey.sound.reading(@setup)
-
-// What the gauges show, once they've been read. With no coins on, looking is free.
-pub live reading: Reading? = if @setup.coins.hung() == 0 or @round.note_of(@setup) is not none {
-  @round.puzzle.reading(@setup)
-} else {
-  none
-}
+pub live reading = @round.known_reading(@setup)
 
 // How the real bridge bends, soft struts and all.
 pub live movements =

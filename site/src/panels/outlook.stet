@@ -2,6 +2,7 @@
 import icons { Icon }
 import ../play
 import ../rules/forecast
+import ../rules/gauges { Reading }
 import ./chart { Chart }
 
 // Sending the cart takes the coins off, and then the last reading stays on show.
@@ -16,8 +17,12 @@ live note = play.round.note_of(@setup)
 live suspects = play.round.suspects_after(@note else play.round.notes.size)
 live outcomes = forecast.outcomes(play.survey.value, @suspects, @setup)
 
-live measured =
-  @note.map(index => play.round.notes[index].reading.minus(play.survey.sound.reading(@setup)))
+// This isn't the note's own reading, whose gauges may have been the other way round.
+live measured: Reading? = if @note is none {
+  none
+} else {
+  play.round.known_reading(@setup)?.minus(play.survey.sound.reading(@setup))
+}
 
 pub view Outlook() {
   <section class="panel" aria-labelledby="forecast-title">

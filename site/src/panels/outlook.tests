@@ -36,6 +36,15 @@ test "a reading crosses off the squares that it misses" {
   expect tab.is_visible("At worst, this test leaves 2 of 2 suspects.")
 }
 
+test "with the gauges changed over, the reading crosses off the same squares" {
+  tab = open_footbridge()
+  measure(tab, "CCCCCC", "C", "E")
+  place_gauges(tab, "E", "C")
+  expect tab.is_visible("This reading left 2 of 11 suspects.")
+  expect tab.count(css(".square.cleared")) == 9
+  expect tab.count(css(".square:not(.cleared)[data-tip='AB, BC: +4 and +8']")) == 2
+}
+
 test "the cross hairs are on the culprit's square, and gauge 1 runs across" {
   tab = open_footbridge()
   tab.set_reduced_motion(true)

@@ -35,8 +35,18 @@ pub fn Gauges.moved(self, gauge: Gauge, joint: Int) -> Gauges {
 // One test of a bridge.
 pub data Setup { coins: Coins, gauges: Gauges }
 
+// The same coins are on each joint, and the same two joints are watched, by whichever gauges.
+pub spec fn repeats(a: Setup, b: Setup) -> Bool {
+  (ours, theirs) = (a.gauges, b.gauges)
+  a.coins.stacks == b.coins.stacks
+    and (ours.first == theirs.first or ours.first == theirs.second)
+    and (ours.second == theirs.first or ours.second == theirs.second)
+}
+
 // Changing the two gauges over tells nothing new.
 pub fn Setup.is_same_test(self, other: Setup) -> Bool {
+  claim result == repeats(self, other)
+
   swapped = other.gauges.moved(:first, other.gauges.second)
   @coins == other.coins and (@gauges == other.gauges or @gauges == swapped)
 }

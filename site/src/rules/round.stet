@@ -1,7 +1,7 @@
 // One attempt at a puzzle: the readings that were taken, and the struts that were replaced.
 import ./crossing { Snap }
 import ./deduction { Standing }
-import ./gauges { Reading, Setup, are_apart }
+import ./gauges { Reading, Setup, are_apart, repeats }
 import ./puzzle { Puzzle }
 
 pub data Note { setup: Setup, reading: Reading }
@@ -18,6 +18,11 @@ pub type Round {
 }
   claim every note in @notes { note.reading == @puzzle.reading(note.setup) }
   claim @notes.size <= @puzzle.survey.bridge.readings_allowed()
+  // No reading is ever wasted on an empty bridge, or on a test that's been made.
+  claim every note in @notes { note.setup.coins.hung() > 0 }
+  claim every later in 0..@notes.size {
+    every earlier in 0..later { not repeats(@notes[earlier].setup, @notes[later].setup) }
+  }
   claim @replaced.size <= @puzzle.survey.bridge.most
 
 pub fn Round.new(take puzzle: Puzzle) -> Round {
@@ -27,10 +32,36 @@ pub fn Round.new(take puzzle: Puzzle) -> Round {
 pub fn Round.readings_left(self) -> Int { @puzzle.survey.bridge.readings_allowed() - @notes.size }
 pub fn Round.spares_left(self) -> Int { @puzzle.survey.bridge.most - @replaced.size }
 
-// The position of the note that was made of this setup.
-pub fn Round.note_of(self, setup: Setup) -> Int? { @notes.find_where(note => note.setup == setup) }
+pub spec fn Round.has_read(self, setup: Setup) -> Bool {
+  any note in @notes { repeats(note.setup, setup) }
+}
+
+// The position of the note that was made of this test, perhaps with the gauges changed over.
+pub fn Round.note_of(self, setup: Setup) -> Int? {
+  claim (result is not none) == @has_read(setup)
+  claim if result is some(index) { repeats(@notes[index].setup, setup) }
+
+  @notes.find_where(note => note.setup.is_same_test(setup))
+}
+
+// What the gauges show, once they've been read. With no coins on, looking is free.
+pub fn Round.known_reading(self, setup: Setup) -> Reading? {
+  claim (result is not none) == (setup.coins.hung() == 0 or @has_read(setup))
+  claim if result is some(reading) { reading == @puzzle.reading(setup) }
+
+  if setup.coins.hung() == 0 or @note_of(setup) is not none { @puzzle.reading(setup) } else { none }
+}
+
+pub spec fn Round.can_read(self, setup: Setup) -> Bool {
+  setup.coins.hung() > 0
+    and not @has_read(setup)
+    and @notes.size < @puzzle.survey.bridge.readings_allowed()
+    and not @is_cart_sent
+}
 
 pub fn Round.obstacle_to(self, setup: Setup) -> Obstacle? {
+  claim (result is none) == @can_read(setup)
+
   if @is_cart_sent { return :cart_was_sent }
   if @note_of(setup) is not none { return :already_read }
   if @readings_left() == 0 { return :no_readings_left }
@@ -39,13 +70,13 @@ pub fn Round.obstacle_to(self, setup: Setup) -> Obstacle? {
 }
 
 pub fn Round.take_reading(edit self, setup: Setup) {
-  // A reading is never wasted on an empty bridge, or on a test that's been made.
-  spec is_new = setup.coins.hung() > 0 and every note in old @notes { note.setup != setup }
-  claim if is_new and old @readings_left() > 0 and not old @is_cart_sent {
+  claim if old @can_read(setup) {
     @notes == old @notes + [Note { setup, reading: @puzzle.reading(setup) }]
   } else {
     identical(self, old self)
   }
+
+  claim identical(self, Round { ..old self, notes: @notes })
 
   if @obstacle_to(setup) is none { @notes.push(Note { setup, reading: @puzzle.reading(setup) }) }
 }

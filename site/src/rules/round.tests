@@ -25,6 +25,18 @@ test "a reading is noted once, and there are only four" {
   expect round.notes.size == 4 and round.obstacle_to(purse_on(5)) == :no_readings_left
 }
 
+test "changing the gauges over is the same test, with its two figures changed over" {
+  var round = footbridge_round()
+  swapped = Setup { ..purse_on(2), gauges: Gauges { first: 4, second: 2 } }
+  expect round.known_reading(swapped) is none
+
+  round.take_reading(purse_on(2))
+  expect round.obstacle_to(swapped) == :already_read
+  expect round.known_reading(swapped) == Reading { first: 23, second: 36 }
+  round.take_reading(swapped)
+  expect round.notes.size == 1
+}
+
 test "the stars are for crossing, for keeping to par, and for taking no hint" {
   (readings, is_helped, strut) = (each(2, 3), each(false, true), each(strut_bc, 0))
   var round = footbridge_round()
