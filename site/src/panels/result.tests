@@ -20,6 +20,16 @@ test "the right repair after two readings earns three stars, and leads to the ne
   expect tab.is_visible("4 readings left · par is 2")
 }
 
+test "on the viaduct, three of the five readings keep to par, and four don't" {
+  (joints, stars) = each(("CDE", "★★★"), ("CDEG", "★★"))
+  tab = open_tab("/?bridge=viaduct&deal=1")
+  expect tab.is_visible("5 readings left · par is 3")
+  for joint in joints.chars { measure(tab, "{joint}", "C", "I") }
+  send_cart(tab, ["FG", "HI"])
+  expect earned(tab).has("3 readings or fewer") == (joints == "CDE")
+  expect tab.texts(css("[aria-current] .won")) == [stars]
+}
+
 test "a hint costs a star" {
   tab = open_footbridge()
   tab.click("Hint")

@@ -13,6 +13,15 @@ pub table Bridge | title: Str   | fewest: Int | most: Int | par: Int {
 
 pub fn Bridge.readings_allowed(self) -> Int { @par + 2 }
 
+// The other claims take their limits from the table, so these hold it to what players are promised.
+claim every bridge: Bridge {
+  bridge.readings_allowed() == (if bridge == :viaduct { 5 } else { 4 })
+}
+
+claim every bridge: Bridge {
+  bridge.par == (if bridge == :viaduct { 3 } else { 2 })
+}
+
 // Returns none after the last bridge.
 pub fn Bridge.next(self) -> Bridge? { Bridge.all.get(Int(self) + 1) }
 

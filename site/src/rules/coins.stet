@@ -7,6 +7,9 @@ pub type Coins { pub readonly stacks: List<Int> }
   claim every stack in @stacks { stack >= 0 }
   claim @stacks.sum() <= purse
 
+// The other claims take their limit from `purse`, so this holds it to what players are promised.
+claim purse == 6
+
 // A bridge with nothing hanging from it.
 pub fn Coins.new(joint_count: Size) -> Coins {
   claim result.stacks.size == joint_count

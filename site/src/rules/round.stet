@@ -26,6 +26,9 @@ pub type Round {
   claim @replaced.size <= @puzzle.survey.bridge.most
 
 pub fn Round.new(take puzzle: Puzzle) -> Round {
+  claim identical(result.puzzle, puzzle) and result.notes.is_empty() and result.replaced.is_empty()
+  claim not result.was_helped and not result.is_cart_sent
+
   Round { puzzle, notes: [], replaced: [], was_helped: false, is_cart_sent: false }
 }
 
@@ -112,6 +115,9 @@ pub fn Round.standing_of(self, strut: Int) -> Standing {
 
 // Suggests a test, at the cost of a star.
 pub fn Round.ask_for_hint(edit self) -> Setup {
+  claim identical(self, Round { ..old self, was_helped: old (@was_helped or not @is_cart_sent) })
+  claim not @has_read(result)
+
   if not @is_cart_sent { @was_helped = true }
   deduction.best_trial(@puzzle.survey.value, @suspects(), @notes.map(note => note.setup))
 }
@@ -124,6 +130,8 @@ pub fn Round.toggle_spare(edit self, strut: Int) -> Bool {
     @replaced.has(other) == (old @replaced.has(other) != (result and other == strut))
   }
 
+  claim identical(self, Round { ..old self, replaced: @replaced })
+
   if @is_cart_sent { return false }
   if @replaced.has(strut) {
     @replaced.retain(other => other != strut)
@@ -135,7 +143,11 @@ pub fn Round.toggle_spare(edit self, strut: Int) -> Bool {
   true
 }
 
-pub fn Round.send_cart(edit self) { @is_cart_sent = true }
+pub fn Round.send_cart(edit self) {
+  claim identical(self, Round { ..old self, is_cart_sent: true })
+
+  @is_cart_sent = true
+}
 
 // The soft struts that are still in the bridge once the spares are in.
 pub fn Round.missed(self) -> List<Int> {
@@ -161,6 +173,12 @@ pub type Star = crossed | within_par | unaided
 pub fn Round.stars(self) -> List<Star> {
   claim result.has(:crossed)
     == (@is_cart_sent and every strut in @puzzle.soft_struts() { @replaced.has(strut) })
+  claim result.has(:within_par)
+    == (result.has(:crossed) and @notes.size <= @puzzle.survey.bridge.par)
+  claim result.has(:unaided) == (result.has(:crossed) and not @was_helped)
+
+  // The page saves how many there are, so none may be listed twice.
+  claim result.size == Star.all.count(star => result.has(star))
 
   if not @is_cart_sent or not @missed().is_empty() { return [] }
   var stars: List<Star> = [:crossed]

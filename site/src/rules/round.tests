@@ -50,6 +50,41 @@ test "the stars are for crossing, for keeping to par, and for taking no hint" {
   expect round.stars().has(:unaided) == (strut == strut_bc and not is_helped)
 }
 
+// Takes up to `count` different readings, with no hint.
+fn take_readings(edit round: Round, count: Int) {
+  for setup in copy round.puzzle.survey.trials[..count] { round.take_reading(setup) }
+}
+
+test "there are four readings, or five on the viaduct" (bridge: Bridge) {
+  var round = Round(Puzzle.deal(Frozen.of(Survey(bridge)), 0))
+  take_readings(edit round, 7)
+  expect round.notes.size == if bridge == :viaduct { 5 } else { 4 }
+  expect round.readings_left() == 0
+}
+
+test "par is two readings, or three on the viaduct" (bridge: Bridge) {
+  puzzle = Puzzle.deal(Frozen.of(Survey(bridge)), 0)
+  for readings in 0..=4 {
+    var round = Round(puzzle)
+    take_readings(edit round, readings)
+    for strut in puzzle.soft_struts() { expect round.toggle_spare(strut) }
+    round.send_cart()
+    expect round.stars().has(:within_par) == (readings <= if bridge == :viaduct { 3 } else { 2 })
+  }
+}
+
+test "once the cart is sent, nothing changes the round or its stars" {
+  var round = footbridge_round()
+  expect round.toggle_spare(strut_bc)
+  round.send_cart()
+
+  expect round.obstacle_to(purse_on(2)) == :cart_was_sent
+  round.take_reading(purse_on(2))
+  _ = round.ask_for_hint()
+  expect not round.toggle_spare(strut_bc)
+  expect round.notes.is_empty() and round.stars() == [:crossed, :within_par, :unaided]
+}
+
 test "following the hints finds the faults within par" (bridge: Bridge) {
   survey = Frozen.of(Survey(bridge))
   for seed in 0..10 {
