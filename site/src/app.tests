@@ -21,6 +21,34 @@ test "the colors show which struts are stretched, squeezed and spared" {
   expect struts_that_are(tab, "spared") == "CD DE"
 }
 
+// rules/strain.tests works these out by hand. EG's is only an eighth of a coin.
+test "a light force is colored too" {
+  tab = open_footbridge()
+  hang(tab, "B")
+  expect struts_that_are(tab, "stretched") == "AC CD CE EF EG"
+  expect struts_that_are(tab, "squeezed") == "AB BC BD DE DF FG"
+  expect tab.attribute(css("[data-strut=EG]"), "aria-label") == "Strut EG, stretched by 0.1 coins"
+}
+
+fn tint(tab: BrowserTab, strut: Str) -> F64 {
+  tab.attribute(css("[data-strut={strut}] .tint"), "opacity")?.to_float() else panic("no tint")
+}
+
+fn arrows(tab: BrowserTab, strut: Str) -> Text {
+  tab.attribute(css("[data-strut={strut}] .arrows"), "d") else ""
+}
+
+test "a working strut is clearly tinted, more so for more force, and has arrows to match" {
+  tab = open_footbridge()
+  expect tint(tab, "EG") == 0.0 and arrows(tab, "EG") == ""
+  hang(tab, "B")
+  expect 0.3 <= tint(tab, "EG") < tint(tab, "AC") < tint(tab, "AB") <= 1.0
+
+  // The left arrow of a stretched strut points left, and that of a squeezed one points right.
+  expect arrows(tab, "EG").starts_with("M-22 -3.5l-5 ")
+  expect arrows(tab, "AB").starts_with("M-27 -3.5l5 ")
+}
+
 test "a seventh coin is refused, with a reason" {
   tab = open_tab("/")
   for _ in 0..7 { tab.click("Hang a coin from C") }

@@ -3,7 +3,8 @@
 import ./framework { Framework }
 import ./truss { Truss }
 
-// A force below this many coins doesn't show.
+// A force below this many coins doesn't show. Nearly every strut of the viaduct carries a little of
+// any load, so without this none of them would look spared.
 const least_force = 0.05
 
 pub type Work = stretched | squeezed | spared
@@ -12,7 +13,18 @@ pub type Work = stretched | squeezed | spared
 pub data Strain { work: Work, force: F64 }
 
 pub fn strains(truss: Truss, weights: [F64]) -> List<Strain> {
+  spec tensions = Framework(truss, []).tensions(weights)
+  claim result.size == tensions.size
+  claim every strut, strain in result { shows(strain, tensions[strut]) }
+
   Framework(truss, []).tensions(weights).map(strain_of)
+}
+
+// A strut is bare only if it carries less than a twentieth of a coin.
+spec fn shows(strain: Strain, tension: F64) -> Bool {
+  (if tension >= 0.05 { strain.work == :stretched and strain.force == tension })
+    and (if tension <= -0.05 { strain.work == :squeezed and strain.force == -tension })
+    and (if -0.05 < tension < 0.05 { strain.work == :spared })
 }
 
 fn strain_of(tension: F64) -> Strain {
