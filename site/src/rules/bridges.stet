@@ -22,6 +22,14 @@ claim every bridge: Bridge {
   bridge.par == (if bridge == :viaduct { 3 } else { 2 })
 }
 
+claim every bridge: Bridge {
+  (bridge.fewest, bridge.most) == match bridge {
+    :fish_belly => (2, 2)
+    :viaduct => (1, 2)
+    else => (1, 1)
+  }
+}
+
 // Returns none after the last bridge.
 pub fn Bridge.next(self) -> Bridge? { Bridge.all.get(Int(self) + 1) }
 

@@ -7,7 +7,7 @@ import ./truss { Truss }
 // The rule: some test that a player can set up tells this strut from every other single strut, and
 // from a bridge with nothing wrong.
 pub spec fn is_fair(truss: Truss, strut: Int) -> Bool {
-  any setup: Setup {
+  0 <= strut < truss.struts.size and any setup: Setup {
     is_available(truss, setup) and separates(truss, strut, setup)
   }
 }

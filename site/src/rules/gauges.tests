@@ -19,13 +19,13 @@ test "the footbridge reads as worked out by hand" {
 
 test "a reading is the whole framework's sag, to the nearest mark" (
   bridge: Bridge,
-  weak: u8,
+  weak: List<u8>,
   hooks: List<u8>,
   at: u8,
 ) {
   truss = bridge.truss()
   count = truss.joints.size
-  soft = [Int(weak) % truss.struts.size]
+  soft = weak.map(n => Int(n) % truss.struts.size)
   setup = setup_of(truss, hooks.map(n => Int(n) % count), Int(at) % count, (Int(at) + 1) % count)
 
   moved = Framework(truss, soft).movements(setup.coins.weights())

@@ -13,6 +13,9 @@ pub type Puzzle { pub readonly survey: Frozen<Survey>, pub readonly culprit: Int
 // Returns none if the culprit has a strut that no trial can single out.
 pub fn Puzzle.if_fair(survey: Frozen<Survey>, culprit: Int) -> Puzzle? {
   require 0 <= culprit < survey.suspects.size
+  claim if result is some(puzzle) {
+    identical(puzzle.survey, survey) and puzzle.culprit == culprit
+  }
 
   struts = survey.suspects[culprit].struts
   if struts.any(strut => fairness.telltale(survey.value, strut) is none) { return none }
@@ -21,6 +24,8 @@ pub fn Puzzle.if_fair(survey: Frozen<Survey>, culprit: Int) -> Puzzle? {
 
 // The same seed always gives the same puzzle, so that one can be shared.
 pub fn Puzzle.deal(survey: Frozen<Survey>, seed: Int) -> Puzzle {
+  claim identical(result.survey, survey)
+
   var rng = random.new(seed)
 
   // There are far more pairs than single struts, so the number of faults is drawn first.
@@ -36,7 +41,16 @@ pub fn Puzzle.deal(survey: Frozen<Survey>, seed: Int) -> Puzzle {
   panic("a bridge has no fair faults")
 }
 
-pub fn Puzzle.soft_struts(self) -> List<Int> { @survey.suspects[@culprit].struts }
+pub fn Puzzle.soft_struts(self) -> List<Int> {
+  // There's always something to find, and there are spares enough to mend it.
+  claim result.size == 1 or (result.size == 2 and result[0] != result[1])
+  claim @survey.bridge.fewest <= result.size <= @survey.bridge.most
+  claim every strut in result {
+    0 <= strut < @survey.truss.struts.size and is_fair(@survey.truss, strut)
+  }
+
+  @survey.suspects[@culprit].struts
+}
 
 // What the gauges really show.
 pub fn Puzzle.reading(self, setup: Setup) -> Reading {

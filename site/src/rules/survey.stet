@@ -18,10 +18,12 @@ pub type Survey {
   // The tests that the game itself tries. A player can set up these and many more.
   pub readonly trials: List<Setup>,
 }
+  claim identical(@truss, @bridge.truss())
   claim @sound == Response(@truss, [])
   claim @singles.size == @truss.struts.size
   claim every strut, response in @singles { response == Response(@truss, [strut]) }
   claim every suspect in @suspects { suspect.response == Response(@truss, suspect.struts) }
+  claim every suspect in @suspects { can_hide(@bridge, suspect.struts) }
   claim every setup in @trials { is_available(@truss, setup) }
 
 pub fn Survey.new(bridge: Bridge) -> Survey {
@@ -34,7 +36,18 @@ pub fn Survey.new(bridge: Bridge) -> Survey {
   Survey { bridge, truss, sound: Response(truss, []), singles, suspects, trials: trials_for(truss) }
 }
 
+// These are different struts of the bridge, and there are as many as it says that it hides.
+pub spec fn can_hide(bridge: Bridge, struts: [Int]) -> Bool {
+  bridge.fewest <= struts.size <= bridge.most
+    and (every strut in struts { 0 <= strut < bridge.truss().struts.size })
+    and every later in 0..struts.size {
+      every earlier in 0..later { struts[earlier] != struts[later] }
+    }
+}
+
 fn suspect_struts(bridge: Bridge) -> List<List<Int>> {
+  claim every struts in result { can_hide(bridge, struts) }
+
   count = bridge.truss().struts.size
   var found = List<List<Int>>()
   for first in 0..count {
