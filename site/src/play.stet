@@ -4,15 +4,13 @@ import widgets/dialog
 import widgets/toasts
 import ./progress
 import ./rules/bridges { Bridge }
-import ./rules/coins { Coins }
 import ./rules/framework { Framework }
-import ./rules/gauges { Gauge, Gauges, Setup }
-import ./rules/grip { Grip, Piece }
+import ./rules/game { Game }
+import ./rules/gauges { Gauge }
+import ./rules/grip { Piece }
 import ./rules/puzzle { Puzzle }
-import ./rules/round { Round }
 import ./rules/strain
 import ./rules/survey { Survey }
-import ./rules/truss { Truss }
 
 const deal_count = 1_000_000
 
@@ -20,9 +18,7 @@ const deal_count = 1_000_000
 data Deal { bridge: Bridge, seed: Int }
 
 var deal = deal_in_address()
-pub var round = round_for(@deal)
-pub var setup = first_setup(@deal.bridge.truss())
-pub var grip: Grip? = none
+var game = game_for(@deal)
 
 // Whether the cart's trip has been shown to its end.
 pub var is_finished = false
@@ -30,9 +26,13 @@ pub var is_finished = false
 // The struts that the pointer is on, which light up both on the bridge and in the forecast.
 pub var lit_struts: List<Int> = []
 
+pub live round = @game.round
+pub live setup = @game.setup
+pub live grip = @game.grip
+
 pub live survey = @round.puzzle.survey
 pub live bridge = @survey.bridge
-pub live truss = @bridge.truss()
+pub live truss = @survey.truss
 pub live strains = strain.strains(@truss, @setup.coins.weights())
 
 pub live suspects = @round.suspects()
@@ -55,8 +55,8 @@ task keep_deal_in_address {
   router.replace("?bridge={@deal.bridge.name}&deal={@deal.seed}")
 }
 
-fn round_for(dealt: Deal) -> Round {
-  Round(Puzzle.deal(Frozen.of(Survey(dealt.bridge)), dealt.seed))
+fn game_for(dealt: Deal) -> Game {
+  Game(Puzzle.deal(Frozen.of(Survey(dealt.bridge)), dealt.seed))
 }
 
 // Hides new faults in the bridge.
@@ -65,67 +65,31 @@ pub fn start(chosen: Bridge) {
   if @round.is_cart_sent { finish() }
 
   @deal = Deal { bridge: chosen, seed: Random.below(deal_count) }
-  @round = round_for(@deal)
+  @game = game_for(@deal)
   @is_finished = false
   @lit_struts = []
-  set_up(first_setup(chosen.truss()))
-}
-
-fn first_setup(truss: Truss) -> Setup {
-  free = truss.free_joints()
-  gauges = Gauges { first: free[0], second: free[free.size - 2] }
-  Setup { coins: Coins(truss.joints.size), gauges }
-}
-
-// Any other change ends a drag, which would undo that change with its next move.
-pub fn set_up(take next: Setup) {
-  @grip = none
-  @setup = next
 }
 
 pub fn hang_coin(joint: Int) {
-  var next = @setup
-  if next.coins.hang(joint) {
-    set_up(next)
-  } else {
-    toasts.show("All six coins are hanging. Lift one first.")
-  }
+  if @setup.coins.in_purse() == 0 { toasts.show("All six coins are hanging. Lift one first.") }
+  @game.hang_coin(joint)
 }
 
-pub fn lift_coin(joint: Int) {
-  var next = @setup
-  if next.coins.lift(joint) { set_up(next) }
-}
+pub fn lift_coin(joint: Int) { @game.lift_coin(joint) }
+pub fn lift_all_coins() { @game.lift_all_coins() }
+pub fn move_gauge(gauge: Gauge, joint: Int) { @game.move_gauge(gauge, joint) }
+pub fn set_up_again(note: Int) { @game.set_up_again(note) }
 
-pub fn lift_all_coins() { set_up(Setup { ..@setup, coins: Coins(@truss.joints.size) }) }
+pub fn pick_up(piece: Piece) { @game.pick_up(piece) }
+pub fn drag_to(joint: Int) { @game.drag_to(joint) }
+pub fn let_go() { @game.let_go() }
+pub fn put_back() { @game.put_back() }
 
-pub fn move_gauge(gauge: Gauge, joint: Int) {
-  set_up(Setup { ..@setup, gauges: @setup.gauges.moved(gauge, joint) })
-}
+pub fn take_reading() { @game.take_reading() }
+pub fn take_hint() { @game.take_hint() }
 
-pub fn pick_up(piece: Piece) { @grip = Grip { piece, before: @setup } }
-
-pub fn drag_to(joint: Int) {
-  if @grip is some(grip) { @setup = grip.setup_at(joint) }
-}
-
-pub fn let_go() { @grip = none }
-
-pub fn put_back() {
-  if @grip is some(grip) { set_up(grip.before) }
-}
-
-pub fn take_reading() { @round.take_reading(@setup) }
-
-pub fn take_hint() { set_up(@round.ask_for_hint()) }
-
-// With only one spare, choosing another strut moves the spare there.
 pub fn toggle_spare(strut: Int) {
-  if @bridge.most == 1 and @round.replaced is [fitted] and fitted != strut {
-    _ = @round.toggle_spare(fitted)
-  }
-
-  if not @round.toggle_spare(strut) { toasts.show("Both spares are in use. Take one back first.") }
+  if not @game.toggle_spare(strut) { toasts.show("Both spares are in use. Take one back first.") }
 }
 
 pub action send_cart() {
@@ -138,9 +102,8 @@ pub action send_cart() {
     }
   }
 
-  lift_all_coins()
   @lit_struts = []
-  @round.send_cart()
+  @game.send_cart()
   Window.scroll_into_view("scene")
 }
 

@@ -50,7 +50,7 @@ view SetUpAgain(number: Int) {
     data-tip="Set up again"
     aria-label="Set up reading {number} again"
     disabled={note.setup == play.setup or play.round.is_cart_sent}
-    on.click={play.set_up(note.setup)}
+    on.click={play.set_up_again(number - 1)}
   >
     <Icon name={icons.rotate_ccw}/>
   </button>

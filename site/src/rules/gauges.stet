@@ -25,6 +25,10 @@ pub fn Gauges.joint_of(self, gauge: Gauge) -> Int {
 // If the other gauge is on that joint, the two change places.
 pub fn Gauges.moved(self, gauge: Gauge, joint: Int) -> Gauges {
   claim result.joint_of(gauge) == joint
+  claim every other: Gauge {
+    other == gauge
+      or result.joint_of(other) == @joint_of(if @joint_of(other) == joint { gauge } else { other })
+  }
 
   match gauge {
     :first => Gauges { first: joint, second: if joint == @second { @first } else { @second } }

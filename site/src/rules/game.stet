@@ -1,0 +1,202 @@
+// A round, and the test that's set up on its bridge. Every move that a player makes is a method
+// here, so what's claimed of this type holds on the page.
+import ./coins { Coins, purse }
+import ./gauges { Gauge, Gauges, Setup }
+import ./grip { Grip, Piece }
+import ./puzzle { Puzzle }
+import ./round { Round }
+import ./survey { is_available }
+
+pub type Game { pub readonly round: Round, pub readonly setup: Setup, pub readonly grip: Grip? }
+  // No coin or gauge is ever on a support of the truss that was surveyed.
+  claim is_available(@round.puzzle.survey.truss, @setup)
+  claim every note in @round.notes { is_available(@round.puzzle.survey.truss, note.setup) }
+  claim if @grip is some(grip) {
+    is_available(@round.puzzle.survey.truss, grip.before)
+      and @round.puzzle.survey.truss.is_free(grip.home())
+  }
+  // No coin is made or lost in a drag, wherever it's dropped.
+  claim if @grip is some(grip) { @setup.coins.stacks.sum() == grip.before.coins.stacks.sum() }
+
+pub fn Game.new(take puzzle: Puzzle) -> Game {
+  claim identical(result.round, Round(puzzle)) and result.setup.coins.hung() == 0
+
+  truss = puzzle.survey.truss
+  free = truss.free_joints()
+  gauges = Gauges { first: free[0], second: free[free.size - 2] }
+  setup = Setup { coins: Coins(truss.joints.size), gauges }
+  Game { round: Round(puzzle), setup, grip: none }
+}
+
+fn Game.is_free(self, joint: Int) -> Bool { @round.puzzle.survey.truss.is_free(joint) }
+
+// Any other change ends a drag, which would undo that change with its next move.
+fn Game.set_up(edit self, take next: Setup) {
+  proved require is_available(@round.puzzle.survey.truss, next)
+
+  @grip = none
+  @setup = next
+}
+
+// Nothing but the coins has changed, though a drag may have ended.
+spec fn only_coins_moved(before: Game, after: Game) -> Bool {
+  identical(after.round, before.round) and after.setup.gauges == before.setup.gauges
+}
+
+pub fn Game.hang_coin(edit self, joint: Int) {
+  spec is_taken = old (@is_free(joint) and @setup.coins.hung() < purse)
+  claim only_coins_moved(old self, self)
+  claim every j, stack in @setup.coins.stacks {
+    stack == old @setup.coins.stacks[j] + (if is_taken and j == joint { 1 } else { 0 })
+  }
+
+  claim @setup.coins.hung() == old @setup.coins.hung() + (if is_taken { 1 } else { 0 })
+
+  var next = @setup
+  if @is_free(joint) and next.coins.hang(joint) { @set_up(next) }
+}
+
+pub fn Game.lift_coin(edit self, joint: Int) {
+  claim only_coins_moved(old self, self)
+  claim every j, stack in @setup.coins.stacks {
+    stack == max(old @setup.coins.stacks[j] - (if j == joint { 1 } else { 0 }), 0)
+  }
+
+  var next = @setup
+  if @is_free(joint) and next.coins.lift(joint) { @set_up(next) }
+}
+
+pub fn Game.lift_all_coins(edit self) {
+  claim only_coins_moved(old self, self)
+  claim every stack in @setup.coins.stacks { stack == 0 }
+
+  @set_up(Setup { ..@setup, coins: Coins(@setup.coins.stacks.size) })
+}
+
+pub fn Game.move_gauge(edit self, gauge: Gauge, joint: Int) {
+  claim identical(@round, old @round) and @setup.coins == old @setup.coins
+  claim @setup.gauges
+    == old (if @is_free(joint) { @setup.gauges.moved(gauge, joint) } else { @setup.gauges })
+
+  if @is_free(joint) {
+    @set_up(Setup { ..@setup, gauges: @setup.gauges.moved(gauge, joint) })
+  }
+}
+
+pub fn Game.pick_up(edit self, piece: Piece) {
+  claim identical(@round, old @round) and @setup == old @setup
+
+  grip = Grip { piece, before: @setup }
+  if @is_free(grip.home()) { @grip = grip }
+}
+
+pub fn Game.drag_to(edit self, joint: Int) {
+  claim identical(@round, old @round) and @grip == old @grip
+
+  if @grip is some(grip) and @is_free(joint) { @setup = grip.setup_at(joint) }
+}
+
+pub fn Game.let_go(edit self) {
+  claim identical(self, Game { ..old self, grip: none })
+
+  @grip = none
+}
+
+pub fn Game.put_back(edit self) {
+  claim identical(@round, old @round) and @grip is none
+  claim @setup == old (@grip?.before else @setup)
+
+  if @grip is some(grip) { @set_up(grip.before) }
+}
+
+// `index` is the note's position in the notebook.
+pub fn Game.set_up_again(edit self, index: Int) {
+  require 0 <= index < @round.notes.size
+  claim identical(@round, old @round) and @setup == @round.notes[index].setup
+
+  @set_up(@round.notes[index].setup)
+}
+
+pub fn Game.take_reading(edit self) {
+  claim @setup == old @setup and identical(@round.puzzle, old @round.puzzle)
+  claim if old @round.can_read(@setup) {
+    @round.has_read(@setup)
+  } else {
+    identical(self, old self)
+  }
+
+  @round.take_reading(@setup)
+}
+
+pub fn Game.take_hint(edit self) {
+  claim @round.was_helped or @round.is_cart_sent
+  claim not @round.has_read(@setup)
+
+  hint = @round.ask_for_hint()
+  @set_up(hint)
+}
+
+// With only one spare, choosing another strut moves the spare there. Returns false if there's no
+// spare to fit, or it's too late.
+pub fn Game.toggle_spare(edit self, strut: Int) -> Bool {
+  claim @setup == old @setup and @round.notes == old @round.notes
+  claim if result {
+    @round.replaced.has(strut) != old @round.replaced.has(strut)
+  } else {
+    @round.replaced == old @round.replaced
+  }
+
+  if @round.puzzle.survey.bridge.most == 1 and @round.replaced is [fitted] and fitted != strut {
+    _ = @round.toggle_spare(fitted)
+  }
+
+  @round.toggle_spare(strut)
+}
+
+pub fn Game.send_cart(edit self) {
+  claim @round.is_cart_sent and @round.replaced == old @round.replaced
+  claim @setup.coins.hung() == 0
+
+  @lift_all_coins()
+  @round.send_cart()
+}
+
+// A fault is fair because some available test shows it, which is only any use if a player can get
+// to that test. These moves do, at no cost, from wherever the coins and gauges are.
+pub proof fn any_available_test_can_be_set_up(game: Game, wanted: Setup) {
+  require is_available(game.round.puzzle.survey.truss, wanted)
+  claim after_setting_up(game, wanted).setup == wanted
+  claim identical(after_setting_up(game, wanted).round, game.round)
+}
+
+fn after_setting_up(before: Game, wanted: Setup) -> Game {
+  proved require is_available(before.round.puzzle.survey.truss, wanted)
+  claim result.setup == wanted and identical(result.round, before.round)
+
+  var game = before
+  game.lift_all_coins()
+  for joint, stack in wanted.coins.stacks {
+    invariant game.setup.coins.stacks.sum() == wanted.coins.stacks[..joint].sum()
+    invariant identical(game.round, before.round)
+    invariant every j, hung in game.setup.coins.stacks {
+      hung == (if j < joint { wanted.coins.stacks[j] } else { 0 })
+    }
+
+    // The purse can't run out, since the coins that are wanted came from one purse too.
+    prove wanted.coins.stacks[joint + 1..].sum() >= 0
+    prove wanted.coins.stacks[..joint].sum() + stack <= purse
+    for count in 0..stack {
+      invariant game.setup.coins.stacks.sum() == wanted.coins.stacks[..joint].sum() + count
+      invariant identical(game.round, before.round)
+      invariant every j, hung in game.setup.coins.stacks {
+        hung == (if j < joint { wanted.coins.stacks[j] } else if j == joint { count } else { 0 })
+      }
+
+      game.hang_coin(joint)
+    }
+  }
+
+  game.move_gauge(:first, wanted.gauges.first)
+  game.move_gauge(:second, wanted.gauges.second)
+  game
+}
