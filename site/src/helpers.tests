@@ -1,5 +1,6 @@
 // Steps that the page's tests share.
-import test_tabs { BrowserTab, open_tab, wait }
+import test_tabs { BrowserTab, css, open_tab, wait }
+import ./rules/vector { Vector }
 
 // The footbridge, with BC soft.
 pub fn open_footbridge() -> BrowserTab { open_tab("/?bridge=footbridge&deal=3") }
@@ -28,4 +29,24 @@ pub fn send_cart(tab: BrowserTab, struts: [Str]) {
   tab.set_frame_rate(5)
   tab.click("Send the cart")
   wait(9s)
+}
+
+// The origin and the angle in a transform such as "translate(3 4) rotate(90)".
+pub fn placing_of(tab: BrowserTab, target: Str) -> (Vector, F64) {
+  transform = tab.attribute(target, "transform") else panic("that has no transform")
+  numbers =
+    transform.replace("(", " ").replace(")", " ").words().list().filter_map(word => word.to_float())
+  (Vector { x: numbers[0], y: numbers[1] }, numbers.get(2) else 0.0)
+}
+
+// Where the joint with this letter is drawn.
+pub fn joint_place(tab: BrowserTab, name: Str) -> Vector {
+  is_hook = tab.count("Hang a coin from {name}") == 1
+  target = if is_hook {
+    css("g:has(> [aria-label='Hang a coin from {name}'])")
+  } else {
+    css("g:has(> .bearing)", text: name)
+  }
+
+  placing_of(tab, target).0
 }

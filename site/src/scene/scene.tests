@@ -1,0 +1,94 @@
+// No claim can say what a view draws, so these read each bridge's picture back.
+import test_tabs { BrowserTab, css, open_tab }
+import ../helpers { hang, joint_place, place_gauges, placing_of }
+import ../rules/bridges { Bridge }
+import ../rules/framework { Framework }
+import ../rules/puzzle { Puzzle }
+import ../rules/survey { Survey }
+import ../rules/truss { Truss }
+import ../rules/vector { Vector }
+
+with test_tabs
+
+fn open_still(bridge: Bridge) -> BrowserTab {
+  tab = open_tab("/?bridge={bridge.name}&deal=0")
+  tab.set_reduced_motion(true)
+  tab
+}
+
+// Expects each joint to be at 40 units for each of the truss's, and 0.45 for each mark that it has
+// moved, with each strut between its own two joints. The first joint's place at rest is `origin`.
+fn expect_shape(tab: BrowserTab, truss: Truss, origin: Vector, movements: [Vector]) {
+  places = truss.joints.map(joint => joint_place(tab, joint.name))
+  for i, joint in truss.joints {
+    offset = (joint.place - truss.joints[0].place) * 40.0 + movements[i] * 0.45
+    expect (places[i] - origin - Vector { x: offset.x, y: -offset.y }).length() < 0.02
+  }
+
+  expect tab.count(css(".strut")) == truss.struts.size
+  for strut in truss.struts {
+    (from, to) = (places[strut.from], places[strut.to])
+    (middle, degrees) = placing_of(tab, css("[data-strut={strut.name}]"))
+    length = tab.attribute(css("[data-strut={strut.name}] .wood"), "width")?.to_float() else 0.0
+    expect (middle - (from + to) / 2.0).length() < 0.02
+    expect degrees.is_near((to - from).degrees(), 0.02)
+      and length.is_near((to - from).length(), 0.02)
+  }
+}
+
+test "the picture is the surveyed truss, bends by its real faults, and comes back to rest" {
+  set_time_limit(120s)
+  bridge = each(Bridge.all)
+  puzzle = Puzzle.deal(Frozen.of(Survey(bridge)), 0)
+  truss = puzzle.survey.truss
+  tab = open_still(bridge)
+  origin = joint_place(tab, "A")
+  at_rest = List.filled(truss.joints.size, Vector {})
+  expect_shape(tab, truss, origin, at_rest)
+
+  // C and E are free on every bridge.
+  hang(tab, "CEE")
+  var weights = List.filled(truss.joints.size, 0.0)
+  (weights[2], weights[4]) = (1.0, 2.0)
+  expect_shape(tab, truss, origin, Framework(truss, puzzle.soft_struts()).movements(weights))
+
+  tab.click("Lift all")
+  expect_shape(tab, truss, origin, at_rest)
+}
+
+table free_joints_of(bridge: Bridge) -> Str {
+  :footbridge => "BCDEF"
+  :camelback  => "BCDEFGHI"
+  :cantilever => "BCDEFHIJ"
+  :arch       => "CDEFGHI"
+  :fish_belly => "BCDEFGH"
+  :viaduct    => "BCDEFGHIJ"
+}
+
+test "coins and gauges are offered every joint but the supports" {
+  bridge = each(Bridge.all)
+  tab = open_still(bridge)
+  expect tab.texts(css(".pin[role=button]")).join("") == free_joints_of(bridge)
+  for gauge in ["first", "second"] {
+    expect tab.texts(css(".gauge-{gauge} option")).join("") == free_joints_of(bridge)
+  }
+}
+
+test "the coins and gauges are drawn on their own joints" {
+  tab = open_still(:cantilever)
+  hang(tab, "JCJ")
+  place_gauges(tab, "H", "D")
+  expect placing_of(tab, css("g:has(> .probe.gauge-first)")).0 == joint_place(tab, "H")
+  expect placing_of(tab, css("g:has(> .probe.gauge-second)")).0 == joint_place(tab, "D")
+  for (joint, count) in [("C", 1), ("J", 2)] {
+    expect tab.count(css("g:has(> [aria-label='Hang a coin from {joint}']) .coin")) == count
+  }
+}
+
+// The cantilever's roller, G, is in the middle, with free joints all round it.
+test "a stack that's dropped on a support lands on a free joint instead" {
+  tab = open_still(:cantilever)
+  hang(tab, "CC")
+  tab.drag("Lift a coin from C", css(".pin", text: "G"))
+  expect tab.count("Lift a coin from C") == 0 and tab.count(css(".coin")) == 2
+}
