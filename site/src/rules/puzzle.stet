@@ -52,8 +52,8 @@ pub fn Puzzle.soft_struts(self) -> List<Int> {
   @survey.suspects[@culprit].struts
 }
 
-// What the gauges really show.
-pub fn Puzzle.reading(self, setup: Setup) -> Reading {
+// What the gauges really show. The views can't call this, and have to ask the round.
+internal fn Puzzle.reading(self, setup: Setup) -> Reading {
   claim result == Response(@survey.truss, @soft_struts()).reading(setup)
 
   @survey.expected(@culprit, setup)

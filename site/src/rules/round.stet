@@ -50,9 +50,12 @@ pub fn Round.note_of(self, setup: Setup) -> Int? {
 // What the gauges show, once they've been read. With no coins on, looking is free.
 pub fn Round.known_reading(self, setup: Setup) -> Reading? {
   claim (result is not none) == (setup.coins.hung() == 0 or @has_read(setup))
-  claim if result is some(reading) { reading == @puzzle.reading(setup) }
+  claim if @puzzle.reading(setup) returns real { result is none or result == real }
 
-  if setup.coins.hung() == 0 or @note_of(setup) is not none { @puzzle.reading(setup) } else { none }
+  if setup.coins.hung() == 0 { return Reading { first: 0, second: 0 } }
+  note = @notes[try @note_of(setup)]
+  if note.setup.gauges == setup.gauges { return note.reading }
+  Reading { first: note.reading.second, second: note.reading.first }
 }
 
 pub spec fn Round.can_read(self, setup: Setup) -> Bool {
@@ -116,9 +119,14 @@ pub fn Round.standing_of(self, strut: Int) -> Standing {
 // Suggests a test, at the cost of a star.
 pub fn Round.ask_for_hint(edit self) -> Setup {
   claim identical(self, Round { ..old self, was_helped: old (@was_helped or not @is_cart_sent) })
-  claim not @has_read(result)
+  claim result == old @next_hint() and not @has_read(result)
 
+  hint = @next_hint()
   if not @is_cart_sent { @was_helped = true }
+  hint
+}
+
+fn Round.next_hint(self) -> Setup {
   deduction.best_trial(@puzzle.survey.value, @suspects(), @notes.map(note => note.setup))
 }
 
@@ -185,4 +193,17 @@ pub fn Round.stars(self) -> List<Star> {
   if @notes.size <= @puzzle.survey.bridge.par { stars.push(:within_par) }
   if not @was_helped { stars.push(:unaided) }
   stars
+}
+
+// Two rounds that have read the same figures tell the player the same things, whichever struts are
+// soft in each.
+pub proof fn only_readings_tell(a: Round, b: Round, setup: Setup, strut: Int, count: Int) {
+  require identical(a.puzzle.survey, b.puzzle.survey) and a.notes == b.notes
+  require not a.is_cart_sent and not b.is_cart_sent and 0 <= count <= a.notes.size
+  claim a.known_reading(setup) == b.known_reading(setup)
+  claim a.obstacle_to(setup) == b.obstacle_to(setup)
+  claim a.suspects_after(count) == b.suspects_after(count)
+  claim a.standing_of(strut) == b.standing_of(strut)
+  claim a.next_hint() == b.next_hint()
+  claim a.stars() == b.stars()
 }
