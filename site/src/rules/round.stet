@@ -113,6 +113,12 @@ pub fn Round.standing_of(self, strut: Int) -> Standing {
   claim if result == :cleared { not @puzzle.soft_struts().has(strut) }
   claim if result == :guilty { @puzzle.soft_struts().has(strut) }
 
+  // Nor is anything held back that the readings have settled.
+  spec blamed = @puzzle.survey.suspects
+  claim (result == :cleared)
+    == every suspect in @suspects() { not blamed[suspect].struts.has(strut) }
+  claim (result == :guilty) == every suspect in @suspects() { blamed[suspect].struts.has(strut) }
+
   deduction.standing_of(@puzzle.survey.value, @suspects(), strut)
 }
 
