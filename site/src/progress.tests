@@ -46,6 +46,7 @@ test "saved stars that make no sense are ignored" {
 test "a bridge with readings isn't left without asking" {
   tab = open_footbridge()
   measure(tab, "C", "C", "E")
+  tab.click("Footbridge")
   tab.click("Arch")
   tab.click("Cancel")
   expect tab.is_visible("3 readings left · par is 2")

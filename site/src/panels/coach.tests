@@ -22,6 +22,19 @@ test "the advice follows a round from start to end" {
   expect headline(tab) == "It held."
 }
 
+test "when two struts are soft, the repair isn't ready until both are replaced" {
+  tab = open_tab("/?bridge=fish_belly&deal=0")
+  for _ in 0..2 {
+    tab.click("Hint")
+    tab.click("Read the gauges")
+  }
+
+  tab.click("Replace CD")
+  expect headline(tab) == "It must be CD and FG."
+  tab.click("Replace FG")
+  expect headline(tab) == "The repair is ready."
+}
+
 test "someone who has run out of readings is told to guess" {
   tab = open_footbridge()
   for joint in ["B", "C", "D", "E"] { measure(tab, joint, "C", "E") }

@@ -25,4 +25,7 @@ test "an earlier test can be set up again for nothing" {
   expect tab.texts(css(".gauge-first dd")) == ["28", "36", "+8"]
   expect tab.is_visible("This reading left 2 of 11 suspects.")
   expect tab.is_visible("2 readings left · par is 2")
+
+  tab.click("Set up reading 2 again")
+  expect tab.texts(css("option:checked")) == ["B", "F"] and tab.count(css(".coin")) == 2
 }

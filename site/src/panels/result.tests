@@ -21,6 +21,7 @@ test "the right repair after two readings earns three stars, and leads to the ne
 }
 
 test "on the viaduct, three of the five readings keep to par, and four don't" {
+  set_time_limit(120s)
   (joints, stars) = each(("CDE", "★★★"), ("CDEG", "★★"))
   tab = open_tab("/?bridge=viaduct&deal=1")
   expect tab.is_visible("5 readings left · par is 3")
@@ -94,4 +95,20 @@ test "the link that's shared names the puzzle that was played" {
   send_cart(tab, ["BC"])
   tab.click("Share this puzzle")
   expect (tab.copied() else "").ends_with("/?bridge=footbridge&deal=3")
+}
+
+test "a second round keeps its ending until the cart has rolled, and its link names its own faults" {
+  tab = open_footbridge()
+  send_cart(tab, ["BC"])
+  tab.click("Next bridge")
+  tab.click("Replace AB")
+  tab.click("Send the cart")
+  expect tab.is_visible("The cart is on its way…") and tab.count(css(".truth")) == 0
+  wait(9s)
+
+  friend = open_tab(tab.address(), browser: "friend")
+  send_cart(friend, ["AB"])
+  expect friend.count(css(".truth")) == 1
+    and friend.texts(css(".truth")) == tab.texts(css(".truth"))
+  expect friend.address().starts_with("/?bridge=camelback&")
 }

@@ -25,6 +25,7 @@ pub fn Puzzle.if_fair(survey: Frozen<Survey>, culprit: Int) -> Puzzle? {
 // The same seed always gives the same puzzle, so that one can be shared.
 pub fn Puzzle.deal(survey: Frozen<Survey>, seed: Int) -> Puzzle {
   claim identical(result.survey, survey)
+  claim deduction.is_found_within_par(survey.value, result.culprit)
 
   var rng = random.new(seed)
 

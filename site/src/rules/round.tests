@@ -98,6 +98,21 @@ test "following the hints finds the faults within par" (bridge: Bridge) {
   }
 }
 
+// The dealer has its own copy of the loop that a player goes through, so try it on every suspect.
+test "the dealer says that a fair fault is found within par just when the hints do find it" {
+  set_time_limit(120s)
+  survey = Frozen.of(Survey(each(Bridge.all)))
+  for culprit in survey.all_suspects() {
+    var round = Round(Puzzle.if_fair(survey, culprit) else continue)
+    for _ in 0..survey.bridge.par {
+      hint = round.ask_for_hint()
+      round.take_reading(hint)
+    }
+
+    expect deduction.is_found_within_par(survey.value, culprit) == (round.suspects() == [culprit])
+  }
+}
+
 test "a hint is never a test that has been read, even with the gauges changed over" (
   bridge: Bridge,
   seed: u8,
