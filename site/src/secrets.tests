@@ -66,6 +66,9 @@ test "paying for one test shows nothing of another, and a spare doesn't say if i
     measure(tab, "CCCCCC", "C", "E")
     place_gauges(tab, "B", "E")
     tab.click("Replace BC")
+
+    // While the pointer is on BC, it's lit in both.
+    tab.hover(css("h1"))
   }
 
   expect all_but_the_shape(one, :footbridge) == all_but_the_shape(other, :footbridge)
