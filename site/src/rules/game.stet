@@ -5,7 +5,7 @@ import ./gauges { Gauge, Gauges, Setup }
 import ./grip { Grip, Piece }
 import ./puzzle { Puzzle }
 import ./round { Round }
-import ./survey { is_available }
+import ./survey { is_available, is_free }
 
 pub type Game { pub readonly round: Round, pub readonly setup: Setup, pub readonly grip: Grip? }
   // No coin or gauge is ever on a support of the truss that was surveyed.
@@ -13,7 +13,7 @@ pub type Game { pub readonly round: Round, pub readonly setup: Setup, pub readon
   claim every note in @round.notes { is_available(@round.puzzle.survey.truss, note.setup) }
   claim if @grip is some(grip) {
     is_available(@round.puzzle.survey.truss, grip.before)
-      and @round.puzzle.survey.truss.is_free(grip.home())
+      and is_free(@round.puzzle.survey.truss, grip.home())
   }
   // No coin is made or lost in a drag, wherever it's dropped.
   claim if @grip is some(grip) { @setup.coins.stacks.sum() == grip.before.coins.stacks.sum() }
@@ -28,7 +28,11 @@ pub fn Game.new(take puzzle: Puzzle) -> Game {
   Game { round: Round(puzzle), setup, grip: none }
 }
 
-fn Game.is_free(self, joint: Int) -> Bool { @round.puzzle.survey.truss.is_free(joint) }
+fn Game.takes_pieces(self, joint: Int) -> Bool {
+  claim result == is_free(@round.puzzle.survey.truss, joint)
+
+  @round.puzzle.survey.truss.joints.get(joint)?.support == :free
+}
 
 // Any other change ends a drag, which would undo that change with its next move.
 fn Game.set_up(edit self, take next: Setup) {
@@ -44,7 +48,7 @@ spec fn only_coins_moved(before: Game, after: Game) -> Bool {
 }
 
 pub fn Game.hang_coin(edit self, joint: Int) {
-  spec is_taken = old (@is_free(joint) and @setup.coins.hung() < purse)
+  spec is_taken = old (@takes_pieces(joint) and @setup.coins.hung() < purse)
   claim only_coins_moved(old self, self)
   claim every j, stack in @setup.coins.stacks {
     stack == old @setup.coins.stacks[j] + (if is_taken and j == joint { 1 } else { 0 })
@@ -53,7 +57,7 @@ pub fn Game.hang_coin(edit self, joint: Int) {
   claim @setup.coins.hung() == old @setup.coins.hung() + (if is_taken { 1 } else { 0 })
 
   var next = @setup
-  if @is_free(joint) and next.coins.hang(joint) { @set_up(next) }
+  if @takes_pieces(joint) and next.coins.hang(joint) { @set_up(next) }
 }
 
 pub fn Game.lift_coin(edit self, joint: Int) {
@@ -63,7 +67,7 @@ pub fn Game.lift_coin(edit self, joint: Int) {
   }
 
   var next = @setup
-  if @is_free(joint) and next.coins.lift(joint) { @set_up(next) }
+  if @takes_pieces(joint) and next.coins.lift(joint) { @set_up(next) }
 }
 
 pub fn Game.lift_all_coins(edit self) {
@@ -76,9 +80,9 @@ pub fn Game.lift_all_coins(edit self) {
 pub fn Game.move_gauge(edit self, gauge: Gauge, joint: Int) {
   claim identical(@round, old @round) and @setup.coins == old @setup.coins
   claim @setup.gauges
-    == old (if @is_free(joint) { @setup.gauges.moved(gauge, joint) } else { @setup.gauges })
+    == old (if @takes_pieces(joint) { @setup.gauges.moved(gauge, joint) } else { @setup.gauges })
 
-  if @is_free(joint) {
+  if @takes_pieces(joint) {
     @set_up(Setup { ..@setup, gauges: @setup.gauges.moved(gauge, joint) })
   }
 }
@@ -87,13 +91,13 @@ pub fn Game.pick_up(edit self, piece: Piece) {
   claim identical(@round, old @round) and @setup == old @setup
 
   grip = Grip { piece, before: @setup }
-  if @is_free(grip.home()) { @grip = grip }
+  if @takes_pieces(grip.home()) { @grip = grip }
 }
 
 pub fn Game.drag_to(edit self, joint: Int) {
   claim identical(@round, old @round) and @grip == old @grip
 
-  if @grip is some(grip) and @is_free(joint) { @setup = grip.setup_at(joint) }
+  if @grip is some(grip) and @takes_pieces(joint) { @setup = grip.setup_at(joint) }
 }
 
 pub fn Game.let_go(edit self) {

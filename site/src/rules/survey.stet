@@ -83,9 +83,13 @@ fn trials_for(truss: Truss) -> List<Setup> {
 // one purse, and keep the gauges apart.
 pub spec fn is_available(truss: Truss, setup: Setup) -> Bool {
   setup.coins.stacks.size == truss.joints.size
-    and (every joint, stack in setup.coins.stacks { stack == 0 or truss.is_free(joint) })
-    and truss.is_free(setup.gauges.first)
-    and truss.is_free(setup.gauges.second)
+    and (every joint, stack in setup.coins.stacks { stack == 0 or is_free(truss, joint) })
+    and is_free(truss, setup.gauges.first)
+    and is_free(truss, setup.gauges.second)
+}
+
+pub spec fn is_free(truss: Truss, joint: Int) -> Bool {
+  0 <= joint < truss.joints.size and truss.joints[joint].support == :free
 }
 
 // What the gauges would show if this suspect were the true one.

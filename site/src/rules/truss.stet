@@ -39,15 +39,11 @@ fn index_of(joints: [Joint], name: Str) -> Int {
   joints.find_where(joint => joint.name == name) else panic("a strut names an unknown joint")
 }
 
-pub fn Truss.is_free(self, index: Int) -> Bool {
-  claim result == (0 <= index < @joints.size and @joints[index].support is not :pin | :roller)
-
-  0 <= index < @joints.size and @joints[index].support == :free
-}
-
 // The joints that can sag, and so are worth a coin or a gauge.
 pub fn Truss.free_joints(self) -> List<Int> {
-  claim every index: Int { result.has(index) == @is_free(index) }
+  claim every index: Int {
+    result.has(index) == (0 <= index < @joints.size and @joints[index].support == :free)
+  }
 
   var found = List<Int>()
   for index, joint in @joints {
