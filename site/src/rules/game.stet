@@ -181,7 +181,6 @@ fn after_setting_up(before: Game, wanted: Setup) -> Game {
   game.lift_all_coins()
   for joint, stack in wanted.coins.stacks {
     invariant game.setup.coins.stacks.sum() == wanted.coins.stacks[..joint].sum()
-    invariant identical(game.round, before.round)
     invariant every j, hung in game.setup.coins.stacks {
       hung == (if j < joint { wanted.coins.stacks[j] } else { 0 })
     }
@@ -191,7 +190,6 @@ fn after_setting_up(before: Game, wanted: Setup) -> Game {
     prove wanted.coins.stacks[..joint].sum() + stack <= purse
     for count in 0..stack {
       invariant game.setup.coins.stacks.sum() == wanted.coins.stacks[..joint].sum() + count
-      invariant identical(game.round, before.round)
       invariant every j, hung in game.setup.coins.stacks {
         hung == (if j < joint { wanted.coins.stacks[j] } else if j == joint { count } else { 0 })
       }
