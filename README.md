@@ -21,28 +21,55 @@ With the keyboard, tab to a joint. Enter hangs a coin, Backspace lifts one, and 
 
 - The purse has six coins, and a soft strut gives three times as far as a sound one.
 - A gauge is good to one mark, so a *readable amount* is two marks or more on either gauge.
-- A gauge shows what a sound bridge would read at all times, and its real reading only once that's been paid for. With no coins on, looking is free.
+- A strut is bare if it carries less than a twentieth of a coin. Nearly every strut of the viaduct carries a little of any load, so otherwise none would look spared.
+- The same coins with the gauges on the same two joints are one test, whichever gauge is on which. Taking a gauge to a third joint makes a new one.
+- The first four bridges hide one soft strut, the fish belly two, and the viaduct one or two. Par is two readings, or three on the viaduct.
 - There's a spare for each strut that might be soft. Spares go in when the cart is sent, so they don't change a reading.
 - The stars are for getting the cart across, for keeping to par, and for taking no hint. The browser keeps your best on each bridge.
 - The address names the puzzle, so a link shares it. A reload starts the same puzzle over.
 
+## What's hidden, and what isn't
+
+**The gauges' real figures are hidden** until their test has been paid for. That covers the needles, the measured and extra sag, and the forecast's cross hairs. With no coins on, looking is free. The suspects, the tags, the advice and the hints go only by readings that were paid for. The colors, the forecast's squares and what a sound bridge would read are always shown, and don't depend on the faults.
+
+**The bridge's shape isn't hidden.** The picture always bends by the real faults, at 0.45 of its units for each mark, and it's 960 units wide. So a joint can be almost 11 units from where a sound bridge would have it, or almost 19 with two soft struts. Someone who measured the picture could work out any reading without paying.
+
+Nor is anything kept from someone who cheats. The faults follow from the address, and a reload gives the readings back.
+
 ## The rules, and how they're checked
 
-These are proved, for every call that returns. The proofs are about site/src/rules, and not about what the views draw.
+### Proved
+
+These hold for every call that returns, and no proof rules out a panic. They're about site/src/rules. The page keeps its round, coins and gauges in one `Game`, which only the proved moves can change. But no proof says which move a control makes, or what a view draws. Wherever a rule mentions a sag or a force, it takes the solver's answer on trust.
 
 - **Coins are whole.** No joint has fewer than none, and no more than six hang at once. Hanging or lifting changes one joint by one coin, and dragging a stack keeps the total.
 - **Removing coins restores the bridge exactly.** Lifting the coin that was just hung leaves the coins as they were, a reading depends only on where the coins and gauges are, and with no coins on both gauges read zero.
-- **Faults are fair.** For each soft strut there's a test that a player can set up in which that strut, if it alone were soft, would read at least two marks from every other single strut, and from a sound bridge.
-- **Readings are honest.** Each one comes from the solver's answer for the bridge with the hidden faults in it. None is spent on an empty bridge or on a setup that's been read, and there are never more than the bridge allows.
-- **The notebook never misleads.** It keeps just the suspects that are within a mark of every reading, and the true one is always among them. It never clears a soft strut, or calls a sound one guilty.
+- **A puzzle has one or two soft struts,** as many as its bridge says. They're different, and they're in that bridge.
+- **Faults are fair.** For each soft strut there's an available test in which that strut, if it alone were soft, would read at least two marks from every other single strut, and from a sound bridge.
+- **The available tests are just the ones that a player can set up.** No coin or gauge is ever on a support, even during a drag, and hanging coins and moving gauges can get to any other arrangement at no cost. The truss in these rules is the one that was surveyed, which is its bridge's own.
+- **Readings are honest.** Each one comes from the solver's answer for the bridge with the hidden faults in it. None is spent on an empty bridge, or on a test that's been read, even with the gauges changed over. Any other is taken, until the cart is sent or four are spent, or five on the viaduct.
+- **Only readings tell.** A test's figures are given out just when it's been read or has no coins on. Until the cart is sent, two rounds with the same notebook give the same figures, suspects, cleared struts and hints, whatever their faults.
+- **The notebook never misleads.** It keeps just the suspects that are within a mark of every reading, and the true one is always among them. It clears a strut just when none of those has it, and calls it guilty just when all do. So it never clears a soft strut, or calls a sound one guilty.
+- **The forecast** has each suspect's extra sag, and how many of the suspects would be within a mark of its reading.
+- **A hint** is never a test that's been read.
+- **The colors follow the forces in a sound bridge.** A twentieth of a coin or more counts as stretched or squeezed, by its sign, and anything less as spared.
 - **The cart crosses just when every soft strut has been replaced,** and only a soft strut that was missed can be the one to snap.
+- **The stars** are one for crossing, a second for doing so within the bridge's par, and a third for doing so with no hint.
 
-These are only tested.
+### Checked at run time
+
+- **A puzzle can be solved within par.** On every deal, the dealer follows the hints, and passes over faults that they don't find in time. That's also all that keeps one pair of struts from being mistaken for another, since the proof of fairness is about single struts.
+- **A bridge is rigid, and has a puzzle to deal.** The solver or the dealer would panic if not, and the tests deal on all six.
+
+### Only tested
 
 - **The solver is right.** It uses the direct stiffness method, in floating point. It's compared with trusses that were worked out by hand, and on all six bridges, under generated loads and faults, every joint balances and every strut obeys Hooke's law. A reading is that sag to the nearest mark.
-- **Every bridge has puzzles to deal,** with as many faults as it says, and following the hints solves them within par. The dealer checks par on every deal.
-- **The forecast** says how many suspects a reading will leave.
-- **The page** shows those colors, figures and shapes, draws the bridge exactly as it was once the coins are off, and copes with drags that are interrupted.
+- **A bare strut stays out of a reading.** If it alone were soft, no gauge would read two marks from a sound bridge's. That's tried for every way to hang the coins on every bridge.
+- **The suspects are complete,** with each strut or pair that a bridge could hide listed once. The dealer's check of par agrees with playing the hints, for every fair suspect.
+- **The picture is the surveyed truss.** On all six bridges, each joint and strut is read back at rest, under coins, and once they're off again. Coins and gauges are offered every joint but the supports.
+- **The page shows** the colors, figures and stars that the rules give it, and copes with drags that are interrupted. Blue and red are looked up in the style sheets, and not on the screen.
+- **The page hides what it should.** Deals with different faults are played side by side, and their words, colors, dials and forecasts have to agree until a reading differs. How far the shape can give a fault away is worked out for every suspect.
+- **The best stars are kept,** and a link names the puzzle that was played.
 
 The sag is drawn magnified. A soft strut snaps where the cart works it hardest, and the collapse that follows is only an animation.
 
@@ -50,8 +77,8 @@ The sag is drawn magnified. A soft strut snaps where the cart works it hardest, 
 
 | In site/src | What it has |
 |-|-|
-| rules/ | The trusses, the solver, the gauges, the dealer and a round. It has no vars or views |
-| play.stet, progress.stet | The round that's being played, and the saved stars |
+| rules/ | The trusses, the solver, the gauges, the dealer, a round and the player's moves. It has no vars or views |
+| play.stet, progress.stet | The game that's being played, and the saved stars |
 | scene/ | The picture, dragging, and the cart's trip |
 | panels/ | The dials, the forecast, the notebook and the other panels |
 

@@ -1,4 +1,4 @@
-// The round that's being played, and the test that's set up on its bridge.
+// The game that's being played, and what the views need of it.
 import router
 import widgets/dialog
 import widgets/toasts
