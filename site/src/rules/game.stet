@@ -123,6 +123,8 @@ pub fn Game.set_up_again(edit self, index: Int) {
 
 pub fn Game.take_reading(edit self) {
   claim @setup == old @setup and identical(@round.puzzle, old @round.puzzle)
+  claim @round.was_helped == old @round.was_helped
+  claim @round.notes.size == old (@round.notes.size + if @round.can_read(@setup) { 1 } else { 0 })
   claim if old @round.can_read(@setup) {
     @round.has_read(@setup)
   } else {
@@ -132,7 +134,13 @@ pub fn Game.take_reading(edit self) {
   @round.take_reading(@setup)
 }
 
+// The puzzle and the notebook, which the stars go by, are as they were.
+spec fn keeps_notebook(before: Round, after: Round) -> Bool {
+  identical(after.puzzle, before.puzzle) and after.notes == before.notes
+}
+
 pub fn Game.take_hint(edit self) {
+  claim keeps_notebook(old @round, @round)
   claim @round.was_helped or @round.is_cart_sent
   claim not @round.has_read(@setup)
 
@@ -143,7 +151,8 @@ pub fn Game.take_hint(edit self) {
 // With only one spare, choosing another strut moves the spare there. Returns false if there's no
 // spare to fit, or it's too late.
 pub fn Game.toggle_spare(edit self, strut: Int) -> Bool {
-  claim @setup == old @setup and @round.notes == old @round.notes
+  claim keeps_notebook(old @round, @round) and @round.was_helped == old @round.was_helped
+  claim @setup == old @setup
   claim if result {
     @round.replaced.has(strut) != old @round.replaced.has(strut)
   } else {
@@ -158,6 +167,7 @@ pub fn Game.toggle_spare(edit self, strut: Int) -> Bool {
 }
 
 pub fn Game.send_cart(edit self) {
+  claim keeps_notebook(old @round, @round) and @round.was_helped == old @round.was_helped
   claim @round.is_cart_sent and @round.replaced == old @round.replaced
   claim @setup.coins.hung() == 0
 
