@@ -29,6 +29,15 @@ test "stars don't give the ending away, and aren't lost by leaving early" {
   expect stars(tab, "Footbridge") == "3 stars" and stars(tab, "Arch") == "0 stars"
 }
 
+test "a reload while the cart is rolling keeps the stars" {
+  tab = open_footbridge()
+  tab.click("Replace BC")
+  tab.click("Send the cart")
+  wait(2s)
+  tab.reload()
+  expect stars(tab, "Footbridge") == "3 stars"
+}
+
 test "two tabs keep each other's stars" {
   (first, second) = (open_footbridge(), open_tab("/?bridge=arch&deal=0"))
   send_cart(first, ["BC"])
