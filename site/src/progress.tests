@@ -38,6 +38,29 @@ test "a reload while the cart is rolling keeps the stars" {
   expect stars(tab, "Footbridge") == "3 stars"
 }
 
+type WayOut = reload | close | other_address | other_bridge | hide
+
+test "once the cart is sent, its stars are kept, however and whenever the player leaves" {
+  set_time_limit(120s)
+  (way_out, delay) = (each(WayOut.all), each(0s, 2s, 9s))
+  tab = open_footbridge()
+  tab.set_frame_rate(5)
+  tab.click("Hint")
+  tab.click("Replace BC")
+  tab.click("Send the cart")
+  wait(delay)
+  match way_out {
+    :reload => tab.reload()
+    :close => tab.close()
+    :other_address => tab.visit("/?bridge=arch")
+    :other_bridge => tab.click("Arch")
+    :hide => tab.hide()
+  }
+
+  later = open_tab("/")
+  expect stars(later, "Footbridge") == "2 stars" and stars(later, "Arch") == "0 stars"
+}
+
 test "two tabs keep each other's stars" {
   (first, second) = (open_footbridge(), open_tab("/?bridge=arch&deal=0"))
   send_cart(first, ["BC"])
