@@ -25,7 +25,7 @@ With the keyboard, tab to a joint. Enter hangs a coin, Backspace lifts one, and 
 - The same coins with the gauges on the same two joints are one test, whichever gauge is on which. Taking a gauge to a third joint makes a new one.
 - The first four bridges hide one soft strut, the fish belly two, and the viaduct one or two. Par is two readings, or three on the viaduct.
 - There's a spare for each strut that might be soft. Spares go in when the cart is sent, so they don't change a reading.
-- The stars are for getting the cart across, for keeping to par, and for taking no hint. The browser keeps your best on each bridge.
+- The stars are for getting the cart across, for keeping to par, and for taking no hint. The browser keeps your best on each bridge, from the moment that the cart is sent.
 - The address names the puzzle, so a link shares it. A reload starts the same puzzle over.
 
 ## What's hidden, and what isn't
@@ -69,7 +69,7 @@ These hold for every call that returns, and no proof rules out a panic. They're 
 - **The picture is the surveyed truss.** On all six bridges, each joint and strut is read back at rest, under coins, and once they're off again. Coins and gauges are offered every joint but the supports.
 - **The page shows** the colors, figures and stars that the rules give it, and copes with drags that are interrupted. Blue and red are looked up in the style sheets, and not on the screen.
 - **The page hides what it should.** Deals with different faults are played side by side, and their words, colors, dials and forecasts have to agree until a reading differs. How far the shape can give a fault away is worked out for every suspect.
-- **The best stars are kept,** and a link names the puzzle that was played.
+- **The best stars are kept,** however and whenever the player leaves after sending the cart, and a link names the puzzle that was played.
 
 The sag is drawn magnified. A soft strut snaps where the cart works it hardest, and the collapse that follows is only an animation.
 

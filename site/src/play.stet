@@ -23,6 +23,9 @@ var game = game_for(@deal)
 // Whether the cart's trip has been shown to its end.
 pub var is_finished = false
 
+// The bridge's best from before the cart was sent.
+var earlier_stars = 0
+
 // The struts that the pointer is on, which light up both on the bridge and in the forecast.
 pub var lit_struts: List<Int> = []
 
@@ -61,9 +64,6 @@ fn game_for(dealt: Deal) -> Game {
 
 // Hides new faults in the bridge.
 pub fn start(chosen: Bridge) {
-  // A cart that's still rolling earns its stars.
-  if @round.is_cart_sent { finish() }
-
   @deal = Deal { bridge: chosen, seed: Random.below(deal_count) }
   @game = game_for(@deal)
   @is_finished = false
@@ -104,12 +104,19 @@ pub action send_cart() {
 
   @lit_struts = []
   @game.send_cart()
+
+  // The stars are saved at once, since the player may not stay to watch.
+  @earlier_stars = progress.stars_on(@bridge)
+  progress.record(@bridge, @round.stars().size)
   Window.scroll_into_view("scene")
 }
 
-pub fn finish() {
-  @is_finished = true
-  progress.record(@bridge, @round.stars().size)
+pub fn finish() { @is_finished = true }
+
+// New stars would give the ending away, so they don't show while the cart is rolling.
+pub fn stars_to_show(shown: Bridge) -> Int {
+  is_rolling = shown == @bridge and @round.is_cart_sent and not @is_finished
+  if is_rolling { @earlier_stars } else { progress.stars_on(shown) }
 }
 
 pub fn light(take struts: List<Int>) { @lit_struts = struts }

@@ -29,6 +29,20 @@ test "stars don't give the ending away, and aren't lost by leaving early" {
   expect stars(tab, "Footbridge") == "3 stars" and stars(tab, "Arch") == "0 stars"
 }
 
+test "while the cart is rolling, the bridge shows the stars that it had" {
+  first = open_footbridge()
+  first.click("Hint")
+  send_cart(first, ["BC"])
+
+  tab = open_footbridge()
+  tab.click("Replace BC")
+  tab.click("Send the cart")
+  wait(200ms)
+  expect stars(tab, "Footbridge") == "2 stars" and stars(tab, "Arch") == "0 stars"
+  wait(9s)
+  expect stars(tab, "Footbridge") == "3 stars"
+}
+
 test "a reload while the cart is rolling keeps the stars" {
   tab = open_footbridge()
   tab.click("Replace BC")

@@ -2,7 +2,6 @@
 import icons { Icon }
 import widgets/dialog
 import ../play
-import ../progress
 import ../rules/bridges { Bridge }
 import ./help { Help }
 
@@ -32,7 +31,7 @@ action choose(bridge: Bridge) {
 }
 
 view Choice(bridge: Bridge) {
-  live stars = progress.stars_on(bridge)
+  live stars = play.stars_to_show(bridge)
 
   <button
     class="plain choice"
