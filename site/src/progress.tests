@@ -100,3 +100,10 @@ test "a bridge with readings isn't left without asking" {
   tab.click("Leave")
   expect tab.count(css(".strut")) == 17 and tab.is_visible("4 readings left · par is 2")
 }
+
+test "the browser asks before a reload wipes the notebook" {
+  tab = open_footbridge()
+  measure(tab, "C", "C", "E")
+  tab.reload()
+  expect tab.browser_messages() == ["Leave site?"]
+}
