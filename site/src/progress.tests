@@ -54,6 +54,16 @@ test "a reload while the cart is rolling keeps the stars" {
 
 type WayOut = reload | close | other_address | other_bridge | hide
 
+fn leave(tab: BrowserTab, way_out: WayOut) {
+  match way_out {
+    :reload => tab.reload()
+    :close => tab.close()
+    :other_address => tab.visit("/?bridge=arch")
+    :other_bridge => tab.click("Arch")
+    :hide => tab.hide()
+  }
+}
+
 test "once the cart is sent, its stars are kept, however and whenever the player leaves" {
   set_time_limit(120s)
   (way_out, delay) = (each(WayOut.all), each(0s, 2s, 9s))
@@ -63,13 +73,7 @@ test "once the cart is sent, its stars are kept, however and whenever the player
   tab.click("Replace BC")
   tab.click("Send the cart")
   wait(delay)
-  match way_out {
-    :reload => tab.reload()
-    :close => tab.close()
-    :other_address => tab.visit("/?bridge=arch")
-    :other_bridge => tab.click("Arch")
-    :hide => tab.hide()
-  }
+  leave(tab, way_out)
 
   later = open_tab("/")
   expect stars(later, "Footbridge") == "2 stars" and stars(later, "Arch") == "0 stars"
@@ -106,4 +110,20 @@ test "the browser asks before a reload wipes the notebook" {
   measure(tab, "C", "C", "E")
   tab.reload()
   expect tab.browser_messages() == ["Leave site?"]
+}
+
+type Stage = set_up | read | cart_sent | next_round
+
+test "every way out of a round asks first, just when there are readings to lose" {
+  set_time_limit(120s)
+  (way_out, stage) = (each(WayOut.reload, :other_address, :other_bridge), each(Stage.all))
+  tab = open_footbridge()
+  tab.click("Hint")
+  if stage != :set_up { tab.click("Read the gauges") }
+  if stage is :cart_sent | :next_round { send_cart(tab, ["BC"]) }
+  if stage == :next_round { tab.click("Play again") }
+
+  leave(tab, way_out)
+  questions = tab.browser_messages().size + tab.count(css("dialog"))
+  expect questions == if stage == :read { 1 } else { 0 }
 }
