@@ -26,7 +26,7 @@ With the keyboard, tab to a joint. Enter hangs a coin, Backspace lifts one, and 
 - The first four bridges hide one soft strut, the fish belly two, and the viaduct one or two. Par is two readings, or three on the viaduct.
 - There's a spare for each strut that might be soft. Spares go in when the cart is sent, so they don't change a reading.
 - The stars are for getting the cart across, for keeping to par, and for taking no hint. The browser keeps your best on each bridge, from the moment that the cart is sent.
-- The address names the puzzle, so a link shares it. A reload starts the same puzzle over.
+- The address names the puzzle, so a link shares it. A reload starts the same puzzle over. Leaving or reloading asks first, if that would lose readings.
 
 ## What's hidden, and what isn't
 

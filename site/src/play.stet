@@ -42,6 +42,7 @@ pub live suspects = @round.suspects()
 pub live standings = List.filled_by(@truss.struts.size, strut => @round.standing_of(strut))
 pub live sound_reading = @survey.sound.reading(@setup)
 pub live reading = @round.known_reading(@setup)
+pub live has_readings_to_lose = not @round.notes.is_empty() and not @round.is_cart_sent
 
 // How the real bridge bends, soft struts and all.
 pub live movements =
@@ -56,6 +57,12 @@ task keep_deal_in_address {
   restart on @deal
 
   router.replace("?bridge={@deal.bridge.name}&deal={@deal.seed}")
+}
+
+task ask_before_losing_readings {
+  run while @has_readings_to_lose
+
+  await router.ask_before_leaving("Leave this bridge? Your readings will be lost.")
 }
 
 fn game_for(dealt: Deal) -> Game {

@@ -22,7 +22,7 @@ action choose(bridge: Bridge) {
   skip if running
 
   if bridge == play.bridge { return }
-  if not play.round.notes.is_empty() and not play.round.is_cart_sent {
+  if play.has_readings_to_lose {
     detail = "Your readings will be lost."
     if not await dialog.confirm("Leave this bridge?", detail: detail, accept: "Leave") { return }
   }
