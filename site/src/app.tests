@@ -114,6 +114,21 @@ test "changing the gauges over shows the same two figures, and can't be paid for
   expect figures(tab, "first") == ["19", "?", "?"] and tab.is_enabled("Read the gauges")
 }
 
+// By virtual work, D sags by 25.6 in a sound bridge, and a soft BC adds 6.25.
+test "two figures from different notes are shown together, and can't be paid for" {
+  tab = open_footbridge()
+  measure(tab, "CCCCCC", "C", "E")
+  measure(tab, "CCCCCC", "D", "C")
+  place_gauges(tab, "E", "D")
+  expect tab.is_disabled("Read the gauges") and tab.is_visible("This test is in the notebook.")
+  expect figures(tab, "first") == ["19", "23", "+4"]
+  expect figures(tab, "second") == ["26", "32", "+6"]
+
+  // With other coins, it's another test.
+  tab.click("Lift a coin from C")
+  expect figures(tab, "first") == ["16", "?", "?"] and tab.is_enabled("Read the gauges")
+}
+
 test "with the coins off, both gauges are back at zero" {
   tab = open_footbridge()
   measure(tab, "BCCDF", "C", "E")
