@@ -47,6 +47,13 @@ pub spec fn repeats(a: Setup, b: Setup) -> Bool {
     and (ours.second == theirs.first or ours.second == theirs.second)
 }
 
+// Reading `earlier` gave the figure that this gauge would show in `later`.
+pub spec fn gives_figure(earlier: Setup, later: Setup, gauge: Gauge) -> Bool {
+  joint = if gauge == :first { later.gauges.first } else { later.gauges.second }
+  earlier.coins.stacks == later.coins.stacks
+    and (earlier.gauges.first == joint or earlier.gauges.second == joint)
+}
+
 // Changing the two gauges over tells nothing new.
 pub fn Setup.is_same_test(self, other: Setup) -> Bool {
   claim result == repeats(self, other)

@@ -1,7 +1,7 @@
 // One attempt at a puzzle: the readings that were taken, and the struts that were replaced.
 import ./crossing { Snap }
 import ./deduction { Standing }
-import ./gauges { Reading, Setup, are_apart, repeats }
+import ./gauges { Gauge, Reading, Setup, are_apart, gives_figure, repeats }
 import ./puzzle { Puzzle }
 
 pub data Note { setup: Setup, reading: Reading }
@@ -18,10 +18,14 @@ pub type Round {
 }
   claim every note in @notes { note.reading == @puzzle.reading(note.setup) }
   claim @notes.size <= @puzzle.survey.bridge.readings_allowed()
-  // No reading is ever wasted on an empty bridge, or on a test that's been made.
+  // No reading is ever wasted on an empty bridge, and each gives a figure that's new.
   claim every note in @notes { note.setup.coins.hung() > 0 }
   claim every later in 0..@notes.size {
-    every earlier in 0..later { not repeats(@notes[earlier].setup, @notes[later].setup) }
+    any gauge: Gauge {
+      every earlier in 0..later {
+        not gives_figure(@notes[earlier].setup, @notes[later].setup, gauge)
+      }
+    }
   }
   claim @replaced.size <= @puzzle.survey.bridge.most
 
