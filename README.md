@@ -22,7 +22,7 @@ With the keyboard, tab to a joint. Enter hangs a coin, Backspace lifts one, and 
 - The purse has six coins, and a soft strut gives three times as far as a sound one.
 - A gauge is good to one mark, so a *readable amount* is two marks or more on either gauge.
 - A strut is bare if it carries less than a twentieth of a coin. Nearly every strut of the viaduct carries a little of any load, so otherwise none would look spared.
-- The same coins with the gauges on the same two joints are one test, whichever gauge is on which. Taking a gauge to a third joint makes a new one.
+- A test has been read once both of its joints have been, under the same coins. It doesn't matter which gauge read them, or whether that was in one reading or two.
 - The first four bridges hide one soft strut, the fish belly two, and the viaduct one or two. Par is two readings, or three on the viaduct.
 - There's a spare for each strut that might be soft. Spares go in when the cart is sent, so they don't change a reading.
 - The stars are for getting the cart across, for keeping to par, and for taking no hint. The browser keeps your best on each bridge, from the moment that the cart is sent.
@@ -47,7 +47,7 @@ These hold for every call that returns, and no proof rules out a panic. They're 
 - **A puzzle has one or two soft struts,** as many as its bridge says. They're different, and they're in that bridge.
 - **Faults are fair.** For each soft strut there's an available test in which that strut, if it alone were soft, would read at least two marks from every other single strut, and from a sound bridge.
 - **The available tests are just the ones that a player can set up.** No coin or gauge is ever on a support, even during a drag, and hanging coins and moving gauges can get to any other arrangement at no cost. The truss in these rules is the one that was surveyed, which is its bridge's own.
-- **Readings are honest.** Each one comes from the solver's answer for the bridge with the hidden faults in it. None is spent on an empty bridge, or on a test that's been read, even with the gauges changed over. Any other is taken, until the cart is sent or four are spent, or five on the viaduct.
+- **Readings are honest.** Each one comes from the solver's answer for the bridge with the hidden faults in it. None is spent on an empty bridge, or on two figures that are already in the notebook. Any other is taken, until the cart is sent or four are spent, or five on the viaduct.
 - **Only readings tell.** A test's figures are given out just when it's been read or has no coins on. Until the cart is sent, two rounds with the same notebook give the same figures, suspects, cleared struts and hints, whatever their faults.
 - **The notebook never misleads.** It keeps just the suspects that are within a mark of every reading, and the true one is always among them. It clears a strut just when none of those has it, and calls it guilty just when all do. So it never clears a soft strut, or calls a sound one guilty.
 - **The forecast** has each suspect's extra sag, and how many of the suspects would be within a mark of its reading.

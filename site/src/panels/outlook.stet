@@ -17,8 +17,9 @@ live note = play.round.note_of(@setup)
 live suspects = play.round.suspects_after(@note else play.round.notes.size)
 live outcomes = forecast.outcomes(play.survey.value, @suspects, @setup)
 
-// This isn't the note's own reading, whose gauges may have been the other way round.
-live measured: Reading? = if @note is none {
+// This isn't the note's own reading. The gauges may have been the other way round, or the figures
+// may come from two notes.
+live measured: Reading? = if @setup.coins.hung() == 0 {
   none
 } else {
   play.round.known_reading(@setup)?.minus(play.survey.sound.reading(@setup))
@@ -57,6 +58,10 @@ fn verdict() -> Text {
   count = @suspects.size
   if @note is some(index) {
     return "This reading left {play.round.suspects_after(index + 1).size} of {count.with_noun("suspect", "suspects")}."
+  }
+
+  if @measured is not none {
+    return "Both figures are known, so this test can't tell you more."
   }
 
   worst = forecast.worst_case(@outcomes)

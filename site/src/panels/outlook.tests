@@ -45,6 +45,16 @@ test "with the gauges changed over, the reading crosses off the same squares" {
   expect tab.count(css(".square:not(.cleared)[data-tip='AB, BC: +4 and +8']")) == 2
 }
 
+test "figures from two notes get cross hairs, and the forecast promises nothing of them" {
+  tab = open_footbridge()
+  measure(tab, "CCCCCC", "C", "E")
+  measure(tab, "CCCCCC", "D", "C")
+  place_gauges(tab, "E", "D")
+  expect tab.is_visible("Both figures are known, so this test can't tell you more.")
+  expect tips(tab, "AB, BC: +4 and +6") == 2 and tab.count(css(".square")) == 2
+  expect tab.count(css(".sight")) == 1 and tab.count(css(".square.cleared")) == 0
+}
+
 test "the cross hairs are on the culprit's square, and gauge 1 runs across" {
   tab = open_footbridge()
   tab.set_reduced_motion(true)

@@ -1,6 +1,6 @@
 // How readings narrow down the suspects, and which test to try next. A suspect is given by its
 // position in the survey's list.
-import ./gauges { Reading, Setup, are_apart, repeats }
+import ./gauges { Reading, Setup, are_apart }
 import ./survey { Survey }
 
 // Comparing every pair of a few hundred suspects would be slow, so advice goes by a sample.
@@ -27,10 +27,10 @@ pub fn standing_of(survey: Survey, suspects: [Int], strut: Int) -> Standing {
 // whose closest pair is furthest apart, since that's the easiest to read.
 pub fn best_trial(survey: Survey, suspects: [Int], tried: [Setup]) -> Setup {
   claim survey.trials.has(result)
-  claim every other in tried { not repeats(other, result) }
+  claim not result.is_covered_by(tried)
 
   sample = sample_of(suspects)
-  untried = survey.trials.filter(setup => not tried.any(other => other.is_same_test(setup)))
+  untried = survey.trials.filter(setup => not setup.is_covered_by(tried))
   untried.min_by(setup => confusion(sample.map(suspect => survey.expected(suspect, setup))))
     else panic("a bridge has no trials")
 }

@@ -47,6 +47,14 @@ pub spec fn repeats(a: Setup, b: Setup) -> Bool {
     and (ours.second == theirs.first or ours.second == theirs.second)
 }
 
+// Changing the two gauges over doesn't make another test.
+pub fn Setup.is_same_test(self, other: Setup) -> Bool {
+  claim result == repeats(self, other)
+
+  swapped = other.gauges.moved(:first, other.gauges.second)
+  @coins == other.coins and (@gauges == other.gauges or @gauges == swapped)
+}
+
 // Reading `earlier` gave the figure that this gauge would show in `later`.
 pub spec fn gives_figure(earlier: Setup, later: Setup, gauge: Gauge) -> Bool {
   joint = if gauge == :first { later.gauges.first } else { later.gauges.second }
@@ -54,12 +62,19 @@ pub spec fn gives_figure(earlier: Setup, later: Setup, gauge: Gauge) -> Bool {
     and (earlier.gauges.first == joint or earlier.gauges.second == joint)
 }
 
-// Changing the two gauges over tells nothing new.
-pub fn Setup.is_same_test(self, other: Setup) -> Bool {
-  claim result == repeats(self, other)
+// Whether this test has the same coins on, and a gauge on that joint.
+pub fn Setup.measures(self, coins: Coins, joint: Int) -> Bool {
+  @coins == coins and (@gauges.first == joint or @gauges.second == joint)
+}
 
-  swapped = other.gauges.moved(:first, other.gauges.second)
-  @coins == other.coins and (@gauges == other.gauges or @gauges == swapped)
+// Whether the tests that were tried have given both of this one's figures between them.
+pub fn Setup.is_covered_by(self, tried: [Setup]) -> Bool {
+  claim result == every gauge: Gauge {
+    any other in tried { gives_figure(other, self, gauge) }
+  }
+
+  tried.any(other => other.measures(@coins, @gauges.first))
+    and tried.any(other => other.measures(@coins, @gauges.second))
 }
 
 // How far down each gauge's joint has moved, in marks.

@@ -16,6 +16,8 @@ pub type Round {
   pub readonly was_helped: Bool,
   pub readonly is_cart_sent: Bool,
 }
+  // A note can lend one of its figures to another test only because both were really worked out.
+  claim every note in @notes { @puzzle.reading(note.setup) returns _ }
   claim every note in @notes { note.reading == @puzzle.reading(note.setup) }
   claim @notes.size <= @puzzle.survey.bridge.readings_allowed()
   // No reading is ever wasted on an empty bridge, and each gives a figure that's new.
@@ -39,13 +41,18 @@ pub fn Round.new(take puzzle: Puzzle) -> Round {
 pub fn Round.readings_left(self) -> Int { @puzzle.survey.bridge.readings_allowed() - @notes.size }
 pub fn Round.spares_left(self) -> Int { @puzzle.survey.bridge.most - @replaced.size }
 
+// Both of the test's figures are in the notebook, though perhaps not in the same note.
 pub spec fn Round.has_read(self, setup: Setup) -> Bool {
-  any note in @notes { repeats(note.setup, setup) }
+  every gauge: Gauge {
+    any note in @notes { gives_figure(note.setup, setup, gauge) }
+  }
 }
+
+fn Round.tried(self) -> List<Setup> { @notes.map(note => note.setup) }
 
 // The position of the note that was made of this test, perhaps with the gauges changed over.
 pub fn Round.note_of(self, setup: Setup) -> Int? {
-  claim (result is not none) == @has_read(setup)
+  claim (result is not none) == any note in @notes { repeats(note.setup, setup) }
   claim if result is some(index) { repeats(@notes[index].setup, setup) }
 
   @notes.find_where(note => note.setup.is_same_test(setup))
@@ -57,9 +64,15 @@ pub fn Round.known_reading(self, setup: Setup) -> Reading? {
   claim if @puzzle.reading(setup) returns real { result is none or result == real }
 
   if setup.coins.hung() == 0 { return Reading { first: 0, second: 0 } }
-  note = @notes[try @note_of(setup)]
-  if note.setup.gauges == setup.gauges { return note.reading }
-  Reading { first: note.reading.second, second: note.reading.first }
+  Reading { first: try @known_figure(setup, :first), second: try @known_figure(setup, :second) }
+}
+
+fn Round.known_figure(self, setup: Setup, gauge: Gauge) -> Int? {
+  claim if @puzzle.reading(setup) returns real { result is none or result == real.on(gauge) }
+
+  joint = setup.gauges.joint_of(gauge)
+  note = try @notes.first_where(note => note.setup.measures(setup.coins, joint))
+  if note.setup.gauges.first == joint { note.reading.first } else { note.reading.second }
 }
 
 pub spec fn Round.can_read(self, setup: Setup) -> Bool {
@@ -73,7 +86,7 @@ pub fn Round.obstacle_to(self, setup: Setup) -> Obstacle? {
   claim (result is none) == @can_read(setup)
 
   if @is_cart_sent { return :cart_was_sent }
-  if @note_of(setup) is not none { return :already_read }
+  if setup.is_covered_by(@tried()) { return :already_read }
   if @readings_left() == 0 { return :no_readings_left }
   if setup.coins.hung() == 0 { return :no_coins }
   none
@@ -137,7 +150,7 @@ pub fn Round.ask_for_hint(edit self) -> Setup {
 }
 
 fn Round.next_hint(self) -> Setup {
-  deduction.best_trial(@puzzle.survey.value, @suspects(), @notes.map(note => note.setup))
+  deduction.best_trial(@puzzle.survey.value, @suspects(), @tried())
 }
 
 // Fits a spare in place of the strut, or takes back one that's there. Returns false if there's no
