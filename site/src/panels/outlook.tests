@@ -1,4 +1,4 @@
-import test_tabs { BrowserTab, css }
+import test_tabs { BrowserTab, css, role, wait }
 import ../helpers { hang, measure, open_footbridge, place_gauges }
 
 with test_tabs
@@ -101,4 +101,26 @@ test "a strut and its square light up together" {
   expect tab.attribute(css(".square.lit"), "data-tip") == "CE: +8 and +8"
   tab.hover(css(".square[data-tip^='BD']"))
   expect tab.attribute(css(".strut.lit"), "data-strut") == "BD"
+}
+
+test "the keyboard finds a strut's square, and a square's struts and figures" {
+  tab = open_footbridge()
+  hang(tab, "CCCCCC")
+  place_gauges(tab, "C", "E")
+  tab.hover(css("h1"))
+  tab.focus("Replace CE")
+  expect tab.count(css(".square.lit[data-tip^='CE:']")) == 1
+
+  // The squares go from left to right, and the forecast is the next stop after its Hint button.
+  tab.press_in("Hint", "tab")
+  tab.press("right")
+  tab.press("home")
+  wait(1s)
+  expect tab.texts(role(:tooltip)) == ["EG: +1 and +2"]
+  expect tab.attribute(css(".strut.lit"), "data-strut") == "EG"
+
+  tab.press("tab")
+  expect tab.is_focused("Replace AB")
+  tab.focus("Send the cart")
+  expect tab.count(css(".lit")) == 0
 }
