@@ -1,5 +1,6 @@
-import test_tabs { BrowserTab, css, role, wait }
+import test_tabs { BrowserTab, css, open_tab, role, wait }
 import ../helpers { hang, measure, open_footbridge, place_gauges }
+import ../rules/bridges { Bridge }
 
 with test_tabs
 
@@ -123,4 +124,39 @@ test "the keyboard finds a strut's square, and a square's struts and figures" {
   expect tab.is_focused("Replace AB")
   tab.focus("Send the cart")
   expect tab.count(css(".lit")) == 0
+}
+
+fn lit_struts(tab: BrowserTab, bridge: Bridge) -> List<Text> {
+  names = bridge.truss().struts.map(strut => strut.name)
+  names.filter(name => tab.count(css(".lit[data-strut={name}]")) == 1)
+}
+
+test "the arrow keys visit every square once, and the focus lights up what the pointer does" {
+  set_time_limit(120s)
+  bridge = each(Bridge.camelback, :fish_belly)
+  tab = open_tab("/?bridge={bridge.name}&deal=0")
+  hang(tab, "C")
+  tab.hover(css("h1"))
+
+  tab.press_in("Hint", "tab")
+  var seen = Set<Text>(), squares_seen = 0
+  while tab.count(css(".square:focus")) == 1 {
+    tip = tab.attribute(css(".square:focus"), "data-tip") else panic("a square has no tip")
+    if seen.has(tip) { break }
+    seen.add(tip)
+    squares_seen += tips(tab, tip)
+    lit = lit_struts(tab, bridge)
+    expect bridge.truss().struts.all(strut => lit.has(strut.name) or not tip.contains(strut.name))
+    tab.press("right")
+  }
+
+  expect squares_seen == tab.count(css(".square"))
+
+  for strut in bridge.truss().struts {
+    tab.focus("Replace {strut.name}")
+    by_keyboard = (lit_struts(tab, bridge), tab.count(css(".square.lit")))
+    tab.hover("Replace {strut.name}")
+    expect by_keyboard == (lit_struts(tab, bridge), tab.count(css(".square.lit")))
+    tab.hover(css("h1"))
+  }
 }
