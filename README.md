@@ -15,7 +15,7 @@ It's a web page of HTML and SVG, written in Stet. Stet's pages are experimental,
 3. **Read the gauges.** You get four readings, or five on the viaduct. Each crosses off the suspects that don't fit it.
 4. **Click a strut to replace it,** and send the cart.
 
-With the keyboard, tab to a joint. Enter hangs a coin, Backspace lifts one, and 1 or 2 brings a gauge.
+With the keyboard, tab to a joint. Enter hangs a coin, Backspace lifts one, and 1 or 2 brings a gauge. In the forecast, the left and right arrows go from square to square, and a strut's button lights up its squares.
 
 ## Choices that the brief left open
 
@@ -82,8 +82,8 @@ The sag is drawn magnified. A soft strut snaps where the cart works it hardest, 
 | scene/ | The picture, dragging, and the cart's trip |
 | panels/ | The dials, the forecast, the notebook and the other panels |
 
-The page uses Stet's look, icons, dialog, toasts, tooltips and data table. It leaves out these parts:
+The page uses Stet's look, icons, dialog, toasts, tooltips, list keys and data table. It leaves out these parts:
 
 - **tabs,** whose arrow keys select at once, which here would throw a round away.
-- **shortcuts,** since the page's few keys act on the joint that has the focus, and not on the whole page.
+- **shortcuts,** since the page's few keys act on the joint or square that has the focus, and not on the whole page.
 - **zoomable,** since a drag in the picture moves coins and gauges, and can't also pan.

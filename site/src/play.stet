@@ -26,7 +26,7 @@ pub var is_finished = false
 // The bridge's best from before the cart was sent.
 var earlier_stars = 0
 
-// The struts that the pointer is on, which light up both on the bridge and in the forecast.
+// The struts that the pointer or the focus is on, which light up on the bridge and in the forecast.
 pub var lit_struts: List<Int> = []
 
 pub live round = @game.round
@@ -127,6 +127,11 @@ pub fn stars_to_show(shown: Bridge) -> Int {
 }
 
 pub fn light(take struts: List<Int>) { @lit_struts = struts }
+
+// Leaves alone any other struts that have been lit since.
+pub fn put_out(struts: [Int]) {
+  if @lit_struts == struts { @lit_struts = [] }
+}
 
 pub fn is_lit(suspect: Int) -> Bool {
   @survey.suspects[suspect].struts.any(strut => @lit_struts.has(strut))

@@ -1,5 +1,6 @@
 // The forecast's chart. Each suspect is a square, at the extra sag that it would cause on the two
 // gauges.
+import widgets/list_keys
 import ../play
 import ../rules/forecast { Outcome }
 import ../rules/gauges { Reading, are_apart }
@@ -15,14 +16,34 @@ pub view Chart(outcomes: List<Outcome>, measured: Reading?) {
   live scale = Scale.around(outcomes.map(outcome => outcome.extra))
   live size = @scale.square_size()
 
+  // The chart is one stop for Tab, which comes back to the square that last had the focus.
+  var visited: Int? = none
+  live stops = stops_among(outcomes)
+  live current = @stops.find_where(suspect => suspect == @visited) else 0
+
+  fn press_key(event: KeyEvent) {
+    if event.ctrl or event.meta or event.alt { return }
+    move = list_keys.move_for(event.key, :row) else return
+    next = list_keys.item_after(move, @current, @stops.size, :wrap, _ => true) else return
+    event.prevent_default()
+    Window.focus("square-{@stops[next]}")
+  }
+
   <svg
     viewBox="-44 -6 {side + 54.0} {side + 44.0}"
-    role="img"
+    role="group"
     aria-label="Each suspect's extra sag"
   >
     <Axes scale={@scale}/>
     for outcome in outcomes {
+      tip = tip_for(outcome, outcomes)
+      stop = @stops.find(outcome.suspect)
       <rect
+        id="square-{outcome.suspect}"
+        role="img"
+        aria-label={tip}
+        aria-hidden={stop is none}
+        tabindex={stop.map(position => if position == @current { 0 } else { -1 })}
         class="square"
         class.alone={outcome.lookalikes == 1}
         class.cleared={measured is some(extra) and are_apart(extra, outcome.extra)}
@@ -33,9 +54,15 @@ pub view Chart(outcomes: List<Outcome>, measured: Reading?) {
         height={@size}
         rx="2"
         style.translate="{@scale.x_of(outcome.extra.first)}px {@scale.y_of(outcome.extra.second)}px"
-        data-tip={tip_for(outcome, outcomes)}
+        data-tip={tip}
         on.pointerenter={play.light(struts_at(outcome.extra, outcomes))}
         on.pointerleave={play.light([])}
+        on.focus={
+          @visited = outcome.suspect
+          play.light(struts_at(outcome.extra, outcomes))
+        }
+        on.blur={play.put_out(struts_at(outcome.extra, outcomes))}
+        on.keydown={press_key(event)}
       />
     }
     for label in labels_for(outcomes, @scale) key label.text {
@@ -75,6 +102,13 @@ view Sight(place: Vector, size: F64) {
     <path d="M{place.x} {side}V{place.y + @half}M0 {place.y}H{place.x - @half}"/>
     <rect x={place.x - @half} y={place.y - @half} width={size} height={size} rx="2"/>
   </g>
+}
+
+// The suspects that the arrow keys go through, from left to right. Of those that share a square,
+// it's the one that's drawn on top.
+fn stops_among(outcomes: [Outcome]) -> List<Int> {
+  in_order = outcomes.sorted_by(outcome => (outcome.extra.first, outcome.extra.second))
+  Map.of(in_order, outcome => (outcome.extra, outcome.suspect)).values()
 }
 
 fn suspects_at(extra: Reading, outcomes: [Outcome]) -> List<Int> {

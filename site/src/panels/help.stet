@@ -33,7 +33,8 @@ pub view Help(on.close) {
       <p class="muted">
         "With the keyboard, tab to a joint. "
         <kbd>"Enter"</kbd> " hangs a coin, " <kbd>"Backspace"</kbd> " lifts one, and "
-        <kbd>"1"</kbd> " or " <kbd>"2"</kbd> " brings a gauge."
+        <kbd>"1"</kbd> " or " <kbd>"2"</kbd> " brings a gauge. In the forecast, "
+        <kbd>"←"</kbd> " and " <kbd>"→"</kbd> " go from square to square."
       </p>
       <button class="primary" on.click={on.close()}>"Back to the bridge"</button>
     </div>

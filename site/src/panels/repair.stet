@@ -44,6 +44,8 @@ view Chip(strut: Int) {
     on.click={play.toggle_spare(strut)}
     on.pointerenter={play.light([strut])}
     on.pointerleave={play.light([])}
+    on.focus={play.light([strut])}
+    on.blur={play.put_out([strut])}
   >
     {@name}
   </button>
