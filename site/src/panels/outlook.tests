@@ -160,3 +160,16 @@ test "the arrow keys visit every square once, and the focus lights up what the p
     tab.hover(css("h1"))
   }
 }
+
+test "a strut's glow goes out with the square that the pointer was on" {
+  tab = open_footbridge()
+  measure(tab, "CCCCCC", "C", "E")
+  wait(1s)
+  tab.hover(css(".square[data-tip^='BD']"))
+  expect tab.attribute(css(".strut.lit"), "data-strut") == "BD"
+
+  // The reading crossed BD off, so another test has no square for it.
+  tab.press_in("Hang a coin from C", "backspace")
+  tab.hover(css("h1"))
+  expect tab.count(css(".lit")) == 0
+}
