@@ -173,3 +173,20 @@ test "a strut's glow goes out with the square that the pointer was on" {
   tab.hover(css("h1"))
   expect tab.count(css(".lit")) == 0
 }
+
+test "nothing stays lit once the pointer has left, whatever a key did meanwhile" {
+  set_time_limit(120s)
+  pointed_at = each(".square[data-tip^='BD']", "[data-strut=BD]", "[aria-label='Replace BD']")
+  pressed = each("Lift all", "Hint", "Send the cart")
+  tab = open_footbridge()
+  tab.set_frame_rate(5)
+  measure(tab, "CCCCCC", "C", "E")
+  tab.click("Replace BC")
+  wait(1s)
+  tab.hover(css(pointed_at))
+  expect tab.attribute(css(".strut.lit"), "data-strut") == "BD"
+
+  tab.press_in(pressed, "enter")
+  tab.hover(css("h1"))
+  expect tab.count(css(".lit")) == 0
+}
