@@ -21,6 +21,19 @@ pub view Chart(outcomes: List<Outcome>, measured: Reading?) {
   live stops = stops_among(outcomes)
   live current = @stops.find_where(suspect => suspect == @visited) else 0
 
+  // A square that's removed never hears the pointer leave.
+  var pointed_at: Int? = none
+  task leave_removed_square {
+    run while @pointed_at is not none and not outcomes.any(outcome => outcome.suspect == @pointed_at)
+
+    leave_square()
+  }
+
+  fn leave_square() {
+    @pointed_at = none
+    play.light([])
+  }
+
   fn press_key(event: KeyEvent) {
     if event.ctrl or event.meta or event.alt { return }
     move = list_keys.move_for(event.key, :row) else return
@@ -55,8 +68,11 @@ pub view Chart(outcomes: List<Outcome>, measured: Reading?) {
         rx="2"
         style.translate="{@scale.x_of(outcome.extra.first)}px {@scale.y_of(outcome.extra.second)}px"
         data-tip={tip}
-        on.pointerenter={play.light(struts_at(outcome.extra, outcomes))}
-        on.pointerleave={play.light([])}
+        on.pointerenter={
+          @pointed_at = outcome.suspect
+          play.light(struts_at(outcome.extra, outcomes))
+        }
+        on.pointerleave={leave_square()}
         on.focus={
           @visited = outcome.suspect
           play.light(struts_at(outcome.extra, outcomes))

@@ -163,8 +163,8 @@ test "the arrow keys visit every square once, and the focus lights up what the p
 
 test "a strut's glow goes out with the square that the pointer was on" {
   tab = open_footbridge()
+  tab.set_reduced_motion(true)
   measure(tab, "CCCCCC", "C", "E")
-  wait(1s)
   tab.hover(css(".square[data-tip^='BD']"))
   expect tab.attribute(css(".strut.lit"), "data-strut") == "BD"
 
@@ -179,10 +179,9 @@ test "nothing stays lit once the pointer has left, whatever a key did meanwhile"
   pointed_at = each(".square[data-tip^='BD']", "[data-strut=BD]", "[aria-label='Replace BD']")
   pressed = each("Lift all", "Hint", "Send the cart")
   tab = open_footbridge()
-  tab.set_frame_rate(5)
+  tab.set_reduced_motion(true)
   measure(tab, "CCCCCC", "C", "E")
   tab.click("Replace BC")
-  wait(1s)
   tab.hover(css(pointed_at))
   expect tab.attribute(css(".strut.lit"), "data-strut") == "BD"
 
