@@ -92,3 +92,12 @@ test "a stack that's dropped on a support lands on a free joint instead" {
   tab.drag("Lift a coin from C", css(".pin", text: "G"))
   expect tab.count("Lift a coin from C") == 0 and tab.count(css(".coin")) == 2
 }
+
+test "on a phone, a coin can be lifted from over a gauge" {
+  tab = open_still(:camelback)
+  tab.resize(390, 800)
+  hang(tab, "B")
+  place_gauges(tab, "C", "H")
+  tab.tap("Lift a coin from B")
+  expect tab.count(css(".coin")) == 0
+}
