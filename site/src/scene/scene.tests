@@ -101,3 +101,31 @@ test "on a phone, a coin can be lifted from over a gauge" {
   tab.tap("Lift a coin from B")
   expect tab.count(css(".coin")) == 0
 }
+
+// The whole purse hangs lowest, and a phone has the largest pieces.
+test "wherever they are, a gauge's case is clear of the coins, and both can be reached" {
+  set_time_limit(120s)
+  bridge = each(Bridge.all)
+  tab = open_still(bridge)
+  tab.resize(390, 800)
+  truss = bridge.truss()
+  joints = truss.free_joints().map(joint => truss.joints[joint])
+  for loaded in joints {
+    // Pieces that are three of the truss's units apart from side to side can't meet.
+    below = joints.filter(other => {
+      other.place.y < loaded.place.y and (other.place.x - loaded.place.x).abs() < 3.0
+    })
+
+    if below.is_empty() { continue }
+    hang(tab, loaded.name.repeat(6))
+    for watched in below {
+      tab.type("Gauge 1 on", watched.name)
+      case = tab.bounding_box(css(".gauge-first .case"))
+      expect not tab.bounding_boxes(css(".coin")).any(coin => coin.overlaps(case))
+      tab.hover(css(".gauge-first .face"))
+      tab.hover("Lift a coin from {loaded.name}")
+    }
+
+    tab.click("Lift all")
+  }
+}
