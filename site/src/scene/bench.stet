@@ -45,13 +45,30 @@ pub view Bench() {
     </g>
   }
   for gauge in Gauge.all {
-    <g transform={stage.moved_to(@places[play.setup.gauges.joint_of(gauge)])} aria-hidden="true">
-      <Probe gauge={gauge} on.pointerdown={dragging.press(:probe(gauge), event)} on.pointermove={}/>
+    joint = play.setup.gauges.joint_of(gauge)
+    <g transform={stage.moved_to(@places[joint])} aria-hidden="true">
+      <Probe
+        gauge={gauge}
+        is_leaning={has_coins_overhead(joint)}
+        on.pointerdown={dragging.press(:probe(gauge), event)}
+        on.pointermove={}
+      />
     </g>
   }
 
   // Before the first reading every strut is a suspect, and tags would only be clutter.
   if not play.round.notes.is_empty() { <Tags places={@places}/> }
+}
+
+fn has_coins_overhead(joint: Int) -> Bool {
+  here = play.truss.joints[joint].place
+  for i, other in play.truss.joints {
+    if other.place.x == here.x and other.place.y > here.y and play.setup.coins.stacks[i] > 0 {
+      return true
+    }
+  }
+
+  false
 }
 
 view Tags(places: List<Vector>) {

@@ -45,12 +45,17 @@ pub view Stack(count: Int, ...g) {
   </g>
 }
 
-pub view Probe(gauge: Gauge, ...g) {
+// One that's leaning leaves room for the coins that hang over it.
+pub view Probe(gauge: Gauge, is_leaning: Bool, ...g) {
+  live lean = if is_leaning { -60 } else { 0 }
+
   <g class="probe gauge-{gauge.name}" ...>
-    <circle class="reach" cy="-46" r="26"/>
-    <path class="plunger" d="M0 -32V-14"/>
-    <circle class="case" cy="-46" r="17"/>
-    <circle class="face" cy="-46" r="12"/>
-    <text y="-46" dy="0.36em">"{gauge.number}"</text>
+    <path class="plunger" d="M0 -32V-14" transform="rotate({@lean})"/>
+    <g transform="rotate({@lean}) translate(0 -46) rotate({-@lean})">
+      <circle class="reach" r="26"/>
+      <circle class="case" r="17"/>
+      <circle class="face" r="12"/>
+      <text dy="0.36em">"{gauge.number}"</text>
+    </g>
   </g>
 }

@@ -122,7 +122,7 @@ test "wherever they are, a gauge's case is clear of the coins, and both can be r
       tab.type("Gauge 1 on", watched.name)
       case = tab.bounding_box(css(".gauge-first .case"))
       expect not tab.bounding_boxes(css(".coin")).any(coin => coin.overlaps(case))
-      tab.hover(css(".gauge-first .face"))
+      tab.hover(css(".probe.gauge-first"))
       tab.hover("Lift a coin from {loaded.name}")
     }
 
