@@ -75,6 +75,17 @@ test "Escape puts a dragged stack back" {
   expect stacks(tab) == "C2"
 }
 
+test "Escape before a stack has reached another joint loses no coin" {
+  tab = open_footbridge()
+  hang(tab, "CC")
+  wait(1s)
+  tab.hover("Lift a coin from C")
+  tab.pointer_down()
+  tab.press("escape")
+  tab.pointer_up()
+  expect stacks(tab) == "C2"
+}
+
 test "a gauge is dragged to a joint, but never to a support" {
   tab = open_footbridge()
   place_gauges(tab, "B", "E")
