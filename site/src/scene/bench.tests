@@ -86,6 +86,24 @@ test "Escape before a stack has reached another joint loses no coin" {
   expect stacks(tab) == "C2"
 }
 
+test "a drag that's called off changes nothing, wherever it had got to, and the next click works" {
+  set_time_limit(120s)
+  (piece, path) = (each("Lift a coin from C", css(".probe.gauge-first")), each("", "D", "DC"))
+  tab = open_footbridge()
+  tab.set_reduced_motion(true)
+  hang(tab, "CCD")
+  place_gauges(tab, "C", "D")
+  tab.hover(piece)
+  tab.pointer_down()
+  for joint in path.chars { tab.hover("Hang a coin from {joint}") }
+  tab.press("escape")
+  tab.pointer_up()
+  expect stacks(tab) == "C2 D1" and gauge_joints(tab) == ["C", "D"]
+
+  tab.click("Lift a coin from C")
+  expect stacks(tab) == "C1 D1"
+}
+
 test "a gauge is dragged to a joint, but never to a support" {
   tab = open_footbridge()
   place_gauges(tab, "B", "E")
