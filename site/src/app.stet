@@ -10,10 +10,11 @@ import ./panels/purse { Purse }
 import ./panels/repair { Repair }
 import ./panels/result { Result }
 import ./play
+import ./scene/dragging
 import ./scene/scene { Scene }
 
 view Page() {
-  <div class="page" on.keydown.escape={play.put_back()}>
+  <div class="page" on.keydown.escape={dragging.call_off()}>
     <Header/>
     <main>
       <div class="column">

@@ -110,7 +110,7 @@ view Hook(joint: Int) {
     role="presentation"
     on.pointerdown={dragging.press(:stack(joint), event)}
     on.pointermove={}
-    on.click={if not dragging.has_traveled { play.lift_coin(joint) }}
+    on.click={if dragging.is_click { play.lift_coin(joint) }}
   >
     if @count > 0 {
       <Stack count={@count} role="button" tabindex="-1" aria-label="Lift a coin from {@name}"/>

@@ -7,14 +7,14 @@ import ./stage
 var pointer_id = 0
 var pressed_at = Vector {}
 
-// Whether the latest press took its piece to another joint, in which case it isn't a click.
-pub var has_traveled = false
+// A press stops being a click once it takes its piece to another joint, or is called off.
+pub var is_click = true
 
 pub fn press(piece: Piece, event: PointerEvent) {
   if event.button != 0 or play.grip is not none { return }
   @pointer_id = event.id
   @pressed_at = Vector { x: event.client_x, y: event.client_y }
-  @has_traveled = false
+  @is_click = true
   play.pick_up(piece)
 }
 
@@ -34,7 +34,7 @@ pub fn follow(event: PointerEvent) {
     min((places[joint] - pointer).length(), (places[joint] - carried).length())
   }) else return
 
-  if nearest != grip.home() { @has_traveled = true }
+  if nearest != grip.home() { @is_click = false }
   play.drag_to(nearest)
 }
 
@@ -43,13 +43,19 @@ pub fn release(event: PointerEvent) {
 }
 
 pub fn cancel(event: PointerEvent) {
-  if event.id == @pointer_id { play.put_back() }
+  if event.id == @pointer_id { call_off() }
+}
+
+pub fn call_off() {
+  if play.grip is none { return }
+  @is_click = false
+  play.put_back()
 }
 
 // A button that's let go in another window is never reported.
 task put_back_on_leaving {
   loop {
     await Window.wait_for(["blur"])
-    play.put_back()
+    call_off()
   }
 }
