@@ -24,7 +24,8 @@ pub view Chart(outcomes: List<Outcome>, measured: Reading?) {
   // A square that's removed never hears the pointer leave.
   var pointed_at: Int? = none
   task leave_removed_square {
-    run while @pointed_at is not none and not outcomes.any(outcome => outcome.suspect == @pointed_at)
+    run while @pointed_at is not none
+      and not outcomes.any(outcome => outcome.suspect == @pointed_at)
 
     leave_square()
   }

@@ -89,13 +89,36 @@ pub fn Game.move_gauge(edit self, gauge: Gauge, joint: Int) {
 
 pub fn Game.pick_up(edit self, piece: Piece) {
   claim identical(@round, old @round) and @setup == old @setup
+  claim if @takes_pieces(Grip { piece, before: @setup }.home()) {
+    @grip == Grip { piece, before: @setup }
+  }
 
   grip = Grip { piece, before: @setup }
   if @takes_pieces(grip.home()) { @grip = grip }
 }
 
+// The piece is on `joint`, and all else is as it was before the drag, but for a gauge that it has
+// changed places with.
+spec fn is_carried_to(grip: Grip, joint: Int, setup: Setup) -> Bool {
+  before = grip.before
+  match grip.piece {
+    :probe(gauge) =>
+      setup.coins == before.coins and setup.gauges == before.gauges.moved(gauge, joint)
+    :stack(from) => setup.gauges == before.gauges and every j, stack in setup.coins.stacks {
+      stack
+        == (if j == from { 0 } else { before.coins.stacks[j] })
+          + (if j == joint { before.coins.stacks[from] } else { 0 })
+    }
+  }
+}
+
 pub fn Game.drag_to(edit self, joint: Int) {
   claim identical(@round, old @round) and @grip == old @grip
+  claim if @grip is some(grip) and @takes_pieces(joint) {
+    is_carried_to(grip, joint, @setup)
+  } else {
+    @setup == old @setup
+  }
 
   if @grip is some(grip) and @takes_pieces(joint) { @setup = grip.setup_at(joint) }
 }
@@ -152,7 +175,14 @@ pub fn Game.take_hint(edit self) {
 // spare to fit, or it's too late.
 pub fn Game.toggle_spare(edit self, strut: Int) -> Bool {
   claim keeps_notebook(old @round, @round) and @round.was_helped == old @round.was_helped
-  claim @setup == old @setup
+  claim @setup == old @setup and @round.is_cart_sent == old @round.is_cart_sent
+
+  // A spare that isn't in use can always be fitted, and fitting it doesn't take another one out.
+  claim if old (not @round.is_cart_sent
+      and @round.replaced.size < @round.puzzle.survey.bridge.most) {
+    result and every other in old @round.replaced { other == strut or @round.replaced.has(other) }
+  }
+
   claim if result {
     @round.replaced.has(strut) != old @round.replaced.has(strut)
   } else {

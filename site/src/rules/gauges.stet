@@ -85,6 +85,8 @@ pub fn Reading.on(self, gauge: Gauge) -> Int {
 }
 
 pub fn Reading.minus(self, other: Reading) -> Reading {
+  claim other.first + result.first == @first and other.second + result.second == @second
+
   Reading { first: @first - other.first, second: @second - other.second }
 }
 
@@ -122,10 +124,19 @@ pub fn Response.reading(self, setup: Setup) -> Reading {
     result == Reading { first: 0, second: 0 }
   }
 
+  claim is_nearest_mark(result.first, self, setup.coins.stacks, setup.gauges.first)
+  claim is_nearest_mark(result.second, self, setup.coins.stacks, setup.gauges.second)
+
   Reading {
     first: @sag(setup.coins, setup.gauges.first),
     second: @sag(setup.coins, setup.gauges.second),
   }
+}
+
+// Every coin adds its share of the sag, and the total is within half a mark of what's shown.
+spec fn is_nearest_mark(marks: Int, response: Response, stacks: [Int], joint: Int) -> Bool {
+  total = range_list(0, stacks.size).sum(loaded => stacks[loaded] * response.rows[joint][loaded])
+  -500_000 <= total - marks * 1_000_000 < 500_000
 }
 
 fn Response.sag(self, coins: Coins, joint: Int) -> Int {

@@ -123,7 +123,16 @@ pub fn Round.suspects_after(self, count: Int) -> List<Int> {
   })
 }
 
-pub fn Round.suspects(self) -> List<Int> { @suspects_after(@notes.size) }
+pub fn Round.suspects(self) -> List<Int> {
+  // No reading is left out.
+  claim every suspect in 0..@puzzle.survey.suspects.size {
+    result.has(suspect) == every note in @notes {
+      not are_apart(@puzzle.survey.expected(suspect, note.setup), note.reading)
+    }
+  }
+
+  @suspects_after(@notes.size)
+}
 
 pub fn Round.standing_of(self, strut: Int) -> Standing {
   // The player is never told that a soft strut is sound, or that a sound one is soft.
@@ -156,7 +165,8 @@ fn Round.next_hint(self) -> Setup {
 // Fits a spare in place of the strut, or takes back one that's there. Returns false if there's no
 // spare to fit, or it's too late.
 pub fn Round.toggle_spare(edit self, strut: Int) -> Bool {
-  claim result == (not old @is_cart_sent and (old @replaced.has(strut) or old @spares_left() > 0))
+  spec has_spare = old (@replaced.size < @puzzle.survey.bridge.most)
+  claim result == (not old @is_cart_sent and (old @replaced.has(strut) or has_spare))
   claim every other: Int {
     @replaced.has(other) == (old @replaced.has(other) != (result and other == strut))
   }
