@@ -8,6 +8,11 @@ It's a web page of HTML and SVG, written in Stet. Stet's pages are experimental,
     stet test
     stet prove
 
+## Open questions
+
+- **Should a reload carry on the round?** It starts the puzzle over, with its readings and its hint star back. So someone who has seen the answer can reload for three stars, and a phone that drops the tab loses the notebook without asking. The alternative is to save the round in the browser.
+- **Should a very light force be colored?** Under a twentieth of a coin, a strut is bare. With two soft struts on the viaduct, such a strut can now and then count: under three coins on F, one on I and two on J, AB is bare, yet B reads 1 if JK alone is soft, and −1 if AB is too. The forecast and the notebook allow for that. The alternative is a faint tint, and then hardly any of the viaduct's struts would look spared.
+
 ## How to play
 
 1. **Hang coins.** Click a dark joint to add one, click a stack to lift one, or drag a stack. Blue struts would be stretched in a sound bridge, red ones squeezed, and bare ones spared.
@@ -42,17 +47,18 @@ Nor is anything kept from someone who cheats. The faults follow from the address
 
 These hold for every call that returns, and no proof rules out a panic. They're about site/src/rules. The page keeps its round, coins and gauges in one `Game`, which only the proved moves can change. But no proof says which move a control makes, or what a view draws. Wherever a rule mentions a sag or a force, it takes the solver's answer on trust.
 
-- **Coins are whole.** No joint has fewer than none, and no more than six hang at once. Hanging or lifting changes one joint by one coin, and dragging a stack keeps the total.
+- **Coins are whole.** No joint has fewer than none, and no more than six hang at once. Hanging or lifting changes one joint by one coin, and dragging a stack moves just that stack, and keeps the total.
 - **Removing coins restores the bridge exactly.** Lifting the coin that was just hung leaves the coins as they were, a reading depends only on where the coins and gauges are, and with no coins on both gauges read zero.
 - **A puzzle has one or two soft struts,** as many as its bridge says. They're different, and they're in that bridge.
 - **Faults are fair.** For each soft strut there's an available test in which that strut, if it alone were soft, would read at least two marks from every other single strut, and from a sound bridge.
 - **The available tests are just the ones that a player can set up.** No coin or gauge is ever on a support, even during a drag, and hanging coins and moving gauges can get to any other arrangement at no cost. The truss in these rules is the one that was surveyed, which is its bridge's own.
-- **Readings are honest.** Each one comes from the solver's answer for the bridge with the hidden faults in it. None is spent on an empty bridge, or on two figures that are already in the notebook. Any other is taken, until the cart is sent or four are spent, or five on the viaduct.
+- **Readings are honest.** Each one adds up the solver's sag for every coin, on the bridge with the hidden faults in it, and is rounded to the nearest mark. None is spent on an empty bridge, or on two figures that are already in the notebook. Any other is taken, until the cart is sent or four are spent, or five on the viaduct.
 - **Only readings tell.** A test's figures are given out just when it's been read or has no coins on. Until the cart is sent, two rounds with the same notebook give the same figures, suspects, cleared struts and hints, whatever their faults.
 - **The notebook never misleads.** It keeps just the suspects that are within a mark of every reading, and the true one is always among them. It clears a strut just when none of those has it, and calls it guilty just when all do. So it never clears a soft strut, or calls a sound one guilty.
 - **The forecast** has each suspect's extra sag, and how many of the suspects would be within a mark of its reading.
 - **A hint** is never a test that's been read.
 - **The colors follow the forces in a sound bridge.** A twentieth of a coin or more counts as stretched or squeezed, by its sign, and anything less as spared.
+- **A spare that isn't in use can be fitted** until the cart is sent, and doesn't take another one out.
 - **The cart crosses just when every soft strut has been replaced,** and only a soft strut that was missed can be the one to snap.
 - **The stars** are one for crossing, a second for doing so within the bridge's par, and a third for doing so with no hint.
 
@@ -64,12 +70,13 @@ These hold for every call that returns, and no proof rules out a panic. They're 
 ### Only tested
 
 - **The solver is right.** It uses the direct stiffness method, in floating point. It's compared with trusses that were worked out by hand, and on all six bridges, under generated loads and faults, every joint balances and every strut obeys Hooke's law. A reading is that sag to the nearest mark.
-- **A bare strut stays out of a reading.** If it alone were soft, no gauge would read two marks from a sound bridge's. That's tried for every way to hang the coins on every bridge.
+- **A bare strut stays out of a reading, if it alone is soft.** Then no gauge would read two marks from a sound bridge's. That's tried for every way to hang the coins on every bridge.
 - **The suspects are complete,** with each strut or pair that a bridge could hide listed once. The dealer's check of par agrees with playing the hints, for every fair suspect.
-- **The picture is the surveyed truss.** On all six bridges, each joint and strut is read back at rest, under coins, and once they're off again. Coins and gauges are offered every joint but the supports.
+- **The picture is the surveyed truss.** On all six bridges, each joint and strut is read back at rest, under coins, and once they're off again. Coins and gauges are offered every joint but the supports, and on a phone no gauge covers a stack.
 - **The page shows** the colors, figures and stars that the rules give it, and copes with drags that are interrupted. Blue and red are looked up in the style sheets, and not on the screen.
+- **The keyboard** reaches every square of the forecast, and lights up what the pointer does.
 - **The page hides what it should.** Deals with different faults are played side by side, and their words, colors, dials and forecasts have to agree until a reading differs. How far the shape can give a fault away is worked out for every suspect.
-- **The best stars are kept,** however and whenever the player leaves after sending the cart, and a link names the puzzle that was played.
+- **The best stars are kept,** however and whenever the player leaves after sending the cart, and a link names the puzzle that was played. Leaving asks first just when it would lose readings.
 
 The sag is drawn magnified. A soft strut snaps where the cart works it hardest, and the collapse that follows is only an animation.
 

@@ -53,7 +53,8 @@ pub fn Puzzle.soft_struts(self) -> List<Int> {
   @survey.suspects[@culprit].struts
 }
 
-// What the gauges really show. The views can't call this, and have to ask the round.
+// What the gauges really show. Views should ask the round. They can't call this, but they could
+// work it out from `culprit`, which only secrets.tests would notice.
 internal fn Puzzle.reading(self, setup: Setup) -> Reading {
   claim result == Response(@survey.truss, @soft_struts()).reading(setup)
 
