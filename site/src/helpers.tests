@@ -15,6 +15,25 @@ pub fn place_gauges(tab: BrowserTab, first: Str, second: Str) {
   tab.type("Gauge 2 on", second)
 }
 
+pub fn gauge_joints(tab: BrowserTab) -> List<Text> { tab.texts(css("option:checked")) }
+
+// The footbridge's coins, such as "C2 E1".
+pub fn stacks(tab: BrowserTab) -> Text {
+  var found = List<Text>()
+  for joint in ["B", "C", "D", "E", "F"] {
+    for count in tab.texts(css("[aria-label='Lift a coin from {joint}'] .count")) {
+      found.push("{joint}{count}")
+    }
+  }
+
+  found.join(" ")
+}
+
+// What the header says of the bridge, such as "2 stars".
+pub fn stars(tab: BrowserTab, bridge: Str) -> Text? {
+  tab.attribute(css("nav [aria-label={bridge}]"), "aria-description")
+}
+
 // Sets up a test from scratch, and reads it.
 pub fn measure(tab: BrowserTab, joints: Str, first: Str, second: Str) {
   if tab.is_enabled("Lift all") { tab.click("Lift all") }

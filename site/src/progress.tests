@@ -1,11 +1,7 @@
 import test_tabs { BrowserTab, css, open_tab, wait }
-import ./helpers { measure, open_footbridge, send_cart }
+import ./helpers { measure, open_footbridge, send_cart, stars }
 
 with test_tabs
-
-fn stars(tab: BrowserTab, bridge: Str) -> Text? {
-  tab.attribute(css("nav [aria-label={bridge}]"), "aria-description")
-}
 
 test "stars are kept, a worse round doesn't lower them, and a visit starts at the next bridge" {
   tab = open_footbridge()

@@ -1,21 +1,7 @@
 import test_tabs { BrowserTab, css, wait }
-import ../helpers { hang, open_footbridge, place_gauges }
+import ../helpers { gauge_joints, hang, open_footbridge, place_gauges, stacks }
 
 with test_tabs
-
-// Such as "C2 E1".
-fn stacks(tab: BrowserTab) -> Text {
-  var found = List<Text>()
-  for joint in ["B", "C", "D", "E", "F"] {
-    for count in tab.texts(css("[aria-label='Lift a coin from {joint}'] .count")) {
-      found.push("{joint}{count}")
-    }
-  }
-
-  found.join(" ")
-}
-
-fn gauge_joints(tab: BrowserTab) -> List<Text> { tab.texts(css("option:checked")) }
 
 fn shape(tab: BrowserTab) -> List<Text?> {
   ["AB", "BD", "CE", "DE", "FG"].map(name => tab.attribute(css("[data-strut={name}]"), "transform"))
