@@ -1,4 +1,5 @@
 // Leaving a round, and coming back to it.
+import random
 import test_tabs { BrowserTab, css, open_tab, wait }
 import ./helpers { gauge_joints, measure, open_footbridge, send_cart, stacks, stars }
 
@@ -49,4 +50,71 @@ test "a reload while the cart rolls shows how the round ended, and gives no seco
   expect tab.address().starts_with("/?bridge=footbridge&deal=")
   expect tab.address() != "/?bridge=footbridge&deal=3"
   expect tab.is_visible("4 readings left · par is 2")
+}
+
+type Move = hang | lift | gauge | read | hint | spare
+
+fn make_move(tab: BrowserTab, move: Move, choice: Int) {
+  joint = ["B", "C", "D", "E", "F"][choice % 5]
+  match move {
+    :hang => if tab.count(css(".coin")) < 6 { tab.click("Hang a coin from {joint}") }
+    :lift => tab.press_in("Hang a coin from {joint}", "backspace")
+    :gauge => tab.type("Gauge {choice % 2 + 1} on", joint)
+    :read => if tab.is_enabled("Read the gauges") { tab.click("Read the gauges") }
+    :hint => if tab.is_enabled("Hint") { tab.click("Hint") }
+    :spare => tab.click("Replace {["AB", "BC", "BC"][choice % 3]}")
+  }
+}
+
+type Break = reload | close | other_address
+
+// Leaves the round, and returns the tab that has come back to it.
+fn after_break(tab: BrowserTab, way: Break) -> BrowserTab {
+  address = tab.address()
+  match way {
+    :reload => tab.reload()
+    :close => tab.close()
+    :other_address => {
+      tab.visit("/?bridge=footbridge&deal=4")
+      tab.click("Hang a coin from B")
+      tab.visit(address)
+    }
+  }
+
+  if way == :close { open_tab(address) } else { tab }
+}
+
+// The page's words and controls, and where the coins are.
+fn round_in(tab: BrowserTab) -> (Text, Text, Text?) {
+  (tab.screen(), stacks(tab), stars(tab, "Footbridge"))
+}
+
+test "whatever is played, and however it's left, a round goes on as it would without a break" {
+  set_time_limit(120s)
+  (way, seed) = (each(Break.all), each(0..2))
+  var rng = random.new(seed * Break.all.size + Int(way))
+  steady = open_tab("/?bridge=footbridge&deal=3", browser: "steady")
+  var broken = open_footbridge()
+  for _ in 0..3 {
+    var moves: List<Move> = [:hang, :hang, :lift, :gauge, :read, :spare]
+    if seed == 1 { moves.push(:hint) }
+    rng.shuffle(edit moves)
+    for move in moves {
+      choice = rng.below(30)
+      for tab in [steady, broken] { make_move(tab, move, choice) }
+    }
+
+    broken = after_break(broken, way)
+    expect round_in(broken) == round_in(steady)
+  }
+
+  for tab in [steady, broken] {
+    tab.set_frame_rate(5)
+    tab.click("Send the cart")
+    if tab.is_visible("Send it") { tab.click("Send it") }
+  }
+
+  broken = after_break(broken, way)
+  wait(9s)
+  expect round_in(broken) == round_in(steady) and broken.is_visible("Play again")
 }
