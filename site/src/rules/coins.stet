@@ -1,4 +1,5 @@
 // Where the coins hang. They're counted whole, and none is ever made or lost.
+import json { Json }
 
 pub const purse = 6
 
@@ -6,6 +7,8 @@ pub const purse = 6
 pub type Coins { pub readonly stacks: List<Int> }
   claim every stack in @stacks { stack >= 0 }
   claim @stacks.sum() <= purse
+
+pub Coins is Json
 
 // The other claims take their limit from `purse`, so this holds it to what players are promised.
 claim purse == 6

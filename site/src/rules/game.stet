@@ -1,10 +1,11 @@
 // A round, and the test that's set up on its bridge. Every move that a player makes is a method
 // here, so what's claimed of this type holds on the page.
+import json { Json }
 import ./coins { Coins, purse }
 import ./gauges { Gauge, Gauges, Setup }
 import ./grip { Grip, Piece }
 import ./puzzle { Puzzle }
-import ./round { Round }
+import ./round { Round, SavedRound }
 import ./survey { is_available, is_free }
 
 pub type Game { pub readonly round: Round, pub readonly setup: Setup, pub readonly grip: Grip? }
@@ -26,6 +27,38 @@ pub fn Game.new(take puzzle: Puzzle) -> Game {
   gauges = Gauges { first: free[0], second: free[free.size - 2] }
   setup = Setup { coins: Coins(truss.joints.size), gauges }
   Game { round: Round(puzzle), setup, grip: none }
+}
+
+pub data SavedGame { round: SavedRound, setup: Setup }
+SavedGame is Json
+
+// A drag that isn't finished is left out, and so are any coins once the cart has been sent.
+pub fn Game.saved(self) -> SavedGame {
+  var setup = @grip?.before else @setup
+  if @round.is_cart_sent { setup.coins = Coins(setup.coins.stacks.size) }
+  SavedGame { round: @round.saved(), setup }
+}
+
+// Returns none if the rules couldn't have produced this game.
+pub fn Game.resume(puzzle: Puzzle, saved: SavedGame) -> Game? {
+  claim if result is some(game) {
+    identical(game.round.puzzle, puzzle) and game.saved() == saved
+  }
+
+  if not puzzle.survey.allows(saved.setup) { return none }
+  if saved.round.is_cart_sent and saved.setup.coins.hung() > 0 { return none }
+  Game { round: try Round.resume(puzzle, saved.round), setup: saved.setup, grip: none }
+}
+
+// Every game can be carried on, with the very same round, and so the same figures, suspects and
+// stars. The coins and gauges are where they were before any drag.
+pub proof fn a_break_changes_nothing(game: Game) {
+  spec resumed = Game.resume(game.round.puzzle, game.saved())
+  spec setup = game.grip?.before else game.setup
+  claim resumed is some(after) and identical(after.round, game.round) and after.grip is none
+  claim if resumed is some(after) {
+    after.setup.gauges == setup.gauges and (game.round.is_cart_sent or after.setup == setup)
+  }
 }
 
 fn Game.takes_pieces(self, joint: Int) -> Bool {
@@ -174,6 +207,7 @@ pub fn Game.take_hint(edit self) {
 // With only one spare, choosing another strut moves the spare there. Returns false if there's no
 // spare to fit, or it's too late.
 pub fn Game.toggle_spare(edit self, strut: Int) -> Bool {
+  require 0 <= strut < @round.puzzle.survey.truss.struts.size
   claim keeps_notebook(old @round, @round) and @round.was_helped == old @round.was_helped
   claim @setup == old @setup and @round.is_cart_sent == old @round.is_cart_sent
 

@@ -1,3 +1,4 @@
+import json
 import ./bridges { Bridge }
 import ./survey { Survey }
 
@@ -42,4 +43,108 @@ test "a player can set up each of the game's own trials, one after another" {
     game = after_setting_up(game, trial)
     expect game.setup == trial
   }
+}
+
+type Move =
+  | hang(u8)
+  | lift(u8)
+  | gauge(Gauge, u8)
+  | pick_up(u8)
+  | drag_to(u8)
+  | let_go
+  | read
+  | hint
+  | spare(u8)
+  | send_cart
+
+fn make_move(edit game: Game, move: Move) {
+  match move {
+    :hang(joint) => game.hang_coin(joint % 7)
+    :lift(joint) => game.lift_coin(joint % 7)
+    :gauge(gauge, joint) => game.move_gauge(gauge, joint % 7)
+    :pick_up(joint) => game.pick_up(:stack(joint % 7))
+    :drag_to(joint) => game.drag_to(joint % 7)
+    :let_go => game.let_go()
+    :read => game.take_reading()
+    :hint => game.take_hint()
+    :spare(strut) => _ = game.toggle_spare(strut % 11)
+    :send_cart => game.send_cart()
+  }
+}
+
+fn resume_from(text: Str, puzzle: Puzzle) -> Game? {
+  Game.resume(puzzle, try json.try_decode<SavedGame>(text))
+}
+
+test "after any move, a game comes back from its text as it was, with its drag called off" (
+  moves: List<Move>,
+) {
+  var game = footbridge_game()
+  for move in moves {
+    make_move(edit game, move)
+    resumed = resume_from(json.encode(game.saved()), game.round.puzzle) else panic("it's refused")
+    var settled = copy game
+    settled.put_back()
+    if game.round.is_cart_sent { settled.lift_all_coins() }
+    expect resumed == settled
+  }
+}
+
+fn setup_text(stacks: Str, first: Int = 2, second: Int = 4) -> Text {
+  `{"coins":{"stacks":[` + stacks + `]},"gauges":{"first":` + "{first},\"second\":{second}}}"
+}
+
+fn game_text(
+  tried: [Text],
+  replaced: Str = "",
+  is_cart_sent: Bool = false,
+  setup: Str = "",
+) -> Text {
+  round = "\"tried\":[{tried.join(",")}],\"replaced\":[{replaced}],\"is_cart_sent\":{is_cart_sent}"
+  bench = if setup.is_empty() { setup_text("0,0,0,0,0,0,0") } else { "{setup}" }
+  "\{\"round\":\{{round},\"was_helped\":false},\"setup\":{bench}}"
+}
+
+test "a saved test that no player could set up is refused, in the notebook or on the bridge" {
+  puzzle = footbridge_game().round.puzzle
+  fair = setup_text("0,0,6,0,0,0,0")
+  expect resume_from(game_text([fair], setup: fair), puzzle) is not none
+
+  most = Int.max_value()
+  unfair = [
+    setup_text("0,0,6,1,0,0,0"),
+    setup_text("0,0,7,-1,0,0,0"),
+    setup_text("0,0,{most},{most},3,0,0"),
+    setup_text("1,0,0,0,0,0,0"),
+    setup_text("0,0,6,0,0,0"),
+    setup_text("0,0,6,0,0,0,0,0"),
+    setup_text("0,0,6,0,0,0,0", first: 4),
+    setup_text("0,0,6,0,0,0,0", first: -1),
+    setup_text("0,0,6,0,0,0,0", second: 6),
+    setup_text("0,0,6,0,0,0,0", second: 7),
+  ]
+
+  for setup in unfair {
+    expect resume_from(game_text([setup]), puzzle) is none
+    expect resume_from(game_text([fair], setup: setup), puzzle) is none
+  }
+}
+
+test "a saved round with a move that the rules refuse is refused" {
+  puzzle = footbridge_game().round.puzzle
+  five = [1, 2, 3, 4, 5].map(count => setup_text("0,0,{count},0,0,0,0"))
+  expect resume_from(game_text(five[..4], replaced: "10", is_cart_sent: true), puzzle) is not none
+
+  unfair = [
+    game_text(five),
+    game_text([five[0], setup_text("0,0,1,0,0,0,0", first: 4, second: 2)]),
+    game_text([setup_text("0,0,0,0,0,0,0")]),
+    game_text([], replaced: "5,6"),
+    game_text([], replaced: "6,6"),
+    game_text([], replaced: "11"),
+    game_text([], replaced: "-1"),
+    game_text([], is_cart_sent: true, setup: five[0]),
+  ]
+
+  for text in unfair { expect resume_from(text, puzzle) is none }
 }

@@ -1,5 +1,6 @@
 // What the two gauges show. From here on everything is in whole numbers, so the same coins always
 // give exactly the same reading, however they came to be there.
+import json { Json }
 import ./coins { Coins }
 import ./framework { Framework }
 import ./truss { Truss }
@@ -17,6 +18,7 @@ const parts_per_mark = 1_000_000
 
 // The joints that the two gauges touch.
 pub data Gauges { first: Int, second: Int } where first != second
+Gauges is Json
 
 pub fn Gauges.joint_of(self, gauge: Gauge) -> Int {
   if gauge == :first { @first } else { @second }
@@ -38,6 +40,7 @@ pub fn Gauges.moved(self, gauge: Gauge, joint: Int) -> Gauges {
 
 // One test of a bridge.
 pub data Setup { coins: Coins, gauges: Gauges }
+Setup is Json
 
 // The same coins are on each joint, and the same two joints are watched, by whichever gauges.
 pub spec fn repeats(a: Setup, b: Setup) -> Bool {

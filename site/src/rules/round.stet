@@ -1,8 +1,10 @@
 // One attempt at a puzzle: the readings that were taken, and the struts that were replaced.
+import json { Json }
 import ./crossing { Snap }
 import ./deduction { Standing }
 import ./gauges { Gauge, Reading, Setup, are_apart, gives_figure, repeats }
 import ./puzzle { Puzzle }
+import ./survey { is_available }
 
 pub data Note { setup: Setup, reading: Reading }
 
@@ -30,12 +32,46 @@ pub type Round {
     }
   }
   claim @replaced.size <= @puzzle.survey.bridge.most
+  // Each spare is in a strut of its own.
+  claim every strut in @replaced { 0 <= strut < @puzzle.survey.truss.struts.size }
+  claim every later in 0..@replaced.size {
+    every earlier in 0..later { @replaced[earlier] != @replaced[later] }
+  }
+
+// What the player has done in a round. It has no figures, since the puzzle gives them again.
+pub data SavedRound { tried: List<Setup>, replaced: List<Int>, was_helped: Bool, is_cart_sent: Bool }
+SavedRound is Json
 
 pub fn Round.new(take puzzle: Puzzle) -> Round {
   claim identical(result.puzzle, puzzle) and result.notes.is_empty() and result.replaced.is_empty()
   claim not result.was_helped and not result.is_cart_sent
 
   Round { puzzle, notes: [], replaced: [], was_helped: false, is_cart_sent: false }
+}
+
+pub fn Round.saved(self) -> SavedRound {
+  SavedRound { tried: @tried(), replaced: @replaced, was_helped: @was_helped, is_cart_sent: @is_cart_sent }
+}
+
+// Plays a saved round through again. Returns none if the rules refuse any of it.
+pub fn Round.resume(puzzle: Puzzle, saved: SavedRound) -> Round? {
+  claim if result is some(round) { identical(round.puzzle, puzzle) and round.saved() == saved }
+  claim if result is some(round) {
+    every note in round.notes { is_available(puzzle.survey.truss, note.setup) }
+  }
+
+  var round = Round(puzzle)
+  for setup in saved.tried {
+    if not puzzle.survey.allows(setup) or round.obstacle_to(setup) is not none { return none }
+    round.take_reading(setup)
+  }
+
+  for strut in saved.replaced {
+    is_bare = 0 <= strut < puzzle.survey.truss.struts.size and not round.replaced.has(strut)
+    if not is_bare or not round.toggle_spare(strut) { return none }
+  }
+
+  Round { ..round, was_helped: saved.was_helped, is_cart_sent: saved.is_cart_sent }
 }
 
 pub fn Round.readings_left(self) -> Int { @puzzle.survey.bridge.readings_allowed() - @notes.size }
@@ -165,6 +201,7 @@ fn Round.next_hint(self) -> Setup {
 // Fits a spare in place of the strut, or takes back one that's there. Returns false if there's no
 // spare to fit, or it's too late.
 pub fn Round.toggle_spare(edit self, strut: Int) -> Bool {
+  require 0 <= strut < @puzzle.survey.truss.struts.size
   spec has_spare = old (@replaced.size < @puzzle.survey.bridge.most)
   claim result == (not old @is_cart_sent and (old @replaced.has(strut) or has_spare))
   claim every other: Int {

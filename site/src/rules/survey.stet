@@ -88,6 +88,19 @@ pub spec fn is_available(truss: Truss, setup: Setup) -> Bool {
     and is_free(truss, setup.gauges.second)
 }
 
+// The same, for a test that has come from outside.
+pub fn Survey.allows(self, setup: Setup) -> Bool {
+  claim result == is_available(@truss, setup)
+
+  free = @truss.free_joints()
+  stacks = setup.coins.stacks
+  for joint, stack in stacks {
+    if stack != 0 and not free.has(joint) { return false }
+  }
+
+  stacks.size == @truss.joints.size and free.has(setup.gauges.first) and free.has(setup.gauges.second)
+}
+
 pub spec fn is_free(truss: Truss, joint: Int) -> Bool {
   0 <= joint < truss.joints.size and truss.joints[joint].support == :free
 }
