@@ -6,22 +6,24 @@ import ./progress
 import ./rules/bridges { Bridge }
 import ./rules/framework { Framework }
 import ./rules/game { Game }
-import ./rules/gauges { Gauge }
+import ./rules/gauges { Gauge, Setup }
 import ./rules/grip { Piece }
 import ./rules/puzzle { Puzzle }
+import ./rules/shelf { Deal }
 import ./rules/strain
 import ./rules/survey { Survey }
+import ./saves
 
 const deal_count = 1_000_000
-
-// A bridge and a seed are all that it takes to deal the same puzzle again.
-data Deal { bridge: Bridge, seed: Int }
 
 var deal = deal_in_address()
 var game = game_for(@deal)
 
-// Whether the cart's trip has been shown to its end.
-pub var is_finished = false
+// The tests whose readings the browser has kept.
+var kept_tests: List<Setup> = @game.round.saved().tried
+
+// Whether the cart's trip is over. It only plays out on the page that sent the cart.
+pub var is_finished = @game.round.is_cart_sent
 
 // The bridge's best from before the cart was sent.
 var earlier_stars = 0
@@ -42,7 +44,9 @@ pub live suspects = @round.suspects()
 pub live standings = List.filled_by(@truss.struts.size, strut => @round.standing_of(strut))
 pub live sound_reading = @survey.sound.reading(@setup)
 pub live reading = @round.known_reading(@setup)
-pub live has_readings_to_lose = not @round.notes.is_empty() and not @round.is_cart_sent
+
+pub live has_readings_to_lose =
+  not @round.is_cart_sent and @round.notes.any(note => not @kept_tests.has(note.setup))
 
 // How the real bridge bends, soft struts and all.
 pub live movements =
@@ -50,7 +54,15 @@ pub live movements =
 
 fn deal_in_address() -> Deal {
   named = Bridge.from_name(router.query("bridge") else "") else progress.first_uncrossed()
-  Deal { bridge: named, seed: router.query("deal")?.to_int() else Random.below(deal_count) }
+  Deal { bridge: named, seed: router.query("deal")?.to_int() else unplayed_seed() }
+}
+
+fn unplayed_seed() -> Int {
+  played = saves.all().map(kept => kept.deal.seed)
+  loop {
+    seed = Random.below(deal_count)
+    if not played.has(seed) { return seed }
+  }
 }
 
 task keep_deal_in_address {
@@ -65,38 +77,52 @@ task ask_before_losing_readings {
   await router.ask_before_leaving("Leave this bridge? Your readings will be lost.")
 }
 
+// Carries on the deal's round, if one has been kept.
 fn game_for(dealt: Deal) -> Game {
-  Game(Puzzle.deal(Frozen.of(Survey(dealt.bridge)), dealt.seed))
+  puzzle = Puzzle.deal(Frozen.of(Survey(dealt.bridge)), dealt.seed)
+  saved = saves.find(dealt) else return Game(puzzle)
+  Game.resume(puzzle, saved) else Game(puzzle)
 }
 
 // Hides new faults in the bridge.
 pub fn start(chosen: Bridge) {
-  @deal = Deal { bridge: chosen, seed: Random.below(deal_count) }
+  @deal = Deal { bridge: chosen, seed: unplayed_seed() }
   @game = game_for(@deal)
+  @kept_tests = @round.saved().tried
   @is_finished = false
   @lit_struts = []
 }
 
-pub fn hang_coin(joint: Int) {
-  if @setup.coins.in_purse() == 0 { toasts.show("All six coins are hanging. Lift one first.") }
-  @game.hang_coin(joint)
+// Every move is made through here, so that none goes unsaved.
+fn make_move(move: fn(edit Game)) {
+  before = @game.saved()
+  move(edit @game)
+  after = @game.saved()
+  if after != before and saves.keep(@deal, after) { @kept_tests = after.round.tried }
 }
 
-pub fn lift_coin(joint: Int) { @game.lift_coin(joint) }
-pub fn lift_all_coins() { @game.lift_all_coins() }
-pub fn move_gauge(gauge: Gauge, joint: Int) { @game.move_gauge(gauge, joint) }
-pub fn set_up_again(note: Int) { @game.set_up_again(note) }
+pub fn hang_coin(joint: Int) {
+  if @setup.coins.in_purse() == 0 { toasts.show("All six coins are hanging. Lift one first.") }
+  make_move(game => game.hang_coin(joint))
+}
 
-pub fn pick_up(piece: Piece) { @game.pick_up(piece) }
-pub fn drag_to(joint: Int) { @game.drag_to(joint) }
-pub fn let_go() { @game.let_go() }
-pub fn put_back() { @game.put_back() }
+pub fn lift_coin(joint: Int) { make_move(game => game.lift_coin(joint)) }
+pub fn lift_all_coins() { make_move(game => game.lift_all_coins()) }
+pub fn move_gauge(gauge: Gauge, joint: Int) { make_move(game => game.move_gauge(gauge, joint)) }
+pub fn set_up_again(note: Int) { make_move(game => game.set_up_again(note)) }
 
-pub fn take_reading() { @game.take_reading() }
-pub fn take_hint() { @game.take_hint() }
+pub fn pick_up(piece: Piece) { make_move(game => game.pick_up(piece)) }
+pub fn drag_to(joint: Int) { make_move(game => game.drag_to(joint)) }
+pub fn let_go() { make_move(game => game.let_go()) }
+pub fn put_back() { make_move(game => game.put_back()) }
+
+pub fn take_reading() { make_move(game => game.take_reading()) }
+pub fn take_hint() { make_move(game => game.take_hint()) }
 
 pub fn toggle_spare(strut: Int) {
-  if not @game.toggle_spare(strut) { toasts.show("Both spares are in use. Take one back first.") }
+  make_move(game => {
+    if not game.toggle_spare(strut) { toasts.show("Both spares are in use. Take one back first.") }
+  })
 }
 
 pub action send_cart() {
@@ -110,7 +136,7 @@ pub action send_cart() {
   }
 
   @lit_struts = []
-  @game.send_cart()
+  make_move(game => game.send_cart())
 
   // The stars are saved at once, since the player may not stay to watch.
   @earlier_stars = progress.stars_on(@bridge)

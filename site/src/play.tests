@@ -1,7 +1,7 @@
 // Leaving a round, and coming back to it.
 import random
 import test_tabs { BrowserTab, css, open_tab, wait }
-import ./helpers { gauge_joints, measure, open_footbridge, send_cart, stacks, stars }
+import ./helpers { gauge_joints, hang, measure, open_footbridge, send_cart, stacks, stars }
 
 with test_tabs
 
@@ -54,7 +54,7 @@ test "a reload while the cart rolls shows how the round ended, and gives no seco
 
 type Move = hang | lift | gauge | read | hint | spare
 
-fn make_move(tab: BrowserTab, move: Move, choice: Int) {
+fn play_in(tab: BrowserTab, move: Move, choice: Int) {
   joint = ["B", "C", "D", "E", "F"][choice % 5]
   match move {
     :hang => if tab.count(css(".coin")) < 6 { tab.click("Hang a coin from {joint}") }
@@ -101,7 +101,7 @@ test "whatever is played, and however it's left, a round goes on as it would wit
     rng.shuffle(edit moves)
     for move in moves {
       choice = rng.below(30)
-      for tab in [steady, broken] { make_move(tab, move, choice) }
+      for tab in [steady, broken] { play_in(tab, move, choice) }
     }
 
     broken = after_break(broken, way)
@@ -117,4 +117,20 @@ test "whatever is played, and however it's left, a round goes on as it would wit
   broken = after_break(broken, way)
   wait(9s)
   expect round_in(broken) == round_in(steady) and broken.is_visible("Play again")
+}
+
+test "a reload calls off a drag that wasn't finished, and keeps one that was" {
+  (piece, is_dropped) = (each("Lift a coin from C", css(".probe.gauge-first")), each(false, true))
+  tab = open_footbridge()
+  tab.set_reduced_motion(true)
+  hang(tab, "CC")
+  tab.hover(piece)
+  tab.pointer_down()
+  tab.hover("Hang a coin from D")
+  dragged = (stacks(tab), gauge_joints(tab))
+  expect dragged != ("C2", ["B", "E"])
+  if is_dropped { tab.pointer_up() }
+
+  tab.reload()
+  expect (stacks(tab), gauge_joints(tab)) == if is_dropped { dragged } else { ("C2", ["B", "E"]) }
 }

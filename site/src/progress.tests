@@ -9,8 +9,9 @@ test "stars are kept, a worse round doesn't lower them, and a visit starts at th
   expect stars(tab, "Footbridge") == "3 stars" and stars(tab, "Arch") == "0 stars"
   expect tab.texts(css("[aria-current] .won")) == ["★★★"]
 
-  again = open_footbridge()
-  send_cart(again, ["AB"])
+  // In this deal AB is soft.
+  again = open_tab("/?bridge=footbridge&deal=4")
+  send_cart(again, ["BC"])
   expect stars(again, "Footbridge") == "3 stars"
   expect open_tab("/").address().starts_with("/?bridge=camelback&")
 }
@@ -30,8 +31,8 @@ test "while the cart is rolling, the bridge shows the stars that it had" {
   first.click("Hint")
   send_cart(first, ["BC"])
 
-  tab = open_footbridge()
-  tab.click("Replace BC")
+  tab = open_tab("/?bridge=footbridge&deal=4")
+  tab.click("Replace AB")
   tab.click("Send the cart")
   wait(200ms)
   expect stars(tab, "Footbridge") == "2 stars" and stars(tab, "Arch") == "0 stars"
@@ -89,8 +90,9 @@ test "saved stars that make no sense are ignored" {
   expect stars(tab, "Footbridge") == "0 stars"
 }
 
-test "a bridge with readings isn't left without asking" {
+test "a bridge with readings that couldn't be saved isn't left without asking" {
   tab = open_footbridge()
+  tab.set_storage_full(true)
   measure(tab, "C", "C", "E")
   tab.click("Footbridge")
   tab.click("Arch")
@@ -101,11 +103,27 @@ test "a bridge with readings isn't left without asking" {
   expect tab.count(css(".strut")) == 17 and tab.is_visible("4 readings left · par is 2")
 }
 
-test "the browser asks before a reload wipes the notebook" {
+test "the browser asks before a reload wipes a notebook that couldn't be saved" {
   tab = open_footbridge()
+  tab.set_storage_full(true)
   measure(tab, "C", "C", "E")
   tab.reload()
   expect tab.browser_messages() == ["Leave site?"]
+}
+
+test "only the readings that weren't saved are asked about, and the next move saves them" {
+  tab = open_footbridge()
+  measure(tab, "C", "C", "E")
+  tab.set_storage_full(true)
+  tab.click("Hang a coin from D")
+  tab.reload()
+  expect tab.is_visible("3 readings left · par is 2")
+
+  measure(tab, "D", "C", "E")
+  tab.set_storage_full(false)
+  tab.click("Lift all")
+  tab.reload()
+  expect tab.is_visible("2 readings left · par is 2") and tab.browser_messages().is_empty()
 }
 
 type Stage = set_up | read | cart_sent | next_round
@@ -113,7 +131,9 @@ type Stage = set_up | read | cart_sent | next_round
 test "every way out of a round asks first, just when there are readings to lose" {
   set_time_limit(120s)
   (way_out, stage) = (each(WayOut.reload, :other_address, :other_bridge), each(Stage.all))
+  is_full = each(false, true)
   tab = open_footbridge()
+  tab.set_storage_full(is_full)
   tab.click("Hint")
   if stage != :set_up { tab.click("Read the gauges") }
   if stage is :cart_sent | :next_round { send_cart(tab, ["BC"]) }
@@ -121,5 +141,5 @@ test "every way out of a round asks first, just when there are readings to lose"
 
   leave(tab, way_out)
   questions = tab.browser_messages().size + tab.count(css("dialog"))
-  expect questions == if stage == :read { 1 } else { 0 }
+  expect questions == if stage == :read and is_full { 1 } else { 0 }
 }

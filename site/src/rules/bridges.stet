@@ -1,4 +1,5 @@
 // The six bridges, from the easiest to the hardest.
+import json { Json }
 import ./truss { Truss, joint }
 
 // A bridge hides from `fewest` to `most` soft struts. A careful player needs `par` readings.
@@ -10,6 +11,8 @@ pub table Bridge | title: Str   | fewest: Int | most: Int | par: Int {
   fish_belly     | "Fish belly" | 2           | 2         | 2
   viaduct        | "Viaduct"    | 1           | 2         | 3
 }
+
+Bridge is Json
 
 pub fn Bridge.readings_allowed(self) -> Int { @par + 2 }
 

@@ -74,10 +74,11 @@ pub view Trial() {
   }
 }
 
-// Waits for the next frame. For someone who has asked for less motion, time skips to the end.
+// Waits for the next frame. Time skips to the end for someone who has asked for less motion, or who
+// has come back to a round that's over.
 fn seconds_since(began: F64) -> F64 {
   now = await Window.next_frame()
-  if stage.is_motion_reduced() { F64.infinity() } else { (now - began) / 1000.0 }
+  if stage.is_motion_reduced() or play.is_finished { F64.infinity() } else { (now - began) / 1000.0 }
 }
 
 view Whole(places: List<Vector>, weights: List<F64>) {

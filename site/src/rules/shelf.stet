@@ -1,0 +1,28 @@
+// The rounds that are kept, with the most recently played first.
+import json { Json }
+import ./bridges { Bridge }
+import ./game { SavedGame }
+
+const most_kept = 50
+
+// A bridge and a seed are all that it takes to deal the same puzzle again.
+pub data Deal { bridge: Bridge, seed: Int }
+Deal is Json
+
+pub data Kept { deal: Deal, game: SavedGame }
+Kept is Json { is_saved = true }
+
+// The shelf once a puzzle has been played.
+pub fn with_latest(shelf: [Kept], latest: Kept) -> List<Kept> {
+  spec others = shelf.filter(kept => kept.deal != latest.deal)
+  claim result.size == min(others.size + 1, 50)
+  claim result[0] == latest and result[1..] == others[..result.size - 1]
+
+  // Playing one puzzle never costs another its round, unless 49 more have been played since.
+  claim every i in 0..min(shelf.size, 49) { shelf[i].deal == latest.deal or result.has(shelf[i]) }
+
+  var updated = shelf.filter(kept => kept.deal != latest.deal)
+  updated.truncate(most_kept - 1)
+  updated.insert(0, latest)
+  updated
+}
