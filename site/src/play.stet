@@ -1,5 +1,6 @@
 // The game that's being played, and what the views need of it.
 import router
+import storage
 import widgets/dialog
 import widgets/toasts
 import ./progress
@@ -93,8 +94,25 @@ pub fn start(chosen: Bridge) {
   @lit_struts = []
 }
 
-// Every move is made through here, so that none goes unsaved.
+live other_tabs = storage.watch(saves.key, on.outside_change: catch_up())
+
+fn catch_up() {
+  found = saves.find(@deal)
+  @kept_tests = found?.round.tried else []
+  saved = found else return
+  if @round.is_cart_sent { return }
+  @game.catch_up(saved)
+  if @round.is_cart_sent {
+    @lit_struts = []
+    @is_finished = true
+  }
+}
+
+// Moves are made through here, so that none goes unsaved. A tab that was asleep may not have heard
+// what another has done, so it catches up first.
 fn make_move(move: fn(edit Game)) {
+  catch_up()
+  if @round.is_cart_sent { return }
   before = @game.saved()
   move(edit @game)
   after = @game.saved()
@@ -112,9 +130,11 @@ pub fn move_gauge(gauge: Gauge, joint: Int) { make_move(game => game.move_gauge(
 pub fn set_up_again(note: Int) { make_move(game => game.set_up_again(note)) }
 
 pub fn pick_up(piece: Piece) { make_move(game => game.pick_up(piece)) }
-pub fn drag_to(joint: Int) { make_move(game => game.drag_to(joint)) }
 pub fn let_go() { make_move(game => game.let_go()) }
 pub fn put_back() { make_move(game => game.put_back()) }
+
+// This comes with every move of the pointer, and changes nothing that's saved.
+pub fn drag_to(joint: Int) { @game.drag_to(joint) }
 
 pub fn take_reading() { make_move(game => game.take_reading()) }
 pub fn take_hint() { make_move(game => game.take_hint()) }
@@ -142,6 +162,13 @@ pub action send_cart() {
   @earlier_stars = progress.stars_on(@bridge)
   progress.record(@bridge, @round.stars().size)
   Window.scroll_into_view("scene")
+}
+
+// A browser that's killed can keep a round and lose its stars.
+task restore_stars {
+  run while @is_finished and @round.stars().size > progress.stars_on(@bridge)
+
+  progress.record(@bridge, @round.stars().size)
 }
 
 pub fn finish() { @is_finished = true }

@@ -1,4 +1,4 @@
-// Leaving a round, and coming back to it.
+// Leaving a round and coming back to it, and playing it in two tabs.
 import random
 import test_tabs { BrowserTab, css, open_tab, wait }
 import ./helpers { gauge_joints, hang, measure, open_footbridge, send_cart, stacks, stars }
@@ -133,4 +133,89 @@ test "a reload calls off a drag that wasn't finished, and keeps one that was" {
 
   tab.reload()
   expect (stacks(tab), gauge_joints(tab)) == if is_dropped { dragged } else { ("C2", ["B", "E"]) }
+}
+
+test "two tabs on one puzzle share their readings, and each has its own coins and gauges" {
+  (first, second) = (open_footbridge(), open_footbridge())
+  measure(first, "CCCCCC", "C", "E")
+  expect stacks(second) == "" and second.is_visible("3 readings left · par is 2")
+  measure(second, "CCCCCC", "B", "E")
+  for tab in [first, second] {
+    expect notebook(tab)
+      == ["1 6 on C 36 at C (+8) 23 at E (+4) 2", "2 6 on C 13 at B (−2) 23 at E (+4) 1"]
+    expect tab.is_visible("Only BC fits the readings.")
+    expect tab.is_visible("2 readings left · par is 2")
+  }
+
+  expect gauge_joints(first) == ["C", "E"] and gauge_joints(second) == ["B", "E"]
+}
+
+test "two tabs on one puzzle share its hint and its cart, and a third puzzle has neither" {
+  (first, second) = (open_footbridge(), open_footbridge())
+  other = open_tab("/?bridge=footbridge&deal=4")
+  first.click("Hint")
+  first.click("Replace AB")
+  send_cart(second, ["BC"])
+  for tab in [first, second] {
+    expect tab.texts(css(".earned .caption")) == ["Cart across", "2 readings or fewer"]
+    expect tab.texts(css("[aria-pressed=true]")) == ["BC"] and tab.is_disabled("Send the cart")
+  }
+
+  send_cart(other, ["AB"])
+  expect other.count(css(".earned")) == 3
+}
+
+test "a tab that's still asking whether to send the cart can't send a second one" {
+  (first, second) = (open_footbridge(), open_footbridge())
+  first.click("Send the cart")
+  send_cart(second, ["BC"])
+  first.click("Send it")
+  second.reload()
+  for tab in [first, second] { expect tab.is_visible("The cart is safely across") }
+}
+
+// Gives the tab what another browser has saved, as if it had slept while another tab did that.
+fn sleep_through(tab: BrowserTab, elsewhere: BrowserTab) {
+  tab.store(:unsent, saves.key, elsewhere.stored(:unsent, saves.key), is_heard: false)
+}
+
+test "a tab that slept through a lost round can't go on with it" {
+  tab = open_footbridge()
+  hang(tab, "C")
+  tab.click("Replace BC")
+  elsewhere = open_tab(tab.address(), browser: "elsewhere")
+  send_cart(elsewhere, ["AB"])
+  sleep_through(tab, elsewhere)
+
+  tab.click(each("Send the cart", "Read the gauges", "Hint", "Hang a coin from C"))
+  expect tab.is_visible("The bridge gave way") and tab.count(css(".purse .full")) == 6
+  tab.reload()
+  expect tab.is_visible("The bridge gave way") and stars(tab, "Footbridge") == "0 stars"
+  expect notebook(tab).is_empty()
+}
+
+test "a tab that slept through four readings neither erases them nor gets a fifth" {
+  tab = open_footbridge()
+  hang(tab, "F")
+  elsewhere = open_tab(tab.address(), browser: "elsewhere")
+  for joint in ["B", "C", "D", "E"] { measure(elsewhere, joint, "C", "E") }
+  sleep_through(tab, elsewhere)
+
+  tab.click("Read the gauges")
+  expect tab.texts(css(".gauge-first dd"))[1] == "?"
+  tab.click("Lift all")
+  tab.reload()
+  expect notebook(tab) == notebook(elsewhere) and notebook(tab).size == 4
+}
+
+test "a reading that couldn't be saved joins another tab's, once there's room" {
+  (first, second) = (open_footbridge(), open_footbridge())
+  first.set_storage_full(true)
+  measure(first, "CCCCCC", "C", "E")
+  first.set_storage_full(false)
+  measure(second, "CCCCCC", "B", "E")
+  first.click("Replace BC")
+  first.reload()
+  for tab in [first, second] { expect tab.is_visible("2 readings left · par is 2") }
+  expect first.browser_messages().is_empty()
 }

@@ -76,6 +76,14 @@ test "once the cart is sent, its stars are kept, however and whenever the player
   expect stars(later, "Footbridge") == "2 stars" and stars(later, "Arch") == "0 stars"
 }
 
+test "stars that the browser has lost come back with their round" {
+  tab = open_footbridge()
+  send_cart(tab, ["BC"])
+  tab.store(:local, "soft-strut-progress", none, is_heard: false)
+  tab.reload()
+  expect stars(tab, "Footbridge") == "3 stars"
+}
+
 test "two tabs keep each other's stars" {
   (first, second) = (open_footbridge(), open_tab("/?bridge=arch&deal=0"))
   send_cart(first, ["BC"])

@@ -140,6 +140,19 @@ pub fn Round.take_reading(edit self, setup: Setup) {
   if @obstacle_to(setup) is none { @notes.push(Note { setup, reading: @puzzle.reading(setup) }) }
 }
 
+// Takes in the readings and the hint of another tab's round. Two notebooks only part ways if a
+// reading couldn't be saved.
+pub fn Round.catch_up(edit self, other: Round) {
+  claim identical(self, Round { ..old self, notes: @notes, was_helped: @was_helped })
+  claim @was_helped == (old @was_helped or other.was_helped)
+  claim @notes.starts_with(old @notes)
+  claim every note in @notes { (old @notes).has(note) or other.tried().has(note.setup) }
+  claim every note in other.notes { not @can_read(note.setup) }
+
+  for note in other.notes { @take_reading(note.setup) }
+  if other.was_helped { @was_helped = true }
+}
+
 // The suspects that fit the first `count` notes.
 pub fn Round.suspects_after(self, count: Int) -> List<Int> {
   require 0 <= count <= @notes.size
