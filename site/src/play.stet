@@ -55,7 +55,16 @@ pub live movements =
 
 fn deal_in_address() -> Deal {
   named = Bridge.from_name(router.query("bridge") else "") else progress.first_uncrossed()
-  Deal { bridge: named, seed: router.query("deal")?.to_int() else unplayed_seed() }
+  Deal { bridge: named, seed: router.query("deal")?.to_int() else seed_to_play(named) }
+}
+
+// The bridge's latest round that was left unfinished, or else a new one.
+fn seed_to_play(chosen: Bridge) -> Int {
+  for kept in shelf.unfinished(saves.all(), chosen) {
+    if Game.resume(puzzle_for(kept.deal), kept.game) is not none { return kept.deal.seed }
+  }
+
+  unplayed_seed()
 }
 
 fn unplayed_seed() -> Int {
@@ -78,19 +87,23 @@ task ask_before_losing_readings {
   await router.ask_before_leaving("Leave this bridge? Your readings will be lost.")
 }
 
+fn puzzle_for(dealt: Deal) -> Puzzle { Puzzle.deal(Frozen.of(Survey(dealt.bridge)), dealt.seed) }
+
 // Carries on the deal's round, if one has been kept.
 fn game_for(dealt: Deal) -> Game {
-  puzzle = Puzzle.deal(Frozen.of(Survey(dealt.bridge)), dealt.seed)
+  puzzle = puzzle_for(dealt)
   saved = saves.find(dealt) else return Game(puzzle)
   Game.resume(puzzle, saved) else Game(puzzle)
 }
 
-// Hides new faults in the bridge.
-pub fn start(chosen: Bridge) {
-  @deal = Deal { bridge: chosen, seed: unplayed_seed() }
+pub fn go_to(chosen: Bridge) { open(Deal { bridge: chosen, seed: seed_to_play(chosen) }) }
+pub fn play_again() { open(Deal { bridge: @bridge, seed: unplayed_seed() }) }
+
+fn open(dealt: Deal) {
+  @deal = dealt
   @game = game_for(@deal)
   @kept_tests = @round.saved().tried
-  @is_finished = false
+  @is_finished = @round.is_cart_sent
   @lit_struts = []
 }
 

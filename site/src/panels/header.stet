@@ -27,7 +27,7 @@ action choose(bridge: Bridge) {
     if not await dialog.confirm("Leave this bridge?", detail: detail, accept: "Leave") { return }
   }
 
-  play.start(bridge)
+  play.go_to(bridge)
 }
 
 view Choice(bridge: Bridge) {

@@ -23,10 +23,10 @@ view Ending() {
     <p class="truth">{truth()}</p>
     <div class="row">
       if @has_crossed and play.bridge.next() is some(next) {
-        <button class="primary" autofocus on.click={play.start(next)}>"Next bridge"</button>
-        <button on.click={play.start(play.bridge)}>"Play again"</button>
+        <button class="primary" autofocus on.click={play.go_to(next)}>"Next bridge"</button>
+        <button on.click={play.play_again()}>"Play again"</button>
       } else {
-        <button class="primary" autofocus on.click={play.start(play.bridge)}>"Play again"</button>
+        <button class="primary" autofocus on.click={play.play_again()}>"Play again"</button>
       }
       <button class="ghost" on.click={await copy_link()}>
         <Icon name={icons.link}/>"Share this puzzle"

@@ -12,6 +12,16 @@ Deal is Json
 pub data Kept { deal: Deal, game: SavedGame }
 Kept is Json { is_saved = true }
 
+// The bridge's rounds that have a reading or a hint, and no cart yet.
+pub fn unfinished(shelf: [Kept], bridge: Bridge) -> List<Kept> {
+  shelf.filter(kept => {
+    round = kept.game.round
+    kept.deal.bridge == bridge
+      and (not round.tried.is_empty() or round.was_helped)
+      and not round.is_cart_sent
+  })
+}
+
 // The shelf once a puzzle has been played.
 pub fn with_latest(shelf: [Kept], latest: Kept) -> List<Kept> {
   spec others = shelf.filter(kept => kept.deal != latest.deal)
