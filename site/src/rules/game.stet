@@ -5,7 +5,7 @@ import ./coins { Coins, purse }
 import ./gauges { Gauge, Gauges, Setup }
 import ./grip { Grip, Piece }
 import ./puzzle { Puzzle }
-import ./round { Round, SavedRound }
+import ./round { Round, SavedRound, could_be_played }
 import ./survey { is_available, is_free }
 
 pub type Game { pub readonly round: Round, pub readonly setup: Setup, pub readonly grip: Grip? }
@@ -45,6 +45,11 @@ pub fn Game.resume(puzzle: Puzzle, saved: SavedGame) -> Game? {
     identical(game.round.puzzle, puzzle) and game.saved() == saved
   }
 
+  claim (result is not none)
+    == (could_be_played(puzzle.survey.value, saved.round)
+      and is_available(puzzle.survey.truss, saved.setup)
+      and (not saved.round.is_cart_sent or saved.setup.coins.hung() == 0))
+
   if not puzzle.survey.allows(saved.setup) { return none }
   if saved.round.is_cart_sent and saved.setup.coins.hung() > 0 { return none }
   Game { round: try Round.resume(puzzle, saved.round), setup: saved.setup, grip: none }
@@ -53,12 +58,20 @@ pub fn Game.resume(puzzle: Puzzle, saved: SavedGame) -> Game? {
 // Every game can be carried on, with the very same round, and so the same figures, suspects and
 // stars. The coins and gauges are where they were before any drag.
 pub proof fn a_break_changes_nothing(game: Game) {
-  spec resumed = Game.resume(game.round.puzzle, game.saved())
   spec setup = game.grip?.before else game.setup
-  claim resumed is some(after) and identical(after.round, game.round) and after.grip is none
-  claim if resumed is some(after) {
-    after.setup.gauges == setup.gauges and (game.round.is_cart_sent or after.setup == setup)
+  claim if Game.resume(game.round.puzzle, game.saved()) returns resumed {
+    resumed is some(after)
+      and identical(after.round, game.round)
+      and after.grip is none
+      and after.setup.gauges == setup.gauges
+      and (game.round.is_cart_sent or after.setup == setup)
   }
+
+  survey = game.round.puzzle.survey.value
+  prove every i, note in game.round.notes { game.saved().round.tried[i] == note.setup }
+  prove could_be_played(survey, game.saved().round)
+  prove is_available(survey.truss, game.saved().setup)
+  prove not game.round.is_cart_sent or game.saved().setup.coins.hung() == 0
 }
 
 // Takes in what another tab has saved of this puzzle. The two share their readings, their hint and
@@ -66,7 +79,11 @@ pub proof fn a_break_changes_nothing(game: Game) {
 pub fn Game.catch_up(edit self, saved: SavedGame) {
   spec other = Game.resume(old @round.puzzle, saved)
   claim if other is some(theirs) and not old @round.is_cart_sent {
-    if theirs.round.is_cart_sent { identical(self, theirs) } else { has_caught_up(old self, theirs.round, self) }
+    if theirs.round.is_cart_sent {
+      identical(self, theirs)
+    } else {
+      has_caught_up(old self, theirs.round, self)
+    }
   } else {
     identical(self, old self)
   }
@@ -76,11 +93,15 @@ pub fn Game.catch_up(edit self, saved: SavedGame) {
   if game.round.is_cart_sent { self = game } else { @round.catch_up(game.round) }
 }
 
-// No reading or hint of either round is lost or given back, none is made up, and nothing else changes.
+// No reading or hint of either round is lost or given back, none is made up, and nothing else
+// changes.
 spec fn has_caught_up(before: Game, theirs: Round, after: Game) -> Bool {
   (ours, round) = (before.round, after.round)
-  identical(round.puzzle, ours.puzzle) and round.replaced == ours.replaced and not round.is_cart_sent
-    and after.setup == before.setup and after.grip == before.grip
+  identical(round.puzzle, ours.puzzle)
+    and round.replaced == ours.replaced
+    and not round.is_cart_sent
+    and after.setup == before.setup
+    and after.grip == before.grip
     and round.was_helped == (ours.was_helped or theirs.was_helped)
     and round.notes.starts_with(ours.notes)
     and (every note in theirs.notes { round.has_read(note.setup) or round.readings_left() == 0 })

@@ -4,7 +4,7 @@ import ./crossing { Snap }
 import ./deduction { Standing }
 import ./gauges { Gauge, Reading, Setup, are_apart, gives_figure, repeats }
 import ./puzzle { Puzzle }
-import ./survey { is_available }
+import ./survey { Survey, is_available }
 
 pub data Note { setup: Setup, reading: Reading }
 
@@ -39,7 +39,13 @@ pub type Round {
   }
 
 // What the player has done in a round. It has no figures, since the puzzle gives them again.
-pub data SavedRound { tried: List<Setup>, replaced: List<Int>, was_helped: Bool, is_cart_sent: Bool }
+pub data SavedRound {
+  tried: List<Setup>,
+  replaced: List<Int>,
+  was_helped: Bool,
+  is_cart_sent: Bool,
+}
+
 SavedRound is Json
 
 pub fn Round.new(take puzzle: Puzzle) -> Round {
@@ -50,23 +56,51 @@ pub fn Round.new(take puzzle: Puzzle) -> Round {
 }
 
 pub fn Round.saved(self) -> SavedRound {
-  SavedRound { tried: @tried(), replaced: @replaced, was_helped: @was_helped, is_cart_sent: @is_cart_sent }
+  SavedRound {
+    tried: @tried(),
+    replaced: @replaced,
+    was_helped: @was_helped,
+    is_cart_sent: @is_cart_sent,
+  }
+}
+
+// Each test was one that could be set up and was worth a reading, there weren't too many, and each
+// spare is in a strut of its own.
+pub spec fn could_be_played(survey: Survey, saved: SavedRound) -> Bool {
+  (tried, replaced) = (saved.tried, saved.replaced)
+  tried.size <= survey.bridge.readings_allowed()
+    and replaced.size <= survey.bridge.most
+    and (every i, setup in tried {
+      is_available(survey.truss, setup) and setup.coins.hung() > 0 and any gauge: Gauge {
+        every earlier in 0..i { not gives_figure(tried[earlier], setup, gauge) }
+      }
+    })
+    and every i, strut in replaced {
+      0 <= strut < survey.truss.struts.size and every earlier in 0..i { replaced[earlier] != strut }
+    }
 }
 
 // Plays a saved round through again. Returns none if the rules refuse any of it.
 pub fn Round.resume(puzzle: Puzzle, saved: SavedRound) -> Round? {
   claim if result is some(round) { identical(round.puzzle, puzzle) and round.saved() == saved }
-  claim if result is some(round) {
-    every note in round.notes { is_available(puzzle.survey.truss, note.setup) }
-  }
+  claim (result is not none) == could_be_played(puzzle.survey.value, saved)
 
   var round = Round(puzzle)
-  for setup in saved.tried {
+  for count, setup in saved.tried {
+    invariant round.notes.size == count and not round.is_cart_sent and round.replaced.is_empty()
+    invariant every i, note in round.notes { note.setup == saved.tried[i] }
+    invariant every note in round.notes { is_available(puzzle.survey.truss, note.setup) }
+
     if not puzzle.survey.allows(setup) or round.obstacle_to(setup) is not none { return none }
     round.take_reading(setup)
   }
 
-  for strut in saved.replaced {
+  spec notes = round.notes
+  for count, strut in saved.replaced {
+    invariant round.replaced == saved.replaced[..count]
+      and round.notes == notes
+      and not round.is_cart_sent
+
     is_bare = 0 <= strut < puzzle.survey.truss.struts.size and not round.replaced.has(strut)
     if not is_bare or not round.toggle_spare(strut) { return none }
   }

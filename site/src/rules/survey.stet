@@ -98,7 +98,9 @@ pub fn Survey.allows(self, setup: Setup) -> Bool {
     if stack != 0 and not free.has(joint) { return false }
   }
 
-  stacks.size == @truss.joints.size and free.has(setup.gauges.first) and free.has(setup.gauges.second)
+  stacks.size == @truss.joints.size
+    and free.has(setup.gauges.first)
+    and free.has(setup.gauges.second)
 }
 
 pub spec fn is_free(truss: Truss, joint: Int) -> Bool {

@@ -78,7 +78,11 @@ pub view Trial() {
 // has come back to a round that's over.
 fn seconds_since(began: F64) -> F64 {
   now = await Window.next_frame()
-  if stage.is_motion_reduced() or play.is_finished { F64.infinity() } else { (now - began) / 1000.0 }
+  if stage.is_motion_reduced() or play.is_finished {
+    F64.infinity()
+  } else {
+    (now - began) / 1000.0
+  }
 }
 
 view Whole(places: List<Vector>, weights: List<F64>) {
