@@ -1,3 +1,4 @@
+import test_tabs { open_tab }
 import test_tabs
 import ../helpers { gauge_joints, open_footbridge, place_gauges }
 
@@ -12,4 +13,26 @@ test "Down skips the other gauge's joint, and picking that joint changes the two
   expect gauge_joints(tab) == ["E", "D"]
   tab.type("Gauge 1 on", "D")
   expect gauge_joints(tab) == ["D", "E"]
+}
+
+test "from anywhere, an arrow takes its own gauge to the next empty joint, and leaves the other" {
+  set_time_limit(120s)
+  (own, (key, step)) = (each(0, 1), each(("down", 1), ("right", 1), ("up", -1), ("left", -1)))
+
+  // The cantilever has a support in the middle of its letters.
+  joints = ["B", "C", "D", "E", "F", "H", "I", "J"]
+  tab = open_tab("/?bridge=cantilever&deal=0")
+  for parked in ["B", "F", "H", "J"] {
+    path = (if step == 1 { joints.map(name => name) } else { joints.reversed() }).filter(
+      name => name != parked
+    )
+    if own == 0 { place_gauges(tab, path[0], parked) } else { place_gauges(tab, parked, path[0]) }
+
+    // The last press is at the end of the list.
+    for presses in 1..=path.size {
+      tab.press_in("Gauge {own + 1} on", key)
+      shown = gauge_joints(tab)
+      expect shown[own] == path[min(presses, path.size - 1)] and shown[1 - own] == parked
+    }
+  }
 }
