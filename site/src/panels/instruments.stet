@@ -1,5 +1,6 @@
 // The two gauges, and the button that reads them.
 import icons { Icon }
+import widgets/list_keys
 import ../play
 import ../rules/gauges { Gauge }
 import ../rules/round { Obstacle }
@@ -34,9 +35,32 @@ view Instrument(gauge: Gauge) {
 }
 
 view JointChoice(gauge: Gauge) {
+  // The browser would choose each joint that an arrow passes, and so displace the other gauge.
+  fn press_key(event: KeyEvent) {
+    if event.alt or event.meta or not event.target_is_self { return }
+    move: list_keys.Move = match event.key {
+      "ArrowDown" | "ArrowRight" => :next
+      "ArrowUp" | "ArrowLeft" => :previous
+      else => return
+    }
+
+    event.prevent_default()
+    (joints, gauges) = (play.truss.free_joints(), play.setup.gauges)
+    current = joints.find(gauges.joint_of(gauge))
+    next = list_keys.item_after(move, current, joints.size, :leave, i => {
+      joints[i] != gauges.first and joints[i] != gauges.second
+    }) else return
+
+    play.move_gauge(gauge, joints[next])
+  }
+
   <label>
     "Gauge {gauge.number} on"
-    <select value={play.setup.gauges.joint_of(gauge)} on.change={play.move_gauge(gauge, value)}>
+    <select
+      value={play.setup.gauges.joint_of(gauge)}
+      on.change={play.move_gauge(gauge, value)}
+      on.keydown={press_key(event)}
+    >
       for joint in play.truss.free_joints() {
         <option value={joint}>{play.truss.joints[joint].name}</option>
       }
