@@ -1,4 +1,4 @@
-import test_tabs { BrowserTab, css, open_tab, role, wait }
+import test_tabs { BrowserTab, css, open_blank_tab, open_tab, role, wait }
 import ../helpers { hang, measure, open_footbridge, place_gauges }
 import ../rules/bridges { Bridge }
 
@@ -188,4 +188,12 @@ test "nothing stays lit once the pointer has left, whatever a key did meanwhile"
   tab.press_in(pressed, "enter")
   tab.hover(css("h1"))
   expect tab.count(css(".lit")) == 0
+}
+
+test "on a phone, the Hint button says what it costs, with nothing hovered or pressed" {
+  tab = open_blank_tab()
+  tab.add_touch_screen()
+  tab.resize(390, 800)
+  tab.visit("/?bridge=footbridge&deal=3")
+  expect tab.is_visible("A hint costs a star")
 }
