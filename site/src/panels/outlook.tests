@@ -1,4 +1,4 @@
-import test_tabs { BrowserTab, css, open_blank_tab, open_tab, role, wait }
+import test_tabs { BoundingBox, BrowserTab, css, open_blank_tab, open_tab, role, wait }
 import ../helpers { hang, measure, open_footbridge, place_gauges }
 import ../rules/bridges { Bridge }
 
@@ -196,4 +196,35 @@ test "on a phone, the Hint button says what it costs, with nothing hovered or pr
   tab.resize(390, 800)
   tab.visit("/?bridge=footbridge&deal=3")
   expect tab.is_visible("A hint costs a star")
+}
+
+test "on any screen, all that a star depends on is said at its button, and in How to play" {
+  set_time_limit(120s)
+  is_touch = each(false, true)
+  tab = open_blank_tab()
+  if is_touch { tab.add_touch_screen() }
+  tab.visit("/?bridge=viaduct&deal=1")
+  costs = [("Hint", "A hint costs a star"), ("Read the gauges", "5 readings left · par is 3")]
+  for width in [320, 390, 768, 1000, 1280] {
+    tab.resize(width, 800)
+    for (name, cost) in costs {
+      (button, words) = (tab.bounding_box(name), tab.bounding_box(css("p", text: cost)))
+      near = BoundingBox {
+        x: button.x - 16.0,
+        y: button.y - 16.0,
+        width: button.width + 32.0,
+        height: button.height + 32.0,
+      }
+
+      expect words.overlaps(near) and not words.overlaps(button)
+      expect 0.0 <= words.x and words.x + words.width <= F64(width) and words.height >= 12.0
+    }
+  }
+
+  // A screen reader hears it with the button.
+  described_by = tab.attribute("Hint", "aria-describedby") else panic("it has no description")
+  expect tab.texts(css("#{described_by}")) == ["A hint costs a star"]
+
+  tab.click("How to play")
+  for words in ["A hint costs a star", "par"] { expect tab.has_text(css(".help .stars"), words) }
 }
