@@ -27,6 +27,9 @@ pub view Help(on.close) {
           " Click a strut to replace it. The cart crosses only if no soft strut is left."
         </li>
       </ol>
+      <p class="stars">
+        "A cart that crosses earns a star, a second if your readings kept to par, and a third if you took no hint. A hint costs a star, and sets up a good test."
+      </p>
       <p>
         "The game is fair. A strut is only ever soft if some test can tell it from every other single strut."
       </p>

@@ -29,9 +29,11 @@ pub view Outlook() {
   <section class="panel" aria-labelledby="forecast-title">
     <header>
       <h2 id="forecast-title">"Forecast"</h2>
+      <p id="hint-cost" class="muted cost">"A hint costs a star"</p>
       <button
         class="small ghost"
-        data-tip="Sets up a good test, and costs a star"
+        aria-describedby="hint-cost"
+        data-tip="Sets up a good test"
         disabled={
           play.round.is_cart_sent or play.round.readings_left() == 0 or play.suspects.size == 1
         }
