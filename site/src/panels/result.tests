@@ -112,3 +112,13 @@ test "a second round keeps its ending until the cart has rolled, and its link na
     and friend.texts(css(".truth")) == tab.texts(css(".truth"))
   expect friend.address().starts_with("/?bridge=camelback&")
 }
+
+test "a lost round doesn't say that par was missed or a hint was taken, when neither happened" {
+  tab = open_footbridge()
+  send_cart(tab, ["AB"])
+  expect tab.texts(css(".result li")) == [
+    "Missed: Cart across",
+    "2 readings or fewer Needs the cart to cross",
+    "No hints Needs the cart to cross",
+  ]
+}
