@@ -122,3 +122,34 @@ test "a lost round doesn't say that par was missed or a hint was taken, when nei
     "No hints Needs the cart to cross",
   ]
 }
+
+test "in every ending, a star that isn't earned gives the true reason, to the eye and the ear" {
+  set_time_limit(120s)
+  (has_crossed, is_over_par, is_helped) = (each(true, false), each(false, true), each(false, true))
+  tab = open_footbridge()
+  if is_helped { tab.click("Hint") }
+  if is_over_par {
+    for joint in ["B", "C", "D"] { measure(tab, joint, "C", "E") }
+  }
+
+  send_cart(tab, [if has_crossed { "BC" } else { "AB" }])
+  said = tab.texts(css(".result li"))
+  expect said[0] == "{if has_crossed { "Earned" } else { "Missed" }}: Cart across"
+  for (i, caption, is_spoiled) in [
+    (1, "2 readings or fewer", is_over_par),
+    (2, "No hints", is_helped),
+  ] {
+    expect said[i] == match (has_crossed, is_spoiled) {
+      (true, true) => "Missed: {caption}"
+      (true, false) => "Earned: {caption}"
+      (false, _) => "{caption} Needs the cart to cross"
+    }
+  }
+
+  reasons = css(
+    ".result li :not(.sr-only, [aria-hidden], [aria-hidden] *)",
+    text: "Needs the cart to cross",
+  )
+  expect tab.texts(reasons).size == if has_crossed { 0 } else { 2 }
+  expect has_crossed or earned(tab).is_empty()
+}
