@@ -26,6 +26,7 @@ li {
 }
 
 li :global(svg) { width: 3rem; height: 3rem; stroke-width: 1; }
+.reason { font-style: italic; }
 .earned { color: var(--foreground); }
 .earned :global(svg) { fill: var(--brass); stroke: #8d6414; }
 

@@ -35,12 +35,16 @@ view Ending() {
   </div>
   <ul aria-label="Stars">
     for star in Star.all {
+      needs_crossing = star != :crossed and not @has_crossed
       <li class.earned={@stars.has(star)}>
         <Icon name={icons.star}/>
-        <span class="sr-only">
-          if @stars.has(star) { "Earned: " } else { "Missed: " }
-        </span>
+        if not needs_crossing {
+          <span class="sr-only">
+            if @stars.has(star) { "Earned: " } else { "Missed: " }
+          </span>
+        }
         <span class="caption">{caption_of(star)}</span>
+        if needs_crossing { <p class="reason">"Needs the cart to cross"</p> }
       </li>
     }
   </ul>
