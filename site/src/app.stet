@@ -23,8 +23,8 @@ view Page() {
           <Scene/>
           <Purse/>
         </section>
-        if play.round.is_cart_sent {
-          <Result/>
+        if play.verdict is some(verdict) {
+          <Result verdict={verdict}/>
         } else {
           <div class="instruments"><Instruments/></div>
         }

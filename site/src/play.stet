@@ -5,7 +5,6 @@ import widgets/dialog
 import widgets/toasts
 import ./progress
 import ./rules/bridges { Bridge }
-import ./rules/framework { Framework }
 import ./rules/game { Game }
 import ./rules/gauges { Gauge, Setup }
 import ./rules/grip { Piece }
@@ -49,9 +48,8 @@ pub live reading = @round.known_reading(@setup)
 pub live has_readings_to_lose =
   not @round.is_cart_sent and @round.notes.any(note => not @kept_tests.has(note.setup))
 
-// How the real bridge bends, soft struts and all.
-pub live movements =
-  Framework(@truss, @round.puzzle.soft_struts()).movements(@setup.coins.weights())
+pub live movements = @game.movements()
+pub live verdict = @round.verdict()
 
 fn deal_in_address() -> Deal {
   named = Bridge.from_name(router.query("bridge") else "") else progress.first_uncrossed()

@@ -3,6 +3,7 @@
 import test_tabs { BrowserTab, css, open_tab }
 import ./helpers { hang, joint_place, measure, place_gauges }
 import ./rules/bridges { Bridge }
+import ./rules/helpers as rules_helpers { culprit_of }
 import ./rules/puzzle { Puzzle }
 import ./rules/survey { Survey }
 
@@ -10,7 +11,7 @@ with test_tabs
 
 fn open_deal(bridge: Bridge, seed: Int, soft: Str) -> BrowserTab {
   survey = Frozen.of(Survey(bridge))
-  expect survey.name_of(Puzzle.deal(survey, seed).culprit) == soft
+  expect survey.name_of(culprit_of(Puzzle.deal(survey, seed))) == soft
   tab = open_tab("/?bridge={bridge.name}&deal={seed}")
   tab.set_reduced_motion(true)
   tab

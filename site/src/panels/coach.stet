@@ -1,6 +1,7 @@
 // One line above the picture that says what's going on, and what to do next.
 import ../play
 import ../rules/bridges { Bridge }
+import ../rules/round { Verdict }
 import ../words
 
 pub view Coach() {
@@ -10,7 +11,7 @@ pub view Coach() {
 }
 
 fn advice_now() -> (Text, Text) {
-  if play.round.is_cart_sent { return ending() }
+  if play.verdict is some(verdict) { return ending(verdict) }
   if play.suspects is [only] { return repair_advice(only) }
   if play.round.readings_left() == 0 {
     return ("No readings are left.", "Click the struts that you suspect most, and send the cart.")
@@ -55,12 +56,12 @@ fn repair_advice(suspect: Int) -> (Text, Text) {
   )
 }
 
-fn ending() -> (Text, Text) {
+fn ending(verdict: Verdict) -> (Text, Text) {
   if not play.is_finished {
     return ("Here comes the cart.", "It's heavier than all of your coins.")
   }
 
-  if play.round.snap() is none {
+  if verdict.snap is none {
     ("It held.", "The bridge is sound again.")
   } else {
     ("It didn't hold.", "What you missed is lit up in yellow.")

@@ -3,16 +3,20 @@ import browser
 import icons { Icon }
 import widgets/toasts
 import ../play
-import ../rules/round { Star }
+import ../rules/round { Star, Verdict }
 import ../words
 
-pub view Result() {
+pub view Result(verdict: Verdict) {
   <section class="panel result" aria-label="Result">
-    if play.is_finished { <Ending/> } else { <p class="waiting">"The cart is on its way…"</p> }
+    if play.is_finished {
+      <Ending verdict={verdict}/>
+    } else {
+      <p class="waiting">"The cart is on its way…"</p>
+    }
   </section>
 }
 
-view Ending() {
+view Ending(verdict: Verdict) {
   live stars = play.round.stars()
   live has_crossed = @stars.has(:crossed)
 
@@ -20,7 +24,7 @@ view Ending() {
     <h2>
       if @has_crossed { "The cart is safely across" } else { "The bridge gave way" }
     </h2>
-    <p class="truth">{truth()}</p>
+    <p class="truth">{truth(verdict)}</p>
     <div class="row">
       if @has_crossed and play.bridge.next() is some(next) {
         <button class="primary" autofocus on.click={play.go_to(next)}>"Next bridge"</button>
@@ -66,10 +70,10 @@ fn caption_of(star: Star) -> Text {
   }
 }
 
-fn truth() -> Text {
-  soft = play.round.puzzle.soft_struts()
+fn truth(verdict: Verdict) -> Text {
+  soft = verdict.soft
   fact = "{words.strut_names(play.truss, soft)} {if soft.size == 1 { "was" } else { "were" }} soft"
-  snap = play.round.snap()
+  snap = verdict.snap
     else return "{fact}. You took {play.round.notes.size.with_noun("reading", "readings")}."
 
   snapped = if soft.size == 1 { "it" } else { play.truss.struts[snap.strut].name }

@@ -2,11 +2,13 @@
 // here, so what's claimed of this type holds on the page.
 import json { Json }
 import ./coins { Coins, purse }
+import ./framework { Framework }
 import ./gauges { Gauge, Gauges, Setup }
 import ./grip { Grip, Piece }
 import ./puzzle { Puzzle }
 import ./round { Round, SavedRound, could_be_played }
 import ./survey { is_available, is_free }
+import ./vector { Vector }
 
 pub type Game { pub readonly round: Round, pub readonly setup: Setup, pub readonly grip: Grip? }
   // No coin or gauge is ever on a support of the truss that was surveyed.
@@ -106,6 +108,12 @@ spec fn has_caught_up(before: Game, theirs: Round, after: Game) -> Bool {
     and round.notes.starts_with(ours.notes)
     and (every note in theirs.notes { round.has_read(note.setup) or round.readings_left() == 0 })
     and every note in round.notes { ours.notes.has(note) or theirs.notes.has(note) }
+}
+
+// How the real bridge bends, soft struts and all.
+pub fn Game.movements(self) -> List<Vector> {
+  puzzle = @round.puzzle
+  Framework(puzzle.survey.truss, puzzle.soft_struts()).movements(@setup.coins.weights())
 }
 
 fn Game.takes_pieces(self, joint: Int) -> Bool {

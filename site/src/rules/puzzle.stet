@@ -5,8 +5,8 @@ import ./fairness { is_fair }
 import ./gauges { Reading, Response, Setup }
 import ./survey { Survey }
 
-// `culprit` is the suspect that's really soft.
-pub type Puzzle { pub readonly survey: Frozen<Survey>, pub readonly culprit: Int }
+// `culprit` is the suspect that's really soft. Only the rules can see it, so that no view draws it.
+pub type Puzzle { pub readonly survey: Frozen<Survey>, internal readonly culprit: Int }
   claim 0 <= @culprit < @survey.suspects.size
   claim every strut in @survey.suspects[@culprit].struts { is_fair(@survey.truss, strut) }
 
@@ -42,7 +42,7 @@ pub fn Puzzle.deal(survey: Frozen<Survey>, seed: Int) -> Puzzle {
   panic("a bridge has no fair faults")
 }
 
-pub fn Puzzle.soft_struts(self) -> List<Int> {
+internal fn Puzzle.soft_struts(self) -> List<Int> {
   // There's always something to find, and there are spares enough to mend it.
   claim result.size == 1 or (result.size == 2 and result[0] != result[1])
   claim @survey.bridge.fewest <= result.size <= @survey.bridge.most
@@ -53,8 +53,7 @@ pub fn Puzzle.soft_struts(self) -> List<Int> {
   @survey.suspects[@culprit].struts
 }
 
-// What the gauges really show. Views should ask the round. They can't call this, but they could
-// work it out from `culprit`, which only secrets.tests would notice.
+// What the gauges really show. Views have to ask the round.
 internal fn Puzzle.reading(self, setup: Setup) -> Reading {
   claim result == Response(@survey.truss, @soft_struts()).reading(setup)
 

@@ -275,7 +275,7 @@ pub fn Round.send_cart(edit self) {
 }
 
 // The soft struts that are still in the bridge once the spares are in.
-pub fn Round.missed(self) -> List<Int> {
+fn Round.missed(self) -> List<Int> {
   claim every strut: Int {
     result.has(strut) == (@puzzle.soft_struts().has(strut) and not @replaced.has(strut))
   }
@@ -284,13 +284,29 @@ pub fn Round.missed(self) -> List<Int> {
 }
 
 // Returns none if the cart would get across.
-pub fn Round.snap(self) -> Snap? {
+fn Round.snap(self) -> Snap? {
   claim (result is none) == every strut in @puzzle.soft_struts() { @replaced.has(strut) }
   claim if result is some(snap) {
     @puzzle.soft_struts().has(snap.strut) and not @replaced.has(snap.strut)
   }
 
   crossing.first_snap(@puzzle.survey.truss, @missed())
+}
+
+// What the cart finds out.
+pub data Verdict { soft: List<Int>, missed: List<Int>, snap: Snap? }
+
+// This is the only way for a view to learn the faults.
+pub fn Round.verdict(self) -> Verdict? {
+  claim (result is none) == not @is_cart_sent
+  claim if result is some(verdict) {
+    verdict.soft == @puzzle.soft_struts()
+      and verdict.missed == @missed()
+      and verdict.snap == @snap()
+  }
+
+  if not @is_cart_sent { return none }
+  Verdict { soft: @puzzle.soft_struts(), missed: @missed(), snap: @snap() }
 }
 
 pub type Star = crossed | within_par | unaided

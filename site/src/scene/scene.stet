@@ -19,7 +19,11 @@ pub view Scene() {
   >
     <Backdrop/>
     <Ground truss={play.truss}/>
-    if play.round.is_cart_sent { <Trial/> } else { <Bench key={play.bridge}/> }
+    if play.verdict is some(verdict) {
+      <Trial verdict={verdict}/>
+    } else {
+      <Bench key={play.bridge}/>
+    }
     <River/>
   </svg>
 }

@@ -3,6 +3,7 @@ import test_tabs { BrowserTab, css, open_tab }
 import ../helpers { hang, joint_place, place_gauges, placing_of }
 import ../rules/bridges { Bridge }
 import ../rules/framework { Framework }
+import ../rules/helpers as rules_helpers { soft_struts_of }
 import ../rules/puzzle { Puzzle }
 import ../rules/survey { Survey }
 import ../rules/truss { Truss }
@@ -50,7 +51,7 @@ test "the picture is the surveyed truss, bends by its real faults, and comes bac
   hang(tab, "CEE")
   var weights = List.filled(truss.joints.size, 0.0)
   (weights[2], weights[4]) = (1.0, 2.0)
-  expect_shape(tab, truss, origin, Framework(truss, puzzle.soft_struts()).movements(weights))
+  expect_shape(tab, truss, origin, Framework(truss, soft_struts_of(puzzle)).movements(weights))
 
   tab.click("Lift all")
   expect_shape(tab, truss, origin, at_rest)

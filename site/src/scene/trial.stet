@@ -2,6 +2,7 @@
 import ../play
 import ../rules/crossing
 import ../rules/framework { Framework }
+import ../rules/round { Verdict }
 import ../rules/strain
 import ../rules/vector { Vector }
 import ./cart { Cart, parking_place }
@@ -14,12 +15,12 @@ import ./wreck { Debris, Wreck, steps_per_second }
 const cart_speed = 5.0
 const collapse_seconds = 3.0
 
-pub view Trial() {
+pub view Trial(verdict: Verdict) {
   var cart_x = parking_place
   var wreck: Wreck? = none
 
   live weights = crossing.cart_weights(play.truss, @cart_x)
-  live repaired = Framework(play.truss, play.round.missed())
+  live repaired = Framework(play.truss, verdict.missed)
   live bent = stage.bent_places(play.truss, @repaired.movements(@weights))
   live places = if @wreck is some(wreck) { wreck.places() } else { @bent }
   live wheels = if @wreck is some(wreck) {
@@ -50,7 +51,7 @@ pub view Trial() {
   }
 
   task play_out {
-    if play.round.snap() is some(snap) {
+    if verdict.snap is some(snap) {
       await roll_to(play.truss.joints[snap.joint].place.x)
       await collapse(snap.strut)
     } else {
@@ -62,7 +63,7 @@ pub view Trial() {
 
   <Cart wheels={@wheels}/>
   if @wreck is some(wreck) {
-    <Broken debris={wreck.debris()}/>
+    <Broken debris={wreck.debris()} missed={verdict.missed}/>
   } else {
     <Whole places={@places} weights={@weights}/>
   }
@@ -100,13 +101,13 @@ view Whole(places: List<Vector>, weights: List<F64>) {
 }
 
 // The struts that were soft are lit up.
-view Broken(debris: List<Debris>) {
+view Broken(debris: List<Debris>, missed: List<Int>) {
   for i, piece in debris key i {
     <Strut
       name={play.truss.struts[piece.strut].name}
       from={piece.from}
       to={piece.to}
-      is_lit={play.round.missed().has(piece.strut)}
+      is_lit={missed.has(piece.strut)}
     />
   }
 }
