@@ -5,13 +5,12 @@ A model bridge looks perfect, but one or two of its struts are soft. Hang coins 
 It's a web page of HTML and SVG, written in Stet. Stet's pages are experimental, and this one has been tried only in Chromium.
 
     stet run --watch    # serves it at http://127.0.0.1:8080, and needs Node 22.15 or later
-    stet test
+    stet test --scripts
     stet prove
 
 ## Open questions
 
-- **Should a reload carry on the round?** It starts the puzzle over, with its readings and its hint star back. So someone who has seen the answer can reload for three stars, and a phone that drops the tab loses the notebook without asking. The alternative is to save the round in the browser.
-- **Should a very light force be colored?** Under a twentieth of a coin, a strut is bare. With two soft struts on the viaduct, such a strut can now and then count: under three coins on F, one on I and two on J, AB is bare, yet B reads 1 if JK alone is soft, and −1 if AB is too. The forecast and the notebook allow for that. The alternative is a faint tint, and then hardly any of the viaduct's struts would look spared.
+- **Is looking at a puzzle playing it?** Here it isn't. A puzzle is played when a move changes its round, so browsing the bridges pushes no round out of the 50. But if you open an older round by its address and make no move, its bridge still goes back to the newer one.
 
 ## How to play
 
@@ -20,26 +19,38 @@ It's a web page of HTML and SVG, written in Stet. Stet's pages are experimental,
 3. **Read the gauges.** You get four readings, or five on the viaduct. Each crosses off the suspects that don't fit it.
 4. **Click a strut to replace it,** and send the cart.
 
-With the keyboard, tab to a joint. Enter hangs a coin, Backspace lifts one, and 1 or 2 brings a gauge. In the forecast, the left and right arrows go from square to square, and a strut's button lights up its squares.
+With the keyboard, tab to a joint. Enter hangs a coin, Backspace lifts one, and 1 or 2 brings a gauge. In a gauge's list, the arrows skip the other gauge's joint. Choosing that joint in any other way, even with Enter in the opened list, changes the two over. In the forecast, the left and right arrows go from square to square, and a strut's button lights up its squares.
 
 ## Choices that the brief left open
 
 - The purse has six coins, and a soft strut gives three times as far as a sound one.
 - A gauge is good to one mark, so a *readable amount* is two marks or more on either gauge.
-- A strut is bare if it carries less than a twentieth of a coin. Nearly every strut of the viaduct carries a little of any load, so otherwise none would look spared.
+- A strut is bare if it carries less than a twentieth of a coin. Nearly every strut of the viaduct carries a little of any load, so otherwise none would look spared. The limit is that with two soft struts on the viaduct, a bare one can now and then move a gauge by two marks: under three coins on F, one on I and two on J, AB is bare, yet B reads 1 if JK alone is soft, and −1 if AB is too. The forecast and the notebook allow for that.
 - A test has been read once both of its joints have been, under the same coins. It doesn't matter which gauge read them, or whether that was in one reading or two.
 - The first four bridges hide one soft strut, the fish belly two, and the viaduct one or two. Par is two readings, or three on the viaduct.
 - There's a spare for each strut that might be soft. Spares go in when the cart is sent, so they don't change a reading.
-- The stars are for getting the cart across, for keeping to par, and for taking no hint. The browser keeps your best on each bridge, from the moment that the cart is sent.
-- The address names the puzzle, so a link shares it. A reload starts the same puzzle over. Leaving or reloading asks first, if that would lose readings.
+- The stars are for getting the cart across, for keeping to par, and for taking no hint. The last two need the cart to cross. The browser keeps your best on each bridge, from the moment that the cart is sent.
+- The address names only the puzzle, so a link shares its faults and nothing of your round.
+
+## Leaving, and coming back
+
+- **The browser keeps each puzzle's round,** and its address carries on from there: the notebook, the hint, the coins, gauges and spares, and the cart. A drag that wasn't finished is called off.
+- **The cart is sent once.** After that the address shows how the round ended, without the trip. Play again deals a puzzle that has no kept round.
+- **Two tabs on one puzzle** share its readings, its hint and its cart. Each has its own coins, gauges and spares, and a reload gets those that were saved last.
+- **Going to a bridge** from the header, by Next bridge or by an address with no deal returns to its most recently played round that has a reading or a hint, and no cart yet. If there's none, it deals afresh.
+- **Leaving asks first** only if the cart hasn't been sent and there are readings that couldn't be saved, as when the browser's storage is full. The next move tries to save them again, and until one does, a reload goes back to what was last saved.
+- **The 50 most recently played puzzles are kept.** An older one starts over, and so does one whose saved round the rules couldn't have produced. The stars stay.
+- **Someone who clears the browser's data can still start over,** as they can in another browser. A browser that's killed keeps the readings, the hint and the cart, but may forget its last minute of coins, gauges and spares.
 
 ## What's hidden, and what isn't
 
 **The gauges' real figures are hidden** until their test has been paid for. That covers the needles, the measured and extra sag, and the forecast's cross hairs. With no coins on, looking is free. The suspects, the tags, the advice and the hints go only by readings that were paid for. The colors, the forecast's squares and what a sound bridge would read are always shown, and don't depend on the faults.
 
+**A soft strut looks like any other.** Until the cart is sent, nothing on the page depends on the faults, except the bridge's bent shape and the readings that were paid for. Code outside rules/ doesn't compile if it names the faults.
+
 **The bridge's shape isn't hidden.** The picture always bends by the real faults, at 0.45 of its units for each mark, and it's 960 units wide. So a joint can be almost 11 units from where a sound bridge would have it, or almost 19 with two soft struts. Someone who measured the picture could work out any reading without paying.
 
-Nor is anything kept from someone who cheats. The faults follow from the address, and a reload gives the readings back.
+Nor is anything kept from someone who cheats. The faults follow from the address.
 
 ## The rules, and how they're checked
 
@@ -61,6 +72,10 @@ These hold for every call that returns, and no proof rules out a panic. They're 
 - **A spare that isn't in use can be fitted** until the cart is sent, and doesn't take another one out.
 - **The cart crosses just when every soft strut has been replaced,** and only a soft strut that was missed can be the one to snap.
 - **The stars** are one for crossing, a second for doing so within the bridge's par, and a third for doing so with no hint.
+- **A round gives no verdict until the cart is sent.** The verdict is what tells the views which struts were soft.
+- **A break changes nothing.** What's saved of a game resumes as the very same round, and so with the same figures, suspects and stars. The coins and gauges are where they were before any drag. A saved game is taken just when its readings, spares, coins and gauges are within the rules. Writing it to the browser and reading it back are only tested.
+- **Catching up with another tab loses nothing.** Until either has sent the cart, a round keeps its own readings and hint, gains the other's hint, and gains the other's figures while the notebook has room. It gains no reading that neither took. If only the other has sent the cart, it becomes that round, and once its own is sent it never changes. Catching up at the right times is only tested.
+- **Saving a puzzle puts it first,** and keeps the 49 other most recent rounds as they were.
 
 ### Checked at run time
 
@@ -74,9 +89,11 @@ These hold for every call that returns, and no proof rules out a panic. They're 
 - **The suspects are complete,** with each strut or pair that a bridge could hide listed once. The dealer's check of par agrees with playing the hints, for every fair suspect.
 - **The picture is the surveyed truss.** On all six bridges, each joint and strut is read back at rest, under coins, and once they're off again. Coins and gauges are offered every joint but the supports, and on a phone no gauge covers a stack.
 - **The page shows** the colors, figures and stars that the rules give it, and copes with drags that are interrupted. Blue and red are looked up in the style sheets, and not on the screen.
-- **The keyboard** reaches every square of the forecast, and lights up what the pointer does.
-- **The page hides what it should.** Deals with different faults are played side by side, and their words, colors, dials and forecasts have to agree until a reading differs. How far the shape can give a fault away is worked out for every suspect.
+- **The keyboard** reaches every square of the forecast, and lights up what the pointer does. An arrow in one gauge's list never moves the other.
+- **The page says what a star costs** beside the Hint button on any screen, and why each star wasn't earned.
+- **The page hides what it should.** test/secrets.mjs plays deals with different faults side by side, on all six bridges and with every strut of the footbridge. Their whole documents have to agree, but for where the joints are, until a reading differs. That covers the moves that it makes, and not a difference that's gone in a few seconds. How far the shape can give a fault away is worked out for every suspect.
 - **The best stars are kept,** however and whenever the player leaves after sending the cart, and a link names the puzzle that was played. Leaving asks first just when it would lose readings.
+- **The page keeps its rounds.** Drawn moves give the same page with and without reloads, closed tabs and visits elsewhere. Two tabs share a round even if one slept through the other's moves, a bridge goes back to the right round, and a damaged round costs only its own puzzle. Killing the browser was tried once, by hand.
 
 The sag is drawn magnified. A soft strut snaps where the cart works it hardest, and the collapse that follows is only an animation.
 
@@ -84,8 +101,8 @@ The sag is drawn magnified. A soft strut snaps where the cart works it hardest, 
 
 | In site/src | What it has |
 |-|-|
-| rules/ | The trusses, the solver, the gauges, the dealer, a round and the player's moves. It has no vars or views |
-| play.stet, progress.stet | The game that's being played, and the saved stars |
+| rules/ | The trusses, the solver, the gauges, the dealer, a round, the player's moves and what's saved of them. It has no vars or views |
+| play.stet, saves.stet, progress.stet | The game that's being played, the kept rounds and the saved stars |
 | scene/ | The picture, dragging, and the cart's trip |
 | panels/ | The dials, the forecast, the notebook and the other panels |
 
