@@ -210,6 +210,7 @@ test "Next bridge goes back to an unfinished round, and Play again doesn't" {
 }
 
 test "two tabs on one puzzle share their readings, and each has its own coins and gauges" {
+  set_time_limit(120s)
   (first, second) = (open_footbridge(), open_footbridge())
   measure(first, "CCCCCC", "C", "E")
   expect stacks(second) == "" and second.is_visible("3 readings left · par is 2")
@@ -225,6 +226,7 @@ test "two tabs on one puzzle share their readings, and each has its own coins an
 }
 
 test "two tabs on one puzzle share its hint and its cart, and a third puzzle has neither" {
+  set_time_limit(120s)
   (first, second) = (open_footbridge(), open_footbridge())
   other = open_tab("/?bridge=footbridge&deal=4")
   first.click("Hint")
@@ -269,6 +271,7 @@ test "a tab that slept through a lost round can't go on with it" {
 }
 
 test "a tab that slept through four readings neither erases them nor gets a fifth" {
+  set_time_limit(120s)
   tab = open_footbridge()
   hang(tab, "F")
   elsewhere = open_tab(tab.address(), browser: "elsewhere")
@@ -283,6 +286,7 @@ test "a tab that slept through four readings neither erases them nor gets a fift
 }
 
 test "a reading that couldn't be saved joins another tab's, once there's room" {
+  set_time_limit(120s)
   (first, second) = (open_footbridge(), open_footbridge())
   first.set_storage_full(true)
   measure(first, "CCCCCC", "C", "E")

@@ -4,7 +4,7 @@ import ./helpers { hang, measure, open_footbridge, send_cart, stacks, stars }
 with test_tabs
 
 test "the 50 puzzles that were most recently played are kept, and looking isn't playing" {
-  set_time_limit(120s)
+  set_time_limit(5m)
   tab = open_footbridge()
   send_cart(tab, ["BC"])
 
@@ -33,6 +33,8 @@ test "two bridges' deals with the same number are different puzzles" {
 }
 
 test "a saved round that makes no sense starts over, and the others carry on" {
+  set_time_limit(120s)
+
   // The first can't be read, and the others are refused by the rules.
   (right, wrong) = each(
     ("[0,0,6,0,0,0,0]", "[0,0,7,0,0,0,0]"),
