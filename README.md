@@ -10,7 +10,7 @@ It's a web page of HTML and SVG, written in Stet. Stet's pages are experimental,
 
 ## Open questions
 
-- **Is looking at a puzzle playing it?** Here it isn't. A puzzle is played when a move changes its round, so browsing the bridges pushes no round out of the 50. But if you open an older round by its address and make no move, its bridge still goes back to the newer one.
+- **What should Solo do when the browser's storage is full?** Here a theory is treated like a reading: it's named, and leaving asks first until it's been saved. Someone who leaves anyway gets it back. But a kept solo round refuses to turn guided, since a reload would make it solo again, with the medal in reach.
 
 ## How to play
 
@@ -19,7 +19,21 @@ It's a web page of HTML and SVG, written in Stet. Stet's pages are experimental,
 3. **Read the gauges.** You get four readings, or five on the viaduct. Each crosses off the suspects that don't fit it.
 4. **Click a strut to replace it,** and send the cart.
 
+The struts can also be colored for either gauge, as six coins on its joint would color them. That's free, and moves nothing. A lone soft strut adds to a gauge's sag if it has the same color for the coins and for that gauge, takes from it if they differ, and hardly moves it if it's bare for either.
+
+Once the cart's trip is over, the result explains the round. For each spare in a strut that the readings had cleared, it gives the first reading that cleared it. If several suspects still fitted, it counts them, names up to six, and gives the test that a hint would have set up next.
+
 With the keyboard, tab to a joint. Enter hangs a coin, Backspace lifts one, and 1 or 2 brings a gauge. In a gauge's list, the arrows skip the other gauge's joint. Choosing that joint in any other way, even with Enter in the opened list, changes the two over. In the forecast, the left and right arrows go from square to square, and a strut's button lights up its squares.
+
+## Guided and Solo
+
+Those steps are the Guided way. Solo has the same puzzles, readings, par, spares and stars, but no Hint, and it doesn't count, name, tag or cross off suspects, or rate a test.
+
+- **Switching is free** until the round's first reading or hint, and new rounds start the way that was last freely picked, at first Guided. After that a guided round stays guided, and a solo one can only turn guided, for good, after asking. Sending the cart settles the way too. Rounds that were kept before there was a choice are guided.
+- **The pencil** marks a strut "suspect" or "sound", or rubs that out. Pick what a click does above the list of struts, and then click a strut there or on the bridge. Marks are never corrected, and don't affect the spares.
+- **A theory** is of one strut, and there are three to a round. The fish belly and the viaduct allow six, each of one strut or two. It costs no reading and can't be taken back, and naming it again spends nothing. The forecast has squares for the theories alone. Each says that it fits, if it's within a mark of every reading, or else gives the first reading that it misses.
+- **The medal** goes to a round that's solo when the cart is sent, if its spares would have mended every suspect that fits its readings. It's kept and shown like the best stars.
+- A guided round doesn't show its marks or theories, but keeps them, so switching to and fro gives no theory back. A solo round keeps its own look after the cart, and only its result names the suspects.
 
 ## Choices that the brief left open
 
@@ -34,12 +48,13 @@ With the keyboard, tab to a joint. Enter hangs a coin, Backspace lifts one, and 
 
 ## Leaving, and coming back
 
-- **The browser keeps each puzzle's round,** and its address carries on from there: the notebook, the hint, the coins, gauges and spares, and the cart. A drag that wasn't finished is called off.
+- **The browser keeps each puzzle's round,** and its address carries on from there: the way, the notebook, the hint, the theories, the coins, gauges, spares and marks, and the cart. A drag that wasn't finished is called off.
 - **The cart is sent once.** After that the address shows how the round ended, without the trip. Play again deals a puzzle that has no kept round.
-- **Two tabs on one puzzle** share its readings, its hint and its cart. Each has its own coins, gauges and spares, and a reload gets those that were saved last.
-- **Going to a bridge** from the header, by Next bridge or by an address with no deal returns to its most recently played round that has a reading or a hint, and no cart yet. If there's none, it deals afresh.
-- **Leaving asks first** only if the cart hasn't been sent and there are readings that couldn't be saved, as when the browser's storage is full. The next move tries to save them again, and until one does, a reload goes back to what was last saved.
-- **The 50 most recently played puzzles are kept.** An older one starts over, and so does one whose saved round the rules couldn't have produced. The stars stay.
+- **Two tabs on one puzzle** share its way, its readings, its hint, its theories and its cart. Each has its own coins, gauges, spares and marks, and a reload gets those that were saved last.
+- **Going to a bridge** from the header, by Next bridge or by an address with no deal returns to its most recently played round that has a reading, a hint or a theory, and no cart yet. If there's none, it deals afresh.
+- **Looking isn't playing.** A puzzle is played when a move changes its round, so browsing the bridges pushes no round out.
+- **Leaving asks first** only if the cart hasn't been sent and there are readings or theories that couldn't be saved, as when the browser's storage is full. The next move tries to save them again, and until one does, a reload goes back to what was last saved.
+- **The 50 most recently played puzzles are kept.** An older one starts over, and so does one whose saved round the rules couldn't have produced. The stars and medals stay.
 - **Someone who clears the browser's data can still start over,** as they can in another browser. A browser that's killed keeps the readings, the hint and the cart, but may forget its last minute of coins, gauges and spares.
 
 ## What's hidden, and what isn't
