@@ -31,6 +31,9 @@ var earlier_stars = 0
 // The struts that the pointer or the focus is on, which light up on the bridge and in the forecast.
 pub var lit_struts: List<Int> = []
 
+// The gauge that the struts are colored for, or none for the coins.
+pub var colored_gauge: Gauge? = none
+
 pub live round = @game.round
 pub live setup = @game.setup
 pub live grip = @game.grip
@@ -38,7 +41,7 @@ pub live grip = @game.grip
 pub live survey = @round.puzzle.survey
 pub live bridge = @survey.bridge
 pub live truss = @survey.truss
-pub live strains = strain.strains(@truss, @setup.coins.weights())
+pub live strains = strain.strains(@truss, strain.load_for(@setup, @colored_gauge).weights())
 
 pub live suspects = @round.suspects()
 pub live standings = List.filled_by(@truss.struts.size, strut => @round.standing_of(strut))
@@ -103,6 +106,7 @@ fn open(dealt: Deal) {
   @kept_tests = @round.saved().tried
   @is_finished = @round.is_cart_sent
   @lit_struts = []
+  @colored_gauge = none
 }
 
 live other_tabs = storage.watch(saves.key, on.outside_change: catch_up())
@@ -189,6 +193,8 @@ pub fn stars_to_show(shown: Bridge) -> Int {
   is_rolling = shown == @bridge and @round.is_cart_sent and not @is_finished
   if is_rolling { @earlier_stars } else { progress.stars_on(shown) }
 }
+
+pub fn color_for(gauge: Gauge?) { @colored_gauge = gauge }
 
 pub fn light(take struts: List<Int>) { @lit_struts = struts }
 

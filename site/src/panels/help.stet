@@ -30,6 +30,16 @@ pub view Help(on.close) {
       <p class="stars">
         "A cart that crosses earns a star, a second if your readings kept to par, and a third if you took no hint. A hint costs a star, and sets up a good test."
       </p>
+      <h3>"A gauge's colors"</h3>
+      <p>
+        "Under the bridge, you can color the struts for a gauge, as six coins on its joint would. That's free. A lone soft strut adds to a gauge's sag if it has the same color for the coins and for that gauge, takes from it if they differ, and hardly moves it if it's bare for either."
+      </p>
+      <p>"On the footbridge, hang three coins on C and three on E, and put a gauge on B."</p>
+      <ul class="example">
+        <li>"AB is red for the coins and red for the gauge. If it's soft, B sags 8 marks more."</li>
+        <li>"BC is blue for the coins and red for the gauge. If it's soft, B sags 2 marks less."</li>
+        <li>"CD is bare for the coins. If it's soft, B sags just as in a sound bridge."</li>
+      </ul>
       <p>
         "The game is fair. A strut is only ever soft if some test can tell it from every other single strut."
       </p>

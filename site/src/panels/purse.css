@@ -2,7 +2,7 @@
   display: flex;
   flex-wrap: wrap;
   align-items: center;
-  gap: 0.5rem 0.75rem;
+  gap: 0.35rem 0.75rem;
   padding: 0.4rem 1rem;
 }
 
@@ -21,15 +21,10 @@
   box-shadow: inset 0 0 0 2px #ffdf8a;
 }
 
-ul {
-  display: flex;
-  gap: 0.75rem;
-  margin: 0 0 0 auto;
-  padding: 0;
-  color: var(--muted-foreground);
-  font-size: 0.8rem;
-}
+button { margin-right: auto; }
 
+.legend { color: var(--muted-foreground); font-size: 0.8rem; line-height: 1.25; }
+ul { display: flex; gap: 0.75rem; margin: 0; padding: 0; }
 li { display: flex; align-items: center; gap: 0.3rem; margin: 0; }
 
 .swatch {
@@ -47,6 +42,7 @@ li { display: flex; align-items: center; gap: 0.3rem; margin: 0; }
 .squeezed { background: var(--squeezed); }
 
 @media (max-width: 40rem) {
-  .intro { display: none; }
-  ul { margin: 0; }
+  .strip { column-gap: 0.4rem; padding-inline: 0.6rem; }
+  .purse { gap: 0.1rem; }
+  .slot { width: 0.95rem; height: 0.95rem; }
 }

@@ -1,6 +1,8 @@
 // The strip under the picture, with the coins that are left and the meaning of the colors.
 import ../play
 import ../rules/coins { purse }
+import ../rules/gauges { Gauge }
+import ./segments { Segment, Segments }
 
 pub view Purse() {
   live left = play.setup.coins.in_purse()
@@ -12,11 +14,40 @@ pub view Purse() {
     <button class="small" disabled={@left == purse} on.click={play.lift_all_coins()}>
       "Lift all"
     </button>
-    <ul aria-label="Colors">
-      <li class="intro">"In a sound bridge:"</li>
-      <li><span class="swatch stretched">"‹ ›"</span>"stretched"</li>
-      <li><span class="swatch squeezed">"› ‹"</span>"squeezed"</li>
-      <li><span class="swatch"></span>"spared"</li>
-    </ul>
+    if not play.round.is_cart_sent { <ColorChoice/> }
+    <div class="legend">
+      <p class="whose" aria-live="polite">{whose_colors()}</p>
+      <ul aria-label="Colors">
+        <li><span class="swatch stretched">"‹ ›"</span>"stretched"</li>
+        <li><span class="swatch squeezed">"› ‹"</span>"squeezed"</li>
+        <li><span class="swatch"></span>"spared"</li>
+      </ul>
+    </div>
   </div>
+}
+
+view ColorChoice() {
+  <Segments label="Color the struts for">
+    <Segment
+      name="colors"
+      label="Coins"
+      is_picked={play.colored_gauge is none}
+      on.pick={play.color_for(none)}
+    />
+    for gauge in Gauge.all {
+      <Segment
+        name="colors"
+        label="Gauge {gauge.number}"
+        is_picked={play.colored_gauge == gauge}
+        on.pick={play.color_for(gauge)}
+      />
+    }
+  </Segments>
+}
+
+fn whose_colors() -> Text {
+  if play.round.is_cart_sent { return "The cart's colors, in a sound bridge" }
+  gauge = play.colored_gauge else return "The coins' colors, in a sound bridge"
+  joint = play.truss.joints[play.setup.gauges.joint_of(gauge)]
+  "Gauge {gauge.number}'s colors, as for six coins on {joint.name}"
 }

@@ -1,6 +1,8 @@
 // What a load does to each strut of a sound bridge. The colors come from here, so they can't give
 // the faults away.
+import ./coins { Coins }
 import ./framework { Framework }
+import ./gauges { Gauge, Setup }
 import ./truss { Truss }
 
 // A force below this many coins doesn't show. Nearly every strut of the viaduct carries a little of
@@ -11,6 +13,21 @@ pub type Work = stretched | squeezed | spared
 
 // `force` is in coins, and is never negative.
 pub data Strain { work: Work, force: F64 }
+
+// The load that the struts are colored for: the coins as they hang, or else the whole purse on a
+// gauge's joint.
+pub fn load_for(setup: Setup, gauge: Gauge?) -> Coins {
+  claim if gauge is some(chosen) {
+    every joint, stack in result.stacks {
+      stack == (if joint == setup.gauges.joint_of(chosen) { 6 } else { 0 })
+    }
+  } else {
+    result == setup.coins
+  }
+
+  chosen = gauge else return setup.coins
+  Coins.all_on(setup.gauges.joint_of(chosen), setup.coins.stacks.size)
+}
 
 pub fn strains(truss: Truss, weights: [F64]) -> List<Strain> {
   spec tensions = Framework(truss, []).tensions(weights)

@@ -53,4 +53,26 @@ test "under any coins, a bare strut that's soft reads like a sound one at every 
   }
 }
 
+// How to play teaches this. Rounding can hide a small share of the sag, but can't turn it round.
+test "a lone soft strut adds to a gauge's sag if its two colors agree, and takes from it if not" {
+  set_time_limit(120s)
+  survey = Survey(each(Bridge.all))
+  (truss, free) = (survey.truss, survey.truss.free_joints())
+  for coins in all_loads(truss).filter(load => load.hung() == 6) {
+    for_coins = strains(truss, coins.weights())
+    for i, first in free {
+      setup = Setup { coins, gauges: Gauges { first, second: free[(i + 1) % free.size] } }
+      sound = survey.sound.reading(setup).first
+      for strut, for_gauge in strains(truss, load_for(setup, :first).weights()) {
+        extra = survey.singles[strut].reading(setup).first - sound
+        expect match (for_coins[strut].work, for_gauge.work) {
+          (:spared, _) | (_, :spared) => extra.abs() <= 1
+          (:stretched, :stretched) | (:squeezed, :squeezed) => extra >= 0
+          else => extra <= 0
+        }
+      }
+    }
+  }
+}
+
 expect all_loads(Bridge.footbridge.truss()).size == 462
