@@ -22,6 +22,9 @@ text { text-anchor: middle; pointer-events: none; }
   font-weight: 600;
 }
 
+.leader { fill: var(--foreground); pointer-events: none; }
+.leader path { stroke: var(--foreground); stroke-width: 0.6; }
+
 .sight { fill: none; stroke: var(--foreground); pointer-events: none; }
 .sight path { stroke-dasharray: 3 3; }
 .sight rect { stroke-width: 2.5; }

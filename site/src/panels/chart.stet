@@ -4,9 +4,10 @@ import widgets/list_keys
 import ../play
 import ../rules/forecast { Outcome }
 import ../rules/gauges { Reading, are_apart }
+import ../rules/survey { Survey }
 import ../rules/vector { Vector }
 import ../words
-import ./plot { Label, Scale, side }
+import ./plot { Label, Scale, line_between, side }
 
 // With more suspects than this, labels would hide the squares.
 const most_labeled = 30
@@ -15,6 +16,8 @@ const most_labeled = 30
 pub view Chart(outcomes: List<Outcome>, measured: Reading?) {
   live scale = Scale.around(outcomes.map(outcome => outcome.extra))
   live size = @scale.square_size()
+  live sight = measured.map(extra => @scale.place_of(extra))
+  live labels = labels_for(play.survey.value, outcomes, @scale, @sight)
 
   // The chart is one stop for Tab, which comes back to the square that last had the focus.
   var visited: Int? = none
@@ -48,7 +51,7 @@ pub view Chart(outcomes: List<Outcome>, measured: Reading?) {
     role="group"
     aria-label="Each suspect's extra sag"
   >
-    <Axes scale={@scale}/>
+    <Axes scale={@scale} labels={@labels}/>
     for outcome in outcomes {
       tip = tip_for(outcome, outcomes)
       stop = @stops.find(outcome.suspect)
@@ -82,28 +85,36 @@ pub view Chart(outcomes: List<Outcome>, measured: Reading?) {
         on.keydown={press_key(event)}
       />
     }
-    for label in labels_for(outcomes, @scale) key label.text {
+    if @sight is some(place) { <Sight place={place} size={@size} labels={@labels}/> }
+    for label in @labels key label.text {
+      if label.square is some(square) {
+        <g class="leader">
+          <path d={line_between(square, label.center, @labels)}/>
+          <circle cx={square.x} cy={square.y} r="1.5"/>
+        </g>
+      }
       <text class="name" dy="0.35em" style.translate="{label.center.x}px {label.center.y}px">
         {label.text}
       </text>
     }
-    if measured is some(extra) { <Sight place={@scale.place_of(extra)} size={@size}/> }
   </svg>
 }
 
-view Axes(scale: Scale) {
+view Axes(scale: Scale, labels: List<Label>) {
   <rect class="paper" width={side} height={side} rx="4"/>
   <g class="axis gauge-first">
     for marks in scale.lines(scale.low.first) {
-      <path class.zero={marks == 0} d="M{scale.x_of(marks)} 0v{side}"/>
-      <text x={scale.x_of(marks)} y={side + 15.0}>{words.signed(marks)}</text>
+      x = scale.x_of(marks)
+      <path class.zero={marks == 0} d={line_between(Vector { x }, Vector { x, y: side }, labels)}/>
+      <text x={x} y={side + 15.0}>{words.signed(marks)}</text>
     }
     <text class="title" x={side / 2.0} y={side + 32.0}>"Extra sag on gauge 1"</text>
   </g>
   <g class="axis gauge-second">
     for marks in scale.lines(scale.low.second) {
-      <path class.zero={marks == 0} d="M0 {scale.y_of(marks)}h{side}"/>
-      <text x="-14" y={scale.y_of(marks)} dy="0.35em">{words.signed(marks)}</text>
+      y = scale.y_of(marks)
+      <path class.zero={marks == 0} d={line_between(Vector { y }, Vector { x: side, y }, labels)}/>
+      <text x="-14" y={y} dy="0.35em">{words.signed(marks)}</text>
     }
     <text class="title" transform="translate(-32 {side / 2.0}) rotate(-90)">
       "Extra sag on gauge 2"
@@ -112,11 +123,12 @@ view Axes(scale: Scale) {
 }
 
 // Cross hairs on the real reading.
-view Sight(place: Vector, size: F64) {
+view Sight(place: Vector, size: F64, labels: List<Label>) {
   live half = size / 2.0
 
   <g class="sight">
-    <path d="M{place.x} {side}V{place.y + @half}M0 {place.y}H{place.x - @half}"/>
+    <path d={line_between(Vector { x: place.x, y: side }, place + Vector { y: @half }, labels)}/>
+    <path d={line_between(Vector { y: place.y }, place - Vector { x: @half }, labels)}/>
     <rect x={place.x - @half} y={place.y - @half} width={size} height={size} rx="2"/>
   </g>
 }
@@ -136,24 +148,24 @@ fn struts_at(extra: Reading, outcomes: [Outcome]) -> List<Int> {
   suspects_at(extra, outcomes).flat_map(suspect => play.survey.suspects[suspect].struts)
 }
 
-fn names_at(extra: Reading, outcomes: [Outcome]) -> List<Text> {
-  suspects_at(extra, outcomes).map(suspect => play.survey.name_of(suspect))
+fn names_at(survey: Survey, extra: Reading, outcomes: [Outcome]) -> List<Text> {
+  suspects_at(extra, outcomes).map(suspect => survey.name_of(suspect))
 }
 
 fn tip_for(outcome: Outcome, outcomes: [Outcome]) -> Text {
   extra = outcome.extra
-  "{words.shortened(names_at(extra, outcomes), 6)}: {words.signed(extra.first)} and {words.signed(extra.second)}"
+  "{words.shortened(names_at(play.survey.value, extra, outcomes), 6)}: {words.signed(extra.first)} and {words.signed(extra.second)}"
 }
 
 // Suspects that share a square share a label.
-fn labels_for(outcomes: [Outcome], scale: Scale) -> List<Label> {
+fn labels_for(survey: Survey, outcomes: [Outcome], scale: Scale, sight: Vector?) -> List<Label> {
   if outcomes.size > most_labeled { return [] }
   var wanted = List<Label>()
   for extra in Set.of(outcomes.map(outcome => outcome.extra)) {
-    names = names_at(extra, outcomes)
+    names = names_at(survey, extra, outcomes)
     text = if names.size <= 3 { names.join(", ") } else { "{names[0]} & {names.size - 1} more" }
     wanted.push(Label { text, center: scale.place_of(extra) })
   }
 
-  plot.place_labels(wanted, scale.square_size())
+  plot.place_labels(wanted, scale.square_size(), sight: sight)
 }

@@ -1,4 +1,4 @@
-// Lays out the forecast's chart: its scale, and a place for each label.
+// Lays out the forecast's chart: its scale, a place for each label, and the lines round them.
 import ../rules/gauges { Reading, readable_marks }
 import ../rules/vector { Vector }
 
@@ -7,6 +7,13 @@ pub const side = 280.0
 
 const label_height = 12.0
 const letter_width = 7.0
+
+// The cross hairs' square has a thick edge.
+const sight_rim = 2.5
+
+// The places that are tried for a label with no room beside its square.
+const ring_count = 40
+const spoke_count = 16
 
 // Both axes cover `span` marks, from the corner `low`, with a line at every `step`.
 pub data Scale { low: Reading, span: Int, step: Int }
@@ -50,7 +57,8 @@ pub fn Scale.lines(self, from: Int) -> List<Int> {
 // Squares of this size overlap just when the gauges can't tell their readings apart.
 pub fn Scale.square_size(self) -> F64 { (F64(readable_marks) - 0.2) * @units_per_mark() }
 
-pub data Label { text: Text, center: Vector }
+// A label that's away from its square has a leader, which goes to `square`.
+pub data Label { text: Text, center: Vector, square: Vector? = none }
 
 data Area { center: Vector, size: Vector }
 
@@ -64,17 +72,37 @@ fn Area.is_in_plot(self) -> Bool {
     and (@center.y - side / 2.0).abs() <= (side - @size.y) / 2.0
 }
 
+fn Label.area(self) -> Area {
+  Area { center: @center, size: Vector { x: F64(@text.size) * letter_width, y: label_height } }
+}
+
 // Each label comes in at the middle of its square. It stays there if it fits, and otherwise moves
-// to a clear place beside the square. A label that has no such place is left out.
-pub fn place_labels(wanted: [Label], square_size: F64) -> List<Label> {
+// to a clear place beside the square. Those that have no such place then take the nearest that's
+// left, and get a leader. `sight` is the middle of the cross hairs' own square.
+pub fn place_labels(wanted: [Label], square_size: F64, sight: Vector? = none) -> List<Label> {
   square = Vector { x: square_size, y: square_size }
   var taken = wanted.map(label => Area { center: label.center, size: square })
-  var placed = List<Label>()
+  if sight is some(center) and not wanted.any(label => label.center == center) {
+    taken.push(Area { center, size: square })
+  }
+
+  var placed = List<Label>(), crowded = List<Label>()
   for own, label in wanted {
-    size = Vector { x: F64(label.text.size) * letter_width, y: label_height }
-    choices = offsets(size, square).map(offset => Area { center: label.center + offset, size })
-    clear = choices.first_where(area => is_clear(area, taken, own)) else continue
-    placed.push(Label { ..label, center: clear.center })
+    size = label.area().size
+    rim = if label.center == sight { sight_rim } else { 0.0 }
+    choices = offsets(size + Vector { x: 2.0 * rim }, square)
+      .map(offset => Area { center: label.center + offset, size })
+    if choices.first_where(area => is_clear(area, taken, own)) is some(clear) {
+      placed.push(Label { ..label, center: clear.center })
+      taken.push(clear)
+    } else {
+      crowded.push(label)
+    }
+  }
+
+  for label in crowded {
+    clear = nearest_clear(label.area(), taken) else continue
+    placed.push(Label { ..label, center: clear.center, square: label.center })
     taken.push(clear)
   }
 
@@ -88,12 +116,68 @@ fn offsets(label: Vector, square: Vector) -> List<Vector> {
   if label.x <= square.x { [Vector {}] + beside } else { beside }
 }
 
+// Looks round ever wider rings. Returns none if the plot is full.
+fn nearest_clear(area: Area, taken: [Area]) -> Area? {
+  for ring in 1..=ring_count {
+    for spoke in 0..spoke_count {
+      angle = (360.0 * F64(spoke) / F64(spoke_count)).to_radians()
+      offset = Vector { x: angle.cos(), y: angle.sin() } * (side * F64(ring) / F64(ring_count))
+      moved = Area { ..area, center: area.center + offset }
+      if is_clear(moved, taken, none) { return moved }
+    }
+  }
+
+  none
+}
+
 // A label keeps a margin from the squares of others, so that it's plain whose it is.
-fn is_clear(area: Area, taken: [Area], own: Int) -> Bool {
+fn is_clear(area: Area, taken: [Area], own: Int?) -> Bool {
   padded = Area { ..area, size: area.size + Vector { x: 8.0, y: 4.0 } }
   for i, other in taken {
     if i != own and other.overlaps(padded) { return false }
   }
 
   area.is_in_plot()
+}
+
+// A straight line as an SVG path, with a gap wherever it would run through a label.
+pub fn line_between(from: Vector, to: Vector, labels: [Label]) -> Text {
+  pieces_between(from, to, labels)
+    .map(((start, end)) => {
+      "M{start.x.to_fixed(1)} {start.y.to_fixed(1)}L{end.x.to_fixed(1)} {end.y.to_fixed(1)}"
+    })
+    .join("")
+}
+
+fn pieces_between(from: Vector, to: Vector, labels: [Label]) -> List<(Vector, Vector)> {
+  var gaps = labels.filter_map(label => gap_for(label, from, to))
+  gaps.sort_by(gap => gap.0)
+  gaps.push((1.0, 1.0))
+
+  var pieces = List<(Vector, Vector)>(), done = 0.0
+  for (start, end) in gaps {
+    if start > done { pieces.push((from.toward(to, done), from.toward(to, start))) }
+    done = max(done, end)
+  }
+
+  pieces
+}
+
+// Where the line comes to the label and leaves it, as shares of the line's length.
+fn gap_for(label: Label, from: Vector, to: Vector) -> (F64, F64)? {
+  reach = label.area().size / 2.0 + Vector { x: 3.0, y: 1.5 }
+  (offset, span) = (label.center - from, to - from)
+  across = try shares_within(offset.x, reach.x, span.x)
+  down = try shares_within(offset.y, reach.y, span.y)
+  (start, end) = (max(max(across.0, down.0), 0.0), min(min(across.1, down.1), 1.0))
+  if start < end { (start, end) } else { none }
+}
+
+// Along one axis, the shares of `span` that are within `reach` of `offset`.
+fn shares_within(offset: F64, reach: F64, span: F64) -> (F64, F64)? {
+  if span == 0.0 {
+    return if offset.abs() < reach { (0.0, 1.0) } else { none }
+  }
+
+  (offset / span - reach / span.abs(), offset / span + reach / span.abs())
 }

@@ -1,6 +1,6 @@
 import ./bridges { Bridge }
-import ./coins { Coins }
 import ./gauges { Gauges, Setup, are_apart }
+import ./helpers { all_loads }
 import ./survey { Survey }
 
 // One coin on B leaves 5/6 on A and 1/6 on G. A diagonal carries 5/4 of the shear, and a level
@@ -23,19 +23,6 @@ test "one coin on the footbridge's B works every strut, as worked out by hand" {
 test "a twentieth of a coin is the least force that shows" {
   expect [0.05, 0.049, 0.0, -0.049, -0.05].map(tension => strain_of(tension).description())
     == ["stretched by 0.1 coins", "spared", "spared", "spared", "squeezed by 0.1 coins"]
-}
-
-// Every way to hang up to six coins from the joints that aren't supports.
-fn all_loads(truss: Truss) -> List<Coins> {
-  var loads: List<Coins> = [Coins(truss.joints.size)]
-  for joint in truss.free_joints() {
-    for load in copy loads {
-      var coins = load
-      while coins.hang(joint) { loads.push(coins) }
-    }
-  }
-
-  loads
 }
 
 // A player spares a strut to keep it out of a reading, and would be misled if it still showed.
