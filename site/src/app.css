@@ -17,12 +17,12 @@ main {
 .column { display: grid; grid-template-columns: minmax(0, 1fr); gap: 0.75rem; }
 .model { padding: 0; overflow: hidden; }
 
-/* In one column, the forecast goes right under the bridge, so that both can be seen during a drag. */
+/* In one column, only the button that reads the gauges comes between the bridge and the forecast, so
+   that all three can be seen during a drag. panels/instruments.css puts the dials second. */
 @media (max-width: 60rem) {
   main { grid-template-columns: minmax(0, 1fr); }
   .column { display: contents; }
   .outlook { order: 1; }
-  .instruments { order: 2; }
   .repair { order: 3; }
   .notebook { order: 4; }
 }

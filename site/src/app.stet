@@ -26,7 +26,7 @@ view Page() {
         if play.verdict is some(verdict) {
           <Result verdict={verdict}/>
         } else {
-          <div class="instruments"><Instruments/></div>
+          <Instruments/>
         }
         <div class="notebook"><Notebook/></div>
       </div>

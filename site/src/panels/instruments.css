@@ -46,8 +46,29 @@ dd { margin: 0; font-variant-numeric: tabular-nums; text-align: right; }
   .reader { width: 10.25rem; }
 }
 
+/* The button and the dials share a panel, unless the page is in one column. */
+@media (width > 60rem) {
+  .dials { display: contents; }
+  .reader { padding: 0; border: none; box-shadow: none; }
+}
+
+@media (max-width: 60rem) {
+  .instruments { display: contents; }
+  .dials { order: 2; display: flex; flex-wrap: wrap; justify-content: space-around; gap: 0.75rem 1rem; }
+
+  .reader {
+    grid-template-columns: 1fr 1fr;
+    align-items: center;
+    gap: 0 0.6rem;
+    width: auto;
+    padding: 0.35rem 0.6rem;
+    line-height: 1.3;
+    text-align: start;
+  }
+
+  .reader button { grid-row: span 2; margin: 0; }
+}
+
 @media (max-width: 40rem) {
   .instrument { flex-direction: column; gap: 0.4rem; }
-  .reader { order: -1; width: 100%; }
-  .reader button { margin-top: 0.25rem; }
 }

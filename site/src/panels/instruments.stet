@@ -9,7 +9,9 @@ import ./dial { Dial }
 
 pub view Instruments() {
   <section class="panel instruments" aria-label="Gauges">
-    for gauge in Gauge.all { <Instrument gauge={gauge}/> }
+    <div class="panel dials">
+      for gauge in Gauge.all { <Instrument gauge={gauge}/> }
+    </div>
     <ReadButton/>
   </section>
 }
@@ -72,7 +74,7 @@ view ReadButton() {
   live obstacle = play.round.obstacle_to(play.setup)
   live left = play.round.readings_left()
 
-  <div class="reader">
+  <div class="panel reader">
     <button class="primary" disabled={@obstacle is not none} on.click={play.take_reading()}>
       <Icon name={icons.gauge}/>
       "Read the gauges"

@@ -1,6 +1,5 @@
-import test_tabs { open_tab }
-import test_tabs
-import ../helpers { gauge_joints, open_footbridge, place_gauges }
+import test_tabs { css, open_blank_tab, open_tab }
+import ../helpers { gauge_joints, hang, open_footbridge, place_gauges }
 
 with test_tabs
 
@@ -34,5 +33,21 @@ test "from anywhere, an arrow takes its own gauge to the next empty joint, and l
       shown = gauge_joints(tab)
       expect shown[own] == path[min(presses, path.size - 1)] and shown[1 - own] == parked
     }
+  }
+}
+
+test "on a phone, the first screen has the bridge and its Read button, and one screen adds the forecast" {
+  set_time_limit(120s)
+  tab = open_blank_tab()
+  tab.add_touch_screen()
+  tab.resize(390, 800)
+  tab.visit("/?bridge={each("footbridge", "viaduct")}&deal=3")
+  hang(tab, "C")
+  for _ in 0..2 {
+    (header, bridge) = (tab.bounding_box(css("h1")), tab.bounding_box(css("#scene")))
+    (button, chart) = (tab.bounding_box("Read the gauges"), tab.bounding_box(css(".paper")))
+    expect header.y >= 0.0 and bridge.y < button.y and button.y + button.height <= 800.0
+    expect chart.y + chart.height - bridge.y <= 800.0
+    if tab.is_enabled("Read the gauges") { tab.tap("Read the gauges") }
   }
 }

@@ -43,6 +43,7 @@ li { display: flex; align-items: center; gap: 0.3rem; margin: 0; }
 
 @media (max-width: 40rem) {
   .strip { column-gap: 0.4rem; padding-inline: 0.6rem; }
+  button { padding-inline: 0.5rem; font-size: 0.85rem; }
   .purse { gap: 0.1rem; }
   .slot { width: 0.95rem; height: 0.95rem; }
 }

@@ -25,6 +25,10 @@ label:has(:focus-visible) { outline: 2px solid var(--foreground); outline-offset
   label { min-height: 1.9rem; }
 }
 
+@media (max-width: 40rem) {
+  label { padding: 0 0.35rem; font-size: 0.75rem; }
+}
+
 @media (forced-colors: active) {
   label:has(:checked) { border: 2px solid Highlight; }
 }
