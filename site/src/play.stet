@@ -43,8 +43,7 @@ pub live bridge = @survey.bridge
 pub live truss = @survey.truss
 pub live strains = strain.strains(@truss, strain.load_for(@setup, @colored_gauge).weights())
 
-pub live suspects = @round.suspects()
-pub live standings = List.filled_by(@truss.struts.size, strut => @round.standing_of(strut))
+pub live guidance = @round.guidance()
 pub live sound_reading = @survey.sound.reading(@setup)
 pub live reading = @round.known_reading(@setup)
 

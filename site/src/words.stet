@@ -1,4 +1,8 @@
 // Ways of writing numbers and names that several panels share.
+import ./rules/coins { Coins }
+import ./rules/gauges { Gauge }
+import ./rules/round { Note }
+import ./rules/survey { Survey }
 import ./rules/truss { Truss }
 
 // Such as "+3", "0" or "−2".
@@ -28,4 +32,21 @@ expect shortened(["AB", "CD", "EF"], 2) == "AB, CD and 1 more"
 // Such as "BC and DE".
 pub fn strut_names(truss: Truss, struts: [Int]) -> Text {
   struts.map(strut => truss.struts[strut].name).sorted().join(" and ")
+}
+
+// Such as "4 on C, 2 on E".
+pub fn coins_on(truss: Truss, coins: Coins) -> Text {
+  var stacks = List<Text>()
+  for joint, count in coins.stacks {
+    if count > 0 { stacks.push("{count} on {truss.joints[joint].name}") }
+  }
+
+  stacks.join(", ")
+}
+
+// Such as "36 at C (+8)", where the last number is the extra sag.
+pub fn figure_of(survey: Survey, note: Note, gauge: Gauge) -> Text {
+  joint = survey.truss.joints[note.setup.gauges.joint_of(gauge)]
+  extra = note.reading.minus(survey.sound.reading(note.setup))
+  "{plain(note.reading.on(gauge))} at {joint.name} ({signed(extra.on(gauge))})"
 }

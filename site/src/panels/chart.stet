@@ -14,7 +14,8 @@ const most_labeled = 30
 
 // `measured` is the real extra sag, once it has been read.
 pub view Chart(outcomes: List<Outcome>, measured: Reading?) {
-  live scale = Scale.around(outcomes.map(outcome => outcome.extra))
+  live scale =
+    Scale.around(outcomes.map(outcome => outcome.extra) + [measured].filter_map(extra => extra))
   live size = @scale.square_size()
   live sight = measured.map(extra => @scale.place_of(extra))
   live labels = labels_for(play.survey.value, outcomes, @scale, @sight)

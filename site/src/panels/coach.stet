@@ -1,6 +1,7 @@
 // One line above the picture that says what's going on, and what to do next.
 import ../play
 import ../rules/bridges { Bridge }
+import ../rules/gauges { Gauge }
 import ../rules/round { Verdict }
 import ../words
 
@@ -12,13 +13,14 @@ pub view Coach() {
 
 fn advice_now() -> (Text, Text) {
   if play.verdict is some(verdict) { return ending(verdict) }
-  if play.suspects is [only] { return repair_advice(only) }
+  suspects = play.guidance?.suspects() else return solo_advice()
+  if suspects is [only] { return repair_advice(only) }
   if play.round.readings_left() == 0 {
     return ("No readings are left.", "Click the struts that you suspect most, and send the cart.")
   }
 
   if play.round.notes.is_empty() { return opening() }
-  left = "{play.suspects.size} suspects are left."
+  left = "{suspects.size} suspects are left."
   (
     left,
     "Drag the coins and gauges to load one while sparing another, or to pull their squares apart.",
@@ -35,7 +37,24 @@ fn opening() -> (Text, Text) {
 
   (
     "Plan your test.",
-    "Add coins, and drag them and the gauges until the forecast's squares spread out. Then read the gauges.",
+    match play.round.way {
+      :guided => "Add coins, and drag them and the gauges until the forecast's squares spread out. Then read the gauges."
+      :solo => "Compare the coins' colors with each gauge's, to see what a soft strut would do. Then read the gauges."
+    },
+  )
+}
+
+// It repeats the last reading, since a phone has the dials out of sight, and makes nothing of it.
+fn solo_advice() -> (Text, Text) {
+  last = play.round.notes.last() else return opening()
+  figures = Gauge.all.map(gauge => words.figure_of(play.survey.value, last, gauge))
+  (
+    "Reading {play.round.notes.size}: {figures.join(", ")}.",
+    if play.round.readings_left() == 0 {
+      "That was the last. Replace what you suspect, and send the cart."
+    } else {
+      "Which struts could do that? Test again, or make your repair."
+    },
   )
 }
 

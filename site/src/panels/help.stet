@@ -37,7 +37,9 @@ pub view Help(on.close) {
       <p>"On the footbridge, hang three coins on C and three on E, and put a gauge on B."</p>
       <ul class="example">
         <li>"AB is red for the coins and red for the gauge. If it's soft, B sags 8 marks more."</li>
-        <li>"BC is blue for the coins and red for the gauge. If it's soft, B sags 2 marks less."</li>
+        <li>
+          "BC is blue for the coins and red for the gauge. If it's soft, B sags 2 marks less."
+        </li>
         <li>"CD is bare for the coins. If it's soft, B sags just as in a sound bridge."</li>
       </ul>
       <p>

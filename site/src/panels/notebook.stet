@@ -3,12 +3,9 @@ import fields
 import icons { Icon }
 import extra/data_table
 import ../play
-import ../rules/coins { Coins }
-import ../rules/gauges { Gauge }
-import ../rules/round { Note }
 import ../words
 
-data Entry { number: Int, coins: Text, first: Text, second: Text, suspects: Int }
+data Entry { number: Int, coins: Text, first: Text, second: Text, suspects: Int? }
 Entry is fields.Fields
 
 const columns: List<data_table.Column> = [
@@ -22,7 +19,8 @@ const columns: List<data_table.Column> = [
 
 pub view Notebook() {
   live entries = List.filled_by(play.round.notes.size, index => entry_for(index))
-  live table = data_table.table(@entries, entry => "{entry.number}", columns, is_paged: false)
+  live shown = columns.filter(column => column.field != "suspects" or play.guidance is not none)
+  live table = data_table.table(@entries, entry => "{entry.number}", @shown, is_paged: false)
 
   <section class="panel" aria-labelledby="notebook-title">
     <h2 id="notebook-title">"Notebook"</h2>
@@ -60,26 +58,9 @@ fn entry_for(index: Int) -> Entry {
   note = play.round.notes[index]
   Entry {
     number: index + 1,
-    coins: describe_coins(note.setup.coins),
-    first: describe_gauge(note, :first),
-    second: describe_gauge(note, :second),
-    suspects: play.round.suspects_after(index + 1).size,
+    coins: words.coins_on(play.truss, note.setup.coins),
+    first: words.figure_of(play.survey.value, note, :first),
+    second: words.figure_of(play.survey.value, note, :second),
+    suspects: play.guidance.map(guidance => guidance.suspects_after[index + 1].size),
   }
-}
-
-// Such as "4 on C, 2 on E".
-fn describe_coins(coins: Coins) -> Text {
-  var stacks = List<Text>()
-  for joint, count in coins.stacks {
-    if count > 0 { stacks.push("{count} on {play.truss.joints[joint].name}") }
-  }
-
-  stacks.join(", ")
-}
-
-// Such as "36 at C (+8)", where the last number is the extra sag.
-fn describe_gauge(note: Note, gauge: Gauge) -> Text {
-  joint = play.truss.joints[note.setup.gauges.joint_of(gauge)]
-  extra = note.reading.minus(play.survey.sound.reading(note.setup))
-  "{words.plain(note.reading.on(gauge))} at {joint.name} ({words.signed(extra.on(gauge))})"
 }

@@ -3,6 +3,7 @@ import icons { Icon }
 import ../play
 import ../rules/forecast
 import ../rules/gauges { Reading }
+import ../rules/round { Guidance }
 import ./chart { Chart }
 
 // Sending the cart takes the coins off, and then the last reading stays on show.
@@ -14,7 +15,10 @@ live setup = if play.round.is_cart_sent and play.round.notes.last() is some(last
 
 // A test that has been read is shown as it was then, so that it's clear whom it crossed off.
 live note = play.round.note_of(@setup)
-live suspects = play.round.suspects_after(@note else play.round.notes.size)
+
+live suspects: List<Int> =
+  play.guidance.map(guidance => guidance.suspects_after[@note else play.round.notes.size]) else []
+
 live outcomes = forecast.outcomes(play.survey.value, @suspects, @setup)
 
 // This isn't the note's own reading. The gauges may have been the other way round, or the figures
@@ -29,26 +33,28 @@ pub view Outlook() {
   <section class="panel" aria-labelledby="forecast-title">
     <header>
       <h2 id="forecast-title">"Forecast"</h2>
-      <p id="hint-cost" class="muted cost">"A hint costs a star"</p>
-      <button
-        class="small ghost"
-        aria-describedby="hint-cost"
-        data-tip="Sets up a good test"
-        disabled={
-          play.round.is_cart_sent or play.round.readings_left() == 0 or play.suspects.size == 1
-        }
-        on.click={play.take_hint()}
-      >
-        <Icon name={icons.lightbulb}/>
-        "Hint"
-      </button>
+      if play.guidance is some(guidance) { <Hint is_solved={guidance.suspects().size == 1}/> }
     </header>
     <p class="muted">
       "Each square is what you'd read if one {kind_of_suspect()} were soft. Squares that overlap can't be told apart."
     </p>
     <Chart key={play.bridge} outcomes={@outcomes} measured={@measured}/>
-    <p class="verdict">{verdict()}</p>
+    if play.guidance is some(guidance) { <p class="verdict">{verdict(guidance)}</p> }
   </section>
+}
+
+view Hint(is_solved: Bool) {
+  <p id="hint-cost" class="muted cost">"A hint costs a star"</p>
+  <button
+    class="small ghost"
+    aria-describedby="hint-cost"
+    data-tip="Sets up a good test"
+    disabled={play.round.is_cart_sent or play.round.readings_left() == 0 or is_solved}
+    on.click={play.take_hint()}
+  >
+    <Icon name={icons.lightbulb}/>
+    "Hint"
+  </button>
 }
 
 fn kind_of_suspect() -> Str {
@@ -56,10 +62,10 @@ fn kind_of_suspect() -> Str {
   if play.bridge.fewest == 2 { "pair" } else { "strut or pair" }
 }
 
-fn verdict() -> Text {
+fn verdict(guidance: Guidance) -> Text {
   count = @suspects.size
   if @note is some(index) {
-    return "This reading left {play.round.suspects_after(index + 1).size} of {count.with_noun("suspect", "suspects")}."
+    return "This reading left {guidance.suspects_after[index + 1].size} of {count.with_noun("suspect", "suspects")}."
   }
 
   if @measured is not none {

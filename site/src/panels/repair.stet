@@ -14,7 +14,7 @@ pub view Repair() {
     <div class="chips" role="group" aria-label="Struts to replace">
       for strut in struts_by_name() { <Chip strut={strut}/> }
     </div>
-    <p class="finding">{finding()}</p>
+    if play.guidance is some(guidance) { <p class="finding">{finding(guidance.suspects())}</p> }
     <button
       class.primary={play.round.replaced.size >= play.bridge.fewest}
       disabled={play.round.is_cart_sent}
@@ -32,13 +32,13 @@ fn struts_by_name() -> List<Int> {
 
 view Chip(strut: Int) {
   live name = play.truss.struts[strut].name
-  live standing = play.standings[strut]
+  live standing = play.guidance.map(guidance => guidance.standings[strut])
 
   <button
-    class="plain strut-chip {@standing.name}"
-    class.narrowed={not play.round.notes.is_empty()}
+    class="plain strut-chip {@standing?.name else ""}"
+    class.narrowed={@standing is not none and not play.round.notes.is_empty()}
     aria-label="Replace {@name}"
-    aria-description={@standing.name}
+    aria-description={@standing?.name}
     aria-pressed={play.round.replaced.has(strut)}
     disabled={play.round.is_cart_sent}
     on.click={play.toggle_spare(strut)}
@@ -51,12 +51,12 @@ view Chip(strut: Int) {
   </button>
 }
 
-fn finding() -> Text {
+fn finding(suspects: [Int]) -> Text {
   if play.round.notes.is_empty() {
     return "Readings will cross off the struts that can't be soft."
   }
 
-  names = play.suspects.map(suspect => play.survey.name_of(suspect)).sorted()
+  names = suspects.map(suspect => play.survey.name_of(suspect)).sorted()
   if names is [only] {
     "Only {only} fits the readings."
   } else {

@@ -6,7 +6,7 @@ import ./framework { Framework }
 import ./gauges { Gauge, Gauges, Setup }
 import ./grip { Grip, Piece }
 import ./puzzle { Puzzle }
-import ./round { Round, SavedRound, could_be_played }
+import ./round { Round, SavedRound, Way, could_be_played, shared_way, stays_guided }
 import ./survey { is_available, is_free }
 import ./vector { Vector }
 
@@ -20,6 +20,7 @@ pub type Game { pub readonly round: Round, pub readonly setup: Setup, pub readon
   }
   // No coin is made or lost in a drag, wherever it's dropped.
   claim if @grip is some(grip) { @setup.coins.stacks.sum() == grip.before.coins.stacks.sum() }
+  claim every method except [catch_up] { stays_guided(old @round, @round) }
 
 pub fn Game.new(take puzzle: Puzzle) -> Game {
   claim identical(result.round, Round(puzzle)) and result.setup.coins.hung() == 0
@@ -76,8 +77,8 @@ pub proof fn a_break_changes_nothing(game: Game) {
   prove not game.round.is_cart_sent or game.saved().setup.coins.hung() == 0
 }
 
-// Takes in what another tab has saved of this puzzle. The two share their readings, their hint and
-// their cart, and each has its own coins, gauges and spares until the cart is sent.
+// Takes in what another tab has saved of this puzzle. The two share their way, their readings,
+// their hint and their cart, and each has its own coins, gauges and spares until the cart is sent.
 pub fn Game.catch_up(edit self, saved: SavedGame) {
   spec other = Game.resume(old @round.puzzle, saved)
   claim if other is some(theirs) and not old @round.is_cart_sent {
@@ -100,6 +101,8 @@ pub fn Game.catch_up(edit self, saved: SavedGame) {
 spec fn has_caught_up(before: Game, theirs: Round, after: Game) -> Bool {
   (ours, round) = (before.round, after.round)
   identical(round.puzzle, ours.puzzle)
+    and round.way == shared_way(ours, theirs)
+    and stays_guided(ours, round)
     and round.replaced == ours.replaced
     and not round.is_cart_sent
     and after.setup == before.setup
@@ -234,7 +237,7 @@ pub fn Game.set_up_again(edit self, index: Int) {
 
 pub fn Game.take_reading(edit self) {
   claim @setup == old @setup and identical(@round.puzzle, old @round.puzzle)
-  claim @round.was_helped == old @round.was_helped
+  claim @round.was_helped == old @round.was_helped and @round.way == old @round.way
   claim @round.notes.size == old (@round.notes.size + if @round.can_read(@setup) { 1 } else { 0 })
   claim if old @round.can_read(@setup) {
     @round.has_read(@setup)
@@ -245,16 +248,32 @@ pub fn Game.take_reading(edit self) {
   @round.take_reading(@setup)
 }
 
-// The puzzle and the notebook, which the stars go by, are as they were.
+// The puzzle, the way and the notebook, which the stars go by, are as they were.
 spec fn keeps_notebook(before: Round, after: Round) -> Bool {
-  identical(after.puzzle, before.puzzle) and after.notes == before.notes
+  identical(after.puzzle, before.puzzle) and after.way == before.way and after.notes == before.notes
+}
+
+pub fn Game.pick_way(edit self, way: Way) {
+  claim @round.way == old (if @round.is_way_free() { way } else { @round.way })
+
+  @round.pick_way(way)
+}
+
+pub fn Game.turn_guided(edit self) {
+  claim @round.way == old (if @round.is_cart_sent { @round.way } else { :guided })
+
+  @round.turn_guided()
 }
 
 pub fn Game.take_hint(edit self) {
   claim keeps_notebook(old @round, @round)
-  claim @round.was_helped or @round.is_cart_sent
-  claim not @round.has_read(@setup)
+  claim if @round.way == :solo {
+    identical(self, old self)
+  } else {
+    (@round.was_helped or @round.is_cart_sent) and not @round.has_read(@setup)
+  }
 
+  if @round.way == :solo { return }
   hint = @round.ask_for_hint()
   @set_up(hint)
 }

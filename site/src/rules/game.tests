@@ -55,6 +55,8 @@ type Move =
   | read
   | hint
   | spare(u8)
+  | pick(Way)
+  | turn_guided
   | send_cart
 
 fn make_move(edit game: Game, move: Move) {
@@ -68,6 +70,8 @@ fn make_move(edit game: Game, move: Move) {
     :read => game.take_reading()
     :hint => game.take_hint()
     :spare(strut) => _ = game.toggle_spare(strut % 11)
+    :pick(way) => game.pick_way(way)
+    :turn_guided => game.turn_guided()
     :send_cart => game.send_cart()
   }
 }
@@ -139,6 +143,7 @@ test "a saved round with a move that the rules refuse is refused" {
     game_text(five),
     game_text([five[0], setup_text("0,0,1,0,0,0,0", first: 4, second: 2)]),
     game_text([setup_text("0,0,0,0,0,0,0")]),
+    game_text([]).replace(`"was_helped":false`, `"was_helped":true,"way":"solo"`),
     game_text([], replaced: "5,6"),
     game_text([], replaced: "6,6"),
     game_text([], replaced: "11"),
@@ -147,4 +152,17 @@ test "a saved round with a move that the rules refuse is refused" {
   ]
 
   for text in unfair { expect resume_from(text, puzzle) is none }
+}
+
+test "a round that was saved before there was a choice of ways is guided" {
+  text = game_text([setup_text("0,0,6,0,0,0,0")])
+  expect resume_from(text, footbridge_game().round.puzzle)?.round.way == :guided
+}
+
+test "a solo round gives no hint" {
+  var game = footbridge_game()
+  game.pick_way(:solo)
+  before = copy game
+  game.take_hint()
+  expect game == before
 }

@@ -8,11 +8,20 @@ import ./survey { Survey, is_available }
 
 pub data Note { setup: Setup, reading: Reading }
 
+// In a guided round the page works out the suspects, and in a solo one the player does.
+pub table Way | title: Str {
+  guided      | "Guided"
+  solo        | "Solo"
+}
+
+Way is Json
+
 // Why a reading can't be taken.
 pub type Obstacle = cart_was_sent | no_coins | already_read | no_readings_left
 
 pub type Round {
   pub readonly puzzle: Puzzle,
+  pub readonly way: Way,
   pub readonly notes: List<Note>,
   pub readonly replaced: List<Int>,
   pub readonly was_helped: Bool,
@@ -37,6 +46,15 @@ pub type Round {
   claim every later in 0..@replaced.size {
     every earlier in 0..later { @replaced[earlier] != @replaced[later] }
   }
+  claim @way == :guided or not @was_helped
+  claim every method { stays_guided(old self, self) }
+
+// A round that's guided once it has a reading or a hint is guided for good.
+pub spec fn stays_guided(before: Round, after: Round) -> Bool {
+  if before.way == :guided and (before.notes.size > 0 or before.was_helped) {
+    after.way == :guided and (after.notes.size > 0 or after.was_helped)
+  }
+}
 
 // What the player has done in a round. It has no figures, since the puzzle gives them again.
 pub data SavedRound {
@@ -44,15 +62,16 @@ pub data SavedRound {
   replaced: List<Int>,
   was_helped: Bool,
   is_cart_sent: Bool,
+  way: Way = :guided,
 }
 
 SavedRound is Json
 
 pub fn Round.new(take puzzle: Puzzle) -> Round {
   claim identical(result.puzzle, puzzle) and result.notes.is_empty() and result.replaced.is_empty()
-  claim not result.was_helped and not result.is_cart_sent
+  claim not result.was_helped and not result.is_cart_sent and result.way == :guided
 
-  Round { puzzle, notes: [], replaced: [], was_helped: false, is_cart_sent: false }
+  Round { puzzle, way: :guided, notes: [], replaced: [], was_helped: false, is_cart_sent: false }
 }
 
 pub fn Round.saved(self) -> SavedRound {
@@ -61,15 +80,17 @@ pub fn Round.saved(self) -> SavedRound {
     replaced: @replaced,
     was_helped: @was_helped,
     is_cart_sent: @is_cart_sent,
+    way: @way,
   }
 }
 
 // Each test was one that could be set up and was worth a reading, there weren't too many, and each
-// spare is in a strut of its own.
+// spare is in a strut of its own. A solo round has had no hint.
 pub spec fn could_be_played(survey: Survey, saved: SavedRound) -> Bool {
   (tried, replaced) = (saved.tried, saved.replaced)
   tried.size <= survey.bridge.readings_allowed()
     and replaced.size <= survey.bridge.most
+    and (saved.way == :guided or not saved.was_helped)
     and (every i, setup in tried {
       is_available(survey.truss, setup) and setup.coins.hung() > 0 and any gauge: Gauge {
         every earlier in 0..i { not gives_figure(tried[earlier], setup, gauge) }
@@ -85,6 +106,7 @@ pub fn Round.resume(puzzle: Puzzle, saved: SavedRound) -> Round? {
   claim if result is some(round) { identical(round.puzzle, puzzle) and round.saved() == saved }
   claim (result is not none) == could_be_played(puzzle.survey.value, saved)
 
+  if saved.way == :solo and saved.was_helped { return none }
   var round = Round(puzzle)
   for count, setup in saved.tried {
     invariant round.notes.size == count and not round.is_cart_sent and round.replaced.is_empty()
@@ -105,11 +127,30 @@ pub fn Round.resume(puzzle: Puzzle, saved: SavedRound) -> Round? {
     if not is_bare or not round.toggle_spare(strut) { return none }
   }
 
-  Round { ..round, was_helped: saved.was_helped, is_cart_sent: saved.is_cart_sent }
+  Round { ..round, way: saved.way, was_helped: saved.was_helped, is_cart_sent: saved.is_cart_sent }
 }
 
 pub fn Round.readings_left(self) -> Int { @puzzle.survey.bridge.readings_allowed() - @notes.size }
 pub fn Round.spares_left(self) -> Int { @puzzle.survey.bridge.most - @replaced.size }
+
+pub fn Round.is_way_free(self) -> Bool {
+  claim result == (@notes.size == 0 and not @was_helped and not @is_cart_sent)
+
+  @notes.is_empty() and not @was_helped and not @is_cart_sent
+}
+
+// Does nothing once the way is no longer free.
+pub fn Round.pick_way(edit self, way: Way) {
+  claim identical(self, Round { ..old self, way: old (if @is_way_free() { way } else { @way }) })
+
+  if @is_way_free() { @way = way }
+}
+
+pub fn Round.turn_guided(edit self) {
+  claim identical(self, Round { ..old self, way: old (if @is_cart_sent { @way } else { :guided }) })
+
+  if not @is_cart_sent { @way = :guided }
+}
 
 // Both of the test's figures are in the notebook, though perhaps not in the same note.
 pub spec fn Round.has_read(self, setup: Setup) -> Bool {
@@ -174,21 +215,29 @@ pub fn Round.take_reading(edit self, setup: Setup) {
   if @obstacle_to(setup) is none { @notes.push(Note { setup, reading: @puzzle.reading(setup) }) }
 }
 
-// Takes in the readings and the hint of another tab's round. Two notebooks only part ways if a
-// reading couldn't be saved.
+// A way that's still free gives way to the other tab's. Of two that aren't, guided wins.
+pub spec fn shared_way(ours: Round, theirs: Round) -> Way {
+  if ours.is_way_free() { return theirs.way }
+  if ours.way == :solo and (theirs.way == :solo or theirs.is_way_free()) { :solo } else { :guided }
+}
+
+// Takes in the way, the readings and the hint of another tab's round. Two notebooks only part ways
+// if a reading couldn't be saved.
 pub fn Round.catch_up(edit self, other: Round) {
-  claim identical(self, Round { ..old self, notes: @notes, was_helped: @was_helped })
+  claim identical(self, Round { ..old self, way: @way, notes: @notes, was_helped: @was_helped })
+  claim @way == shared_way(old self, other)
   claim @was_helped == (old @was_helped or other.was_helped)
   claim @notes.starts_with(old @notes)
   claim every note in @notes { (old @notes).has(note) or other.tried().has(note.setup) }
   claim every note in other.notes { not @can_read(note.setup) }
 
+  if @is_way_free() or (other.way == :guided and not other.is_way_free()) { @way = other.way }
   for note in other.notes { @take_reading(note.setup) }
   if other.was_helped { @was_helped = true }
 }
 
 // The suspects that fit the first `count` notes.
-pub fn Round.suspects_after(self, count: Int) -> List<Int> {
+internal fn Round.suspects_after(self, count: Int) -> List<Int> {
   require 0 <= count <= @notes.size
 
   // The notebook never crosses off the truth.
@@ -206,7 +255,7 @@ pub fn Round.suspects_after(self, count: Int) -> List<Int> {
   })
 }
 
-pub fn Round.suspects(self) -> List<Int> {
+internal fn Round.suspects(self) -> List<Int> {
   // No reading is left out.
   claim every suspect in 0..@puzzle.survey.suspects.size {
     result.has(suspect) == every note in @notes {
@@ -217,7 +266,7 @@ pub fn Round.suspects(self) -> List<Int> {
   @suspects_after(@notes.size)
 }
 
-pub fn Round.standing_of(self, strut: Int) -> Standing {
+internal fn Round.standing_of(self, strut: Int) -> Standing {
   // The player is never told that a soft strut is sound, or that a sound one is soft.
   claim if result == :cleared { not @puzzle.soft_struts().has(strut) }
   claim if result == :guilty { @puzzle.soft_struts().has(strut) }
@@ -231,8 +280,32 @@ pub fn Round.standing_of(self, strut: Int) -> Standing {
   deduction.standing_of(@puzzle.survey.value, @suspects(), strut)
 }
 
+// What the page works out for the player. `suspects_after[n]` has those that fit the first n notes,
+// and `standings` has one for each strut.
+pub data Guidance { suspects_after: List<List<Int>>, standings: List<Standing> }
+
+pub fn Guidance.suspects(self) -> List<Int> { @suspects_after[@suspects_after.size - 1] }
+
+// Until the cart is sent, this is the only way for a view to learn what the readings show.
+pub fn Round.guidance(self) -> Guidance? {
+  claim (result is none) == (@way == :solo)
+  claim if result is some(found) {
+    found.suspects_after.size == @notes.size + 1
+      and (every count, suspects in found.suspects_after { suspects == @suspects_after(count) })
+      and found.standings.size == @puzzle.survey.truss.struts.size
+      and every strut, standing in found.standings { standing == @standing_of(strut) }
+  }
+
+  if @way == :solo { return none }
+  Guidance {
+    suspects_after: List.filled_by(@notes.size + 1, count => @suspects_after(count)),
+    standings: List.filled_by(@puzzle.survey.truss.struts.size, strut => @standing_of(strut)),
+  }
+}
+
 // Suggests a test, at the cost of a star.
-pub fn Round.ask_for_hint(edit self) -> Setup {
+internal fn Round.ask_for_hint(edit self) -> Setup {
+  require @way == :guided
   claim identical(self, Round { ..old self, was_helped: old (@was_helped or not @is_cart_sent) })
   claim result == old @next_hint() and not @has_read(result)
 

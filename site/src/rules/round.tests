@@ -125,3 +125,49 @@ test "a hint is never a test that has been read, even with the gauges changed ov
     round.take_reading(if round.notes.size % 2 == 0 { hint } else { swapped })
   }
 }
+
+test "the way is free until a reading, a hint or the cart, and then can only turn guided" {
+  (way, move) = (each(Way.all), each("reading", "hint", "cart"))
+  if way == :solo and move == "hint" { return }
+  var round = footbridge_round()
+  for picked in [Way.solo, :guided, way] {
+    round.pick_way(picked)
+    expect round.way == picked and (round.guidance() is none) == (picked == :solo)
+  }
+
+  match move {
+    "reading" => round.take_reading(purse_on(2))
+    "hint" => _ = round.ask_for_hint()
+    else => round.send_cart()
+  }
+
+  for picked in Way.all { round.pick_way(picked) }
+  expect round.way == way
+  round.turn_guided()
+  round.pick_way(:solo)
+  expect round.way == if move == "cart" { way } else { :guided }
+}
+
+fn round_of(way: Way, has_reading: Bool) -> Round {
+  var round = footbridge_round()
+  round.pick_way(way)
+  if has_reading { round.take_reading(purse_on(2)) }
+  round
+}
+
+test "a free way follows the other tab's, and after a reading, guided wins over solo" {
+  (way, has_reading, other_way, other_has_reading, shared) = each(
+    (Way.guided, false, Way.solo, false, Way.solo),
+    (Way.solo, false, Way.guided, false, Way.guided),
+    (Way.guided, false, Way.solo, true, Way.solo),
+    (Way.solo, false, Way.guided, true, Way.guided),
+    (Way.guided, true, Way.solo, false, Way.guided),
+    (Way.solo, true, Way.guided, false, Way.solo),
+    (Way.guided, true, Way.solo, true, Way.guided),
+    (Way.solo, true, Way.guided, true, Way.guided),
+  )
+
+  var round = round_of(way, has_reading)
+  round.catch_up(round_of(other_way, other_has_reading))
+  expect round.way == shared
+}

@@ -1,5 +1,6 @@
 // The bridge while it's being tested, with its coins and gauges.
 import ../play
+import ../rules/deduction { Standing }
 import ../rules/gauges { Gauge }
 import ../rules/vector { Vector }
 import ./cart { Cart, parking_place }
@@ -57,7 +58,9 @@ pub view Bench() {
   }
 
   // Before the first reading every strut is a suspect, and tags would only be clutter.
-  if not play.round.notes.is_empty() { <Tags places={@places}/> }
+  if play.guidance is some(guidance) and not play.round.notes.is_empty() {
+    <Tags places={@places} standings={guidance.standings}/>
+  }
 }
 
 fn has_coins_overhead(joint: Int) -> Bool {
@@ -71,12 +74,12 @@ fn has_coins_overhead(joint: Int) -> Bool {
   false
 }
 
-view Tags(places: List<Vector>) {
-  for i, strut in play.truss.struts if play.standings[i] != :cleared key i {
+view Tags(places: List<Vector>, standings: List<Standing>) {
+  for i, strut in play.truss.struts if standings[i] != :cleared key i {
     <Tag
       strut={strut.name}
       place={places[strut.from].toward(places[strut.to], 0.5)}
-      standing={play.standings[i]}
+      standing={standings[i]}
     />
   }
 }
