@@ -9,6 +9,7 @@ import ./panels/outlook { Outlook }
 import ./panels/purse { Purse }
 import ./panels/repair { Repair }
 import ./panels/result { Result }
+import ./panels/ways { Ways }
 import ./play
 import ./scene/dragging
 import ./scene/scene { Scene }
@@ -19,6 +20,7 @@ view Page() {
     <main>
       <div class="column">
         <section class="panel model" aria-label="The model">
+          <Ways/>
           <Coach/>
           <Scene/>
           <Purse/>

@@ -1,6 +1,7 @@
 // Steps that the page's tests share.
 import test_tabs { BrowserTab, css, open_tab, wait }
 import ./rules/vector { Vector }
+import ./saves
 
 // The footbridge, with BC soft.
 pub fn open_footbridge() -> BrowserTab { open_tab("/?bridge=footbridge&deal=3") }
@@ -68,4 +69,17 @@ pub fn joint_place(tab: BrowserTab, name: Str) -> Vector {
   }
 
   placing_of(tab, target).0
+}
+
+// Picks Solo on the footbridge's deal 3, and takes the reading that AB and BC both fit.
+pub fn open_solo() -> BrowserTab {
+  tab = open_footbridge()
+  tab.click("Solo")
+  measure(tab, "CCCCCC", "C", "E")
+  tab
+}
+
+// Gives the tab what another browser has saved, as if it had slept while another tab did that.
+pub fn sleep_through(tab: BrowserTab, elsewhere: BrowserTab) {
+  tab.store(:unsent, saves.key, elsewhere.stored(:unsent, saves.key), is_heard: false)
 }

@@ -3,12 +3,14 @@ import router
 import storage
 import widgets/dialog
 import widgets/toasts
+import ./preference
 import ./progress
 import ./rules/bridges { Bridge }
-import ./rules/game { Game }
-import ./rules/gauges { Gauge, Setup }
+import ./rules/game { Game, SavedGame }
+import ./rules/gauges { Gauge }
 import ./rules/grip { Piece }
 import ./rules/puzzle { Puzzle }
+import ./rules/round { Way }
 import ./rules/shelf { Deal }
 import ./rules/strain
 import ./rules/survey { Survey }
@@ -19,8 +21,8 @@ const deal_count = 1_000_000
 var deal = deal_in_address()
 var game = game_for(@deal)
 
-// The tests whose readings the browser has kept.
-var kept_tests: List<Setup> = @game.round.saved().tried
+// What the browser had kept of the game when this tab last looked.
+var kept: SavedGame? = saves.find(@deal)
 
 // Whether the cart's trip is over. It only plays out on the page that sent the cart.
 pub var is_finished = @game.round.is_cart_sent
@@ -48,7 +50,7 @@ pub live sound_reading = @survey.sound.reading(@setup)
 pub live reading = @round.known_reading(@setup)
 
 pub live has_readings_to_lose =
-  not @round.is_cart_sent and @round.notes.any(note => not @kept_tests.has(note.setup))
+  not @round.is_cart_sent and @round.notes.any(note => @kept?.round.tried.has(note.setup) != true)
 
 pub live movements = @game.movements()
 pub live verdict = @round.verdict()
@@ -60,15 +62,15 @@ fn deal_in_address() -> Deal {
 
 // The bridge's latest round that was left unfinished, or else a new one.
 fn seed_to_play(chosen: Bridge) -> Int {
-  for kept in shelf.unfinished(saves.all(), chosen) {
-    if Game.resume(puzzle_for(kept.deal), kept.game) is not none { return kept.deal.seed }
+  for left in shelf.unfinished(saves.all(), chosen) {
+    if Game.resume(puzzle_for(left.deal), left.game) is not none { return left.deal.seed }
   }
 
   unplayed_seed()
 }
 
 fn unplayed_seed() -> Int {
-  played = saves.all().map(kept => kept.deal.seed)
+  played = saves.all().map(round => round.deal.seed)
   loop {
     seed = Random.below(deal_count)
     if not played.has(seed) { return seed }
@@ -92,8 +94,13 @@ fn puzzle_for(dealt: Deal) -> Puzzle { Puzzle.deal(Frozen.of(Survey(dealt.bridge
 // Carries on the deal's round, if one has been kept.
 fn game_for(dealt: Deal) -> Game {
   puzzle = puzzle_for(dealt)
-  saved = saves.find(dealt) else return Game(puzzle)
-  Game.resume(puzzle, saved) else Game(puzzle)
+  if saves.find(dealt) is some(saved) and Game.resume(puzzle, saved) is some(resumed) {
+    return resumed
+  }
+
+  var fresh = Game(puzzle)
+  fresh.pick_way(preference.way())
+  fresh
 }
 
 pub fn go_to(chosen: Bridge) { open(Deal { bridge: chosen, seed: seed_to_play(chosen) }) }
@@ -102,7 +109,7 @@ pub fn play_again() { open(Deal { bridge: @bridge, seed: unplayed_seed() }) }
 fn open(dealt: Deal) {
   @deal = dealt
   @game = game_for(@deal)
-  @kept_tests = @round.saved().tried
+  @kept = saves.find(@deal)
   @is_finished = @round.is_cart_sent
   @lit_struts = []
   @colored_gauge = none
@@ -112,7 +119,10 @@ live other_tabs = storage.watch(saves.key, on.outside_change: catch_up())
 
 fn catch_up() {
   found = saves.find(@deal)
-  @kept_tests = found?.round.tried else []
+
+  // Taking in the same game again would undo a pick that couldn't be saved.
+  if found == @kept { return }
+  @kept = found
   saved = found else return
   if @round.is_cart_sent { return }
   @game.catch_up(saved)
@@ -130,7 +140,7 @@ fn make_move(move: fn(edit Game)) {
   before = @game.saved()
   move(edit @game)
   after = @game.saved()
-  if after != before and saves.keep(@deal, after) { @kept_tests = after.round.tried }
+  if after != before and saves.keep(@deal, after) { @kept = after }
 }
 
 pub fn hang_coin(joint: Int) {
@@ -152,6 +162,31 @@ pub fn drag_to(joint: Int) { @game.drag_to(joint) }
 
 pub fn take_reading() { make_move(game => game.take_reading()) }
 pub fn take_hint() { make_move(game => game.take_hint()) }
+
+pub action pick_way(way: Way) {
+  skip if running
+
+  // Another tab may have taken a reading, and then this one has to ask.
+  make_move(game => game.pick_way(way))
+  if @round.is_way_free() { preference.record(way) }
+  if way == @round.way or way == :solo or @round.is_cart_sent { return }
+
+  detail = "The page will show the suspects. This round can't go back to Solo, or earn the medal."
+  if await dialog.confirm("Turn this round guided?", detail: detail, accept: "Turn guided") {
+    turn_guided()
+  }
+}
+
+// If the kept round stayed solo, a reload would bring it back with its suspects known.
+fn turn_guided() {
+  catch_up()
+  before = copy @game
+  make_move(game => game.turn_guided())
+  if @kept?.round.way == :solo and before.round.way != @round.way {
+    @game = before
+    toasts.show("The browser couldn't save that, so this round is still solo.")
+  }
+}
 
 pub fn toggle_spare(strut: Int) {
   make_move(game => {

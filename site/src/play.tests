@@ -1,7 +1,7 @@
 // Leaving a round and coming back to it, and playing it in two tabs.
 import random
 import test_tabs { BrowserTab, css, open_tab, wait }
-import ./helpers { gauge_joints, hang, measure, open_footbridge, send_cart, stacks, stars }
+import ./helpers { gauge_joints, hang, measure, open_footbridge, send_cart, sleep_through, stacks, stars }
 
 with test_tabs
 
@@ -248,11 +248,6 @@ test "a tab that's still asking whether to send the cart can't send a second one
   first.click("Send it")
   second.reload()
   for tab in [first, second] { expect tab.is_visible("The cart is safely across") }
-}
-
-// Gives the tab what another browser has saved, as if it had slept while another tab did that.
-fn sleep_through(tab: BrowserTab, elsewhere: BrowserTab) {
-  tab.store(:unsent, saves.key, elsewhere.stored(:unsent, saves.key), is_heard: false)
 }
 
 test "a tab that slept through a lost round can't go on with it" {

@@ -30,6 +30,10 @@ pub view Help(on.close) {
       <p class="stars">
         "A cart that crosses earns a star, a second if your readings kept to par, and a third if you took no hint. A hint costs a star, and sets up a good test."
       </p>
+      <h3>"Guided or Solo"</h3>
+      <p>
+        "Those steps are Guided. In Solo you work out the suspects yourself: there's no hint, and nothing is crossed off. You can switch until your first reading or hint. After that, a solo round can only turn guided, for good."
+      </p>
       <h3>"A gauge's colors"</h3>
       <p>
         "Under the bridge, you can color the struts for a gauge, as six coins on its joint would. That's free. A lone soft strut adds to a gauge's sag if it has the same color for the coins and for that gauge, takes from it if they differ, and hardly moves it if it's bare for either."

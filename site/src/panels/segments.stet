@@ -12,7 +12,8 @@ pub view Segment(name: HtmlName, label: Str, is_picked: Bool, is_disabled: Bool 
       name={name}
       checked={is_picked}
       disabled={is_disabled}
-      on.click={on.pick()}
+      on.change={on.pick()}
+      on.click={if is_picked { on.pick() }}
     />
     {label}
   </label>
