@@ -15,10 +15,15 @@ pub table Bridge | title: Str   | fewest: Int | most: Int | par: Int {
 Bridge is Json
 
 pub fn Bridge.readings_allowed(self) -> Int { @par + 2 }
+pub fn Bridge.theories_allowed(self) -> Int { 3 * @most }
 
 // The other claims take their limits from the table, so these hold it to what players are promised.
 claim every bridge: Bridge {
   bridge.readings_allowed() == (if bridge == :viaduct { 5 } else { 4 })
+}
+
+claim every bridge: Bridge {
+  bridge.theories_allowed() == (if bridge is :fish_belly | :viaduct { 6 } else { 3 })
 }
 
 claim every bridge: Bridge {

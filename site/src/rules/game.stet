@@ -6,8 +6,11 @@ import ./framework { Framework }
 import ./gauges { Gauge, Gauges, Setup }
 import ./grip { Grip, Piece }
 import ./puzzle { Puzzle }
-import ./round { Round, SavedRound, Way, could_be_played, shared_way, stays_guided }
+import ./round {
+  Round, SavedRound, Way, could_be_played, shared_way, shares_theories, stays_guided,
+}
 import ./survey { is_available, is_free }
+import ./theory { Theory }
 import ./vector { Vector }
 
 pub type Game { pub readonly round: Round, pub readonly setup: Setup, pub readonly grip: Grip? }
@@ -20,7 +23,9 @@ pub type Game { pub readonly round: Round, pub readonly setup: Setup, pub readon
   }
   // No coin is made or lost in a drag, wherever it's dropped.
   claim if @grip is some(grip) { @setup.coins.stacks.sum() == grip.before.coins.stacks.sum() }
-  claim every method except [catch_up] { stays_guided(old @round, @round) }
+  claim every method except [catch_up] {
+    stays_guided(old @round, @round) and @round.theories.starts_with(old @round.theories)
+  }
 
 pub fn Game.new(take puzzle: Puzzle) -> Game {
   claim identical(result.round, Round(puzzle)) and result.setup.coins.hung() == 0
@@ -78,7 +83,8 @@ pub proof fn a_break_changes_nothing(game: Game) {
 }
 
 // Takes in what another tab has saved of this puzzle. The two share their way, their readings,
-// their hint and their cart, and each has its own coins, gauges and spares until the cart is sent.
+// their hint, their theories and their cart, and each has its own coins, gauges and spares until
+// the cart is sent.
 pub fn Game.catch_up(edit self, saved: SavedGame) {
   spec other = Game.resume(old @round.puzzle, saved)
   claim if other is some(theirs) and not old @round.is_cart_sent {
@@ -103,6 +109,7 @@ spec fn has_caught_up(before: Game, theirs: Round, after: Game) -> Bool {
   identical(round.puzzle, ours.puzzle)
     and round.way == shared_way(ours, theirs)
     and stays_guided(ours, round)
+    and shares_theories(ours, theirs, round)
     and round.replaced == ours.replaced
     and not round.is_cart_sent
     and after.setup == before.setup
@@ -263,6 +270,14 @@ pub fn Game.turn_guided(edit self) {
   claim @round.way == old (if @round.is_cart_sent { @round.way } else { :guided })
 
   @round.turn_guided()
+}
+
+pub fn Game.name_theory(edit self, theory: Theory) {
+  claim keeps_notebook(old @round, @round) and @round.replaced == old @round.replaced
+  claim @round.theories
+    == old (if @round.can_name(theory) { @round.theories + [theory] } else { @round.theories })
+
+  @round.name_theory(theory)
 }
 
 pub fn Game.take_hint(edit self) {

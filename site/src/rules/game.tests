@@ -57,6 +57,7 @@ type Move =
   | spare(u8)
   | pick(Way)
   | turn_guided
+  | name(u8, u8)
   | send_cart
 
 fn make_move(edit game: Game, move: Move) {
@@ -71,6 +72,8 @@ fn make_move(edit game: Game, move: Move) {
     :hint => game.take_hint()
     :spare(strut) => _ = game.toggle_spare(strut % 11)
     :pick(way) => game.pick_way(way)
+    :name(one, other) =>
+      game.name_theory(Theory(one % 12, if other % 4 == 0 { 3 } else { one % 12 }))
     :turn_guided => game.turn_guided()
     :send_cart => game.send_cart()
   }
@@ -165,4 +168,59 @@ test "a solo round gives no hint" {
   before = copy game
   game.take_hint()
   expect game == before
+}
+
+fn with_theories(struts: [Str]) -> Text {
+  theories = struts.map(pair => `{"struts":[` + pair + "]}").join(",")
+  game_text([]).replace(`"tried"`, "\"theories\":[{theories}],\"tried\"")
+}
+
+test "saved theories that couldn't have been named are refused" {
+  puzzle = footbridge_game().round.puzzle
+  expect resume_from(with_theories(["0", "10", "3"]), puzzle)?.round.theories.size == 3
+
+  unfair: List<List<Str>> = [["0", "1", "2", "3"], ["1", "1"], ["11"], ["-1"], [""], ["1,2"]]
+  for struts in unfair { expect resume_from(with_theories(struts), puzzle) is none }
+
+  pairs = Puzzle.deal(Frozen.of(Survey(:fish_belly)), 0)
+  stacks = ("0,0,0,0,0,0,0", "0,0,0,0,0,0,0,0,0")
+  for (struts, is_fair) in [("1,2", true), ("2,1", false), ("1,1", false), ("1,2,3", false)] {
+    text = with_theories([struts]).replace(stacks.0, stacks.1)
+    expect (resume_from(text, pairs) is not none) == is_fair
+  }
+}
+
+type Step = move(tab: Bool, Move) | name(tab: Bool, u8) | hear(tab: Bool) | reload(tab: Bool)
+
+// The model is one list, and each tab catches up before it moves, as the page does.
+test "however two tabs play and reload, they have the first three theories that were named" (
+  steps: List<Step>,
+) {
+  var fresh = footbridge_game()
+  fresh.pick_way(:solo)
+  var tabs = [fresh, fresh], kept = fresh.saved(), named = List<Int>()
+  for step in steps {
+    match step {
+      :hear(is_second) => tabs[Int(is_second)].catch_up(kept)
+      :reload(is_second) =>
+        tabs[Int(is_second)] = Game.resume(fresh.round.puzzle, kept) else panic("it's refused")
+      :move(is_second, move) => if move is not :name(_, _) {
+        edit game = tabs[Int(is_second)]
+        game.catch_up(kept)
+        make_move(edit game, move)
+        kept = game.saved()
+      }
+      :name(is_second, number) => {
+        edit game = tabs[Int(is_second)]
+        game.catch_up(kept)
+        strut = Int(number % 5)
+        is_open = kept.round.way == :solo and not kept.round.is_cart_sent
+        if is_open and named.size < 3 and not named.has(strut) { named.push(strut) }
+        game.name_theory(Theory(strut, strut))
+        kept = game.saved()
+      }
+    }
+
+    expect kept.round.theories.map(theory => theory.struts[0]) == named
+  }
 }

@@ -5,6 +5,7 @@ import ./deduction { Standing }
 import ./gauges { Gauge, Reading, Setup, are_apart, gives_figure, repeats }
 import ./puzzle { Puzzle }
 import ./survey { Survey, is_available }
+import ./theory { Theory }
 
 pub data Note { setup: Setup, reading: Reading }
 
@@ -23,6 +24,7 @@ pub type Round {
   pub readonly puzzle: Puzzle,
   pub readonly way: Way,
   pub readonly notes: List<Note>,
+  pub readonly theories: List<Theory>,
   pub readonly replaced: List<Int>,
   pub readonly was_helped: Bool,
   pub readonly is_cart_sent: Bool,
@@ -48,6 +50,16 @@ pub type Round {
   }
   claim @way == :guided or not @was_helped
   claim every method { stays_guided(old self, self) }
+  claim could_be_named(@puzzle.survey.value, @theories)
+  // No theory is lost or given back.
+  claim every method except [catch_up] { @theories.starts_with(old @theories) }
+
+// There aren't too many, each suits the bridge, and none is there twice.
+pub spec fn could_be_named(survey: Survey, theories: [Theory]) -> Bool {
+  theories.size <= survey.bridge.theories_allowed() and every i, theory in theories {
+    theory.suits(survey) and every earlier in 0..i { theories[earlier] != theory }
+  }
+}
 
 // A round that's guided once it has a reading or a hint is guided for good.
 pub spec fn stays_guided(before: Round, after: Round) -> Bool {
@@ -63,6 +75,7 @@ pub data SavedRound {
   was_helped: Bool,
   is_cart_sent: Bool,
   way: Way = :guided,
+  theories: List<Theory> = [],
 }
 
 SavedRound is Json
@@ -70,8 +83,17 @@ SavedRound is Json
 pub fn Round.new(take puzzle: Puzzle) -> Round {
   claim identical(result.puzzle, puzzle) and result.notes.is_empty() and result.replaced.is_empty()
   claim not result.was_helped and not result.is_cart_sent and result.way == :guided
+  claim result.theories.is_empty()
 
-  Round { puzzle, way: :guided, notes: [], replaced: [], was_helped: false, is_cart_sent: false }
+  Round {
+    puzzle,
+    way: :guided,
+    notes: [],
+    theories: [],
+    replaced: [],
+    was_helped: false,
+    is_cart_sent: false,
+  }
 }
 
 pub fn Round.saved(self) -> SavedRound {
@@ -81,6 +103,7 @@ pub fn Round.saved(self) -> SavedRound {
     was_helped: @was_helped,
     is_cart_sent: @is_cart_sent,
     way: @way,
+    theories: @theories,
   }
 }
 
@@ -91,6 +114,7 @@ pub spec fn could_be_played(survey: Survey, saved: SavedRound) -> Bool {
   tried.size <= survey.bridge.readings_allowed()
     and replaced.size <= survey.bridge.most
     and (saved.way == :guided or not saved.was_helped)
+    and could_be_named(survey, saved.theories)
     and (every i, setup in tried {
       is_available(survey.truss, setup) and setup.coins.hung() > 0 and any gauge: Gauge {
         every earlier in 0..i { not gives_figure(tried[earlier], setup, gauge) }
@@ -127,11 +151,22 @@ pub fn Round.resume(puzzle: Puzzle, saved: SavedRound) -> Round? {
     if not is_bare or not round.toggle_spare(strut) { return none }
   }
 
+  for count, theory in saved.theories {
+    invariant round.theories == saved.theories[..count]
+
+    if not round.has_room_for(theory) { return none }
+    round.theories.push(theory)
+  }
+
   Round { ..round, way: saved.way, was_helped: saved.was_helped, is_cart_sent: saved.is_cart_sent }
 }
 
 pub fn Round.readings_left(self) -> Int { @puzzle.survey.bridge.readings_allowed() - @notes.size }
 pub fn Round.spares_left(self) -> Int { @puzzle.survey.bridge.most - @replaced.size }
+
+pub fn Round.theories_left(self) -> Int {
+  @puzzle.survey.bridge.theories_allowed() - @theories.size
+}
 
 pub fn Round.is_way_free(self) -> Bool {
   claim result == (@notes.size == 0 and not @was_helped and not @is_cart_sent)
@@ -150,6 +185,44 @@ pub fn Round.turn_guided(edit self) {
   claim identical(self, Round { ..old self, way: old (if @is_cart_sent { @way } else { :guided }) })
 
   if not @is_cart_sent { @way = :guided }
+}
+
+fn Round.has_room_for(self, theory: Theory) -> Bool {
+  @theories_left() > 0 and theory.suits(@puzzle.survey.value) and not @theories.has(theory)
+}
+
+pub spec fn Round.can_name(self, theory: Theory) -> Bool {
+  @way == :solo
+    and not @is_cart_sent
+    and theory.suits(@puzzle.survey.value)
+    and not @theories.has(theory)
+    and @theories.size < @puzzle.survey.bridge.theories_allowed()
+}
+
+pub fn Round.name_theory(edit self, theory: Theory) {
+  claim @theories == old (if @can_name(theory) { @theories + [theory] } else { @theories })
+  claim identical(self, Round { ..old self, theories: @theories })
+
+  if @way == :solo and not @is_cart_sent and @has_room_for(theory) { @theories.push(theory) }
+}
+
+// The position of the first note that the theory is more than a mark from, or none if it fits.
+pub fn Round.first_miss(self, theory: Theory) -> Int? {
+  spec survey = @puzzle.survey.value
+  claim every note in @notes[..result else @notes.size] {
+    not are_apart(theory.expected(survey, note.setup), note.reading)
+  }
+
+  claim if result is some(index) {
+    are_apart(theory.expected(survey, @notes[index].setup), @notes[index].reading)
+  }
+
+  // The player is never talked out of the truth.
+  claim if theory.struts == @puzzle.soft_struts() { result is none }
+
+  @notes.find_where(note => {
+    are_apart(theory.expected(@puzzle.survey.value, note.setup), note.reading)
+  })
 }
 
 // Both of the test's figures are in the notebook, though perhaps not in the same note.
@@ -221,10 +294,26 @@ pub spec fn shared_way(ours: Round, theirs: Round) -> Way {
   if ours.way == :solo and (theirs.way == :solo or theirs.is_way_free()) { :solo } else { :guided }
 }
 
-// Takes in the way, the readings and the hint of another tab's round. Two notebooks only part ways
-// if a reading couldn't be saved.
+// The kept theories all stay, and so do ours while there's room. None is made up.
+pub spec fn shares_theories(ours: Round, kept: Round, after: Round) -> Bool {
+  after.theories.starts_with(kept.theories)
+    and (every theory in ours.theories { after.theories.has(theory) or after.theories_left() == 0 })
+    and every theory in after.theories { ours.theories.has(theory) or kept.theories.has(theory) }
+}
+
+// Takes in the way, the readings, the hint and the theories of another tab's round. Two rounds only
+// part ways if a move couldn't be saved.
 pub fn Round.catch_up(edit self, other: Round) {
-  claim identical(self, Round { ..old self, way: @way, notes: @notes, was_helped: @was_helped })
+  proved require identical(other.puzzle, @puzzle)
+  claim identical(self, Round {
+    ..old self,
+    way: @way,
+    notes: @notes,
+    theories: @theories,
+    was_helped: @was_helped,
+  })
+
+  claim shares_theories(old self, other, self)
   claim @way == shared_way(old self, other)
   claim @was_helped == (old @was_helped or other.was_helped)
   claim @notes.starts_with(old @notes)
@@ -234,6 +323,9 @@ pub fn Round.catch_up(edit self, other: Round) {
   if @is_way_free() or (other.way == :guided and not other.is_way_free()) { @way = other.way }
   for note in other.notes { @take_reading(note.setup) }
   if other.was_helped { @was_helped = true }
+  for theory in replace(edit @theories, other.theories) {
+    if @has_room_for(theory) { @theories.push(theory) }
+  }
 }
 
 // The suspects that fit the first `count` notes.
@@ -403,7 +495,14 @@ pub fn Round.stars(self) -> List<Star> {
 
 // Two rounds that have read the same figures tell the player the same things, whichever struts are
 // soft in each.
-pub proof fn only_readings_tell(a: Round, b: Round, setup: Setup, strut: Int, count: Int) {
+pub proof fn only_readings_tell(
+  a: Round,
+  b: Round,
+  setup: Setup,
+  strut: Int,
+  count: Int,
+  theory: Theory,
+) {
   require identical(a.puzzle.survey, b.puzzle.survey) and a.notes == b.notes
   require not a.is_cart_sent and not b.is_cart_sent and 0 <= count <= a.notes.size
   claim a.known_reading(setup) == b.known_reading(setup)
@@ -412,4 +511,5 @@ pub proof fn only_readings_tell(a: Round, b: Round, setup: Setup, strut: Int, co
   claim a.standing_of(strut) == b.standing_of(strut)
   claim a.next_hint() == b.next_hint()
   claim a.stars() == b.stars()
+  claim a.first_miss(theory) == b.first_miss(theory)
 }

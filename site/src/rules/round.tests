@@ -171,3 +171,49 @@ test "a free way follows the other tab's, and after a reading, guided wins over 
   round.catch_up(round_of(other_way, other_has_reading))
   expect round.way == shared
 }
+
+test "there are three theories of one strut, or six of one or two on the last two bridges" {
+  bridge = each(Bridge.all)
+  var round = Round(Puzzle.deal(Frozen.of(Survey(bridge)), 0))
+  round.name_theory(Theory(9, 9))
+  expect round.theories.is_empty()
+
+  round.pick_way(:solo)
+  for (one, other) in [(1, 0), (0, 1), (2, 2), (2, 2), (3, 3), (4, 4), (5, 5), (6, 6), (7, 7)] {
+    round.name_theory(Theory(one, other))
+  }
+
+  named = round.theories.map(theory => theory.struts.map(strut => "{strut}").join("+")).join(" ")
+  expect named == if bridge is :fish_belly | :viaduct { "0+1 2 3 4 5 6" } else { "2 3 4" }
+  expect round.notes.is_empty() and round.is_way_free()
+}
+
+test "a theory misses the reading that would have crossed its suspect off" (
+  bridge: Bridge,
+  seed: u8,
+  picks: [u8; 3],
+) {
+  survey = Frozen.of(Survey(bridge))
+  var round = Round(Puzzle.deal(survey, seed))
+  for pick in picks {
+    round.take_reading(survey.trials[Int(pick) % survey.trials.size])
+  }
+
+  left = List.filled_by(round.notes.size, index => round.suspects_after(index + 1))
+  for i, suspect in survey.suspects {
+    expect round.first_miss(Theory { struts: suspect.struts })
+      == left.find_where(fit => not fit.has(i))
+  }
+}
+
+test "a theory that couldn't be saved joins the kept ones, if there's room" {
+  (kept, shared) = each(("1", "1 0"), ("0 1", "0 1"), ("1 2 3", "1 2 3"))
+  var ours = round_of(:solo, false), theirs = round_of(:solo, false)
+  ours.name_theory(Theory(0, 0))
+  for strut in kept.words().list().filter_map(word => word.to_int()) {
+    theirs.name_theory(Theory(strut, strut))
+  }
+
+  ours.catch_up(theirs)
+  expect ours.theories.map(theory => "{theory.struts[0]}").join(" ") == shared
+}

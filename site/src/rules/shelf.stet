@@ -12,12 +12,12 @@ Deal is Json
 pub data Kept { deal: Deal, game: SavedGame }
 Kept is Json { is_saved = true }
 
-// The bridge's rounds that have a reading or a hint, and no cart yet.
+// The bridge's rounds that have a reading, a hint or a theory, and no cart yet.
 pub fn unfinished(shelf: [Kept], bridge: Bridge) -> List<Kept> {
   shelf.filter(kept => {
     round = kept.game.round
     kept.deal.bridge == bridge
-      and (not round.tried.is_empty() or round.was_helped)
+      and (not round.tried.is_empty() or round.was_helped or not round.theories.is_empty())
       and not round.is_cart_sent
   })
 }
