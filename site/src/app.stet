@@ -9,6 +9,7 @@ import ./panels/outlook { Outlook }
 import ./panels/purse { Purse }
 import ./panels/repair { Repair }
 import ./panels/result { Result }
+import ./panels/theories { Theories }
 import ./panels/ways { Ways }
 import ./play
 import ./scene/dragging
@@ -34,6 +35,7 @@ view Page() {
       </div>
       <div class="column">
         <div class="outlook"><Outlook/></div>
+        if play.round.way == :solo { <div class="theories"><Theories/></div> }
         <div class="repair"><Repair/></div>
       </div>
     </main>

@@ -16,7 +16,7 @@ pub fn place_gauges(tab: BrowserTab, first: Str, second: Str) {
   tab.type("Gauge 2 on", second)
 }
 
-pub fn gauge_joints(tab: BrowserTab) -> List<Text> { tab.texts(css("option:checked")) }
+pub fn gauge_joints(tab: BrowserTab) -> List<Text> { tab.texts(css(".instrument option:checked")) }
 
 // The footbridge's coins, such as "C2 E1".
 pub fn stacks(tab: BrowserTab) -> Text {
@@ -83,3 +83,15 @@ pub fn open_solo() -> BrowserTab {
 pub fn sleep_through(tab: BrowserTab, elsewhere: BrowserTab) {
   tab.store(:unsent, saves.key, elsewhere.stored(:unsent, saves.key), is_heard: false)
 }
+
+// Names each of the theories, such as "BC CD+HI".
+pub fn name_theories(tab: BrowserTab, names: Str) {
+  for name in names.words() {
+    (first, second) = name.cut('+')
+    tab.type("Theory's strut", first)
+    if second is some(strut) { tab.type("Second strut", "+ {strut}") }
+    tab.click("Name theory")
+  }
+}
+
+pub fn theories(tab: BrowserTab) -> List<Text> { tab.texts(css(".theory")) }

@@ -10,10 +10,11 @@ import ./rules/game { Game, SavedGame }
 import ./rules/gauges { Gauge }
 import ./rules/grip { Piece }
 import ./rules/puzzle { Puzzle }
-import ./rules/round { Way }
+import ./rules/round { Round, Way }
 import ./rules/shelf { Deal }
 import ./rules/strain
 import ./rules/survey { Survey }
+import ./rules/theory { Theory }
 import ./saves
 
 const deal_count = 1_000_000
@@ -46,14 +47,24 @@ pub live truss = @survey.truss
 pub live strains = strain.strains(@truss, strain.load_for(@setup, @colored_gauge).weights())
 
 pub live guidance = @round.guidance()
+pub live misses = @round.theories.map(theory => @round.first_miss(theory))
 pub live sound_reading = @survey.sound.reading(@setup)
 pub live reading = @round.known_reading(@setup)
 
-pub live has_readings_to_lose =
-  not @round.is_cart_sent and @round.notes.any(note => @kept?.round.tried.has(note.setup) != true)
+// What leaving would lose, such as "readings and theories".
+pub live unsaved: Text? = unsaved_in(@round, @kept)
 
 pub live movements = @game.movements()
 pub live verdict = @round.verdict()
+
+fn unsaved_in(played: Round, saved: SavedGame?) -> Text? {
+  if played.is_cart_sent { return none }
+  (tried, named) = (saved?.round.tried else [], saved?.round.theories else [])
+  var lost = List<Text>()
+  if played.notes.any(note => not tried.has(note.setup)) { lost.push("readings") }
+  if played.theories.any(theory => not named.has(theory)) { lost.push("theories") }
+  if lost.is_empty() { none } else { lost.join(" and ") }
+}
 
 fn deal_in_address() -> Deal {
   named = Bridge.from_name(router.query("bridge") else "") else progress.first_uncrossed()
@@ -83,10 +94,11 @@ task keep_deal_in_address {
   router.replace("?bridge={@deal.bridge.name}&deal={@deal.seed}")
 }
 
-task ask_before_losing_readings {
-  run while @has_readings_to_lose
+task ask_before_losing_work {
+  restart on @unsaved
 
-  await router.ask_before_leaving("Leave this bridge? Your readings will be lost.")
+  lost = copy (@unsaved else return)
+  await router.ask_before_leaving("Leave this bridge? Your {lost} will be lost.")
 }
 
 fn puzzle_for(dealt: Deal) -> Puzzle { Puzzle.deal(Frozen.of(Survey(dealt.bridge)), dealt.seed) }
@@ -188,6 +200,18 @@ fn turn_guided() {
   }
 }
 
+pub fn name_theory(theory: Theory) {
+  make_move(game => {
+    if game.round.theories.has(theory) {
+      toasts.show("That theory is already named, so nothing was spent.")
+    } else if game.round.theories_left() == 0 {
+      toasts.show("No theories are left in this round.")
+    }
+
+    game.name_theory(theory)
+  })
+}
+
 pub fn toggle_spare(strut: Int) {
   make_move(game => {
     if not game.toggle_spare(strut) { toasts.show("Both spares are in use. Take one back first.") }
@@ -237,6 +261,4 @@ pub fn put_out(struts: [Int]) {
   if @lit_struts == struts { @lit_struts = [] }
 }
 
-pub fn is_lit(suspect: Int) -> Bool {
-  @survey.suspects[suspect].struts.any(strut => @lit_struts.has(strut))
-}
+pub fn is_lit(struts: [Int]) -> Bool { struts.any(strut => @lit_struts.has(strut)) }

@@ -1,35 +1,41 @@
-// The forecast's chart. Each suspect is a square, at the extra sag that it would cause on the two
-// gauges.
+// The forecast's chart. Each suspect or theory is a square, at the extra sag that it would cause on
+// the two gauges.
 import widgets/list_keys
 import ../play
-import ../rules/forecast { Outcome }
-import ../rules/gauges { Reading, are_apart }
-import ../rules/survey { Survey }
+import ../rules/gauges { Reading }
 import ../rules/vector { Vector }
 import ../words
 import ./plot { Label, Scale, line_between, side }
 
-// With more suspects than this, labels would hide the squares.
+// With more squares than this, labels would hide them.
 const most_labeled = 30
 
+pub data Square {
+  key id: Int,
+  name: Text,
+  struts: List<Int>,
+  extra: Reading,
+  // The test would single it out.
+  is_alone: Bool = false,
+  is_cleared: Bool = false,
+}
+
 // `measured` is the real extra sag, once it has been read.
-pub view Chart(outcomes: List<Outcome>, measured: Reading?) {
-  live scale =
-    Scale.around(outcomes.map(outcome => outcome.extra) + [measured].filter_map(extra => extra))
+pub view Chart(title: Str, squares: List<Square>, measured: Reading?) {
+  live scale = scale_for(squares, measured)
   live size = @scale.square_size()
   live sight = measured.map(extra => @scale.place_of(extra))
-  live labels = labels_for(play.survey.value, outcomes, @scale, @sight)
+  live labels = labels_for(squares, @scale, @sight)
 
   // The chart is one stop for Tab, which comes back to the square that last had the focus.
   var visited: Int? = none
-  live stops = stops_among(outcomes)
-  live current = @stops.find_where(suspect => suspect == @visited) else 0
+  live stops = stops_among(squares)
+  live current = @stops.find_where(id => id == @visited) else 0
 
   // A square that's removed never hears the pointer leave.
   var pointed_at: Int? = none
   task leave_removed_square {
-    run while @pointed_at is not none
-      and not outcomes.any(outcome => outcome.suspect == @pointed_at)
+    run while @pointed_at is not none and not squares.any(square => square.id == @pointed_at)
 
     leave_square()
   }
@@ -47,42 +53,38 @@ pub view Chart(outcomes: List<Outcome>, measured: Reading?) {
     Window.focus("square-{@stops[next]}")
   }
 
-  <svg
-    viewBox="-44 -6 {side + 54.0} {side + 44.0}"
-    role="group"
-    aria-label="Each suspect's extra sag"
-  >
+  <svg viewBox="-44 -6 {side + 54.0} {side + 44.0}" role="group" aria-label={title}>
     <Axes scale={@scale} labels={@labels}/>
-    for outcome in outcomes {
-      tip = tip_for(outcome, outcomes)
-      stop = @stops.find(outcome.suspect)
+    for square in squares {
+      tip = tip_for(square.extra, squares)
+      stop = @stops.find(square.id)
       <rect
-        id="square-{outcome.suspect}"
+        id="square-{square.id}"
         role="img"
         aria-label={tip}
         aria-hidden={stop is none}
         tabindex={stop.map(position => if position == @current { 0 } else { -1 })}
         class="square"
-        class.alone={outcome.lookalikes == 1}
-        class.cleared={measured is some(extra) and are_apart(extra, outcome.extra)}
-        class.lit={play.is_lit(outcome.suspect)}
+        class.alone={square.is_alone}
+        class.cleared={square.is_cleared}
+        class.lit={play.is_lit(square.struts)}
         x={-@size / 2.0}
         y={-@size / 2.0}
         width={@size}
         height={@size}
         rx="2"
-        style.translate="{@scale.x_of(outcome.extra.first)}px {@scale.y_of(outcome.extra.second)}px"
+        style.translate="{@scale.x_of(square.extra.first)}px {@scale.y_of(square.extra.second)}px"
         data-tip={tip}
         on.pointerenter={
-          @pointed_at = outcome.suspect
-          play.light(struts_at(outcome.extra, outcomes))
+          @pointed_at = square.id
+          play.light(struts_at(square.extra, squares))
         }
         on.pointerleave={leave_square()}
         on.focus={
-          @visited = outcome.suspect
-          play.light(struts_at(outcome.extra, outcomes))
+          @visited = square.id
+          play.light(struts_at(square.extra, squares))
         }
-        on.blur={play.put_out(struts_at(outcome.extra, outcomes))}
+        on.blur={play.put_out(struts_at(square.extra, squares))}
         on.keydown={press_key(event)}
       />
     }
@@ -99,6 +101,13 @@ pub view Chart(outcomes: List<Outcome>, measured: Reading?) {
       </text>
     }
   </svg>
+}
+
+// A reading needn't be near any theory.
+fn scale_for(squares: [Square], measured: Reading?) -> Scale {
+  var extras = squares.map(square => square.extra)
+  if measured is some(extra) { extras.push(extra) }
+  Scale.around(extras)
 }
 
 view Axes(scale: Scale, labels: List<Label>) {
@@ -134,36 +143,31 @@ view Sight(place: Vector, size: F64, labels: List<Label>) {
   </g>
 }
 
-// The suspects that the arrow keys go through, from left to right. Of those that share a square,
-// it's the one that's drawn on top.
-fn stops_among(outcomes: [Outcome]) -> List<Int> {
-  in_order = outcomes.sorted_by(outcome => (outcome.extra.first, outcome.extra.second))
-  Map.of(in_order, outcome => (outcome.extra, outcome.suspect)).values()
+// The squares that the arrow keys go through, from left to right. Of those that share a place, it's
+// the one that's drawn on top.
+fn stops_among(squares: [Square]) -> List<Int> {
+  in_order = squares.sorted_by(square => (square.extra.first, square.extra.second))
+  Map.of(in_order, square => (square.extra, square.id)).values()
 }
 
-fn suspects_at(extra: Reading, outcomes: [Outcome]) -> List<Int> {
-  outcomes.filter(outcome => outcome.extra == extra).map(outcome => outcome.suspect)
+fn struts_at(extra: Reading, squares: [Square]) -> List<Int> {
+  squares.filter(square => square.extra == extra).flat_map(square => square.struts)
 }
 
-fn struts_at(extra: Reading, outcomes: [Outcome]) -> List<Int> {
-  suspects_at(extra, outcomes).flat_map(suspect => play.survey.suspects[suspect].struts)
+fn names_at(extra: Reading, squares: [Square]) -> List<Text> {
+  squares.filter(square => square.extra == extra).map(square => square.name)
 }
 
-fn names_at(survey: Survey, extra: Reading, outcomes: [Outcome]) -> List<Text> {
-  suspects_at(extra, outcomes).map(suspect => survey.name_of(suspect))
+fn tip_for(extra: Reading, squares: [Square]) -> Text {
+  "{words.shortened(names_at(extra, squares), 6)}: {words.signed(extra.first)} and {words.signed(extra.second)}"
 }
 
-fn tip_for(outcome: Outcome, outcomes: [Outcome]) -> Text {
-  extra = outcome.extra
-  "{words.shortened(names_at(play.survey.value, extra, outcomes), 6)}: {words.signed(extra.first)} and {words.signed(extra.second)}"
-}
-
-// Suspects that share a square share a label.
-fn labels_for(survey: Survey, outcomes: [Outcome], scale: Scale, sight: Vector?) -> List<Label> {
-  if outcomes.size > most_labeled { return [] }
+// Squares that share a place share a label.
+fn labels_for(squares: [Square], scale: Scale, sight: Vector?) -> List<Label> {
+  if squares.size > most_labeled { return [] }
   var wanted = List<Label>()
-  for extra in Set.of(outcomes.map(outcome => outcome.extra)) {
-    names = names_at(survey, extra, outcomes)
+  for extra in Set.of(squares.map(square => square.extra)) {
+    names = names_at(extra, squares)
     text = if names.size <= 3 { names.join(", ") } else { "{names[0]} & {names.size - 1} more" }
     wanted.push(Label { text, center: scale.place_of(extra) })
   }

@@ -5,6 +5,22 @@ import ../rules/gauges { Gauges, Setup }
 import ../rules/helpers as rules_helpers { all_loads }
 import ../rules/survey { Survey }
 
+fn expect_labels(squares: [Square], measured: Reading?) {
+  scale = scale_for(squares, measured)
+  labels = labels_for(squares, scale, measured.map(extra => scale.place_of(extra)))
+  expect labels.size == Set.of(squares.map(square => square.extra)).size
+}
+
+test "six theories all have labels, however they and the reading crowd together" (
+  marks: [(i8, i8); 7],
+  spread: u8,
+) {
+  reach = Int(spread % 24) + 1
+  extras = marks.map(((x, y)) => Reading { first: Int(x) % reach, second: Int(y) % reach })
+  squares = List.filled_by(6, id => Square { id, name: "AB+CD", struts: [], extra: extras[id] })
+  expect_labels(squares, extras[6])
+}
+
 test "on the footbridge, every square has a label, whatever the test and whoever is left" {
   set_time_limit(120s)
   survey = Survey(:footbridge)
@@ -15,9 +31,12 @@ test "on the footbridge, every square has a label, whatever the test and whoever
     setup = Setup { coins, gauges: Gauges { first: free[first], second: free[second] } }
     for stride in 1..=3 {
       suspects = survey.all_suspects().filter(suspect => suspect % stride == 0)
-      outcomes = forecast.outcomes(survey, suspects, setup)
-      extras = outcomes.map(outcome => outcome.extra)
-      expect labels_for(survey, outcomes, Scale.around(extras), none).size == Set.of(extras).size
+      expect_labels(
+        forecast.outcomes(survey, suspects, setup).map(outcome => {
+          Square { id: 0, name: survey.name_of(outcome.suspect), struts: [], extra: outcome.extra }
+        }),
+        none,
+      )
     }
   }
 }

@@ -22,8 +22,8 @@ action choose(bridge: Bridge) {
   skip if running
 
   if bridge == play.bridge { return }
-  if play.has_readings_to_lose {
-    detail = "Your readings will be lost."
+  if play.unsaved is some(lost) {
+    detail = "Your {lost} will be lost."
     if not await dialog.confirm("Leave this bridge?", detail: detail, accept: "Leave") { return }
   }
 

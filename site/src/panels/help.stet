@@ -34,6 +34,12 @@ pub view Help(on.close) {
       <p>
         "Those steps are Guided. In Solo you work out the suspects yourself: there's no hint, and nothing is crossed off. You can switch until your first reading or hint. After that, a solo round can only turn guided, for good."
       </p>
+      <ul>
+        <li>
+          <strong>"Theories."</strong>
+          " Name up to three struts, or on the last two bridges, up to six struts or pairs. Each gets a square in the forecast, and says whether it fits your readings. None can be taken back."
+        </li>
+      </ul>
       <h3>"A gauge's colors"</h3>
       <p>
         "Under the bridge, you can color the struts for a gauge, as six coins on its joint would. That's free. A lone soft strut adds to a gauge's sag if it has the same color for the coins and for that gauge, takes from it if they differ, and hardly moves it if it's bare for either."

@@ -1,10 +1,11 @@
-// The forecast's panel, which says how good the test that's set up would be.
+// The forecast's panel. In a guided round it says how good the test that's set up would be, and in
+// a solo one it has only the player's theories.
 import icons { Icon }
 import ../play
 import ../rules/forecast
-import ../rules/gauges { Reading }
+import ../rules/gauges { Reading, are_apart }
 import ../rules/round { Guidance }
-import ./chart { Chart }
+import ./chart { Chart, Square }
 
 // Sending the cart takes the coins off, and then the last reading stays on show.
 live setup = if play.round.is_cart_sent and play.round.notes.last() is some(last) {
@@ -29,17 +30,44 @@ live measured: Reading? = if @setup.coins.hung() == 0 {
   play.round.known_reading(@setup)?.minus(play.survey.sound.reading(@setup))
 }
 
+live suspect_squares = @outcomes.map(outcome => Square {
+  id: outcome.suspect,
+  name: play.survey.name_of(outcome.suspect),
+  struts: play.survey.suspects[outcome.suspect].struts,
+  extra: outcome.extra,
+  is_alone: outcome.lookalikes == 1,
+  is_cleared: @measured is some(extra) and are_apart(extra, outcome.extra),
+})
+
+live theory_squares = List.filled_by(play.round.theories.size, id => {
+  theory = play.round.theories[id]
+  Square {
+    id,
+    name: play.truss.name_of(theory.struts),
+    struts: theory.struts,
+    extra: theory.expected(play.survey.value, @setup).minus(play.survey.sound.reading(@setup)),
+    is_cleared: play.misses[id] is not none,
+  }
+})
+
 pub view Outlook() {
   <section class="panel" aria-labelledby="forecast-title">
     <header>
       <h2 id="forecast-title">"Forecast"</h2>
       if play.guidance is some(guidance) { <Hint is_solved={guidance.suspects().size == 1}/> }
     </header>
-    <p class="muted">
-      "Each square is what you'd read if one {kind_of_suspect()} were soft. Squares that overlap can't be told apart."
-    </p>
-    <Chart key={play.bridge} outcomes={@outcomes} measured={@measured}/>
-    if play.guidance is some(guidance) { <p class="verdict">{verdict(guidance)}</p> }
+    if play.guidance is some(guidance) {
+      <p class="muted">
+        "Each square is what you'd read if one {kind_of_suspect()} were soft. Squares that overlap can't be told apart."
+      </p>
+      <Chart key={play.bridge} title="Each suspect's extra sag" squares={@suspect_squares} measured={@measured}/>
+      <p class="verdict">{verdict(guidance)}</p>
+    } else {
+      <p class="muted">
+        "Each theory that you name gets a square, at what you'd read if it were true."
+      </p>
+      <Chart key={play.bridge} title="Each theory's extra sag" squares={@theory_squares} measured={@measured}/>
+    }
   </section>
 }
 

@@ -12,7 +12,7 @@ pub view Repair() {
       <p class="muted spares">"{@spares.with_noun("spare strut", "spare struts")} left"</p>
     </header>
     <div class="chips" role="group" aria-label="Struts to replace">
-      for strut in struts_by_name() { <Chip strut={strut}/> }
+      for strut in play.truss.struts_by_name() { <Chip strut={strut}/> }
     </div>
     if play.guidance is some(guidance) { <p class="finding">{finding(guidance.suspects())}</p> }
     <button
@@ -24,10 +24,6 @@ pub view Repair() {
       <Icon name={icons.arrow_right}/>
     </button>
   </section>
-}
-
-fn struts_by_name() -> List<Int> {
-  List.filled_by(play.truss.struts.size, i => i).sorted_by(i => play.truss.struts[i].name[..])
 }
 
 view Chip(strut: Int) {

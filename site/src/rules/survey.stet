@@ -114,7 +114,4 @@ pub fn Survey.expected(self, suspect: Int, setup: Setup) -> Reading {
 
 pub fn Survey.all_suspects(self) -> List<Int> { List.filled_by(@suspects.size, i => i) }
 
-// Such as "BC", or "BC+DE".
-pub fn Survey.name_of(self, suspect: Int) -> Text {
-  @suspects[suspect].struts.map(strut => @truss.struts[strut].name).sorted().join("+")
-}
+pub fn Survey.name_of(self, suspect: Int) -> Text { @truss.name_of(@suspects[suspect].struts) }

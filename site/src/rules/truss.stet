@@ -53,6 +53,15 @@ pub fn Truss.free_joints(self) -> List<Int> {
   found
 }
 
+// Such as "BC", or "BC+DE".
+pub fn Truss.name_of(self, struts: [Int]) -> Text {
+  struts.map(strut => @struts[strut].name).sorted().join("+")
+}
+
+pub fn Truss.struts_by_name(self) -> List<Int> {
+  List.filled_by(@struts.size, i => i).sorted_by(i => @struts[i].name[..])
+}
+
 // The vector from a strut's first end to its second.
 pub fn Truss.span_of(self, strut: Strut) -> Vector {
   @joints[strut.to].place - @joints[strut.from].place
