@@ -18,6 +18,9 @@
 .gauge-first { --gauge: light-dark(#0b7d62, #4fd1ae); }
 .gauge-second { --gauge: light-dark(#8343c9, #c59bff); }
 
+.marked-suspect { --scrap: #ffc48a; }
+.marked-sound { --scrap: #dff3dc; }
+
 html, body { background: var(--paper); }
 
 .panel {

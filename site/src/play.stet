@@ -6,7 +6,7 @@ import widgets/toasts
 import ./preference
 import ./progress
 import ./rules/bridges { Bridge }
-import ./rules/game { Game, SavedGame }
+import ./rules/game { Game, Mark, SavedGame }
 import ./rules/gauges { Gauge }
 import ./rules/grip { Piece }
 import ./rules/puzzle { Puzzle }
@@ -18,6 +18,14 @@ import ./rules/theory { Theory }
 import ./saves
 
 const deal_count = 1_000_000
+
+// What a click on a strut does.
+pub table Tool | title: Str | mark: Mark? {
+  spare        | "Replace"  | none
+  suspect      | "Suspect"  | :suspect
+  sound        | "Sound"    | :sound
+  eraser       | "Rub out"  | none
+}
 
 var deal = deal_in_address()
 var game = game_for(@deal)
@@ -37,9 +45,15 @@ pub var lit_struts: List<Int> = []
 // The gauge that the struts are colored for, or none for the coins.
 pub var colored_gauge: Gauge? = none
 
+var picked_tool = Tool.spare
+
 pub live round = @game.round
 pub live setup = @game.setup
 pub live grip = @game.grip
+
+// Only a solo round has the pencil.
+pub live marks = if @round.way == :solo { @game.marks } else { Map() }
+pub live tool = if @round.way == :solo and not @round.is_cart_sent { @picked_tool } else { :spare }
 
 pub live survey = @round.puzzle.survey
 pub live bridge = @survey.bridge
@@ -125,6 +139,7 @@ fn open(dealt: Deal) {
   @is_finished = @round.is_cart_sent
   @lit_struts = []
   @colored_gauge = none
+  @picked_tool = :spare
 }
 
 live other_tabs = storage.watch(saves.key, on.outside_change: catch_up())
@@ -212,7 +227,16 @@ pub fn name_theory(theory: Theory) {
   })
 }
 
-pub fn toggle_spare(strut: Int) {
+pub fn pick_tool(picked: Tool) { @picked_tool = picked }
+
+// A second click takes a mark off again, as it does a spare.
+pub fn use_tool(strut: Int) {
+  if @tool == :spare { return toggle_spare(strut) }
+  mark = if @marks.get(strut) == @tool.mark { none } else { @tool.mark }
+  make_move(game => game.pencil(strut, mark))
+}
+
+fn toggle_spare(strut: Int) {
   make_move(game => {
     if not game.toggle_spare(strut) { toasts.show("Both spares are in use. Take one back first.") }
   })

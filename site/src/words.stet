@@ -1,5 +1,6 @@
 // Ways of writing numbers and names that several panels share.
 import ./rules/coins { Coins }
+import ./rules/game { Mark }
 import ./rules/gauges { Gauge }
 import ./rules/round { Note }
 import ./rules/survey { Survey }
@@ -49,4 +50,9 @@ pub fn figure_of(survey: Survey, note: Note, gauge: Gauge) -> Text {
   joint = survey.truss.joints[note.setup.gauges.joint_of(gauge)]
   extra = note.reading.minus(survey.sound.reading(note.setup))
   "{plain(note.reading.on(gauge))} at {joint.name} ({signed(extra.on(gauge))})"
+}
+
+pub table sign_of(mark: Mark) -> Str {
+  :suspect => "?"
+  :sound   => "✓"
 }

@@ -1,5 +1,5 @@
 // One line above the picture that says what's going on, and what to do next.
-import ../play
+import ../play { Tool }
 import ../rules/bridges { Bridge }
 import ../rules/gauges { Gauge }
 import ../rules/round { Verdict }
@@ -8,7 +8,15 @@ import ../words
 pub view Coach() {
   live advice = advice_now()
 
-  <p class="coach" role="status"><strong>{@advice.0}</strong> " {@advice.1}"</p>
+  <p class="coach" role="status"><strong>{@advice.0}</strong> " {pencil_advice(play.tool) else @advice.1}"</p>
+}
+
+// The tools may be out of sight, so this says when a click won't replace a strut.
+table pencil_advice(tool: Tool) -> Str? {
+  :spare   => none
+  :suspect => "The pencil is out: click a strut to mark it suspect."
+  :sound   => "The pencil is out: click a strut to mark it sound."
+  :eraser  => "The pencil is out: click a strut to rub its mark out."
 }
 
 fn advice_now() -> (Text, Text) {

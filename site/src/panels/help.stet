@@ -36,6 +36,10 @@ pub view Help(on.close) {
       </p>
       <ul>
         <li>
+          <strong>"The pencil."</strong>
+          " Under Repair, pick Suspect, Sound or Rub out, and click a strut. Marks are only your notes. Pick Replace again to fit a spare."
+        </li>
+        <li>
           <strong>"Theories."</strong>
           " Name up to three struts, or on the last two bridges, up to six struts or pairs. Each gets a square in the forecast, and says whether it fits your readings. None can be taken back."
         </li>

@@ -1,10 +1,11 @@
 section { display: grid; gap: 0.5rem; }
 header { display: flex; align-items: baseline; justify-content: space-between; }
-.spares, .finding { font-size: 0.8rem; }
+.spares, .finding, .tools { font-size: 0.8rem; }
 
 .chips { display: grid; grid-template-columns: repeat(auto-fill, minmax(2.5rem, 1fr)); gap: 0.25rem; }
 
 .strut-chip {
+  position: relative;
   min-height: 1.75rem;
   padding: 0;
   border: 1px solid var(--input);
@@ -25,11 +26,24 @@ header { display: flex; align-items: baseline; justify-content: space-between; }
   text-decoration: line-through;
 }
 
-.strut-chip[aria-pressed="true"] {
+.strut-chip.replaced {
   border-color: var(--card);
   background: var(--foreground);
   box-shadow: 0 0 0 2px var(--foreground);
   color: var(--card);
+}
+
+.scrap {
+  position: absolute;
+  inset: -0.3rem -0.15rem auto auto;
+  z-index: 1;
+  width: 0.9rem;
+  border: 1px solid #231c14;
+  border-radius: 2px;
+  background: var(--scrap);
+  color: #231c14;
+  font-size: 0.7rem;
+  line-height: 1.1;
 }
 
 @media (pointer: coarse) {

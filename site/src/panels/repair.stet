@@ -1,7 +1,9 @@
-// The list of struts, which shows who's still suspected and where the spares go.
+// The list of struts, which shows who's still suspected or penciled, and where the spares go.
 import icons { Icon }
-import ../play
+import ../play { Tool }
+import ../rules/game { Mark }
 import ../words
+import ./segments { Segment, Segments }
 
 pub view Repair() {
   live spares = play.round.spares_left()
@@ -11,7 +13,15 @@ pub view Repair() {
       <h2 id="repair-title">"Repair"</h2>
       <p class="muted spares">"{@spares.with_noun("spare strut", "spare struts")} left"</p>
     </header>
-    <div class="chips" role="group" aria-label="Struts to replace">
+    if play.round.way == :solo and not play.round.is_cart_sent {
+      <p class="muted tools">"Replace a strut, or pencil a mark on it, here or on the bridge."</p>
+      <Tools/>
+    }
+    <div
+      class="chips"
+      role="group"
+      aria-label="Struts to {if play.tool == :spare { "replace" } else { "mark" }}"
+    >
       for strut in play.truss.struts_by_name() { <Chip strut={strut}/> }
     </div>
     if play.guidance is some(guidance) { <p class="finding">{finding(guidance.suspects())}</p> }
@@ -26,25 +36,65 @@ pub view Repair() {
   </section>
 }
 
+view Tools() {
+  <Segments label="What a click on a strut does">
+    for tool in Tool.all {
+      <Segment
+        name="tool"
+        label={tool.title}
+        is_picked={tool == play.tool}
+        on.pick={play.pick_tool(tool)}
+      />
+    }
+  </Segments>
+}
+
 view Chip(strut: Int) {
   live name = play.truss.struts[strut].name
   live standing = play.guidance.map(guidance => guidance.standings[strut])
+  live mark = play.marks.get(strut)
+  live is_replaced = play.round.replaced.has(strut)
 
   <button
     class="plain strut-chip {@standing?.name else ""}"
     class.narrowed={@standing is not none and not play.round.notes.is_empty()}
-    aria-label="Replace {@name}"
-    aria-description={@standing?.name}
-    aria-pressed={play.round.replaced.has(strut)}
+    class.replaced={@is_replaced}
+    aria-label={deed_of(play.tool, @name)}
+    aria-description={
+      if @standing is some(found) { found.name } else { solo_description(@mark, @is_replaced) }
+    }
+    aria-pressed={match play.tool {
+      :spare => @is_replaced
+      :suspect | :sound => @mark == play.tool.mark
+      :eraser => none
+    }}
     disabled={play.round.is_cart_sent}
-    on.click={play.toggle_spare(strut)}
+    on.click={play.use_tool(strut)}
     on.pointerenter={play.light([strut])}
     on.pointerleave={play.light([])}
     on.focus={play.light([strut])}
     on.blur={play.put_out([strut])}
   >
     {@name}
+    if @mark is some(made) {
+      <span class="scrap marked-{made.name}">{words.sign_of(made)}</span>
+    }
   </button>
+}
+
+fn deed_of(tool: Tool, strut: Str) -> Text {
+  match tool {
+    :spare => "Replace {strut}"
+    :suspect | :sound => "Mark {strut} {tool.name}"
+    :eraser => "Rub out {strut}"
+  }
+}
+
+fn solo_description(mark: Mark?, is_replaced: Bool) -> Text? {
+  var facts = List<Text>()
+  if mark is some(made) { facts.push("marked {made.name}") }
+  if is_replaced and play.tool != :spare { facts.push("replaced") }
+  if facts.is_empty() { none } else { facts.join(", ") }
 }
 
 fn finding(suspects: [Int]) -> Text {

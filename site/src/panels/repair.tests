@@ -1,5 +1,5 @@
 import test_tabs { BrowserTab, css, open_tab }
-import ../helpers { measure, open_footbridge }
+import ../helpers { measure, name_theories, open_footbridge, send_cart, stars }
 
 with test_tabs
 
@@ -35,4 +35,73 @@ test "a third strut can't be replaced" {
   for name in ["AB", "CD", "EF"] { tab.click("Replace {name}") }
   expect fitted(tab) == ["AB", "CD"]
   expect tab.is_visible("Both spares are in use. Take one back first.")
+}
+
+// The marks on the bridge, and then those in the list.
+fn marks(tab: BrowserTab) -> (Text, Text) {
+  names = "AB AC BC BD CD CE DE DF EF EG FG".words().list()
+  drawn =
+    names.flat_map(name => tab.texts(css(".penciled[data-tagged={name}]")).map(sign => name + sign))
+  (
+    drawn.join(" "),
+    tab.texts(css(".strut-chip:has(.scrap)")).map(chip => chip.replace(" ", "")).join(" "),
+  )
+}
+
+test "the pencil marks a strut from the list or the bridge, and rubs that out" {
+  tab = open_footbridge()
+  expect not tab.is_visible("Suspect")
+  tab.click("Solo")
+  tab.click("Sound")
+  expect tab.has_text(css(".coach"), "click a strut to mark it sound")
+  tab.click("Mark BC sound")
+  tab.click(css("[data-strut=CE]"))
+  tab.click("Suspect")
+  for name in ["CE", "DE", "FG", "FG"] { tab.press_in("Mark {name} suspect", "enter") }
+  expect marks(tab) == ("BC✓ CE? DE?", "BC✓ CE? DE?")
+  expect tab.attribute("Mark DE suspect", "aria-pressed") == "true"
+  expect tab.attribute("Mark BC suspect", "aria-description") == "marked sound"
+
+  tab.click("Rub out")
+  tab.click("Rub out CE")
+  expect marks(tab) == ("BC✓ DE?", "BC✓ DE?")
+  expect tab.is_visible("1 spare strut left") and tab.count(css(".splint")) == 0
+}
+
+test "a wrong mark isn't corrected, doesn't stop a spare, and isn't shown in a guided round" {
+  tab = open_footbridge()
+  tab.click("Solo")
+  tab.click("Sound")
+  tab.click("Mark BC sound")
+  measure(tab, "CCCCCC", "B", "E")
+  tab.click("Replace")
+  tab.click("Replace BC")
+  expect marks(tab) == ("BC✓", "BC✓") and tab.count(css("[data-strut=BC] .splint")) == 1
+
+  tab.click("Suspect")
+  expect tab.attribute("Mark BC suspect", "aria-description") == "marked sound, replaced"
+  tab.click("Guided")
+  tab.click("Turn guided")
+  expect marks(tab) == ("", "") and fitted(tab) == ["BC"]
+}
+
+test "marks are kept with the round, and each tab has its own, even once the cart is sent" {
+  set_time_limit(120s)
+  first = open_footbridge()
+  for control in ["Solo", "Sound", "Mark BC sound", "Suspect", "Mark DE suspect"] {
+    first.click(control)
+  }
+
+  name_theories(first, "AB")
+  for bridge in ["Arch", "Footbridge"] { first.click(bridge) }
+  expect first.address() == "/?bridge=footbridge&deal=3" and marks(first) == ("BC✓ DE?", "BC✓ DE?")
+
+  second = open_footbridge()
+  for control in ["Rub out", "Rub out DE"] { second.click(control) }
+  name_theories(second, "CD CE")
+  expect marks(second) == ("BC✓", "BC✓") and marks(first) == ("BC✓ DE?", "BC✓ DE?")
+
+  send_cart(first, ["BC"])
+  expect first.is_visible("The cart is safely across") and stars(first, "Footbridge") == "3 stars"
+  expect marks(second).1 == "BC✓"
 }

@@ -13,7 +13,16 @@ import ./survey { is_available, is_free }
 import ./theory { Theory }
 import ./vector { Vector }
 
-pub type Game { pub readonly round: Round, pub readonly setup: Setup, pub readonly grip: Grip? }
+// What a solo player has penciled on a strut. No rule reads it.
+pub type Mark = suspect | sound
+Mark is Json
+
+pub type Game {
+  pub readonly round: Round,
+  pub readonly setup: Setup,
+  pub readonly grip: Grip?,
+  pub readonly marks: Map<Int, Mark>,
+}
   // No coin or gauge is ever on a support of the truss that was surveyed.
   claim is_available(@round.puzzle.survey.truss, @setup)
   claim every note in @round.notes { is_available(@round.puzzle.survey.truss, note.setup) }
@@ -23,9 +32,16 @@ pub type Game { pub readonly round: Round, pub readonly setup: Setup, pub readon
   }
   // No coin is made or lost in a drag, wherever it's dropped.
   claim if @grip is some(grip) { @setup.coins.stacks.sum() == grip.before.coins.stacks.sum() }
+  claim are_on_struts(@round.puzzle, @marks)
+  // Marks are never corrected, even by another tab.
+  claim every method except [pencil] { identical(@marks, old @marks) }
   claim every method except [catch_up] {
     stays_guided(old @round, @round) and @round.theories.starts_with(old @round.theories)
   }
+
+fn are_on_struts(puzzle: Puzzle, marks: Map<Int, Mark>) -> Bool {
+  marks.all((strut, _) => 0 <= strut < puzzle.survey.truss.struts.size)
+}
 
 pub fn Game.new(take puzzle: Puzzle) -> Game {
   claim identical(result.round, Round(puzzle)) and result.setup.coins.hung() == 0
@@ -34,17 +50,17 @@ pub fn Game.new(take puzzle: Puzzle) -> Game {
   free = truss.free_joints()
   gauges = Gauges { first: free[0], second: free[free.size - 2] }
   setup = Setup { coins: Coins(truss.joints.size), gauges }
-  Game { round: Round(puzzle), setup, grip: none }
+  Game { round: Round(puzzle), setup, grip: none, marks: Map() }
 }
 
-pub data SavedGame { round: SavedRound, setup: Setup }
+pub data SavedGame { round: SavedRound, setup: Setup, marks: Map<Int, Mark> = Map() }
 SavedGame is Json
 
 // A drag that isn't finished is left out, and so are any coins once the cart has been sent.
 pub fn Game.saved(self) -> SavedGame {
   var setup = @grip?.before else @setup
   if @round.is_cart_sent { setup.coins = Coins(setup.coins.stacks.size) }
-  SavedGame { round: @round.saved(), setup }
+  SavedGame { round: @round.saved(), setup, marks: @marks }
 }
 
 // Returns none if the rules couldn't have produced this game.
@@ -56,11 +72,17 @@ pub fn Game.resume(puzzle: Puzzle, saved: SavedGame) -> Game? {
   claim (result is not none)
     == (could_be_played(puzzle.survey.value, saved.round)
       and is_available(puzzle.survey.truss, saved.setup)
+      and are_on_struts(puzzle, saved.marks)
       and (not saved.round.is_cart_sent or saved.setup.coins.hung() == 0))
 
-  if not puzzle.survey.allows(saved.setup) { return none }
+  if not puzzle.survey.allows(saved.setup) or not are_on_struts(puzzle, saved.marks) { return none }
   if saved.round.is_cart_sent and saved.setup.coins.hung() > 0 { return none }
-  Game { round: try Round.resume(puzzle, saved.round), setup: saved.setup, grip: none }
+  Game {
+    round: try Round.resume(puzzle, saved.round),
+    setup: saved.setup,
+    grip: none,
+    marks: saved.marks,
+  }
 }
 
 // Every game can be carried on, with the very same round, and so the same figures, suspects and
@@ -71,6 +93,7 @@ pub proof fn a_break_changes_nothing(game: Game) {
     resumed is some(after)
       and identical(after.round, game.round)
       and after.grip is none
+      and after.marks == game.marks
       and after.setup.gauges == setup.gauges
       and (game.round.is_cart_sent or after.setup == setup)
   }
@@ -89,7 +112,7 @@ pub fn Game.catch_up(edit self, saved: SavedGame) {
   spec other = Game.resume(old @round.puzzle, saved)
   claim if other is some(theirs) and not old @round.is_cart_sent {
     if theirs.round.is_cart_sent {
-      identical(self, theirs)
+      identical(self, Game { ..theirs, marks: old @marks })
     } else {
       has_caught_up(old self, theirs.round, self)
     }
@@ -99,7 +122,11 @@ pub fn Game.catch_up(edit self, saved: SavedGame) {
 
   if @round.is_cart_sent { return }
   game = Game.resume(@round.puzzle, saved) else return
-  if game.round.is_cart_sent { self = game } else { @round.catch_up(game.round) }
+  if game.round.is_cart_sent {
+    self = Game { ..game, marks: @marks }
+  } else {
+    @round.catch_up(game.round)
+  }
 }
 
 // No reading or hint of either round is lost or given back, none is made up, and nothing else
@@ -278,6 +305,19 @@ pub fn Game.name_theory(edit self, theory: Theory) {
     == old (if @round.can_name(theory) { @round.theories + [theory] } else { @round.theories })
 
   @round.name_theory(theory)
+}
+
+// Marks the strut, or with none, rubs its mark out.
+pub fn Game.pencil(edit self, strut: Int, mark: Mark?) {
+  require 0 <= strut < @round.puzzle.survey.truss.struts.size
+  spec is_taken = old (@round.way == :solo and not @round.is_cart_sent)
+  claim identical(self, Game { ..old self, marks: @marks })
+  claim every other: Int {
+    @marks.get(other) == (if is_taken and other == strut { mark } else { old @marks.get(other) })
+  }
+
+  if @round.way != :solo or @round.is_cart_sent { return }
+  if mark is some(made) { @marks[strut] = made } else { _ = @marks.swap_remove(strut) }
 }
 
 pub fn Game.take_hint(edit self) {

@@ -57,6 +57,7 @@ type Move =
   | spare(u8)
   | pick(Way)
   | turn_guided
+  | pencil(u8, Mark?)
   | name(u8, u8)
   | send_cart
 
@@ -74,6 +75,7 @@ fn make_move(edit game: Game, move: Move) {
     :pick(way) => game.pick_way(way)
     :name(one, other) =>
       game.name_theory(Theory(one % 12, if other % 4 == 0 { 3 } else { one % 12 }))
+    :pencil(strut, mark) => game.pencil(strut % 11, mark)
     :turn_guided => game.turn_guided()
     :send_cart => game.send_cart()
   }
@@ -147,6 +149,7 @@ test "a saved round with a move that the rules refuse is refused" {
     game_text([five[0], setup_text("0,0,1,0,0,0,0", first: 4, second: 2)]),
     game_text([setup_text("0,0,0,0,0,0,0")]),
     game_text([]).replace(`"was_helped":false`, `"was_helped":true,"way":"solo"`),
+    game_text([]).replace(`"round"`, `"marks":[[11,"sound"]],"round"`),
     game_text([], replaced: "5,6"),
     game_text([], replaced: "6,6"),
     game_text([], replaced: "11"),

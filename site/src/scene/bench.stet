@@ -7,7 +7,7 @@ import ./cart { Cart, parking_place }
 import ./dragging
 import ./joints { Bearing, Pin, Probe, Stack }
 import ./stage
-import ./struts { Strut, Tag }
+import ./struts { PencilMark, Strut, Tag }
 
 const settling_ms = 700.0
 
@@ -61,6 +61,10 @@ pub view Bench() {
   if play.guidance is some(guidance) and not play.round.notes.is_empty() {
     <Tags places={@places} standings={guidance.standings}/>
   }
+  for i, strut in play.truss.struts key i {
+    mark = play.marks.get(i) else continue
+    <PencilMark strut={strut.name} place={@places[strut.from].toward(@places[strut.to], 0.5)} mark={mark}/>
+  }
 }
 
 fn has_coins_overhead(joint: Int) -> Bool {
@@ -89,7 +93,7 @@ view Member(strut: Int, from: Vector, to: Vector) {
   <g
     role="presentation"
     style.cursor="pointer"
-    on.click={play.toggle_spare(strut)}
+    on.click={play.use_tool(strut)}
     on.pointerenter={play.light([strut])}
     on.pointerleave={play.light([])}
   >

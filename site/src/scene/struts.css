@@ -22,6 +22,10 @@
 .tag.guilty circle { fill: #b3170c; stroke: white; stroke-width: 2; }
 .tag.guilty text { fill: white; }
 
+.penciled { scale: var(--piece-scale); rotate: -6deg; pointer-events: none; }
+.penciled rect { fill: var(--scrap); stroke: #231c14; stroke-width: 1.5; }
+.penciled text { fill: #231c14; font-size: 17px; font-weight: 700; text-anchor: middle; }
+
 @media (prefers-reduced-motion: no-preference) {
   .tag { animation: pop 0.5s cubic-bezier(0.3, 1.8, 0.5, 1); }
 }

@@ -1,7 +1,9 @@
 // The struts, colored by the work that they'd do in a sound bridge.
 import ../rules/deduction { Standing }
+import ../rules/game { Mark }
 import ../rules/strain { Strain }
 import ../rules/vector { Vector }
+import ../words
 import ./stage
 
 // A force of this many coins gets the full color.
@@ -57,6 +59,16 @@ pub view Tag(strut: Str, place: Vector, standing: Standing) {
       <text dy="0.36em">
         if standing == :guilty { "!" } else { "?" }
       </text>
+    </g>
+  </g>
+}
+
+// The player's own note on a strut. It's a scrap of paper, so that it isn't taken for a tag.
+pub view PencilMark(strut: Str, place: Vector, mark: Mark) {
+  <g transform={stage.moved_to(place)} aria-hidden="true">
+    <g class="penciled marked-{mark.name}" data-tagged={strut}>
+      <rect x="-11" y="-11" width="22" height="22" rx="3"/>
+      <text dy="0.36em">{words.sign_of(mark)}</text>
     </g>
   </g>
 }
