@@ -4,7 +4,7 @@ import storage
 import widgets/dialog
 import widgets/toasts
 import ./preference
-import ./progress
+import ./progress { Honors }
 import ./rules/bridges { Bridge }
 import ./rules/game { Game, Mark, SavedGame }
 import ./rules/gauges { Gauge }
@@ -37,7 +37,7 @@ var kept: SavedGame? = saves.find(@deal)
 pub var is_finished = @game.round.is_cart_sent
 
 // The bridge's best from before the cart was sent.
-var earlier_stars = 0
+var earlier_honors = Honors {}
 
 // The struts that the pointer or the focus is on, which light up on the bridge and in the forecast.
 pub var lit_struts: List<Int> = []
@@ -255,25 +255,31 @@ pub action send_cart() {
   @lit_struts = []
   make_move(game => game.send_cart())
 
-  // The stars are saved at once, since the player may not stay to watch.
-  @earlier_stars = progress.stars_on(@bridge)
-  progress.record(@bridge, @round.stars().size)
+  // The stars and the medal are saved at once, since the player may not stay to watch.
+  @earlier_honors = progress.honors_on(@bridge)
+  record_honors()
   Window.scroll_into_view("scene")
 }
 
-// A browser that's killed can keep a round and lose its stars.
-task restore_stars {
-  run while @is_finished and @round.stars().size > progress.stars_on(@bridge)
+fn record_honors() { progress.record(@bridge, @round.stars().size, @round.has_medal()) }
 
-  progress.record(@bridge, @round.stars().size)
+fn outdoes(best: Honors) -> Bool {
+  @round.stars().size > best.stars or (@round.has_medal() and not best.has_medal)
+}
+
+// A browser that's killed can keep a round and lose its stars or its medal.
+task restore_honors {
+  run while @is_finished and outdoes(progress.honors_on(@bridge))
+
+  record_honors()
 }
 
 pub fn finish() { @is_finished = true }
 
-// New stars would give the ending away, so they don't show while the cart is rolling.
-pub fn stars_to_show(shown: Bridge) -> Int {
+// New stars or a medal would give the ending away, so they don't show while the cart is rolling.
+pub fn honors_to_show(shown: Bridge) -> Honors {
   is_rolling = shown == @bridge and @round.is_cart_sent and not @is_finished
-  if is_rolling { @earlier_stars } else { progress.stars_on(shown) }
+  if is_rolling { @earlier_honors } else { progress.honors_on(shown) }
 }
 
 pub fn color_for(gauge: Gauge?) { @colored_gauge = gauge }

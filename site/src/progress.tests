@@ -1,5 +1,5 @@
 import test_tabs { BrowserTab, css, open_tab, wait }
-import ./helpers { measure, open_footbridge, send_cart, stars }
+import ./helpers { measure, name_theories, open_footbridge, open_solo, send_cart, stars }
 
 with test_tabs
 
@@ -150,4 +150,61 @@ test "every way out of a round asks first, just when there are readings to lose"
   leave(tab, way_out)
   questions = tab.browser_messages().size + tab.count(css("dialog"))
   expect questions == if stage == :read and is_full { 1 } else { 0 }
+}
+
+fn open_solved() -> BrowserTab {
+  tab = open_solo()
+  name_theories(tab, "BD AB BC")
+  measure(tab, "CCCCCC", "B", "E")
+  tab.click("Replace BC")
+  tab
+}
+
+test "a medal doesn't show until the cart is across, and a reload or a worse round keeps it" {
+  set_time_limit(120s)
+  tab = open_solved()
+  tab.set_frame_rate(5)
+  tab.click("Send the cart")
+  wait(2s)
+  expect stars(tab, "Footbridge") == "0 stars" and tab.count(css(".medal")) == 0
+  wait(7s)
+  expect stars(tab, "Footbridge") == "3 stars and the medal" and tab.is_visible("Medal earned")
+  expect tab.count(css("nav .medal")) == 1 and tab.count(css("[aria-current] .medal")) == 1
+
+  tab.reload()
+  expect stars(tab, "Footbridge") == "3 stars and the medal" and tab.is_visible("Medal earned")
+  tab.visit("/?bridge=footbridge&deal=4")
+  send_cart(tab, ["BC"])
+  expect stars(tab, "Footbridge") == "3 stars and the medal" and tab.is_visible("No medal")
+}
+
+test "a medal isn't lost by leaving while the cart rolls" {
+  tab = open_solved()
+  tab.click("Send the cart")
+  tab.close()
+  expect stars(open_tab("/"), "Footbridge") == "3 stars and the medal"
+}
+
+test "stars that were saved before there were medals stay, and a lost medal comes back with its round" {
+  tab = open_solved()
+  send_cart(tab, [])
+  tab.store(:local, "soft-strut-progress", `{"best":{"footbridge":3,"arch":2}}`, is_heard: false)
+  tab.reload()
+  expect stars(tab, "Footbridge") == "3 stars and the medal" and stars(tab, "Arch") == "2 stars"
+}
+
+test "on the viaduct, the medal needs a spare in each strut that might still be soft" {
+  set_time_limit(120s)
+  tab = open_tab("/?bridge=viaduct&deal=54975")
+  tab.click("Solo")
+  measure(tab, "DDDDDD", "C", "H")
+  measure(tab, "DDDDDD", "I", "J")
+  expect tab.texts(css(".notebook tbody tr"))
+    == ["1 6 on D 37 at C (+4) −13 at H (−7)", "2 6 on D −10 at I (−5) −6 at J (−3)"]
+
+  is_covered = each(true, false)
+  if is_covered { tab.click("Replace DF") }
+  send_cart(tab, ["EF"])
+  expect stars(tab, "Viaduct") == if is_covered { "3 stars and the medal" } else { "3 stars" }
+  expect tab.is_visible("The readings left the repair in doubt") != is_covered
 }

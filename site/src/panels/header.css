@@ -30,6 +30,9 @@ nav { display: flex; gap: 0.25rem; }
 
 .stars { color: color-mix(in srgb, var(--foreground) 15%, transparent); line-height: 1; }
 .won { color: light-dark(#d1920a, var(--brass)); }
+.stars { display: flex; align-items: center; }
+.medal { display: flex; margin-block: -2px; color: light-dark(#8d6414, var(--brass)); }
+.medal :global(svg) { width: 0.95rem; height: 0.95rem; fill: var(--brass); }
 .choice svg { width: 3rem; }
 .choice path { fill: none; stroke: currentColor; stroke-width: 0.5; stroke-linecap: round; }
 

@@ -31,12 +31,13 @@ action choose(bridge: Bridge) {
 }
 
 view Choice(bridge: Bridge) {
-  live stars = play.stars_to_show(bridge)
+  live honors = play.honors_to_show(bridge)
+  live stars = @honors.stars
 
   <button
     class="plain choice"
     aria-label={bridge.title}
-    aria-description={@stars.with_noun("star", "stars")}
+    aria-description="{@stars.with_noun("star", "stars")}{if @honors.has_medal { " and the medal" } else { "" }}"
     aria-current={if bridge == play.bridge { "true" }}
     on.click={choose(bridge)}
   >
@@ -45,6 +46,7 @@ view Choice(bridge: Bridge) {
     <span class="stars">
       <span class="won">{"★".repeat(@stars)}</span>
       {"★".repeat(3 - @stars)}
+      if @honors.has_medal { <span class="medal"><Icon name={icons.award}/></span> }
     </span>
   </button>
 }

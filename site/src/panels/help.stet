@@ -43,6 +43,10 @@ pub view Help(on.close) {
           <strong>"Theories."</strong>
           " Name up to three struts, or on the last two bridges, up to six struts or pairs. Each gets a square in the forecast, and says whether it fits your readings. None can be taken back."
         </li>
+        <li>
+          <strong>"The medal."</strong>
+          " A solo round earns it if your spares would have mended every suspect that fits your readings. A lucky guess doesn't."
+        </li>
       </ul>
       <h3>"A gauge's colors"</h3>
       <p>

@@ -13,7 +13,7 @@
 
 ul { display: flex; gap: 0.5rem; margin: 0; padding: 0; }
 
-li {
+li, .medal {
   display: grid;
   justify-items: center;
   align-content: start;
@@ -25,13 +25,14 @@ li {
   text-align: center;
 }
 
-li :global(svg) { width: 3rem; height: 3rem; stroke-width: 1; }
+li :global(svg), .medal :global(svg) { width: 3rem; height: 3rem; stroke-width: 1; }
 .reason { font-style: italic; }
-.earned { color: var(--foreground); }
-.earned :global(svg) { fill: var(--brass); stroke: #8d6414; }
+.earned, .won { color: var(--foreground); }
+.earned :global(svg), .won :global(svg) { fill: var(--brass); stroke: #8d6414; }
 
 @media (prefers-reduced-motion: no-preference) {
   .earned :global(svg) { animation: award 0.5s backwards cubic-bezier(0.3, 1.8, 0.5, 1); }
+  .won :global(svg) { animation: award 0.5s 0.6s backwards cubic-bezier(0.3, 1.8, 0.5, 1); }
   .earned:nth-child(2) :global(svg) { animation-delay: 0.2s; }
   .earned:nth-child(3) :global(svg) { animation-delay: 0.4s; }
 }

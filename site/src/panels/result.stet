@@ -52,6 +52,25 @@ view Ending(verdict: Verdict) {
       </li>
     }
   </ul>
+  if play.round.way == :solo { <Medal has_crossed={@has_crossed}/> }
+}
+
+view Medal(has_crossed: Bool) {
+  live is_earned = play.round.has_medal()
+
+  <div class="medal" class.won={@is_earned}>
+    <Icon name={icons.award}/>
+    <strong>if @is_earned { "Medal earned" } else { "No medal" }</strong>
+    <p class="reason">
+      if @is_earned {
+        "The readings left no doubt"
+      } else if has_crossed {
+        "The readings left the repair in doubt"
+      } else {
+        "Needs the cart to cross"
+      }
+    </p>
+  </div>
 }
 
 fn copy_link() {

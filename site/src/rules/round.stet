@@ -493,6 +493,31 @@ pub fn Round.stars(self) -> List<Star> {
   stars
 }
 
+pub fn Round.has_medal(self) -> Bool {
+  spec survey = @puzzle.survey.value
+  claim result
+    == (@is_cart_sent and @way == :solo and every suspect in 0..survey.suspects.size {
+      (any note in @notes {
+        are_apart(survey.expected(suspect, note.setup), note.reading)
+      }) or every strut in survey.suspects[suspect].struts { @replaced.has(strut) }
+    })
+
+  // No medal goes to a bridge that falls, or to a player who had a hint.
+  claim if result { @stars().has(:crossed) and not @was_helped }
+
+  @is_cart_sent and @way == :solo and @suspects().all(suspect => {
+    @puzzle.survey.suspects[suspect].struts.all(strut => @replaced.has(strut))
+  })
+}
+
+// A medal is never luck. The same spares would have got the cart across with any other faults that
+// gave the same notebook.
+pub proof fn a_medal_leaves_no_doubt(won: Round, other: Round) {
+  require identical(won.puzzle.survey, other.puzzle.survey) and won.notes == other.notes
+  require won.has_medal()
+  claim every strut in other.puzzle.soft_struts() { won.replaced.has(strut) }
+}
+
 // Two rounds that have read the same figures tell the player the same things, whichever struts are
 // soft in each.
 pub proof fn only_readings_tell(

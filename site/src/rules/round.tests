@@ -217,3 +217,19 @@ test "a theory that couldn't be saved joins the kept ones, if there's room" {
   ours.catch_up(theirs)
   expect ours.theories.map(theory => "{theory.struts[0]}").join(" ") == shared
 }
+
+test "only a round that was solo to the end gets the medal, and only if it left no doubt" {
+  (way, turns_guided, is_settled) = (each(Way.all), each(false, true), each(false, true))
+  var round = round_of(way, true)
+  if is_settled {
+    round.take_reading(Setup { ..purse_on(2), gauges: Gauges { first: 1, second: 4 } })
+  }
+
+  if turns_guided { round.turn_guided() }
+  round.pick_way(:solo)
+  expect round.toggle_spare(strut_bc) and not round.has_medal()
+
+  round.send_cart()
+  expect round.stars().size == 3
+  expect round.has_medal() == (way == :solo and not turns_guided and is_settled)
+}
