@@ -30,6 +30,14 @@ pub fn shortened(names: [Text], most: Int) -> Text {
 expect shortened(["AB", "CD"], 2) == "AB, CD"
 expect shortened(["AB", "CD", "EF"], 2) == "AB, CD and 1 more"
 
+// The same, with "and" before the last.
+pub fn in_prose(names: [Text], most: Int) -> Text {
+  if names.size > most or names.size < 2 { return shortened(names, most) }
+  "{names[..names.size - 1].join(", ")} and {names[names.size - 1]}"
+}
+
+expect in_prose(["AB", "CD", "EF"], 3) == "AB, CD and EF" and in_prose(["AB"], 3) == "AB"
+
 // Such as "BC and DE".
 pub fn strut_names(truss: Truss, struts: [Int]) -> Text {
   struts.map(strut => truss.struts[strut].name).sorted().join(" and ")

@@ -8,7 +8,8 @@
 }
 
 .waiting { color: var(--muted-foreground); font-size: 1.1rem; }
-.story { display: grid; gap: 0.5rem; }
+.story { display: grid; gap: 0.5rem; max-width: 24rem; }
+.lesson { font-size: 0.85rem; line-height: 1.3; }
 .result .story h2 { font-family: var(--font-heading); font-size: 1.6rem; }
 
 ul { display: flex; gap: 0.5rem; margin: 0; padding: 0; }

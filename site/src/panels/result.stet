@@ -3,7 +3,7 @@ import browser
 import icons { Icon }
 import widgets/toasts
 import ../play
-import ../rules/round { Star, Verdict }
+import ../rules/round { Review, Star, Verdict }
 import ../words
 
 pub view Result(verdict: Verdict) {
@@ -25,6 +25,9 @@ view Ending(verdict: Verdict) {
       if @has_crossed { "The cart is safely across" } else { "The bridge gave way" }
     </h2>
     <p class="truth">{truth(verdict)}</p>
+    if play.round.review() is some(review) {
+      for i, lesson in lessons_of(review) key i { <p class="lesson">{lesson}</p> }
+    }
     <div class="row">
       if @has_crossed and play.bridge.next() is some(next) {
         <button class="primary" autofocus on.click={play.go_to(next)}>"Next bridge"</button>
@@ -60,7 +63,9 @@ view Medal(has_crossed: Bool) {
 
   <div class="medal" class.won={@is_earned}>
     <Icon name={icons.award}/>
-    <strong>if @is_earned { "Medal earned" } else { "No medal" }</strong>
+    <strong>
+      if @is_earned { "Medal earned" } else { "No medal" }
+    </strong>
     <p class="reason">
       if @is_earned {
         "The readings left no doubt"
@@ -97,4 +102,23 @@ fn truth(verdict: Verdict) -> Text {
 
   snapped = if soft.size == 1 { "it" } else { play.truss.struts[snap.strut].name }
   "{fact}, and {snapped} snapped under the cart."
+}
+
+fn lessons_of(review: Review) -> List<Text> {
+  var lessons = List<Text>()
+  for spare, strut in play.round.replaced {
+    index = review.cleared_by[spare] else continue
+    lessons.push("Reading {index + 1} had cleared {play.truss.struts[strut].name}.")
+  }
+
+  setup = review.next_test else return lessons
+  names = review.suspects.map(suspect => play.survey.name_of(suspect)).sorted()
+  lessons.push("{names.size} suspects still fitted: {words.in_prose(names, 6)}.")
+
+  (first, second) = (play.truss.joints[setup.gauges.first], play.truss.joints[setup.gauges.second])
+  coins = words.coins_on(play.truss, setup.coins)
+  lessons.push(
+    "Next, a hint would have hung {coins}, with the gauges on {first.name} and {second.name}."
+  )
+  lessons
 }

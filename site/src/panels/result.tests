@@ -1,5 +1,5 @@
 import test_tabs { BrowserTab, css, open_tab, wait }
-import ../helpers { hang, measure, open_footbridge, send_cart }
+import ../helpers { hang, measure, open_footbridge, open_solo, send_cart, stars }
 
 with test_tabs
 
@@ -22,13 +22,13 @@ test "the right repair after two readings earns three stars, and leads to the ne
 
 test "on the viaduct, three of the five readings keep to par, and four don't" {
   set_time_limit(120s)
-  (joints, stars) = each(("CDE", "★★★"), ("CDEG", "★★"))
+  (joints, won) = each(("CDE", "★★★"), ("CDEG", "★★"))
   tab = open_tab("/?bridge=viaduct&deal=1")
   expect tab.is_visible("5 readings left · par is 3")
   for joint in joints.chars { measure(tab, "{joint}", "C", "I") }
   send_cart(tab, ["FG", "HI"])
   expect earned(tab).has("3 readings or fewer") == (joints == "CDE")
-  expect tab.texts(css("[aria-current] .won")) == [stars]
+  expect tab.texts(css("[aria-current] .won")) == [won]
 }
 
 test "a hint costs a star" {
@@ -152,4 +152,60 @@ test "in every ending, a star that isn't earned gives the true reason, to the ey
   )
   expect tab.texts(reasons).size == if has_crossed { 0 } else { 2 }
   expect has_crossed or earned(tab).is_empty()
+}
+
+fn lessons(tab: BrowserTab) -> List<Text> { tab.texts(css(".lesson")) }
+
+test "a guess between two suspects earns no medal, and the result says what would have told" {
+  set_time_limit(120s)
+  strut = each("BC", "AB", "BD")
+  tab = open_solo()
+  send_cart(tab, [strut])
+  expect stars(tab, "Footbridge") == if strut == "BC" { "3 stars" } else { "0 stars" }
+  expect tab.is_visible("No medal") and tab.is_visible("The bridge gave way") == (strut != "BC")
+
+  var said: List<Text> = [
+    "2 suspects still fitted: AB and BC.",
+    "Next, a hint would have hung 6 on B, with the gauges on B and C.",
+  ]
+
+  if strut == "BD" { said.insert(0, "Reading 1 had cleared BD.") }
+  expect lessons(tab) == said
+}
+
+test "the test that the result gives is the hint's, and it tells the two apart" {
+  tab = open_footbridge()
+  measure(tab, "CCCCCC", "C", "E")
+  tab.click("Hint")
+  tab.click("Read the gauges")
+  expect tab.texts(css("tbody tr"))[1] == "2 6 on B 15 at B (+1) 13 at C (−2) 1"
+  expect tab.is_visible("Only BC fits the readings.")
+}
+
+test "a guided round is explained too, by the first reading that cleared its spare" {
+  set_time_limit(120s)
+  (strut, said) =
+    each(("BC", ""), ("AB", "Reading 2 had cleared AB."), ("BD", "Reading 1 had cleared BD."))
+  tab = open_footbridge()
+  for (first, second) in [("C", "E"), ("B", "E"), ("D", "F")] {
+    measure(tab, "CCCCCC", first, second)
+  }
+
+  send_cart(tab, [strut])
+  expect lessons(tab).join(" ") == said and tab.count(css(".medal")) == 0
+}
+
+test "both spares are explained, and no more than six suspects are named" {
+  tab = open_tab("/?bridge=fish_belly&deal=720123")
+  measure(tab, "EEEEEE", "C", "G")
+  send_cart(tab, ["AB", "DF"])
+  expect lessons(tab)[..2] == ["Reading 1 had cleared AB.", "Reading 1 had cleared DF."]
+
+  unread = open_footbridge()
+  unread.click("Replace AB")
+  unread.set_frame_rate(5)
+  unread.click("Send the cart")
+  expect lessons(unread).is_empty()
+  wait(9s)
+  expect lessons(unread)[0] == "11 suspects still fitted: AB, AC, BC, BD, CD, CE and 5 more."
 }

@@ -474,6 +474,47 @@ pub fn Round.verdict(self) -> Verdict? {
   Verdict { soft: @puzzle.soft_struts(), missed: @missed(), snap: @snap() }
 }
 
+// What the readings had shown. `cleared_by` has, for each spare, the position of the first note that
+// cleared its strut. There's a `next_test` if several suspects still fitted.
+pub data Review { cleared_by: List<Int?>, suspects: List<Int>, next_test: Setup? }
+
+pub fn Round.review(self) -> Review? {
+  claim (result is none) == not @is_cart_sent
+  claim if result is some(review) {
+    review.suspects == @suspects()
+      and review.next_test == (if @suspects().size > 1 { some(@next_hint()) } else { none })
+      and review.cleared_by == @replaced.map(strut => @first_to_clear(strut))
+  }
+
+  if not @is_cart_sent { return none }
+  suspects = @suspects()
+  Review {
+    cleared_by: @replaced.map(strut => @first_to_clear(strut)),
+    suspects,
+    next_test: if suspects.size > 1 { @next_hint() } else { none },
+  }
+}
+
+// No suspect that fits the first `count` notes has this strut.
+spec fn Round.had_cleared(self, strut: Int, count: Int) -> Bool {
+  every suspect in @suspects_after(count) { not @puzzle.survey.suspects[suspect].struts.has(strut) }
+}
+
+fn Round.first_to_clear(self, strut: Int) -> Int? {
+  claim if result is some(index) { @had_cleared(strut, index + 1) }
+  claim every index in 0..(result else @notes.size) { not @had_cleared(strut, index + 1) }
+
+  // A spare that was needed is never called wasted.
+  claim if @puzzle.soft_struts().has(strut) { result is none }
+
+  for index in 0..@notes.size {
+    standing = deduction.standing_of(@puzzle.survey.value, @suspects_after(index + 1), strut)
+    if standing == :cleared { return index }
+  }
+
+  none
+}
+
 pub type Star = crossed | within_par | unaided
 
 pub fn Round.stars(self) -> List<Star> {
