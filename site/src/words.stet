@@ -43,11 +43,11 @@ pub fn strut_names(truss: Truss, struts: [Int]) -> Text {
   struts.map(strut => truss.struts[strut].name).sorted().join(" and ")
 }
 
-// Such as "4 on C, 2 on E".
-pub fn coins_on(truss: Truss, coins: Coins) -> Text {
+// Such as "4 on C, 2 on E". `unit` follows each number.
+pub fn coins_on(truss: Truss, coins: Coins, unit: Str = "") -> Text {
   var stacks = List<Text>()
   for joint, count in coins.stacks {
-    if count > 0 { stacks.push("{count} on {truss.joints[joint].name}") }
+    if count > 0 { stacks.push("{count}{unit} on {truss.joints[joint].name}") }
   }
 
   stacks.join(", ")

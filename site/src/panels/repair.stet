@@ -14,7 +14,7 @@ pub view Repair() {
       <p class="muted spares">"{@spares.with_noun("spare strut", "spare struts")} left"</p>
     </header>
     if play.round.way == :solo and not play.round.is_cart_sent {
-      <p class="muted tools">"Replace a strut, or pencil a mark on it, here or on the bridge."</p>
+      <p class="muted tools">"Pick a spare or the pencil, and click a strut."</p>
       <Tools/>
     }
     <div

@@ -12,6 +12,7 @@
 .lesson { font-size: 0.85rem; line-height: 1.3; }
 .result .story h2 { font-family: var(--font-heading); font-size: 1.6rem; }
 
+.honors { display: flex; flex-wrap: wrap; justify-content: center; gap: 0.5rem; }
 ul { display: flex; gap: 0.5rem; margin: 0; padding: 0; }
 
 li, .medal {
@@ -30,6 +31,10 @@ li :global(svg), .medal :global(svg) { width: 3rem; height: 3rem; stroke-width: 
 .reason { font-style: italic; }
 .earned, .won { color: var(--foreground); }
 .earned :global(svg), .won :global(svg) { fill: var(--brass); stroke: #8d6414; }
+
+@media (max-width: 40rem) {
+  .honors:has(.medal) :is(li, .medal) { width: 4.75rem; }
+}
 
 @media (prefers-reduced-motion: no-preference) {
   .earned :global(svg) { animation: award 0.5s backwards cubic-bezier(0.3, 1.8, 0.5, 1); }

@@ -40,22 +40,24 @@ view Ending(verdict: Verdict) {
       </button>
     </div>
   </div>
-  <ul aria-label="Stars">
-    for star in Star.all {
-      needs_crossing = star != :crossed and not @has_crossed
-      <li class.earned={@stars.has(star)}>
-        <Icon name={icons.star}/>
-        if not needs_crossing {
-          <span class="sr-only">
-            if @stars.has(star) { "Earned: " } else { "Missed: " }
-          </span>
-        }
-        <span class="caption">{caption_of(star)}</span>
-        if needs_crossing { <p class="reason">"Needs the cart to cross"</p> }
-      </li>
-    }
-  </ul>
-  if play.round.way == :solo { <Medal has_crossed={@has_crossed}/> }
+  <div class="honors">
+    <ul aria-label="Stars">
+      for star in Star.all {
+        needs_crossing = star != :crossed and not @has_crossed
+        <li class.earned={@stars.has(star)}>
+          <Icon name={icons.star}/>
+          if not needs_crossing {
+            <span class="sr-only">
+              if @stars.has(star) { "Earned: " } else { "Missed: " }
+            </span>
+          }
+          <span class="caption">{caption_of(star)}</span>
+          if needs_crossing { <p class="reason">"Needs the cart to cross"</p> }
+        </li>
+      }
+    </ul>
+    if play.round.way == :solo { <Medal has_crossed={@has_crossed}/> }
+  </div>
 }
 
 view Medal(has_crossed: Bool) {
@@ -68,7 +70,7 @@ view Medal(has_crossed: Bool) {
     </strong>
     <p class="reason">
       if @is_earned {
-        "The readings left no doubt"
+        "Your spares covered every suspect"
       } else if has_crossed {
         "The readings left the repair in doubt"
       } else {
@@ -116,7 +118,7 @@ fn lessons_of(review: Review) -> List<Text> {
   lessons.push("{names.size} suspects still fitted: {words.in_prose(names, 6)}.")
 
   (first, second) = (play.truss.joints[setup.gauges.first], play.truss.joints[setup.gauges.second])
-  coins = words.coins_on(play.truss, setup.coins)
+  coins = words.coins_on(play.truss, setup.coins, unit: " coins")
   lessons.push(
     "Next, a hint would have hung {coins}, with the gauges on {first.name} and {second.name}."
   )

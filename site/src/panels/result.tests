@@ -166,7 +166,7 @@ test "a guess between two suspects earns no medal, and the result says what woul
 
   var said: List<Text> = [
     "2 suspects still fitted: AB and BC.",
-    "Next, a hint would have hung 6 on B, with the gauges on B and C.",
+    "Next, a hint would have hung 6 coins on B, with the gauges on B and C.",
   ]
 
   if strut == "BD" { said.insert(0, "Reading 1 had cleared BD.") }

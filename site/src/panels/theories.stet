@@ -1,4 +1,5 @@
 // A solo player's theories, and the form that names another.
+import widgets/toasts
 import ../play
 import ../rules/theory { Theory }
 
@@ -28,13 +29,13 @@ view Naming() {
   var second: Int? = none
 
   fn name_it() {
-    one = @first else return
+    one = @first else return toasts.show("Choose the theory's strut first.")
     play.name_theory(Theory(one, @second else one))
     (@first, @second) = (none, none)
   }
 
   <form on.submit={name_it()}>
-    <StrutChoice strut={edit @first} blank="Strut" aria-label="Theory's strut" required/>
+    <StrutChoice strut={edit @first} blank="Strut" aria-label="Theory's strut"/>
     if play.bridge.most == 2 {
       <StrutChoice strut={edit @second} blank="alone" prefix="+ " aria-label="Second strut"/>
     }

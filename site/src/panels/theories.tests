@@ -41,6 +41,7 @@ test "the fish belly allows six theories, of one strut or two in either order" {
 test "nothing is named until a strut is chosen, and the keyboard alone can name one" {
   tab = open_solo()
   tab.click("Name theory")
+  expect tab.is_visible("Choose the theory's strut first.")
   expect theories(tab).is_empty() and tab.count("Second strut") == 0
   tab.press_in("Theory's strut", "down")
   tab.press("tab")
