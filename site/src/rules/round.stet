@@ -321,11 +321,17 @@ pub fn Round.catch_up(edit self, other: Round) {
   claim every note in other.notes { not @can_read(note.setup) }
 
   if @is_way_free() or (other.way == :guided and not other.is_way_free()) { @way = other.way }
-  for note in other.notes { @take_reading(note.setup) }
-  if other.was_helped { @was_helped = true }
   for theory in replace(edit @theories, other.theories) {
     if @has_room_for(theory) { @theories.push(theory) }
   }
+
+  for count, note in other.notes {
+    invariant every earlier in other.notes[..count] { not @can_read(earlier.setup) }
+
+    @take_reading(note.setup)
+  }
+
+  if other.was_helped { @was_helped = true }
 }
 
 // The suspects that fit the first `count` notes.
