@@ -261,7 +261,9 @@ pub action send_cart() {
   Window.scroll_into_view("scene")
 }
 
-fn record_honors() { progress.record(@bridge, @round.stars().size, @round.has_medal()) }
+fn record_honors() {
+  progress.record(@bridge, @round.stars().size, @round.has_medal())
+}
 
 fn outdoes(best: Honors) -> Bool {
   @round.stars().size > best.stars or (@round.has_medal() and not best.has_medal)

@@ -1,7 +1,10 @@
 // Leaving a round and coming back to it, and playing it in two tabs.
 import random
 import test_tabs { BrowserTab, css, open_tab, wait }
-import ./helpers { gauge_joints, hang, measure, open_footbridge, send_cart, sleep_through, stacks, stars }
+import ./helpers {
+  gauge_joints, hang, measure, name_theories, open_footbridge, send_cart, sleep_through, stacks,
+  stars,
+}
 
 with test_tabs
 
@@ -291,4 +294,25 @@ test "a reading that couldn't be saved joins another tab's, once there's room" {
   first.reload()
   for tab in [first, second] { expect tab.is_visible("2 readings left · par is 2") }
   expect first.browser_messages().is_empty()
+}
+
+test "however a solo round is left, it goes on with its way, its theories and its marks" {
+  set_time_limit(120s)
+  way = each(Break.all)
+  steady = open_tab("/?bridge=footbridge&deal=3", browser: "steady")
+  var broken = open_footbridge()
+  for tab in [steady, broken] { tab.click("Solo") }
+  for (strut, gauge) in [("BD", "C"), ("AB", "B"), ("BC", "D")] {
+    for tab in [steady, broken] {
+      name_theories(tab, strut)
+      for control in ["Suspect", "Mark {strut} suspect", "Replace"] { tab.click(control) }
+      measure(tab, "CCC", gauge, "E")
+    }
+
+    broken = after_break(broken, way)
+    expect round_in(broken) == round_in(steady)
+    expect broken.count(css(".penciled")) == broken.count(css(".theory"))
+  }
+
+  expect broken.is_visible("0 theories left") and broken.is_checked("Solo")
 }

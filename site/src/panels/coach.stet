@@ -8,7 +8,9 @@ import ../words
 pub view Coach() {
   live advice = advice_now()
 
-  <p class="coach" role="status"><strong>{@advice.0}</strong> " {pencil_advice(play.tool) else @advice.1}"</p>
+  <p class="coach" role="status">
+    <strong>{@advice.0}</strong> " {pencil_advice(play.tool) else @advice.1}"
+  </p>
 }
 
 // The tools may be out of sight, so this says when a click won't replace a strut.

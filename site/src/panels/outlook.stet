@@ -60,13 +60,23 @@ pub view Outlook() {
       <p class="muted">
         "Each square is what you'd read if one {kind_of_suspect()} were soft. Squares that overlap can't be told apart."
       </p>
-      <Chart key={play.bridge} title="Each suspect's extra sag" squares={@suspect_squares} measured={@measured}/>
+      <Chart
+        key={play.bridge}
+        title="Each suspect's extra sag"
+        squares={@suspect_squares}
+        measured={@measured}
+      />
       <p class="verdict">{verdict(guidance)}</p>
     } else {
       <p class="muted">
         "Each theory that you name gets a square, at what you'd read if it were true."
       </p>
-      <Chart key={play.bridge} title="Each theory's extra sag" squares={@theory_squares} measured={@measured}/>
+      <Chart
+        key={play.bridge}
+        title="Each theory's extra sag"
+        squares={@theory_squares}
+        measured={@measured}
+      />
     }
   </section>
 }

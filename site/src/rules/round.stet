@@ -480,8 +480,8 @@ pub fn Round.verdict(self) -> Verdict? {
   Verdict { soft: @puzzle.soft_struts(), missed: @missed(), snap: @snap() }
 }
 
-// What the readings had shown. `cleared_by` has, for each spare, the position of the first note that
-// cleared its strut. There's a `next_test` if several suspects still fitted.
+// What the readings had shown. `cleared_by` has, for each spare, the position of the first note
+// that cleared its strut. There's a `next_test` if several suspects still fitted.
 pub data Review { cleared_by: List<Int?>, suspects: List<Int>, next_test: Setup? }
 
 pub fn Round.review(self) -> Review? {

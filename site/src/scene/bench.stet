@@ -63,7 +63,11 @@ pub view Bench() {
   }
   for i, strut in play.truss.struts key i {
     mark = play.marks.get(i) else continue
-    <PencilMark strut={strut.name} place={@places[strut.from].toward(@places[strut.to], 0.5)} mark={mark}/>
+    <PencilMark
+      strut={strut.name}
+      place={@places[strut.from].toward(@places[strut.to], 0.5)}
+      mark={mark}
+    />
   }
 }
 
