@@ -10,7 +10,7 @@ It's a web page of HTML and SVG, written in Stet. Stet's pages are experimental,
 
 ## Open questions
 
-- **What should Solo do when the browser's storage is full?** Here a theory is treated like a reading: it's named, and leaving asks first until it's been saved. Someone who leaves anyway gets it back. But a kept solo round refuses to turn guided, since a reload would make it solo again, with the medal in reach.
+- **What should Solo do when the browser's storage is full?** Here a theory is treated like a reading: it's named, and leaving asks first until it's been saved. Someone who leaves anyway gets it back, and it's dropped if another tab has meanwhile saved all that the round allows. But a kept solo round refuses to turn guided, since a reload would make it solo again, with the medal in reach.
 
 ## How to play
 
@@ -23,15 +23,15 @@ The struts can also be colored for either gauge, as six coins on its joint would
 
 Once the cart's trip is over, the result explains the round. For each spare in a strut that the readings had cleared, it gives the first reading that cleared it. If several suspects still fitted, it counts them, names up to six, and gives the test that a hint would have set up next.
 
-With the keyboard, tab to a joint. Enter hangs a coin, Backspace lifts one, and 1 or 2 brings a gauge. In a gauge's list, the arrows skip the other gauge's joint. Choosing that joint in any other way, even with Enter in the opened list, changes the two over. In the forecast, the left and right arrows go from square to square, and a strut's button lights up its squares.
+With the keyboard, tab to a joint. Enter hangs a coin, Backspace lifts one, and 1 or 2 brings a gauge. In a gauge's list, the arrows skip the other gauge's joint. Choosing that joint in any other way, even with Enter in the opened list, changes the two over. In the forecast, the left and right arrows go from square to square, and a strut's button lights up its squares. The way, the colors and the pencil are radio buttons, which the arrows go through.
 
 ## Guided and Solo
 
 Those steps are the Guided way. Solo has the same puzzles, readings, par, spares and stars, but no Hint, and it doesn't count, name, tag or cross off suspects, or rate a test.
 
 - **Switching is free** until the round's first reading or hint, and new rounds start the way that was last freely picked, at first Guided. After that a guided round stays guided, and a solo one can only turn guided, for good, after asking. Sending the cart settles the way too. Rounds that were kept before there was a choice are guided.
-- **The pencil** marks a strut "suspect" or "sound", or rubs that out. Pick what a click does above the list of struts, and then click a strut there or on the bridge. Marks are never corrected, and don't affect the spares.
-- **A theory** is of one strut, and there are three to a round. The fish belly and the viaduct allow six, each of one strut or two. It costs no reading and can't be taken back, and naming it again spends nothing. The forecast has squares for the theories alone. Each says that it fits, if it's within a mark of every reading, or else gives the first reading that it misses.
+- **The pencil** marks a strut "suspect" or "sound", or rubs that out. Pick what a click does above the list of struts, and then click a strut there or on the bridge. A second click takes the same mark off. Marks are never corrected, and don't affect the spares.
+- **A theory** is of one strut, and there are three to a round. The fish belly and the viaduct allow six, each of one strut or two. It costs no reading and can't be taken back, and naming it again spends nothing, in either order. A strut that's paired with itself is that strut alone. The forecast has squares for the theories alone. Each says that it fits, if it's within a mark of every reading, or else gives the first reading that it misses.
 - **The medal** goes to a round that's solo when the cart is sent, if its spares would have mended every suspect that fits its readings. It's kept and shown like the best stars.
 - A guided round doesn't show its marks or theories, but keeps them, so switching to and fro gives no theory back. A solo round keeps its own look after the cart, and only its result names the suspects.
 
@@ -44,6 +44,8 @@ Those steps are the Guided way. Solo has the same puzzles, readings, par, spares
 - The first four bridges hide one soft strut, the fish belly two, and the viaduct one or two. Par is two readings, or three on the viaduct.
 - There's a spare for each strut that might be soft. Spares go in when the cart is sent, so they don't change a reading.
 - The stars are for getting the cart across, for keeping to par, and for taking no hint. The last two need the cart to cross. The browser keeps your best on each bridge, from the moment that the cart is sent.
+- A gauge's colors and the pencil's tool aren't kept. A round opens with the coins' colors, and with a click fitting a spare.
+- In the forecast, a label with no room beside its square goes further off, with a thin line to it. With more than 30 squares there are no labels.
 - The address names only the puzzle, so a link shares its faults and nothing of your round.
 
 ## Leaving, and coming back
@@ -55,13 +57,15 @@ Those steps are the Guided way. Solo has the same puzzles, readings, par, spares
 - **Looking isn't playing.** A puzzle is played when a move changes its round, so browsing the bridges pushes no round out.
 - **Leaving asks first** only if the cart hasn't been sent and there are readings or theories that couldn't be saved, as when the browser's storage is full. The next move tries to save them again, and until one does, a reload goes back to what was last saved.
 - **The 50 most recently played puzzles are kept.** An older one starts over, and so does one whose saved round the rules couldn't have produced. The stars and medals stay.
-- **Someone who clears the browser's data can still start over,** as they can in another browser. A browser that's killed keeps the readings, the hint and the cart, but may forget its last minute of coins, gauges and spares.
+- **Someone who clears the browser's data can still start over,** as they can in another browser. A browser that's killed keeps the way, the readings, the hint, the theories and the cart, but may forget its last minute of coins, gauges, spares and marks.
 
 ## What's hidden, and what isn't
 
-**The gauges' real figures are hidden** until their test has been paid for. That covers the needles, the measured and extra sag, and the forecast's cross hairs. With no coins on, looking is free. The suspects, the tags, the advice and the hints go only by readings that were paid for. The colors, the forecast's squares and what a sound bridge would read are always shown, and don't depend on the faults.
+**The gauges' real figures are hidden** until their test has been paid for. That covers the needles, the measured and extra sag, and the forecast's cross hairs. With no coins on, looking is free. The suspects, the tags, the advice, the hints and whether a theory fits go only by readings that were paid for. The colors, the forecast's squares and what a sound bridge would read are always shown, and don't depend on the faults.
 
 **A soft strut looks like any other.** Until the cart is sent, nothing on the page depends on the faults, except the bridge's bent shape and the readings that were paid for. Code outside rules/ doesn't compile if it names the faults.
+
+**A solo round draws no conclusion** from the readings until the cart is sent, except whether the player's own theories fit. It still shows each reading's figures and its cross hairs, and the line above the bridge repeats the last one.
 
 **The bridge's shape isn't hidden.** The picture always bends by the real faults, at 0.45 of its units for each mark, and it's 960 units wide. So a joint can be almost 11 units from where a sound bridge would have it, or almost 19 with two soft struts. Someone who measured the picture could work out any reading without paying.
 
@@ -79,17 +83,24 @@ These hold for every call that returns, and no proof rules out a panic. They're 
 - **Faults are fair.** For each soft strut there's an available test in which that strut, if it alone were soft, would read at least two marks from every other single strut, and from a sound bridge.
 - **The available tests are just the ones that a player can set up.** No coin or gauge is ever on a support, even during a drag, and hanging coins and moving gauges can get to any other arrangement at no cost. The truss in these rules is the one that was surveyed, which is its bridge's own.
 - **Readings are honest.** Each one adds up the solver's sag for every coin, on the bridge with the hidden faults in it, and is rounded to the nearest mark. None is spent on an empty bridge, or on two figures that are already in the notebook. Any other is taken, until the cart is sent or four are spent, or five on the viaduct.
-- **Only readings tell.** A test's figures are given out just when it's been read or has no coins on. Until the cart is sent, two rounds with the same notebook give the same figures, suspects, cleared struts and hints, whatever their faults.
+- **Only readings tell.** A test's figures are given out just when it's been read or has no coins on. Until the cart is sent, two rounds with the same notebook give the same figures, suspects, cleared struts, hints and verdicts on theories, whatever their faults.
 - **The notebook never misleads.** It keeps just the suspects that are within a mark of every reading, and the true one is always among them. It clears a strut just when none of those has it, and calls it guilty just when all do. So it never clears a soft strut, or calls a sound one guilty.
 - **The forecast** has each suspect's extra sag, and how many of the suspects would be within a mark of its reading.
 - **A hint** is never a test that's been read.
-- **The colors follow the forces in a sound bridge.** A twentieth of a coin or more counts as stretched or squeezed, by its sign, and anything less as spared.
+- **The colors follow the forces in a sound bridge.** A twentieth of a coin or more counts as stretched or squeezed, by its sign, and anything less as spared. A gauge's colors are worked out for six coins on its joint, and none elsewhere.
 - **A spare that isn't in use can be fitted** until the cart is sent, and doesn't take another one out.
 - **The cart crosses just when every soft strut has been replaced,** and only a soft strut that was missed can be the one to snap.
 - **The stars** are one for crossing, a second for doing so within the bridge's par, and a third for doing so with no hint.
+- **The way is free until a reading, a hint or the cart.** After that no pick changes it, though until the cart it can be turned guided. A round that's guided with a reading or a hint stays guided through every move, and through catching up with a tab that hasn't sent the cart. Asking first is only tested.
+- **A solo round has had no hint, and gives the views no suspects or standings.** A view could still work them out from the notebook, and that none does is only tested.
+- **A round has at most three theories,** or six on the last two bridges, which alone allow pairs. They're all different, a pair is the same in either order, and no move takes one back. A new one is taken just when the round is solo, the cart hasn't been sent, and there's room.
+- **A theory fits** just when it's within a mark of every reading, and otherwise gives the first that it misses. The true one always fits.
+- **Only the pencil changes a mark,** and it changes nothing but that strut's mark.
+- **The medal** goes to just the rounds that are solo when the cart is sent, with a spare in each strut of every suspect that's within a mark of every reading. So the same spares would have got the cart across with any other faults that gave that notebook. Keeping it is only tested.
+- **The explanation** comes only once the cart is sent. It has the first reading that cleared each spare's strut, which is never a soft one, and the suspects that still fit. If there are several, it has the next hint.
 - **A round gives no verdict until the cart is sent.** The verdict is what tells the views which struts were soft.
-- **A break changes nothing.** What's saved of a game resumes as the very same round, and so with the same figures, suspects and stars. The coins and gauges are where they were before any drag. A saved game is taken just when its readings, spares, coins and gauges are within the rules. Writing it to the browser and reading it back are only tested.
-- **Catching up with another tab loses nothing.** Until either has sent the cart, a round keeps its own readings and hint, gains the other's hint, and gains the other's figures while the notebook has room. It gains no reading that neither took. If only the other has sent the cart, it becomes that round, and once its own is sent it never changes. Catching up at the right times is only tested.
+- **A break changes nothing.** What's saved of a game resumes as the very same round, and so with the same way, theories, figures, suspects and stars. The marks are the same, and the coins and gauges are where they were before any drag. A saved game is taken just when its readings, theories, spares, marks, coins and gauges are within the rules, and it isn't solo with a hint. Writing it to the browser and reading it back are only tested.
+- **Catching up with another tab loses nothing.** Until either has sent the cart, a round keeps its own readings and hint, gains the other's hint, and gains the other's figures while the notebook has room. It gains no reading that neither took. It has all of the saved theories, and its own while there's room. If only the other has sent the cart, it becomes that round, with its own marks, and once its own is sent it never changes. Catching up at the right times is only tested.
 - **Saving a puzzle puts it first,** and keeps the 49 other most recent rounds as they were.
 
 ### Checked at run time
@@ -101,13 +112,17 @@ These hold for every call that returns, and no proof rules out a panic. They're 
 
 - **The solver is right.** It uses the direct stiffness method, in floating point. It's compared with trusses that were worked out by hand, and on all six bridges, under generated loads and faults, every joint balances and every strut obeys Hooke's law. A reading is that sag to the nearest mark.
 - **A bare strut stays out of a reading, if it alone is soft.** Then no gauge would read two marks from a sound bridge's. That's tried for every way to hang the coins on every bridge.
+- **A gauge's colors tell what a lone soft strut does,** as How to play says. That's tried for every way to hang all six coins on every bridge. Rounding can hide a small share of the sag, but never turns it round.
 - **The suspects are complete,** with each strut or pair that a bridge could hide listed once. The dealer's check of par agrees with playing the hints, for every fair suspect.
 - **The picture is the surveyed truss.** On all six bridges, each joint and strut is read back at rest, under coins, and once they're off again. Coins and gauges are offered every joint but the supports, and on a phone no gauge covers a stack.
 - **The page shows** the colors, figures and stars that the rules give it, and copes with drags that are interrupted. Blue and red are looked up in the style sheets, and not on the screen.
+- **The forecast's labels.** Every square of the footbridge has one, for every test, and so do six theories in generated places. No line runs through a label. On a 390 by 800 phone, the first screen has the bridge and Read the gauges.
 - **The keyboard** reaches every square of the forecast, and lights up what the pointer does. An arrow in one gauge's list never moves the other.
 - **The page says what a star costs** beside the Hint button on any screen, and why each star wasn't earned.
 - **The page hides what it should.** test/secrets.mjs plays deals with different faults side by side, on all six bridges and with every strut of the footbridge. Their whole documents have to agree, but for where the joints are, until a reading differs. That covers the moves that it makes, and not a difference that's gone in a few seconds. How far the shape can give a fault away is worked out for every suspect.
-- **The best stars are kept,** however and whenever the player leaves after sending the cart, and a link names the puzzle that was played. Leaving asks first just when it would lose readings.
+- **A solo page draws no conclusion.** test/solo.mjs plays deals that read differently side by side, on four bridges. Their whole documents have to agree, but for the bridge's shape, the readings' figures and whether each theory fits. The chart is left out while it has cross hairs.
+- **Screen readers** get a name and a state for each new control, which the tests read back. None has been listened to.
+- **The best stars are kept,** however and whenever the player leaves after sending the cart, and a link names the puzzle that was played. A medal is kept too, and is hidden while the cart rolls. Leaving asks first just when it would lose readings or theories.
 - **The page keeps its rounds.** Drawn moves give the same page with and without reloads, closed tabs and visits elsewhere. Two tabs share a round even if one slept through the other's moves, a bridge goes back to the right round, and a damaged round costs only its own puzzle. Killing the browser was tried once, by hand.
 
 The sag is drawn magnified. A soft strut snaps where the cart works it hardest, and the collapse that follows is only an animation.
@@ -117,12 +132,13 @@ The sag is drawn magnified. A soft strut snaps where the cart works it hardest, 
 | In site/src | What it has |
 |-|-|
 | rules/ | The trusses, the solver, the gauges, the dealer, a round, the player's moves and what's saved of them. It has no vars or views |
-| play.stet, saves.stet, progress.stet | The game that's being played, the kept rounds and the saved stars |
+| play.stet, saves.stet, progress.stet, preference.stet | The game that's being played, the kept rounds, the saved stars and medals, and the way that new rounds start |
 | scene/ | The picture, dragging, and the cart's trip |
 | panels/ | The dials, the forecast, the notebook and the other panels |
 
 The page uses Stet's look, icons, dialog, toasts, tooltips, list keys and data table. It leaves out these parts:
 
 - **tabs,** whose arrow keys select at once, which here would throw a round away.
+- **combobox,** since a theory is one or two of at most 21 struts, which plain lists hold, and which a phone can pick from with no keyboard over the forecast.
 - **shortcuts,** since the page's few keys act on the joint or square that has the focus, and not on the whole page.
 - **zoomable,** since a drag in the picture moves coins and gauges, and can't also pan.

@@ -1,5 +1,5 @@
 import test_tabs { BrowserTab, css, open_tab, wait }
-import ./helpers { hang, measure, open_footbridge, place_gauges }
+import ./helpers { hang, measure, name_theories, open_footbridge, place_gauges, send_cart }
 
 with test_tabs
 
@@ -154,6 +154,22 @@ test "the page fits a phone, a tablet and a laptop" {
     (button, panel) =
       (tab.bounding_box("Set up reading 1 again"), tab.bounding_box(css(".notebook")))
     expect button.x + button.width < panel.x + panel.width
+  }
+}
+
+test "a solo round and its result fit a phone, a tablet and a laptop" {
+  set_time_limit(120s)
+  tab = open_tab("/?bridge=viaduct&deal=1")
+  tab.click("Solo")
+  measure(tab, "CC", "C", "E")
+  name_theories(tab, "AB+BC CD+DE FG+HI EF")
+  for is_over in [false, true] {
+    if is_over { send_cart(tab, ["FG", "HI"]) }
+    for width in [320, 390, 768, 1000, 1280] {
+      tab.resize(width, 800)
+      expect not tab.overflows_horizontally(css("html"))
+      expect not tab.overflows_horizontally(css(".model"))
+    }
   }
 }
 
