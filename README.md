@@ -10,7 +10,7 @@ It's a web page of HTML and SVG, written in Stet. Stet's pages are experimental,
 
 ## Open questions
 
-- **What should Solo do when the browser's storage is full?** Here a theory is treated like a reading: it's named, and leaving asks first until it's been saved. Someone who leaves anyway gets it back, and it's dropped if another tab has meanwhile saved all that the round allows. But a kept solo round refuses to turn guided, since a reload would make it solo again, with the medal in reach.
+- **What should Solo do when the browser's storage is full?** Here a theory is treated like a reading: it's named, and leaving asks first until it's been saved. Someone who leaves anyway gets it back, and it's dropped if another tab has meanwhile saved all that the round allows. But a kept solo round refuses to turn guided, since a reload would make it solo again, with the medal in reach. A guided reading or hint that couldn't be saved is still forgotten on a reload, and if it was the round's first, Solo can then be picked.
 
 ## How to play
 

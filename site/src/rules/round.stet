@@ -389,6 +389,7 @@ pub fn Round.guidance(self) -> Guidance? {
   claim (result is none) == (@way == :solo)
   claim if result is some(found) {
     found.suspects_after.size == @notes.size + 1
+      and found.suspects() == @suspects()
       and (every count, suspects in found.suspects_after { suspects == @suspects_after(count) })
       and found.standings.size == @puzzle.survey.truss.struts.size
       and every strut, standing in found.standings { standing == @standing_of(strut) }

@@ -17,6 +17,7 @@ pub data Strain { work: Work, force: F64 }
 // The load that the struts are colored for: the coins as they hang, or else the whole purse on a
 // gauge's joint.
 pub fn load_for(setup: Setup, gauge: Gauge?) -> Coins {
+  claim result.stacks.size == setup.coins.stacks.size
   claim if gauge is some(chosen) {
     every joint, stack in result.stacks {
       stack == (if joint == setup.gauges.joint_of(chosen) { 6 } else { 0 })

@@ -36,12 +36,13 @@ pub fn Survey.new(bridge: Bridge) -> Survey {
   Survey { bridge, truss, sound: Response(truss, []), singles, suspects, trials: trials_for(truss) }
 }
 
-// These are different struts of the bridge, and there are as many as it says that it hides.
+// These are different struts of the bridge, in order, and there are as many as it says that it
+// hides.
 pub spec fn can_hide(bridge: Bridge, struts: [Int]) -> Bool {
   bridge.fewest <= struts.size <= bridge.most
     and (every strut in struts { 0 <= strut < bridge.truss().struts.size })
     and every later in 0..struts.size {
-      every earlier in 0..later { struts[earlier] != struts[later] }
+      every earlier in 0..later { struts[earlier] < struts[later] }
     }
 }
 
