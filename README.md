@@ -10,7 +10,7 @@ It's a web page of HTML and SVG, written in Stet. Stet's pages are experimental,
 
 ## Open questions
 
-- **What should Solo do when the browser's storage is full?** Here a theory is treated like a reading: it's named, and leaving asks first until it's been saved. Someone who leaves anyway gets it back, and it's dropped if another tab has meanwhile saved all that the round allows. But a kept solo round refuses to turn guided, since a reload would make it solo again, with the medal in reach. A guided reading or hint that couldn't be saved is still forgotten on a reload, and if it was the round's first, Solo can then be picked.
+- **Should Undo take back a hint's test?** Hint isn't among the moves that were asked for, but it moves the coins and gauges. Here that's one move, so Undo puts them back. The hint still costs its star, and still settles the way.
 
 ## How to play
 
@@ -24,6 +24,16 @@ The struts can also be colored for either gauge, as six coins on its joint would
 Once the cart's trip is over, the result explains the round. For each spare in a strut that the readings had cleared, it gives the first reading that cleared it. If several suspects still fitted, it counts them, names up to six, and gives the test that a hint would have set up next.
 
 With the keyboard, tab to a joint. Enter hangs a coin, Backspace lifts one, and 1 or 2 brings a gauge. In a gauge's list, the arrows skip the other gauge's joint. Choosing that joint in any other way, even with Enter in the opened list, changes the two over. In the forecast, the left and right arrows go from square to square, and a strut's button lights up its squares. The way, the colors and the pencil are radio buttons, which the arrows go through.
+
+## Undo
+
+Undo is beside Lift all. It takes back the last move, and puts every coin, gauge, spare and mark where it was. Pressing it again goes further back, as far as when the puzzle was opened, and there's no redo. Ctrl+Z or Cmd+Z does the same, unless a dialog is open. A screen reader hears what was taken back.
+
+- **A move** is a click on a joint, a stack or a strut, or its key. So are Lift all, Set up again, a choice in a gauge's list, a whole drag, and the test that a hint sets up. One that changes nothing isn't counted, and neither is picking the colors or the pencil's tool.
+- **Undo gives nothing back that was spent.** Readings, the hint's star, theories and the way stay as they are, and Undo goes past them to the move before. It's disabled once the cart is sent, and when there's nothing to take back.
+- **During a drag,** Undo ends the drag, and takes it back if it had moved anything. Any other change to the coins or gauges ends a drag too, and then the two are separate moves.
+- **A pencil mark is still a move after the round has turned guided.** Undo takes it back in its turn, and says so, since the mark can't be seen.
+- **Each tab undoes its own moves.** Reloading, or going to another puzzle, forgets them. What Undo leaves is kept, as after any move.
 
 ## Guided and Solo
 
@@ -58,6 +68,12 @@ Those steps are the Guided way. Solo has the same puzzles, readings, par, spares
 - **Leaving asks first** only if the cart hasn't been sent and there are readings or theories that couldn't be saved, as when the browser's storage is full. The next move tries to save them again, and until one does, a reload goes back to what was last saved.
 - **The 50 most recently played puzzles are kept.** An older one starts over, and so does one whose saved round the rules couldn't have produced. The stars and medals stay.
 - **Someone who clears the browser's data can still start over,** as they can in another browser. A browser that's killed keeps the way, the readings, the hint, the theories and the cart, but may forget its last minute of coins, gauges, spares and marks.
+
+### Limits when the browser's storage is full
+
+- **A theory is treated like a reading.** It's named, and leaving asks first until it's been saved. Someone who leaves anyway gets it back, and it's dropped if another tab has meanwhile saved all that the round allows.
+- **A kept solo round refuses to turn guided,** since a reload would make it solo again, with the medal in reach.
+- **A guided reading or hint that couldn't be saved is forgotten on a reload.** If it was the round's first, Solo can then be picked.
 
 ## What's hidden, and what isn't
 
