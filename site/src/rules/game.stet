@@ -5,6 +5,7 @@ import ./coins { Coins, purse }
 import ./framework { Framework }
 import ./gauges { Gauge, Gauges, Setup }
 import ./grip { Grip, Piece }
+import ./history { Layout, Move, Step }
 import ./puzzle { Puzzle }
 import ./round {
   Round, SavedRound, Way, could_be_played, shared_way, shares_theories, stays_guided,
@@ -22,6 +23,8 @@ pub type Game {
   pub readonly setup: Setup,
   pub readonly grip: Grip?,
   pub readonly marks: Map<Int, Mark>,
+  // The moves that Undo can take back, oldest first. They aren't saved.
+  steps: List<Step> = [],
 }
   // No coin or gauge is ever on a support of the truss that was surveyed.
   claim is_available(@round.puzzle.survey.truss, @setup)
@@ -34,7 +37,7 @@ pub type Game {
   claim if @grip is some(grip) { @setup.coins.stacks.sum() == grip.before.coins.stacks.sum() }
   claim are_on_struts(@round.puzzle, @marks)
   // Marks are never corrected, even by another tab.
-  claim every method except [pencil] { identical(@marks, old @marks) }
+  claim every method except [pencil, undo] { identical(@marks, old @marks) }
   claim every method except [catch_up] {
     stays_guided(old @round, @round) and @round.theories.starts_with(old @round.theories)
   }
@@ -159,12 +162,24 @@ fn Game.takes_pieces(self, joint: Int) -> Bool {
   @round.puzzle.survey.truss.joints.get(joint)?.support == :free
 }
 
+// A drag that isn't finished is left out, since it only becomes a move when it ends.
+fn Game.layout(self) -> Layout {
+  Layout { setup: @grip?.before else @setup, replaced: @round.replaced, marks: @marks }
+}
+
+// A move that changed nothing isn't counted.
+fn remember(edit steps: List<Step>, move: Move, take before: Layout, after: Layout) {
+  if before != after { steps.push(Step { move, before }) }
+}
+
 // Any other change ends a drag, which would undo that change with its next move.
-fn Game.set_up(edit self, take next: Setup) {
+fn Game.set_up(edit self, move: Move, take next: Setup) {
   proved require is_available(@round.puzzle.survey.truss, next)
 
-  @grip = none
+  @let_go()
+  before = @layout()
   @setup = next
+  remember(edit @steps, move, before, @layout())
 }
 
 // Nothing but the coins has changed, though a drag may have ended.
@@ -182,7 +197,7 @@ pub fn Game.hang_coin(edit self, joint: Int) {
   claim @setup.coins.hung() == old @setup.coins.hung() + (if is_taken { 1 } else { 0 })
 
   var next = @setup
-  if @takes_pieces(joint) and next.coins.hang(joint) { @set_up(next) }
+  if @takes_pieces(joint) and next.coins.hang(joint) { @set_up(:hang(joint), next) }
 }
 
 pub fn Game.lift_coin(edit self, joint: Int) {
@@ -192,14 +207,14 @@ pub fn Game.lift_coin(edit self, joint: Int) {
   }
 
   var next = @setup
-  if @takes_pieces(joint) and next.coins.lift(joint) { @set_up(next) }
+  if @takes_pieces(joint) and next.coins.lift(joint) { @set_up(:lift(joint), next) }
 }
 
 pub fn Game.lift_all_coins(edit self) {
   claim only_coins_moved(old self, self)
   claim every stack in @setup.coins.stacks { stack == 0 }
 
-  @set_up(Setup { ..@setup, coins: Coins(@setup.coins.stacks.size) })
+  @set_up(:lift_all, Setup { ..@setup, coins: Coins(@setup.coins.stacks.size) })
 }
 
 pub fn Game.move_gauge(edit self, gauge: Gauge, joint: Int) {
@@ -208,7 +223,7 @@ pub fn Game.move_gauge(edit self, gauge: Gauge, joint: Int) {
     == old (if @takes_pieces(joint) { @setup.gauges.moved(gauge, joint) } else { @setup.gauges })
 
   if @takes_pieces(joint) {
-    @set_up(Setup { ..@setup, gauges: @setup.gauges.moved(gauge, joint) })
+    @set_up(:place(gauge, joint), Setup { ..@setup, gauges: @setup.gauges.moved(gauge, joint) })
   }
 }
 
@@ -219,7 +234,9 @@ pub fn Game.pick_up(edit self, piece: Piece) {
   }
 
   grip = Grip { piece, before: @setup }
-  if @takes_pieces(grip.home()) { @grip = grip }
+  if not @takes_pieces(grip.home()) { return }
+  @let_go()
+  @grip = grip
 }
 
 // The piece is on `joint`, and all else is as it was before the drag, but for a gauge that it has
@@ -249,16 +266,19 @@ pub fn Game.drag_to(edit self, joint: Int) {
 }
 
 pub fn Game.let_go(edit self) {
-  claim identical(self, Game { ..old self, grip: none })
+  claim identical(self, Game { ..old self, grip: none, steps: @steps })
 
+  piece = copy (@grip?.piece else return)
+  before = @layout()
   @grip = none
+  remember(edit @steps, :drag(piece), before, @layout())
 }
 
 pub fn Game.put_back(edit self) {
   claim identical(@round, old @round) and @grip is none
   claim @setup == old (@grip?.before else @setup)
 
-  if @grip is some(grip) { @set_up(grip.before) }
+  if @grip.take() is some(grip) { @setup = grip.before }
 }
 
 // `index` is the note's position in the notebook.
@@ -266,7 +286,7 @@ pub fn Game.set_up_again(edit self, index: Int) {
   require 0 <= index < @round.notes.size
   claim identical(@round, old @round) and @setup == @round.notes[index].setup
 
-  @set_up(@round.notes[index].setup)
+  @set_up(:set_up_again(index), @round.notes[index].setup)
 }
 
 pub fn Game.take_reading(edit self) {
@@ -311,13 +331,15 @@ pub fn Game.name_theory(edit self, theory: Theory) {
 pub fn Game.pencil(edit self, strut: Int, mark: Mark?) {
   require 0 <= strut < @round.puzzle.survey.truss.struts.size
   spec is_taken = old (@round.way == :solo and not @round.is_cart_sent)
-  claim identical(self, Game { ..old self, marks: @marks })
+  claim identical(self, Game { ..old self, marks: @marks, steps: @steps })
   claim every other: Int {
     @marks.get(other) == (if is_taken and other == strut { mark } else { old @marks.get(other) })
   }
 
   if @round.way != :solo or @round.is_cart_sent { return }
+  before = @layout()
   if mark is some(made) { @marks[strut] = made } else { _ = @marks.swap_remove(strut) }
+  remember(edit @steps, :pencil(strut, mark), before, @layout())
 }
 
 pub fn Game.take_hint(edit self) {
@@ -330,7 +352,7 @@ pub fn Game.take_hint(edit self) {
 
   if @round.way == :solo { return }
   hint = @round.ask_for_hint()
-  @set_up(hint)
+  @set_up(:hint, hint)
 }
 
 // With only one spare, choosing another strut moves the spare there. Returns false if there's no
@@ -352,11 +374,30 @@ pub fn Game.toggle_spare(edit self, strut: Int) -> Bool {
     @round.replaced == old @round.replaced
   }
 
+  before = @layout()
   if @round.puzzle.survey.bridge.most == 1 and @round.replaced is [fitted] and fitted != strut {
     _ = @round.toggle_spare(fitted)
   }
 
-  @round.toggle_spare(strut)
+  is_toggled = @round.toggle_spare(strut)
+  remember(edit @steps, :spare(strut), before, @layout())
+  is_toggled
+}
+
+pub fn Game.can_undo(self) -> Bool {
+  not @round.is_cart_sent and (not @steps.is_empty() or @setup != @layout().setup)
+}
+
+// Takes back the last move, which may be a drag that's still going on. Returns none if there isn't
+// one, or it's too late.
+pub fn Game.undo(edit self) -> Step? {
+  if not @can_undo() { return none }
+  @let_go()
+  step = @steps.pop() else panic("there's no move to take back")
+  @setup = step.before.setup
+  @marks = step.before.marks
+  @round.refit_spares(step.before.replaced)
+  step
 }
 
 pub fn Game.send_cart(edit self) {

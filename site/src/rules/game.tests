@@ -45,7 +45,7 @@ test "a player can set up each of the game's own trials, one after another" {
   }
 }
 
-type Move =
+type Deed =
   | hang(u8)
   | lift(u8)
   | gauge(Gauge, u8)
@@ -60,8 +60,13 @@ type Move =
   | pencil(u8, Mark?)
   | name(u8, u8)
   | send_cart
+  | lift_all
+  | pick_up_gauge(Gauge)
+  | put_back
+  | set_up_again(u8)
+  | undo
 
-fn make_move(edit game: Game, move: Move) {
+fn make_move(edit game: Game, move: Deed) {
   match move {
     :hang(joint) => game.hang_coin(joint % 7)
     :lift(joint) => game.lift_coin(joint % 7)
@@ -78,6 +83,11 @@ fn make_move(edit game: Game, move: Move) {
     :pencil(strut, mark) => game.pencil(strut % 11, mark)
     :turn_guided => game.turn_guided()
     :send_cart => game.send_cart()
+    :lift_all => game.lift_all_coins()
+    :pick_up_gauge(gauge) => game.pick_up(:probe(gauge))
+    :put_back => game.put_back()
+    :set_up_again(note) => if note % 4 < game.round.notes.size { game.set_up_again(note % 4) }
+    :undo => _ = game.undo()
   }
 }
 
@@ -85,8 +95,8 @@ fn resume_from(text: Str, puzzle: Puzzle) -> Game? {
   Game.resume(puzzle, try json.try_decode<SavedGame>(text))
 }
 
-test "after any move, a game comes back from its text as it was, with its drag called off" (
-  moves: List<Move>,
+test "after any move, a game comes back from its text as it was, with its drag called off and nothing to undo" (
+  moves: List<Deed>,
 ) {
   var game = footbridge_game()
   for move in moves {
@@ -95,7 +105,7 @@ test "after any move, a game comes back from its text as it was, with its drag c
     var settled = copy game
     settled.put_back()
     if game.round.is_cart_sent { settled.lift_all_coins() }
-    expect resumed == settled
+    expect resumed == Game { ..settled, steps: [] }
   }
 }
 
@@ -193,11 +203,11 @@ test "saved theories that couldn't have been named are refused" {
   }
 }
 
-type Step = move(tab: Bool, Move) | name(tab: Bool, u8) | hear(tab: Bool) | reload(tab: Bool)
+type Turn = move(tab: Bool, Deed) | name(tab: Bool, u8) | hear(tab: Bool) | reload(tab: Bool)
 
 // The model is one list, and each tab catches up before it moves, as the page does.
 test "however two tabs play and reload, they have the first three theories that were named" (
-  steps: List<Step>,
+  steps: List<Turn>,
 ) {
   var fresh = footbridge_game()
   fresh.pick_way(:solo)
@@ -226,4 +236,97 @@ test "however two tabs play and reload, they have the first three theories that 
 
     expect kept.round.theories.map(theory => theory.struts[0]) == named
   }
+}
+
+// All that a player has put on the bridge.
+data Look { setup: Setup, replaced: List<Int>, marks: Map<Int, Mark> }
+
+fn look_of(game: Game) -> Look {
+  Look { setup: game.setup, replaced: game.round.replaced, marks: game.marks }
+}
+
+// A drag is whole here. It passes over some joints, and is then dropped or called off.
+type Play = once(Deed) | drag(from: u8, is_gauge: Bool, path: List<u8>, is_dropped: Bool) | undo
+
+fn play_out(edit game: Game, play: Play) {
+  match play {
+    :once(:pick_up(_) | :pick_up_gauge(_) | :send_cart) => {}
+    :once(deed) => make_move(edit game, deed)
+    :drag(from, is_gauge, path, is_dropped) => {
+      game.pick_up(if is_gauge { :probe(Gauge.all[from % 2]) } else { :stack(from % 7) })
+      for joint in path { game.drag_to(joint % 7) }
+      if is_dropped { game.let_go() } else { game.put_back() }
+    }
+    :undo => _ = game.undo()
+  }
+}
+
+// The model is a pile of pictures, with one for each move that changed what's on the bridge.
+test "Undo goes back through each move that changed something, and gives nothing back" (
+  way: Way,
+  plays: List<Play>,
+) {
+  var game = footbridge_game(), earlier = List<Look>()
+  game.pick_way(way)
+  for play in plays + List.filled(plays.size, Play.undo) {
+    before = copy game
+    play_out(edit game, play)
+    if play is :undo | :once(:undo) {
+      expect look_of(game) == (earlier.pop() else look_of(before))
+      expect game.round.saved()
+        == SavedRound { ..before.round.saved(), replaced: game.round.replaced }
+    } else if look_of(game) != look_of(before) {
+      earlier.push(look_of(before))
+    }
+
+    expect game.can_undo() == not earlier.is_empty()
+  }
+
+  expect look_of(game) == look_of(footbridge_game())
+}
+
+test "however drags and other moves overlap, Undo gets back to the start" (
+  way: Way,
+  moves: List<Deed>,
+) {
+  var game = footbridge_game()
+  game.pick_way(way)
+  for move in moves.filter(move => move is not :send_cart) { make_move(edit game, move) }
+  while game.can_undo() {
+    before = look_of(game)
+    expect game.undo() is not none and look_of(game) != before
+  }
+
+  expect look_of(game) == look_of(footbridge_game())
+}
+
+test "a drag that a coin ends is a move of its own, and so is one that Undo ends" {
+  var game = footbridge_game()
+  game.hang_coin(2)
+  for is_ended_by_coin in [true, false] {
+    game.pick_up(:stack(2))
+    game.drag_to(3)
+    if is_ended_by_coin {
+      game.hang_coin(1)
+      expect game.undo()?.move == :hang(1) and game.setup.coins.stacks == [0, 0, 0, 1, 0, 0, 0]
+    }
+
+    expect game.undo()?.move == :drag(:stack(2))
+    game.drag_to(4)
+    expect game.setup.coins.stacks == [0, 0, 1, 0, 0, 0, 0]
+  }
+}
+
+test "Undo goes back a thousand moves, and none once the cart is sent" {
+  var game = footbridge_game()
+  for count in 0..1000 { _ = game.toggle_spare(count % 11) }
+  var sent = copy game
+  sent.send_cart()
+  expect sent.undo() is none and sent.round.replaced == [999 % 11]
+
+  for count in reverse 0..1000 {
+    expect game.round.replaced == [count % 11] and game.undo()?.move == :spare(count % 11)
+  }
+
+  expect game.undo() is none and game.round.replaced.is_empty()
 }
