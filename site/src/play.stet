@@ -9,6 +9,7 @@ import ./rules/bridges { Bridge }
 import ./rules/game { Game, Mark, SavedGame }
 import ./rules/gauges { Gauge }
 import ./rules/grip { Piece }
+import ./rules/history { Step }
 import ./rules/puzzle { Puzzle }
 import ./rules/round { Round, Way }
 import ./rules/shelf { Deal }
@@ -47,9 +48,14 @@ pub var colored_gauge: Gauge? = none
 
 var picked_tool = Tool.spare
 
+// The move that Undo last took back in this puzzle, and how many it has taken back in all.
+pub var undone: Step? = none
+pub var undo_count = 0
+
 pub live round = @game.round
 pub live setup = @game.setup
 pub live grip = @game.grip
+pub live can_undo = @game.can_undo()
 
 // Only a solo round has the pencil.
 pub live marks = if @round.way == :solo { @game.marks } else { Map() }
@@ -140,6 +146,7 @@ fn open(dealt: Deal) {
   @lit_struts = []
   @colored_gauge = none
   @picked_tool = :spare
+  @undone = none
 }
 
 live other_tabs = storage.watch(saves.key, on.outside_change: catch_up())
@@ -186,6 +193,18 @@ pub fn put_back() { make_move(game => game.put_back()) }
 
 // This comes with every move of the pointer, and changes nothing that's saved.
 pub fn drag_to(joint: Int) { @game.drag_to(joint) }
+
+pub fn undo() {
+  make_move(game => {
+    step = game.undo() else return
+    if step.move is :pencil(_, _) and game.round.way == :guided {
+      toasts.show("That took back a pencil mark, which a guided round doesn't show.")
+    }
+
+    @undone = step
+    @undo_count += 1
+  })
+}
 
 pub fn take_reading() { make_move(game => game.take_reading()) }
 pub fn take_hint() { make_move(game => game.take_hint()) }

@@ -36,7 +36,7 @@ test "from anywhere, an arrow takes its own gauge to the next empty joint, and l
   }
 }
 
-test "on a phone, the first screen has the bridge and its Read button, and one screen adds the forecast" {
+test "on a phone, the first screen has the bridge, Undo and Read, and one screen adds the forecast" {
   set_time_limit(120s)
   tab = open_blank_tab()
   tab.add_touch_screen()
@@ -47,6 +47,9 @@ test "on a phone, the first screen has the bridge and its Read button, and one s
     (header, bridge) = (tab.bounding_box(css("h1")), tab.bounding_box(css("#scene")))
     (button, chart) = (tab.bounding_box("Read the gauges"), tab.bounding_box(css(".paper")))
     expect header.y >= 0.0 and bridge.y < button.y and button.y + button.height <= 800.0
+    (lift, undo) = (tab.bounding_box("Lift all"), tab.bounding_box("Undo"))
+    expect bridge.y < undo.y < button.y and undo.y == lift.y
+    expect 0.0 < undo.x - (lift.x + lift.width) < 20.0
     expect chart.y + chart.height - bridge.y <= 800.0
     if tab.is_enabled("Read the gauges") { tab.tap("Read the gauges") }
   }

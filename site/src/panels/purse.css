@@ -21,8 +21,6 @@
   box-shadow: inset 0 0 0 2px #ffdf8a;
 }
 
-button { margin-right: auto; }
-
 .legend { color: var(--muted-foreground); font-size: 0.8rem; line-height: 1.25; }
 ul { display: flex; gap: 0.75rem; margin: 0; padding: 0; }
 li { display: flex; align-items: center; gap: 0.3rem; margin: 0; }
@@ -44,6 +42,8 @@ li { display: flex; align-items: center; gap: 0.3rem; margin: 0; }
 @media (max-width: 40rem) {
   .strip { column-gap: 0.4rem; padding-inline: 0.6rem; }
   button { padding-inline: 0.5rem; font-size: 0.85rem; }
-  .purse { gap: 0.1rem; }
+
+  /* Two rows of coins leave room for both buttons and the colors on one line. */
+  .purse { display: grid; grid-template-columns: repeat(3, auto); gap: 0.1rem; }
   .slot { width: 0.95rem; height: 0.95rem; }
 }

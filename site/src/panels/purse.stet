@@ -1,8 +1,9 @@
-// The strip under the picture, with the coins that are left and the meaning of the colors.
+// The strip under the picture, with the coins that are left, Undo and the meaning of the colors.
 import ../play
 import ../rules/coins { purse }
 import ../rules/gauges { Gauge }
 import ./segments { Segment, Segments }
+import ./undo { Undo }
 
 pub view Purse() {
   live left = play.setup.coins.in_purse()
@@ -14,6 +15,7 @@ pub view Purse() {
     <button class="small" disabled={@left == purse} on.click={play.lift_all_coins()}>
       "Lift all"
     </button>
+    <Undo/>
     if not play.round.is_cart_sent { <ColorChoice/> }
     <div class="legend">
       <p class="whose" aria-live="polite">{whose_colors()}</p>

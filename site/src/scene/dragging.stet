@@ -52,6 +52,12 @@ pub fn call_off() {
   play.put_back()
 }
 
+// Undo ends a drag, and letting go afterward mustn't lift a coin.
+pub fn undo() {
+  if play.grip is not none { @is_click = false }
+  play.undo()
+}
+
 // A button that's let go in another window is never reported.
 task put_back_on_leaving {
   loop {

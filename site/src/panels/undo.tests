@@ -1,0 +1,186 @@
+import test_tabs { BrowserTab, css, open_tab, wait }
+import ../helpers {
+  gauge_joints, hang, measure, name_theories, open_footbridge, open_solo, send_cart, sleep_through,
+  stacks, stars,
+}
+
+with test_tabs
+
+// Presses Undo, and returns what a screen reader hears.
+fn undo(tab: BrowserTab) -> Text {
+  tab.click("Undo")
+  heard(tab)
+}
+
+fn heard(tab: BrowserTab) -> Text { tab.texts(css(".undone[aria-live=polite]")).join("") }
+fn spares(tab: BrowserTab) -> List<Text> { tab.texts(css(".strut-chip.replaced")) }
+
+// Picks the piece up and takes it over the joints, without letting go.
+fn carry(tab: BrowserTab, piece: Str, path: Str) {
+  tab.set_reduced_motion(true)
+  wait(1s)
+  tab.hover(piece)
+  tab.pointer_down()
+  for joint in path.chars { tab.hover("Hang a coin from {joint}") }
+}
+
+// What the two gauges would read on a sound bridge.
+fn if_sound(tab: BrowserTab) -> List<Text> { tab.texts(css(".instrument dd:first-of-type")) }
+
+test "a whole drag is one move, and the coins then come off one at a time" {
+  set_time_limit(120s)
+  tab = open_footbridge()
+  expect tab.is_disabled("Undo") and heard(tab) == ""
+  hang(tab, "CCCCEE")
+  carry(tab, "Lift a coin from C", "DE")
+  tab.pointer_up()
+  expect stacks(tab) == "E6" and if_sound(tab) == ["10", "28"]
+
+  expect undo(tab) == "Took back dragging the stack from C."
+  expect stacks(tab) == "C4 E2" and if_sound(tab) == ["14", "22"]
+  for i, left in ["C4 E1", "C4", "C3", "C2", "C1", ""] {
+    expect undo(tab) == "Took back hanging a coin from {if i < 2 { "E" } else { "C" }}."
+    expect stacks(tab) == left
+  }
+
+  expect tab.is_disabled("Undo")
+}
+
+test "a refused coin, a drag that's called off and picking the colors aren't moves" {
+  set_time_limit(120s)
+  tab = open_footbridge()
+  hang(tab, "CCCCCCD")
+  carry(tab, "Lift a coin from C", "D")
+  tab.press("escape")
+  tab.pointer_up()
+  tab.click("Gauge 1")
+  tab.click("Undo")
+  expect stacks(tab) == "C5" and tab.is_checked("Gauge 1")
+}
+
+test "a click on a stack is one move, and a drag that ends where it began is none" {
+  set_time_limit(120s)
+  tab = open_footbridge()
+  hang(tab, "CC")
+  carry(tab, css(".probe.gauge-first"), "DE")
+  tab.pointer_up()
+  tab.click("Lift a coin from C")
+  carry(tab, "Lift a coin from C", "DC")
+  tab.pointer_up()
+
+  expect undo(tab) == "Took back lifting a coin from C."
+  expect stacks(tab) == "C2" and gauge_joints(tab) == ["E", "B"]
+  expect undo(tab) == "Took back dragging gauge 1 from B."
+  expect stacks(tab) == "C2" and gauge_joints(tab) == ["B", "E"]
+}
+
+test "Undo puts a spare back where it was, and the cart then crosses" {
+  tab = open_footbridge()
+  tab.click("Replace BC")
+  tab.click(css("g:has(> [data-strut=AB])"))
+  expect spares(tab) == ["AB"]
+  expect undo(tab) == "Took back moving the spare from BC to AB." and spares(tab) == ["BC"]
+  tab.click("Replace BC")
+  expect undo(tab) == "Took back taking the spare out of BC." and spares(tab) == ["BC"]
+
+  send_cart(tab, [])
+  expect tab.is_visible("The cart is safely across") and tab.is_disabled("Undo")
+}
+
+test "Undo takes back marks and spares, but not a refused spare or the pencil's tool" {
+  set_time_limit(120s)
+  tab = open_tab("/?bridge=fish_belly&deal=720123")
+  for control in ["Solo", "Replace CD", "Replace HI", "Replace AB"] { tab.click(control) }
+  for control in ["Suspect", "Mark DE suspect", "Sound", "Mark DE sound"] { tab.click(control) }
+  for control in ["Rub out", "Rub out DE", "Rub out AB"] { tab.click(control) }
+
+  steps: List<(Str, Text?)> = [
+    ("rubbing out the mark on DE", "marked sound"),
+    ("marking DE sound", "marked suspect"),
+    ("marking DE suspect", none),
+  ]
+
+  for (move, mark) in steps {
+    expect undo(tab) == "Took back {move}."
+    expect tab.attribute("Rub out DE", "aria-description") == mark
+    expect tab.is_checked("Rub out") and spares(tab) == ["CD", "HI"]
+  }
+
+  expect undo(tab) == "Took back replacing HI." and spares(tab) == ["CD"]
+}
+
+test "what Undo leaves is kept, and a reload or another puzzle forgets the moves" {
+  tab = open_footbridge()
+  hang(tab, "CCC")
+  tab.click("Undo")
+  tab.reload()
+  expect stacks(tab) == "C2" and tab.is_disabled("Undo")
+  hang(tab, "DD")
+  tab.click("Undo")
+  tab.click("Arch")
+  expect tab.is_disabled("Undo") and heard(tab) == ""
+}
+
+test "each tab undoes its own moves" {
+  (first, second) = (open_footbridge(), open_footbridge())
+  hang(first, "C")
+  expect second.is_disabled("Undo")
+  hang(second, "D")
+  first.click("Undo")
+  expect stacks(first) == "" and first.is_disabled("Undo")
+  expect stacks(second) == "D1" and second.is_enabled("Undo")
+}
+
+test "Undo in a tab that slept keeps another's reading, and does nothing after its cart" {
+  set_time_limit(120s)
+  is_sent = each(false, true)
+  (tab, elsewhere) = (open_footbridge(), open_tab("/?bridge=footbridge&deal=3", browser: "other"))
+  tab.click("Replace BC")
+  tab.click("Replace CD")
+  measure(elsewhere, "CC", "C", "E")
+  if is_sent { send_cart(elsewhere, ["AB"]) }
+  sleep_through(tab, elsewhere)
+
+  tab.click("Undo")
+  expect tab.is_disabled("Undo") == is_sent
+  tab.reload()
+  expect spares(tab) == [if is_sent { "AB" } else { "BC" }]
+  expect tab.count(css(".notebook tbody tr")) == 1
+}
+
+test "Undo goes past a reading and a theory, which both stay spent" {
+  set_time_limit(120s)
+  tab = open_solo()
+  tab.click("Lift all")
+  tab.click("Set up reading 1 again")
+  name_theories(tab, "BC")
+  expect undo(tab) == "Took back setting up reading 1 again." and stacks(tab) == ""
+  expect undo(tab) == "Took back lifting all the coins." and stacks(tab) == "C6"
+  expect undo(tab) == "Took back moving gauge 1 to C." and gauge_joints(tab) == ["B", "E"]
+  expect tab.is_visible("3 readings left · par is 2") and tab.is_visible("2 theories left")
+}
+
+test "Undo takes back a hint's test, and the hint still costs its star" {
+  tab = open_footbridge()
+  hang(tab, "D")
+  tab.click("Hint")
+  expect stacks(tab) == "C6"
+  expect undo(tab) == "Took back setting up the hint's test. The hint still costs a star."
+  expect stacks(tab) == "D1" and tab.is_disabled("Solo")
+  send_cart(tab, ["BC"])
+  expect stars(tab, "Footbridge") == "2 stars"
+}
+
+test "in a guided round, Undo says that it took back a mark that can't be seen" {
+  tab = open_footbridge()
+  hang(tab, "C")
+  for control in ["Solo", "Suspect", "Mark DE suspect", "Mark AB suspect"] { tab.click(control) }
+  notice = "That took back a pencil mark, which a guided round doesn't show."
+  tab.click("Undo")
+  expect not tab.is_visible(notice) and tab.count(css(".penciled")) == 1
+
+  for control in ["Guided", "Undo"] { tab.click(control) }
+  expect tab.is_visible(notice) and tab.is_checked("Guided") and stacks(tab) == "C1"
+  tab.click("Solo")
+  expect tab.count(css(".penciled")) == 0
+}
