@@ -1,4 +1,5 @@
 import widgets/dialog
+import widgets/shortcuts
 import widgets/toasts
 import widgets/tooltips
 import ./panels/coach { Coach }
@@ -15,8 +16,18 @@ import ./play
 import ./scene/dragging
 import ./scene/scene { Scene }
 
+type Shortcut = undo
+
+const commands = [shortcuts.Command { id: Shortcut.undo, label: "Undo", keys: "mod+z" }]
+
 view Page() {
-  <div class="page" on.keydown.escape={dragging.call_off()}>
+  var listener = shortcuts.Listener()
+
+  <div
+    class="page"
+    on.keydown.escape={dragging.call_off()}
+    on.keydown={if @listener.press(event, commands) == :undo { dragging.undo() }}
+  >
     <Header/>
     <main>
       <div class="column">

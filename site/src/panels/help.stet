@@ -30,6 +30,10 @@ pub view Help(on.close) {
       <p class="stars">
         "A cart that crosses earns a star, a second if your readings kept to par, and a third if you took no hint. A hint costs a star, and sets up a good test."
       </p>
+      <p>
+        <strong>"Undo,"</strong>
+        " under the bridge, takes back your last move of a coin, a gauge, a spare or a mark. Press it again to go further back. It doesn't give back a reading, a hint's star, a theory or the cart."
+      </p>
       <h3>"Guided or Solo"</h3>
       <p>
         "Those steps are Guided. In Solo you work out the suspects yourself: there's no hint, and nothing is crossed off. You can switch until your first reading or hint. After that, a solo round can only turn guided, for good."
@@ -67,7 +71,8 @@ pub view Help(on.close) {
         "With the keyboard, tab to a joint. "
         <kbd>"Enter"</kbd> " hangs a coin, " <kbd>"Backspace"</kbd> " lifts one, and "
         <kbd>"1"</kbd> " or " <kbd>"2"</kbd> " brings a gauge. In the forecast, "
-        <kbd>"←"</kbd> " and " <kbd>"→"</kbd> " go from square to square."
+        <kbd>"←"</kbd> " and " <kbd>"→"</kbd> " go from square to square. "
+        <kbd>"Ctrl+Z"</kbd> " or " <kbd>"Cmd+Z"</kbd> " is Undo."
       </p>
       <button class="primary" on.click={on.close()}>"Back to the bridge"</button>
     </div>

@@ -184,3 +184,75 @@ test "in a guided round, Undo says that it took back a mark that can't be seen" 
   tab.click("Solo")
   expect tab.count(css(".penciled")) == 0
 }
+
+test "Ctrl+Z or Cmd+Z takes back a choice in a gauge's list and Lift all, but not under the help" {
+  set_time_limit(120s)
+  keys = each("ctrl+z", "meta+z")
+  tab = open_footbridge()
+  hang(tab, "CCCCEE")
+  tab.click("Lift all")
+  tab.type("Gauge 1 on", "E")
+  expect gauge_joints(tab) == ["E", "B"]
+  tab.press_in("Gauge 1 on", keys)
+  expect gauge_joints(tab) == ["B", "E"] and stacks(tab) == ""
+  tab.press(keys)
+  expect stacks(tab) == "C4 E2" and heard(tab) == "Took back lifting all the coins."
+
+  tab.click("How to play")
+  tab.press(keys)
+  expect tab.has_text(css(".help"), "Undo, under the bridge, takes back your last move")
+  tab.click("Back to the bridge")
+  expect stacks(tab) == "C4 E2"
+}
+
+test "a joint's keys are one move each, and no other Z undoes or redoes one" {
+  tab = open_footbridge()
+  for key in ["enter", "space", "backspace", "1", "1", "z", "ctrl+shift+z", "ctrl+alt+z"] {
+    tab.press_in("Hang a coin from D", key)
+  }
+
+  for (coins, gauge) in [("D1", "D"), ("D1", "B"), ("D2", "B"), ("D1", "B"), ("", "B"), ("", "B")] {
+    expect stacks(tab) == coins and gauge_joints(tab) == [gauge, "E"]
+    tab.press("ctrl+z")
+  }
+}
+
+// Where the focus goes is up to a real browser, and only that has reduced motion.
+fn open_in_chromium() -> BrowserTab {
+  tab = open_footbridge()
+  tab.set_reduced_motion(true)
+  tab
+}
+
+test "Ctrl+Z does nothing while a question is open, wherever the focus is" {
+  set_time_limit(120s)
+  is_on_toast = each(false, true)
+  tab = open_in_chromium()
+  hang(tab, "CCCCCCC")
+  tab.click("Send the cart")
+  if is_on_toast { tab.focus(css(".toast button")) }
+  tab.press("ctrl+z")
+  tab.click("Cancel")
+  expect stacks(tab) == "C6"
+}
+
+test "Ctrl+Z works when the button that had the focus has just been disabled" {
+  set_time_limit(120s)
+  tab = open_in_chromium()
+  hang(tab, "CC")
+  tab.click(each("Lift all", "Read the gauges"))
+  before = stacks(tab)
+  tab.press("ctrl+z")
+  expect stacks(tab) == if before == "" { "C2" } else { "C1" }
+}
+
+test "Ctrl+Z ends a drag, and letting go then moves nothing" {
+  set_time_limit(120s)
+  (path, left) = each(("D", "C3"), ("", "C2"))
+  tab = open_footbridge()
+  hang(tab, "CCC")
+  carry(tab, "Lift a coin from C", path)
+  tab.press("ctrl+z")
+  tab.pointer_up()
+  expect stacks(tab) == left
+}
