@@ -30,7 +30,7 @@ fn terms() -> Str {
   if play.round.is_cart_sent { return "Pick again in the next round." }
   if play.round.is_way_free() { return "Free to switch until a reading or a hint." }
   if play.round.way == :solo {
-    "Turning guided is now for good."
+    "If you pick Guided, this round stays guided."
   } else {
     "This round stays guided."
   }

@@ -34,6 +34,7 @@ test "the way is free until a reading or a hint, and then a guided round stays g
 test "a solo round turns guided for good, after asking, and the next round is solo" {
   set_time_limit(120s)
   tab = open_solo()
+  expect tab.is_visible("If you pick Guided, this round stays guided.")
   tab.click("Guided")
   expect tab.count(css(".tag, .finding")) == 0
   tab.click("Cancel")
