@@ -441,9 +441,7 @@ pub fn Round.toggle_spare(edit self, strut: Int) -> Bool {
 }
 
 // Puts the spares back where they once were.
-internal fn Round.refit_spares(edit self, take struts: List<Int>) {
-  @replaced = struts
-}
+internal fn Round.refit_spares(edit self, take struts: List<Int>) { @replaced = struts }
 
 pub fn Round.send_cart(edit self) {
   claim identical(self, Round { ..old self, is_cart_sent: true })

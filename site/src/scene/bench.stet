@@ -82,6 +82,15 @@ fn has_coins_overhead(joint: Int) -> Bool {
   false
 }
 
+fn has_post_below(joint: Int) -> Bool {
+  here = play.truss.joints[joint].place
+  play.truss.struts.any(strut => {
+    if strut.from != joint and strut.to != joint { return false }
+    end = play.truss.joints[if strut.from == joint { strut.to } else { strut.from }].place
+    end.x == here.x and end.y < here.y
+  })
+}
+
 view Tags(places: List<Vector>, standings: List<Standing>) {
   for i, strut in play.truss.struts if standings[i] != :cleared key i {
     <Tag
@@ -124,7 +133,13 @@ view Hook(joint: Int) {
     on.click={if dragging.is_click { play.lift_coin(joint) }}
   >
     if @count > 0 {
-      <Stack count={@count} role="button" tabindex="-1" aria-label="Lift a coin from {@name}"/>
+      <Stack
+        count={@count}
+        is_on_post={has_post_below(joint)}
+        role="button"
+        tabindex="-1"
+        aria-label="Lift a coin from {@name}"
+      />
     }
   </g>
   <Pin

@@ -14,7 +14,8 @@
 .thread { stroke: var(--foreground); stroke-width: 2; stroke-linecap: round; }
 .coin { fill: var(--brass); stroke: #7d5610; stroke-width: 1.2; }
 .stack-of-coins:hover .coin { fill: #ffd469; }
-.count { fill: var(--foreground); font-size: 16px; font-weight: 700; }
+.count-disk { fill: var(--card); stroke: #7d5610; stroke-width: 1.2; }
+.count { fill: var(--foreground); font-size: 16px; font-weight: 700; text-anchor: middle; }
 
 .probe { cursor: grab; }
 .plunger { stroke: var(--gauge); stroke-width: 5; stroke-linecap: round; }

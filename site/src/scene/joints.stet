@@ -25,7 +25,9 @@ pub view Bearing(support: Support) {
   }
 }
 
-pub view Stack(count: Int, ...g) {
+// The count has a disk of its own, so that no strut shows through it. It's kept clear of the tags
+// at the struts' middles: on the top coin, or beside that if a post runs down behind the stack.
+pub view Stack(count: Int, is_on_post: Bool, ...g) {
   live bottom = thread_length + count * coin_thickness
 
   <g class="stack-of-coins" ...>
@@ -41,7 +43,10 @@ pub view Stack(count: Int, ...g) {
         rx="3"
       />
     }
-    <text class="count" x="24" y={@bottom}>"{count}"</text>
+    <g transform="translate({if is_on_post { 26 } else { 0 }} {thread_length + 5})">
+      <circle class="count-disk" r="9"/>
+      <text class="count" dy="0.36em">"{count}"</text>
+    </g>
   </g>
 }
 

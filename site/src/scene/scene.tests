@@ -123,10 +123,38 @@ test "wherever they are, a gauge's case is clear of the coins, and both can be r
       tab.type("Gauge 1 on", watched.name)
       case = tab.bounding_box(css(".gauge-first .case"))
       expect not tab.bounding_boxes(css(".coin")).any(coin => coin.overlaps(case))
+      expect not tab.bounding_box(css(".count")).overlaps(case)
       tab.hover(css(".probe.gauge-first"))
       tab.hover("Lift a coin from {loaded.name}")
     }
 
     tab.click("Lift all")
   }
+}
+
+// A mark takes the same room as a tag, and a solo round can have one on every strut.
+test "on a phone, no tag or mark covers a stack's count" {
+  set_time_limit(120s)
+  bridge = each(Bridge.all)
+  tab = open_still(bridge)
+  tab.resize(390, 800)
+  for control in ["Solo", "Suspect"] { tab.click(control) }
+  for strut in bridge.truss().struts { tab.click("Mark {strut.name} suspect") }
+  for joint in free_joints_of(bridge).chars {
+    hang(tab, "{joint}")
+    (count, marks) = (tab.bounding_box(css(".count")), tab.bounding_boxes(css(".penciled")))
+    expect marks.size == bridge.truss().struts.size and not marks.any(mark => mark.overlaps(count))
+    tab.click("Lift all")
+  }
+}
+
+test "a stack's count is on its disk, where it would fall on a strut" {
+  set_time_limit(120s)
+  (bridge, coins) =
+    each((Bridge.viaduct, "DD"), (Bridge.viaduct, "FFFFFF"), (Bridge.camelback, "B"))
+  tab = open_still(bridge)
+  hang(tab, coins)
+  (disk, count) = (tab.bounding_box(css(".count-disk")), tab.bounding_box(css(".count")))
+  expect disk.x < count.x and count.x + count.width < disk.x + disk.width
+  expect disk.y < count.y + count.height / 2.0 < disk.y + disk.height
 }
