@@ -8,7 +8,8 @@ import ./grip { Grip, Piece }
 import ./history { Layout, Move, Step }
 import ./puzzle { Puzzle }
 import ./round {
-  Round, SavedRound, Way, could_be_played, shared_way, shares_theories, stays_guided,
+  Round, SavedRound, Way, could_be_fitted, could_be_played, is_same_but_for_spares, shared_way,
+  shares_theories, stays_guided,
 }
 import ./survey { is_available, is_free }
 import ./theory { Theory }
@@ -41,6 +42,30 @@ pub type Game {
   claim every method except [catch_up] {
     stays_guided(old @round, @round) and @round.theories.starts_with(old @round.theories)
   }
+  // However far Undo goes back, it finds nothing that the rules would refuse.
+  claim every step in @steps {
+    is_available(@round.puzzle.survey.truss, step.before.setup)
+      and could_be_fitted(@round.puzzle.survey.value, step.before.replaced)
+      and are_on_struts(@round.puzzle, step.before.marks)
+  }
+  claim every method except [catch_up, undo] { is_remembered(old self, self) }
+
+// No earlier step is lost, and there's a new one just when the layout has changed. There can be two
+// if a drag was cut short, and the second then goes back to where the drag had got to.
+spec fn is_remembered(before: Game, after: Game) -> Bool {
+  count = before.steps.size
+  after.steps.starts_with(before.steps)
+    and if after.steps.size == count {
+      after.layout() == before.layout()
+    } else if after.steps.size == count + 1 {
+      after.steps[count].before == before.layout() and after.layout() != before.layout()
+    } else {
+      after.steps.size == count + 2
+        and before.is_mid_drag()
+        and after.steps[count].before == before.layout()
+        and after.steps[count + 1].before == Layout { ..before.layout(), setup: before.setup }
+    }
+}
 
 fn are_on_struts(puzzle: Puzzle, marks: Map<Int, Mark>) -> Bool {
   marks.all((strut, _) => 0 <= strut < puzzle.survey.truss.struts.size)
@@ -48,6 +73,7 @@ fn are_on_struts(puzzle: Puzzle, marks: Map<Int, Mark>) -> Bool {
 
 pub fn Game.new(take puzzle: Puzzle) -> Game {
   claim identical(result.round, Round(puzzle)) and result.setup.coins.hung() == 0
+  claim not result.can_undo()
 
   truss = puzzle.survey.truss
   free = truss.free_joints()
@@ -69,7 +95,7 @@ pub fn Game.saved(self) -> SavedGame {
 // Returns none if the rules couldn't have produced this game.
 pub fn Game.resume(puzzle: Puzzle, saved: SavedGame) -> Game? {
   claim if result is some(game) {
-    identical(game.round.puzzle, puzzle) and game.saved() == saved
+    identical(game.round.puzzle, puzzle) and game.saved() == saved and not game.can_undo()
   }
 
   claim (result is not none)
@@ -144,6 +170,7 @@ spec fn has_caught_up(before: Game, theirs: Round, after: Game) -> Bool {
     and not round.is_cart_sent
     and after.setup == before.setup
     and after.grip == before.grip
+    and after.steps == before.steps
     and round.was_helped == (ours.was_helped or theirs.was_helped)
     and round.notes.starts_with(ours.notes)
     and (every note in theirs.notes { round.has_read(note.setup) or round.readings_left() == 0 })
@@ -166,6 +193,9 @@ fn Game.takes_pieces(self, joint: Int) -> Bool {
 fn Game.layout(self) -> Layout {
   Layout { setup: @grip?.before else @setup, replaced: @round.replaced, marks: @marks }
 }
+
+// Whether a drag has taken its piece somewhere new.
+fn Game.is_mid_drag(self) -> Bool { @grip is some(grip) and @setup != grip.before }
 
 // A move that changed nothing isn't counted.
 fn remember(edit steps: List<Step>, move: Move, take before: Layout, after: Layout) {
@@ -276,7 +306,7 @@ pub fn Game.let_go(edit self) {
 
 pub fn Game.put_back(edit self) {
   claim identical(@round, old @round) and @grip is none
-  claim @setup == old (@grip?.before else @setup)
+  claim @setup == old (@grip?.before else @setup) and @steps == old @steps
 
   if @grip.take() is some(grip) { @setup = grip.before }
 }
@@ -385,12 +415,28 @@ pub fn Game.toggle_spare(edit self, strut: Int) -> Bool {
 }
 
 pub fn Game.can_undo(self) -> Bool {
-  not @round.is_cart_sent and (not @steps.is_empty() or @setup != @layout().setup)
+  not @round.is_cart_sent and (not @steps.is_empty() or @is_mid_drag())
 }
 
 // Takes back the last move, which may be a drag that's still going on. Returns none if there isn't
 // one, or it's too late.
 pub fn Game.undo(edit self) -> Step? {
+  claim (result is none) == old (@round.is_cart_sent or (@steps.is_empty() and not @is_mid_drag()))
+  claim if result is some(step) {
+    @grip is none
+      and @layout() == step.before
+      and if old @is_mid_drag() {
+        step.before == old @layout() and @steps == old @steps
+      } else {
+        @steps + [step] == old @steps
+      }
+  } else {
+    identical(self, old self)
+  }
+
+  // No reading, hint, theory or cart is given back, and the way stays.
+  claim is_same_but_for_spares(old @round, @round)
+
   if not @can_undo() { return none }
   @let_go()
   step = @steps.pop() else panic("there's no move to take back")
@@ -398,6 +444,47 @@ pub fn Game.undo(edit self) -> Step? {
   @marks = step.before.marks
   @round.refit_spares(step.before.replaced)
   step
+}
+
+// Every move is remembered, so this covers them all. Undo puts each coin, gauge, spare and mark
+// back, and leaves the earlier moves to be taken back in their turn.
+pub proof fn undo_takes_a_move_back(before: Game, moved: Game) {
+  require is_remembered(before, moved) and before.grip is none and moved.grip is none
+  require moved.layout() != before.layout() and not moved.round.is_cart_sent
+
+  spec after = after_undoing(moved)
+  claim after.setup == before.setup and after.round.replaced == before.round.replaced
+  claim after.marks == before.marks and after.steps == before.steps
+}
+
+// So it is with a whole drag, whichever joints it passes over.
+pub proof fn a_drag_is_one_move(before: Game, piece: Piece, path: List<Int>) {
+  require before.grip is none
+
+  spec moved = after_dragging(before, piece, path)
+  claim is_remembered(before, moved) and moved.grip is none
+}
+
+spec fn after_undoing(moved: Game) -> Game {
+  var game = moved
+  _ = game.undo()
+  game
+}
+
+fn after_dragging(before: Game, piece: Piece, path: [Int]) -> Game {
+  proved require before.grip is none
+  claim is_remembered(before, result) and result.grip is none
+
+  var game = before
+  game.pick_up(piece)
+  for joint in path {
+    invariant game.steps == before.steps and game.layout() == before.layout()
+
+    game.drag_to(joint)
+  }
+
+  game.let_go()
+  game
 }
 
 pub fn Game.send_cart(edit self) {

@@ -440,8 +440,26 @@ pub fn Round.toggle_spare(edit self, strut: Int) -> Bool {
   true
 }
 
+// There aren't too many spares, and each is in a strut of its own.
+pub spec fn could_be_fitted(survey: Survey, struts: [Int]) -> Bool {
+  struts.size <= survey.bridge.most and every i, strut in struts {
+    0 <= strut < survey.truss.struts.size and every earlier in 0..i { struts[earlier] != strut }
+  }
+}
+
+pub spec fn is_same_but_for_spares(before: Round, after: Round) -> Bool {
+  identical(after.puzzle, before.puzzle)
+    and after.notes == before.notes
+    and after.saved() == SavedRound { ..before.saved(), replaced: after.replaced }
+}
+
 // Puts the spares back where they once were.
-internal fn Round.refit_spares(edit self, take struts: List<Int>) { @replaced = struts }
+internal fn Round.refit_spares(edit self, take struts: List<Int>) {
+  proved require could_be_fitted(@puzzle.survey.value, struts) and not @is_cart_sent
+  claim identical(self, Round { ..old self, replaced: struts })
+
+  @replaced = struts
+}
 
 pub fn Round.send_cart(edit self) {
   claim identical(self, Round { ..old self, is_cart_sent: true })
