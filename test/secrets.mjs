@@ -35,7 +35,7 @@ async function play(openTab, table) {
   await step("picking coins up", tab => pointAt(tab, "[aria-label='Lift a coin from C'] .coin", "mousePressed"))
   await step("dragging them", async tab => { await pointAt(tab, joint("E"), "mouseMoved"); await waitFor(tab, "[aria-label='Lift a coin from E']") })
   await step("dropping them", tab => pointAt(tab, joint("E"), "mouseReleased"))
-  await press("Hint")
+  for (const words of ["Undo", "Undo", "Hint"]) await press(words)
 
   // These readings are too light to tell every fault from every other.
   await press("Lift all")

@@ -57,6 +57,7 @@ async function play(openTab, table) {
     for (const strut of tabs.map(tab => tab.soft.slice(0, 2))) await send(`g:has(> [data-strut=${strut}])`, "click")
   }
 
+  await press("Undo")
   await pick("Guided")
   await press("Cancel")
   await open()
