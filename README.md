@@ -111,7 +111,10 @@ These hold for every call that returns, and no proof rules out a panic. They're 
 - **A solo round has had no hint, and gives the views no suspects or standings.** A view could still work them out from the notebook, and that none does is only tested.
 - **A round has at most three theories,** or six on the last two bridges, which alone allow pairs. They're all different, a pair is the same in either order, and no move takes one back. A new one is taken just when the round is solo, the cart hasn't been sent, and there's room.
 - **A theory fits** just when it's within a mark of every reading, and otherwise gives the first that it misses. The true one always fits.
-- **Only the pencil changes a mark,** and it changes nothing but that strut's mark.
+- **Only the pencil and Undo change a mark,** and the pencil changes no other strut's mark, and nothing else in the round or on the bridge.
+- **A move and then Undo leaves every coin, gauge, spare and mark exactly where it was,** until the cart is sent. The earlier moves are then still there to take back, however many there are. A whole drag is one move, and a move that changes nothing isn't counted. A move that's made during a drag loses no earlier one, but how the two are counted is only tested.
+- **No mix of moves and Undo makes or loses a coin, or puts a coin or gauge on a support.** Undo goes back only to where things once were, and the coins that don't hang are the purse. It never changes the readings, the hint, the theories, the way or the cart.
+- **A new or resumed game has nothing to undo.** Catching up with another tab adds no move to take back, and loses none until a cart is sent.
 - **The medal** goes to just the rounds that are solo when the cart is sent, with a spare in each strut of every suspect that's within a mark of every reading. So the same spares would have got the cart across with any other faults that gave that notebook. Keeping it is only tested.
 - **The explanation** comes only once the cart is sent. It has the first reading that cleared each spare's strut, which is never a soft one, and the suspects that still fit. If there are several, it has the next hint.
 - **A round gives no verdict until the cart is sent.** The verdict is what tells the views which struts were soft.
@@ -132,7 +135,9 @@ These hold for every call that returns, and no proof rules out a panic. They're 
 - **The suspects are complete,** with each strut or pair that a bridge could hide listed once. The dealer's check of par agrees with playing the hints, for every fair suspect.
 - **The picture is the surveyed truss.** On all six bridges, each joint and strut is read back at rest, under coins, and once they're off again. Coins and gauges are offered every joint but the supports, and on a phone no gauge covers a stack.
 - **The page shows** the colors, figures and stars that the rules give it, and copes with drags that are interrupted. Blue and red are looked up in the style sheets, and not on the screen.
-- **The forecast's labels.** Every square of the footbridge has one, for every test, and so do six theories in generated places. No line runs through a label. On a 390 by 800 phone, the first screen has the bridge and Read the gauges.
+- **The forecast's labels.** Every square of the footbridge has one, for every test, and so do six theories in generated places. No line runs through a label. On a 390 by 800 phone, the first screen has the bridge, Undo and Read the gauges.
+- **Undo on the page.** The button and the keys take back each kind of move, say which it was, and keep what's left. The keys do nothing while a dialog is open. Generated games are compared with a plain pile of earlier positions.
+- **A stack's count** is on a disk of its own. On a phone no tag or mark covers it, which is tried with a coin on each joint of every bridge.
 - **The keyboard** reaches every square of the forecast, and lights up what the pointer does. An arrow in one gauge's list never moves the other.
 - **The page says what a star costs** beside the Hint button on any screen, and why each star wasn't earned.
 - **The page hides what it should.** test/secrets.mjs plays deals with different faults side by side, on all six bridges and with every strut of the footbridge. Their whole documents have to agree, but for where the joints are, until a reading differs. That covers the moves that it makes, and not a difference that's gone in a few seconds. How far the shape can give a fault away is worked out for every suspect.
@@ -147,14 +152,14 @@ The sag is drawn magnified. A soft strut snaps where the cart works it hardest, 
 
 | In site/src | What it has |
 |-|-|
-| rules/ | The trusses, the solver, the gauges, the dealer, a round, the player's moves and what's saved of them. It has no vars or views |
+| rules/ | The trusses, the solver, the gauges, the dealer, a round, the player's moves, and what's saved and can be undone of them. It has no vars or views |
 | play.stet, saves.stet, progress.stet, preference.stet | The game that's being played, the kept rounds, the saved stars and medals, and the way that new rounds start |
 | scene/ | The picture, dragging, and the cart's trip |
 | panels/ | The dials, the forecast, the notebook and the other panels |
 
-The page uses Stet's look, icons, dialog, toasts, tooltips, list keys and data table. It leaves out these parts:
+The page uses Stet's look, icons, dialog, toasts, tooltips, shortcuts, list keys and data table. It leaves out these parts:
 
 - **tabs,** whose arrow keys select at once, which here would throw a round away.
 - **combobox,** since a theory is one or two of at most 21 struts, which plain lists hold, and which a phone can pick from with no keyboard over the forecast.
-- **shortcuts,** since the page's few keys act on the joint or square that has the focus, and not on the whole page.
+- **undo,** since its steps are private, so no claim could say that each of them is within the rules. It also has a redo, which isn't wanted here.
 - **zoomable,** since a drag in the picture moves coins and gauges, and can't also pan.
