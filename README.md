@@ -118,7 +118,7 @@ These hold for every call that returns, and no proof rules out a panic. They're 
 - **The medal** goes to just the rounds that are solo when the cart is sent, with a spare in each strut of every suspect that's within a mark of every reading. So the same spares would have got the cart across with any other faults that gave that notebook. Keeping it is only tested.
 - **The explanation** comes only once the cart is sent. It has the first reading that cleared each spare's strut, which is never a soft one, and the suspects that still fit. If there are several, it has the next hint.
 - **A round gives no verdict until the cart is sent.** The verdict is what tells the views which struts were soft.
-- **A break changes nothing.** What's saved of a game resumes as the very same round, and so with the same way, theories, figures, suspects and stars. The marks are the same, and the coins and gauges are where they were before any drag. A saved game is taken just when its readings, theories, spares, marks, coins and gauges are within the rules, and it isn't solo with a hint. Writing it to the browser and reading it back are only tested.
+- **A break changes nothing,** but for what Undo remembers. What's saved of a game resumes as the very same round, and so with the same way, theories, figures, suspects and stars. The marks are the same, and the coins and gauges are where they were before any drag. A saved game is taken just when its readings, theories, spares, marks, coins and gauges are within the rules, and it isn't solo with a hint. Writing it to the browser and reading it back are only tested.
 - **Catching up with another tab loses nothing.** Until either has sent the cart, a round keeps its own readings and hint, gains the other's hint, and gains the other's figures while the notebook has room. It gains no reading that neither took. It has all of the saved theories, and its own while there's room. If only the other has sent the cart, it becomes that round, with its own marks, and once its own is sent it never changes. Catching up at the right times is only tested.
 - **Saving a puzzle puts it first,** and keeps the 49 other most recent rounds as they were.
 
@@ -144,7 +144,7 @@ These hold for every call that returns, and no proof rules out a panic. They're 
 - **A solo page draws no conclusion.** test/solo.mjs plays deals that read differently side by side, on four bridges. Their whole documents have to agree, but for the bridge's shape, the readings' figures and whether each theory fits. The chart is left out while it has cross hairs.
 - **Screen readers** get a name and a state for each new control, which the tests read back. None has been listened to.
 - **The best stars are kept,** however and whenever the player leaves after sending the cart, and a link names the puzzle that was played. A medal is kept too, and is hidden while the cart rolls. Leaving asks first just when it would lose readings or theories.
-- **The page keeps its rounds.** Drawn moves give the same page with and without reloads, closed tabs and visits elsewhere. Two tabs share a round even if one slept through the other's moves, a bridge goes back to the right round, and a damaged round costs only its own puzzle. Killing the browser was tried once, by hand.
+- **The page keeps its rounds.** Drawn moves give the same page with and without reloads, closed tabs and visits elsewhere, except that those disable Undo. Two tabs share a round even if one slept through the other's moves, a bridge goes back to the right round, and a damaged round costs only its own puzzle. Killing the browser was tried once, by hand.
 
 The sag is drawn magnified. A soft strut snaps where the cart works it hardest, and the collapse that follows is only an animation.
 

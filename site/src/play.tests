@@ -92,6 +92,12 @@ fn round_in(tab: BrowserTab) -> (Text, Text, Text?) {
   (tab.screen(), stacks(tab), stars(tab, "Footbridge"))
 }
 
+// A break forgets the moves that Undo could take back, and nothing else.
+fn round_after_break_in(tab: BrowserTab) -> (Text, Text, Text?) {
+  (screen, coins, best) = round_in(tab)
+  (screen.replace("[Undo]", "[Undo, disabled]"), coins, best)
+}
+
 test "whatever is played, and however it's left, a round goes on as it would without a break" {
   set_time_limit(120s)
   (way, seed) = (each(Break.all), each(0..2))
@@ -108,7 +114,7 @@ test "whatever is played, and however it's left, a round goes on as it would wit
     }
 
     broken = after_break(broken, way)
-    expect round_in(broken) == round_in(steady)
+    expect round_in(broken) == round_after_break_in(steady)
   }
 
   for tab in [steady, broken] {
@@ -310,7 +316,7 @@ test "however a solo round is left, it goes on with its way, its theories and it
     }
 
     broken = after_break(broken, way)
-    expect round_in(broken) == round_in(steady)
+    expect round_in(broken) == round_after_break_in(steady)
     expect broken.count(css(".penciled")) == broken.count(css(".theory"))
   }
 
