@@ -91,36 +91,60 @@ Nor is anything kept from someone who cheats. The faults follow from the address
 
 ### Proved
 
-These hold for every call that returns, and no proof rules out a panic. They're about site/src/rules. The page keeps its round, coins and gauges in one `Game`, which only the proved moves can change. But no proof says which move a control makes, or what a view draws. Wherever a rule mentions a sag or a force, it takes the solver's answer on trust.
+The proofs are about the rules in site/src/rules, and the page can change its game only through those. They all share three gaps:
 
-- **Coins are whole.** No joint has fewer than none, and no more than six hang at once. Hanging or lifting changes one joint by one coin, and dragging a stack moves just that stack, and keeps the total.
-- **Removing coins restores the bridge exactly.** Lifting the coin that was just hung leaves the coins as they were, a reading depends only on where the coins and gauges are, and with no coins on both gauges read zero.
-- **A puzzle has one or two soft struts,** as many as its bridge says. They're different, and they're in that bridge.
-- **Faults are fair.** For each soft strut there's an available test in which that strut, if it alone were soft, would read at least two marks from every other single strut, and from a sound bridge.
-- **The available tests are just the ones that a player can set up.** No coin or gauge is ever on a support, even during a drag, and hanging coins and moving gauges can get to any other arrangement at no cost. The truss in these rules is the one that was surveyed, which is its bridge's own.
-- **Readings are honest.** Each one adds up the solver's sag for every coin, on the bridge with the hidden faults in it, and is rounded to the nearest mark. None is spent on an empty bridge, or on two figures that are already in the notebook. Any other is taken, until the cart is sent or four are spent, or five on the viaduct.
-- **Only readings tell.** A test's figures are given out just when it's been read or has no coins on. Until the cart is sent, two rounds with the same notebook give the same figures, suspects, cleared struts, hints and verdicts on theories, whatever their faults.
+- **The page itself is only tested.** That's which move each control makes, what's drawn, when it asks first, and writing to and reading from the browser's storage. So no proof says that a round, a star or a medal is really kept.
+- **The solver is taken on trust,** wherever a rule mentions a sag or a force.
+- **No proof rules out a panic.** A rule holds for every move that finishes.
+
+#### Coins, gauges and readings
+
+- **Coins are whole.** No joint has fewer than none, and no more than six hang at once. Hanging or lifting changes one joint by one coin, and dragging a stack moves just that stack, and keeps the total. The count of those left in the purse is only tested.
+- **Removing coins restores the bridge exactly.** Lifting the coin that was just hung leaves the coins as they were. A reading depends only on where the coins and gauges are, and with no coins on, both gauges read zero.
+- **No coin or gauge is ever on a support,** even during a drag. A player can get to every other arrangement of them, at no cost.
+- **Readings are honest.** Each is the sag of the bridge with its hidden faults, under all the coins that hang, to the nearest mark.
+- **No reading is wasted** on an empty bridge, or on two figures that are already in the notebook. Any other is allowed until the cart is sent or four are spent, or five on the viaduct.
+- **The colors follow the forces in a sound bridge.** A strut that carries a twentieth of a coin or more is stretched or squeezed, and any other is spared. A gauge's colors are for six coins on its joint, and none elsewhere.
+
+#### Faults and suspects
+
+- **A puzzle has one or two soft struts,** as many as its bridge says.
+- **Faults are fair.** For each soft strut, a player can set up a test in which that strut, if it alone were soft, would read at least two marks from every other single strut, and from a sound bridge. This says nothing of telling one pair from another.
+- **Only readings tell.** The rules give out a test's figures just when it's been read or has no coins on. Until the cart is sent, two rounds with the same notebook get the same figures, suspects, cleared struts, hints and verdicts on theories, whatever their faults. The answer itself is given out only after the cart, though the picture always bends by the real faults.
 - **The notebook never misleads.** It keeps just the suspects that are within a mark of every reading, and the true one is always among them. It clears a strut just when none of those has it, and calls it guilty just when all do. So it never clears a soft strut, or calls a sound one guilty.
 - **The forecast** has each suspect's extra sag, and how many of the suspects would be within a mark of its reading.
-- **A hint** is never a test that's been read.
-- **The colors follow the forces in a sound bridge.** A twentieth of a coin or more counts as stretched or squeezed, by its sign, and anything less as spared. A gauge's colors are worked out for six coins on its joint, and none elsewhere.
+- **A hint is never a test that's been read.** No proof says that it's the best test.
+
+#### The cart
+
 - **A spare that isn't in use can be fitted** until the cart is sent, and doesn't take another one out.
-- **The cart crosses just when every soft strut has been replaced,** and only a soft strut that was missed can be the one to snap.
+- **The cart crosses just when every soft strut has been replaced,** and only a soft strut that was missed can snap.
 - **The stars** are one for crossing, a second for doing so within the bridge's par, and a third for doing so with no hint.
-- **The way is free until a reading, a hint or the cart.** After that no pick changes it, though until the cart it can be turned guided. A round that's guided with a reading or a hint stays guided through every move, and through catching up with a tab that hasn't sent the cart. Asking first is only tested.
-- **A solo round has had no hint, and gives the views no suspects or standings.** A view could still work them out from the notebook, and that none does is only tested.
-- **A round has at most three theories,** or six on the last two bridges, which alone allow pairs. They're all different, a pair is the same in either order, and no move takes one back. A new one is taken just when the round is solo, the cart hasn't been sent, and there's room.
+- **The medal is never luck.** A round earns it just when it's solo as the cart is sent, and its spares would have mended every suspect that fits its readings.
+- **The explanation** comes only once the cart is sent. It has the first reading that cleared each spare's strut, if any did, and the suspects that still fit. If there are several, it has the next hint.
+
+#### Guided and Solo
+
+- **Switching is free until a reading, a hint or the cart.** After that, the only switch is from Solo to Guided, before the cart is sent. No move makes a guided round solo again once it has a reading or a hint. Nor does another tab, unless that tab has sent the cart.
+- **A solo round has had no hint,** and until the cart is sent, the rules give the page no suspects or cleared struts. That the page doesn't work them out for itself is only tested.
+- **A round has at most three theories,** or six on the last two bridges, which alone allow pairs. They're all different, a pair is the same in either order, and no move takes one back. A new one is allowed just when the round is solo, the cart hasn't been sent, and there's room.
 - **A theory fits** just when it's within a mark of every reading, and otherwise gives the first that it misses. The true one always fits.
-- **Only the pencil and Undo change a mark,** and the pencil changes no other strut's mark, and nothing else in the round or on the bridge.
-- **A move and then Undo leaves every coin, gauge, spare and mark exactly where it was,** until the cart is sent. The earlier moves are then still there to take back, however many there are. A whole drag is one move, and a move that changes nothing isn't counted. A move that's made during a drag loses no earlier one, but how the two are counted is only tested.
-- **No mix of moves and Undo makes or loses a coin, or puts a coin or gauge on a support.** Undo goes back only to where things once were, and the coins that don't hang are the purse. It never changes the readings, the hint, the theories, the way or the cart.
-- **A new or resumed game has nothing to undo.** Catching up with another tab adds no move to take back, and loses none until a cart is sent.
-- **The medal** goes to just the rounds that are solo when the cart is sent, with a spare in each strut of every suspect that's within a mark of every reading. So the same spares would have got the cart across with any other faults that gave that notebook. Keeping it is only tested.
-- **The explanation** comes only once the cart is sent. It has the first reading that cleared each spare's strut, which is never a soft one, and the suspects that still fit. If there are several, it has the next hint.
-- **A round gives no verdict until the cart is sent.** The verdict is what tells the views which struts were soft.
-- **A break changes nothing,** but for what Undo remembers. What's saved of a game resumes as the very same round, and so with the same way, theories, figures, suspects and stars. The marks are the same, and the coins and gauges are where they were before any drag. A saved game is taken just when its readings, theories, spares, marks, coins and gauges are within the rules, and it isn't solo with a hint. Writing it to the browser and reading it back are only tested.
-- **Catching up with another tab loses nothing.** Until either has sent the cart, a round keeps its own readings and hint, gains the other's hint, and gains the other's figures while the notebook has room. It gains no reading that neither took. It has all of the saved theories, and its own while there's room. If only the other has sent the cart, it becomes that round, with its own marks, and once its own is sent it never changes. Catching up at the right times is only tested.
-- **Saving a puzzle puts it first,** and keeps the 49 other most recent rounds as they were.
+- **Only the pencil and Undo change a mark.** The pencil changes one strut's mark, and nothing else in the round or on the bridge.
+
+#### Undo
+
+- **A move and then Undo leaves every coin, gauge, spare and mark exactly where it was,** until the cart is sent. All the earlier moves can still be taken back. A whole drag is one move, and a move that changes nothing isn't counted. If a move is made in the middle of a drag, no earlier move is lost, but how many Undos the two take is only tested.
+- **No mix of moves and Undo makes or loses a coin, or puts a coin or gauge on a support.** Undo goes back only to where things once were, so the rules above on coins and gauges still hold.
+- **Undo never changes** the readings, the hint, the theories, the way or the cart.
+- **A puzzle opens with nothing to undo,** even if its round was kept. Another tab adds no move to take back, and removes none unless it sends the cart.
+
+#### Leaving, and other tabs
+
+- **A saved round comes back as the very same round,** with the same way, readings, hint, theories, spares and marks, and so the same suspects and stars. The coins and gauges are where they were before any unfinished drag.
+- **A saved round is accepted just when it's within the rules,** in its readings, hint, theories, spares, marks, coins and gauges.
+- **Two tabs on one puzzle pool what they've spent,** until either sends the cart. A tab keeps its own readings and hint, gains the other's hint, and gains the other's readings while the notebook has room. It gains no reading that neither took. It has all of the saved theories, and keeps its own while there's room.
+- **The first cart ends the round in both tabs.** A tab that hears of the other's cart takes on that whole round, spares and readings included, and keeps only its own marks. Once a tab has sent its own cart, no other tab changes its round.
+- **Saving a puzzle puts it first in the list of kept rounds,** and leaves the 49 most recent others as they were.
 
 ### Checked at run time
 
