@@ -2,6 +2,7 @@
 import test_tabs { BrowserTab, css, open_tab, wait }
 import ./rules/vector { Vector }
 import ./saves
+import ./scene/stage
 
 // The footbridge, with BC soft.
 pub fn open_footbridge() -> BrowserTab { open_tab("/?bridge=footbridge&deal=3") }
@@ -18,16 +19,11 @@ pub fn place_gauges(tab: BrowserTab, first: Str, second: Str) {
 
 pub fn gauge_joints(tab: BrowserTab) -> List<Text> { tab.texts(css(".instrument option:checked")) }
 
-// The footbridge's coins, such as "C2 E1".
+// The coins, such as "C2 E1".
 pub fn stacks(tab: BrowserTab) -> Text {
-  var found = List<Text>()
-  for joint in ["B", "C", "D", "E", "F"] {
-    for count in tab.texts(css("[aria-label='Lift a coin from {joint}'] .count")) {
-      found.push("{joint}{count}")
-    }
-  }
-
-  found.join(" ")
+  names = tab.texts(css("g:has(> g > .stack-of-coins) > .pin text"))
+  counts = tab.texts(css(".stack-of-coins .count"))
+  List.filled_by(names.size, i => "{names[i]}{counts[i]}").join(" ")
 }
 
 // What the header says of the bridge, such as "2 stars".
@@ -69,6 +65,13 @@ pub fn joint_place(tab: BrowserTab, name: Str) -> Vector {
   }
 
   placing_of(tab, target).0
+}
+
+// The target's middle in the picture's units, or else the point that's `pixels` from there.
+pub fn spot_of(tab: BrowserTab, target: Str, pixels: Vector = Vector {}) -> Vector {
+  (scene, box) = (tab.bounding_box(css("#scene")), tab.bounding_box(target))
+  middle = Vector { x: box.x + box.width / 2.0 - scene.x, y: box.y + box.height / 2.0 - scene.y }
+  (middle + pixels) * (stage.width / scene.width)
 }
 
 // Picks Solo on the footbridge's deal 3, and takes the reading that AB and BC both fit.
