@@ -5,7 +5,8 @@
 // by its name, and so would miss one that nobody had thought of.
 import assert from "node:assert/strict"
 import { withChromium } from "./support/chromium.mjs"
-import { count, joint, look, pointAt, pressButton, sideBySide, waitFor } from "./support/deals.mjs"
+import { look, pointAt, sideBySide } from "./support/deals.mjs"
+import { count, joint, pressButton, waitFor } from "./support/device.mjs"
 
 // The struts that are soft, by deal. The first table has every strut of the footbridge.
 const tables = [

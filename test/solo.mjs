@@ -4,7 +4,8 @@
 // suspects, have the same whole document but for those figures and verdicts.
 import assert from "node:assert/strict"
 import { withChromium } from "./support/chromium.mjs"
-import { count, joint, look, sideBySide } from "./support/deals.mjs"
+import { look, sideBySide } from "./support/deals.mjs"
+import { count, joint, pickRadio } from "./support/device.mjs"
 
 // With six coins on C and the gauges on C and E, the footbridge's first two deals read alike and
 // leave two suspects, and the others leave one each.
@@ -22,10 +23,6 @@ function chooseStruts(names) {
     select.value = [...select.options].find(option => option.text.endsWith(name)).value
     for (const type of ["input", "change"]) select.dispatchEvent(new Event(type, { bubbles: true }))
   }
-}
-
-function pickRadio(words) {
-  [...document.querySelectorAll("label")].find(label => label.innerText.trim() === words).control.click()
 }
 
 async function play(openTab, table) {

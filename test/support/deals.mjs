@@ -1,6 +1,7 @@
 // Plays the same moves on deals with different faults, and compares their whole documents.
 import assert from "node:assert/strict"
 import { setTimeout as sleep } from "node:timers/promises"
+import { emulate, middleOf, pressButton, waitFor } from "./device.mjs"
 
 // Runs in the page. It gives the figures that were paid for, and a line for each tag of the document.
 // The bent shape is where the joints are. So their places are dropped, and whatever is drawn on or
@@ -71,28 +72,8 @@ async function act(selector, type, { times = 1, key }) {
   }
 }
 
-export function pressButton(words) {
-  [...document.querySelectorAll("button")].find(button => button.innerText.trim() === words).click()
-}
-
-export const count = selector => document.querySelectorAll(selector).length
-export const joint = name => `[aria-label='Hang a coin from ${name}']`
-
-export async function waitFor(tab, selector) {
-  const deadline = Date.now() + 30_000
-  while (await tab.run(count, selector) === 0) {
-    assert(Date.now() < deadline, `${selector} never came`)
-    await sleep(20)
-  }
-}
-
 export async function pointAt(tab, selector, type) {
-  const place = await tab.run(selector => {
-    const box = document.querySelector(selector).getBoundingClientRect()
-    return { x: box.x + box.width / 2, y: box.y + box.height / 2 }
-  }, selector)
-
-  await tab.command("Input.dispatchMouseEvent", { type, ...place, button: "left", clickCount: 1 })
+  await tab.command("Input.dispatchMouseEvent", { type, ...await middleOf(tab, selector), button: "left", clickCount: 1 })
 }
 
 // Describes the first difference between two tabs that have paid for the same figures.
@@ -110,14 +91,7 @@ async function leakAmong(tabs, blanksFigures) {
 export async function sideBySide(openTab, { bridge, deals, isPhone = false, isSolo = false }) {
   const tabs = await Promise.all(Object.entries(deals).map(async ([deal, soft]) => {
     const tab = await openTab()
-    const [width, scheme, motion] = isPhone ? [390, "dark", "no-preference"] : [1280, "light", "reduce"]
-    await tab.command("Emulation.setDeviceMetricsOverride", { width, height: 800, deviceScaleFactor: 1, mobile: isPhone })
-    await tab.command("Emulation.setTouchEmulationEnabled", { enabled: isPhone })
-    await tab.command("Emulation.setFocusEmulationEnabled", { enabled: true })
-    await tab.command("Emulation.setEmulatedMedia", {
-      features: [{ name: "prefers-color-scheme", value: scheme }, { name: "prefers-reduced-motion", value: motion }],
-    })
-
+    await emulate(tab, isPhone ? { width: 390, isTouch: true, scheme: "dark", motion: "no-preference" } : {})
     return { ...tab, soft, address: `/?bridge=${bridge}&deal=${deal}` }
   }))
 
