@@ -11,6 +11,7 @@ It's a web page of HTML and SVG, written in Stet. Stet's pages are experimental,
 ## Open questions
 
 - **Should Undo take back a hint's test?** Hint isn't among the moves that were asked for, but it moves the coins and gauges. Here that's one move, so Undo puts them back. The hint still costs its star, and still settles the way.
+- **Should one click too many on a stack do nothing?** Clicks in one place lift coins until the stack is gone. Here the rest of a double or triple click then does nothing, but a slower click goes to whatever is there, which may be a strut.
 
 ## How to play
 
@@ -18,6 +19,8 @@ It's a web page of HTML and SVG, written in Stet. Stet's pages are experimental,
 2. **Drag the two gauges** to any dark joints. The forecast has a square for what each suspect would read, and a good test spreads the squares apart.
 3. **Read the gauges.** You get four readings, or five on the viaduct. Each crosses off the suspects that don't fit it.
 4. **Click a strut to replace it,** and send the cart.
+
+**Clicks or taps in one place** go on hanging coins on the joint that the first one hit, or lifting them from its stack until that's gone, however the bridge bends. With the purse empty, one more only says so. Each is a move of its own. One place is within 8 px of the first click, or 12 px for a finger, and a drag has to go further than that. Pointing anywhere else ends it at once, and so does scrolling.
 
 The struts can also be colored for either gauge, as six coins on its joint would color them. That's free, and moves nothing. A lone soft strut adds to a gauge's sag if it has the same color for the coins and for that gauge, takes from it if they differ, and hardly moves it if it's bare for either.
 
@@ -158,6 +161,7 @@ The proofs are about the rules in site/src/rules, and the page can change its ga
 - **A gauge's colors tell what a lone soft strut does,** as How to play says. That's tried for every way to hang all six coins on every bridge. Rounding can hide a small share of the sag, but never turns it round.
 - **The suspects are complete,** with each strut or pair that a bridge could hide listed once. The dealer's check of par agrees with playing the hints, for every fair suspect.
 - **The picture is the surveyed truss.** On all six bridges, each joint and strut is read back at rest, under coins, and once they're off again. Coins and gauges are offered every joint but the supports, and on a phone no gauge covers a stack.
+- **Clicks in one place change nothing else.** test/clicks.mjs hangs and lifts six coins on every dark joint of every bridge, with a still mouse, a shaky one and a shaky finger.
 - **The page shows** the colors, figures and stars that the rules give it, and copes with drags that are interrupted. Blue and red are looked up in the style sheets, and not on the screen.
 - **The forecast's labels.** Every square of the footbridge has one, for every test, and so do six theories in generated places. No line runs through a label. On a 390 by 800 phone, the first screen has the bridge, Undo and Read the gauges.
 - **Undo on the page.** The button and the keys take back each kind of move, say which it was, and keep what's left. The keys do nothing while a dialog is open. Generated games are compared with a plain pile of earlier positions.
@@ -178,7 +182,7 @@ The sag is drawn magnified. A soft strut snaps where the cart works it hardest, 
 |-|-|
 | rules/ | The trusses, the solver, the gauges, the dealer, a round, the player's moves, and what's saved and can be undone of them. It has no vars or views |
 | play.stet, saves.stet, progress.stet, preference.stet | The game that's being played, the kept rounds, the saved stars and medals, and the way that new rounds start |
-| scene/ | The picture, dragging, and the cart's trip |
+| scene/ | The picture, clicking, dragging, and the cart's trip |
 | panels/ | The dials, the forecast, the notebook and the other panels |
 
 The page uses Stet's look, icons, dialog, toasts, tooltips, shortcuts, list keys and data table. It leaves out these parts:

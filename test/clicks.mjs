@@ -45,6 +45,9 @@ async function play(openTab, bridge, hand) {
   await emulate(tab, hand.device)
   await openDeal(tab, bridge, 1)
 
+  // Nothing here looks at the screen, and painting it would take most of the time.
+  await tab.run(() => { document.documentElement.style.opacity = 0 })
+
   // With the pencil out, any click that reaches a strut leaves a mark.
   for (const words of ["Solo", "Suspect"]) {
     await tab.run(pickRadio, words)

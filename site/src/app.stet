@@ -13,6 +13,7 @@ import ./panels/result { Result }
 import ./panels/theories { Theories }
 import ./panels/ways { Ways }
 import ./play
+import ./scene/clicking
 import ./scene/dragging
 import ./scene/scene { Scene }
 
@@ -27,6 +28,8 @@ view Page() {
     class="page"
     on.keydown.escape={dragging.call_off()}
     on.keydown={if @listener.press(event, commands) == :undo { dragging.undo() }}
+    on.pointermove={clicking.follow(event)}
+    on.pointerup={clicking.follow(event)}
   >
     <Header/>
     <main>

@@ -7,9 +7,10 @@ import ./scene/stage
 // The footbridge, with BC soft.
 pub fn open_footbridge() -> BrowserTab { open_tab("/?bridge=footbridge&deal=3") }
 
-// Hangs one coin for each letter.
+// Hangs one coin for each letter. It uses the keyboard, since a click in the picture has a place,
+// and so would move the test to Chromium.
 pub fn hang(tab: BrowserTab, joints: Str) {
-  for joint in joints.chars { tab.click("Hang a coin from {joint}") }
+  for joint in joints.chars { tab.press_in("Hang a coin from {joint}", "enter") }
 }
 
 pub fn place_gauges(tab: BrowserTab, first: Str, second: Str) {

@@ -4,6 +4,7 @@ import ../rules/deduction { Standing }
 import ../rules/gauges { Gauge }
 import ../rules/vector { Vector }
 import ./cart { Cart, parking_place }
+import ./clicking
 import ./dragging
 import ./joints { Bearing, Pin, Probe, Stack }
 import ./stage
@@ -51,8 +52,11 @@ pub view Bench() {
       <Probe
         gauge={gauge}
         is_leaning={has_coins_overhead(joint)}
+        role="presentation"
+        data-allow-double-press={clicking.double_press}
         on.pointerdown={dragging.press(:probe(gauge), event)}
         on.pointermove={}
+        on.click={clicking.click(:gauge, event)}
       />
     </g>
   }
@@ -106,7 +110,8 @@ view Member(strut: Int, from: Vector, to: Vector) {
   <g
     role="presentation"
     style.cursor="pointer"
-    on.click={play.use_tool(strut)}
+    data-allow-double-press={clicking.double_press}
+    on.click={clicking.click(:strut(strut), event)}
     on.pointerenter={play.light([strut])}
     on.pointerleave={play.light([])}
   >
@@ -128,9 +133,10 @@ view Hook(joint: Int) {
   // This group stays when its coins are dragged away, so that it keeps hold of the pointer.
   <g
     role="presentation"
+    data-allow-double-press={clicking.double_press}
     on.pointerdown={dragging.press(:stack(joint), event)}
     on.pointermove={}
-    on.click={if dragging.is_click { play.lift_coin(joint) }}
+    on.click={clicking.click(:stack(joint), event)}
   >
     if @count > 0 {
       <Stack
@@ -139,6 +145,7 @@ view Hook(joint: Int) {
         role="button"
         tabindex="-1"
         aria-label="Lift a coin from {@name}"
+        data-allow-double-press={clicking.double_press}
       />
     }
   </g>
@@ -148,7 +155,8 @@ view Hook(joint: Int) {
     role="button"
     tabindex="0"
     aria-label="Hang a coin from {@name}"
-    on.click={play.hang_coin(joint)}
+    data-allow-double-press={clicking.double_press}
+    on.click={clicking.click(:joint(joint), event)}
     on.keydown={press_key(joint, event)}
   />
 }

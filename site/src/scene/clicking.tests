@@ -71,3 +71,82 @@ test "six clicks or taps on the viaduct's I hang six coins, though a gauge sinks
   click_at(tab, pointer, spot_of(tab, head_of("I")), times: 6)
   expect stacks(tab) == "I6" and gauge_joints(tab) == ["B", "I"]
 }
+
+// Hangs five coins on the arch's G, which leaves GH at the spot that was clicked.
+fn load_the_arch(tab: BrowserTab) -> Vector {
+  spot = spot_of(tab, head_of("G"))
+  click_at(tab, :mouse, spot, times: 5)
+  expect stacks(tab) == "G5" and spares(tab).is_empty()
+  spot
+}
+
+type Detour = in_the_picture | out_of_it | tap_elsewhere
+
+test "once the player has pointed elsewhere, a click in the old place goes to what's there now" {
+  set_time_limit(120s)
+  tab = open_deal("arch", 0, :mouse, true)
+  spot = load_the_arch(tab)
+  match each(Detour.all) {
+    :in_the_picture => tab.point_at(css("#scene"), spot.x + 15.0, spot.y)
+    :out_of_it => tab.hover(css("h1"))
+    :tap_elsewhere => tab.tap(css("h1"))
+  }
+
+  click_at(tab, :mouse, spot)
+  expect stacks(tab) == "G5" and spares(tab) == ["GH"]
+}
+
+test "scrolling under a resting pointer is pointing elsewhere" {
+  set_time_limit(120s)
+  tab = open_deal("arch", 0, :mouse, true)
+  _ = load_the_arch(tab)
+  tab.scroll_by(css("#scene"), 0.0, 100.0)
+  wait(1s)
+  tab.pointer_down()
+  tab.pointer_up()
+  expect stacks(tab) == "G5"
+}
+
+test "clicks in one place outlast Ctrl+Z, but not the puzzle" {
+  set_time_limit(120s)
+  tab = open_deal("arch", 0, :mouse, true)
+  spot = load_the_arch(tab)
+  tab.press("ctrl+z")
+  expect stacks(tab) == "G4"
+  click_at(tab, :mouse, spot, times: 2)
+  expect stacks(tab) == "G6" and spares(tab).is_empty()
+
+  tab.press_in("Footbridge", "enter")
+  wait(1s)
+  click_at(tab, :mouse, spot)
+  expect stacks(tab) == "" and tab.count(css(".strut")) == 11
+}
+
+test "once a stack is gone, a later click in its place goes to the strut there" {
+  set_time_limit(120s)
+  tab = open_deal("camelback", 1, :mouse, true)
+  hang(tab, "DDDDDD")
+  wait(1s)
+  click_at(tab, :mouse, spot_of(tab, css(".count")), times: 7)
+  expect stacks(tab) == "" and spares(tab) == ["DG"]
+}
+
+test "a double click on a last coin doesn't reach the strut behind it" {
+  set_time_limit(120s)
+  tab = open_deal("camelback", 1, :mouse, true)
+  hang(tab, "D")
+  wait(2s)
+  tab.double_click("Lift a coin from D")
+  expect stacks(tab) == "" and spares(tab).is_empty()
+}
+
+test "a gauge that has sunk under the clicks can be dragged from there, or the drag called off" {
+  set_time_limit(120s)
+  is_called_off = each(false, true)
+  tab = open_deal("viaduct", 1, :mouse, true)
+  click_at(tab, :mouse, spot_of(tab, head_of("I")), times: 5)
+  tab.pointer_down()
+  if is_called_off { tab.press("escape") } else { tab.hover("Hang a coin from E") }
+  tab.pointer_up()
+  expect stacks(tab) == "I5" and gauge_joints(tab) == ["B", if is_called_off { "I" } else { "E" }]
+}

@@ -10,6 +10,11 @@ var pressed_at = Vector {}
 // A press stops being a click once it takes its piece to another joint, or is called off.
 pub var is_click = true
 
+// Whether a pointer that has moved by this many pixels has left its place. No hand is quite still.
+pub fn has_strayed(event: PointerEvent, moved: Vector) -> Bool {
+  moved.length() > if event.touch { 12.0 } else { 8.0 }
+}
+
 pub fn press(piece: Piece, event: PointerEvent) {
   if event.button != 0 or play.grip is not none { return }
   @pointer_id = event.id
@@ -23,11 +28,13 @@ pub fn follow(event: PointerEvent) {
   grip = play.grip else return
   if event.id != @pointer_id { return }
 
+  moved = Vector { x: event.client_x, y: event.client_y } - @pressed_at
+  if @is_click and not has_strayed(event, moved) { return }
+
   scale = stage.width / event.width
   places = stage.rest_places(play.truss)
   pointer = Vector { x: event.x, y: event.y } * scale
-  carried =
-    places[grip.home()] + (Vector { x: event.client_x, y: event.client_y } - @pressed_at) * scale
+  carried = places[grip.home()] + moved * scale
 
   // A piece is held some way from its joint. Some people aim the pointer, and some aim the piece.
   nearest = play.truss.free_joints().min_by(joint => {

@@ -1,6 +1,7 @@
 // The picture of the bridge, which is also where it's played with.
 import ../play
 import ./bench { Bench }
+import ./clicking
 import ./dragging
 import ./landscape { Backdrop, Ground, River }
 import ./stage
@@ -17,13 +18,20 @@ pub view Scene() {
     on.pointerup={dragging.release(event)}
     on.pointercancel={dragging.cancel(event)}
   >
-    <Backdrop/>
-    <Ground truss={play.truss}/>
-    if play.verdict is some(verdict) {
-      <Trial verdict={verdict}/>
-    } else {
-      <Bench key={play.bridge}/>
-    }
-    <River/>
+    <g
+      role="presentation"
+      data-allow-double-press={clicking.double_press}
+      on.pointerup={clicking.release(event)}
+      on.click={clicking.click(:scenery, event)}
+    >
+      <Backdrop/>
+      <Ground truss={play.truss}/>
+      if play.verdict is some(verdict) {
+        <Trial verdict={verdict}/>
+      } else {
+        <Bench key={play.bridge}/>
+      }
+      <River/>
+    </g>
   </svg>
 }
