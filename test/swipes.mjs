@@ -1,0 +1,78 @@
+#!/usr/bin/env node
+// A finger drags a stack or a gauge, and anywhere else it scrolls the page. It's a script because a
+// page test scrolls by itself to reach whatever it touches.
+import assert from "node:assert/strict"
+import { withChromium } from "./support/chromium.mjs"
+import { emulate, joint, middleOf, openDeal, settle, touch } from "./support/device.mjs"
+
+const sizes = [{ width: 844, height: 390 }, { width: 390, height: 800 }]
+
+const scrolled = tab => tab.run(() => scrollY)
+const scrollTo = (tab, top) => tab.run(top => scrollTo({ top, behavior: "instant" }), top)
+
+// Runs in the page.
+function layout() {
+  const all = selector => [...document.querySelectorAll(selector)]
+  return {
+    stacks: all(".stack-of-coins").map(stack => stack.ariaLabel.at(-1) + stack.textContent).join(" "),
+    gauges: all(".instrument select").map(select => select.selectedOptions[0].text).join(" "),
+    canUndo: !all("button").find(button => button.innerText.trim() === "Undo").disabled,
+  }
+}
+
+// The finger rests before it lifts, so that the page doesn't go on scrolling.
+async function slide(tab, from, to) {
+  let timestamp = Date.now() / 1000
+  const send = (type, ...touchPoints) => tab.command("Input.dispatchTouchEvent", { type, touchPoints, timestamp: timestamp += 0.1 })
+  await send("touchStart", from)
+  for (const share of [0.5, 1]) await send("touchMove", { x: from.x + (to.x - from.x) * share, y: from.y + (to.y - from.y) * share })
+  await send("touchEnd")
+  await settle(tab)
+}
+
+// Swipes up and then down from a point, which is measured from the top of the page.
+async function expectScrolling(tab, { x, y }, size, name) {
+  const furthest = await tab.run(() => document.documentElement.scrollHeight - innerHeight)
+  const top = Math.min(Math.max(Math.round(y - size.height / 2), 20), furthest - 20)
+  for (const way of [1, -1]) {
+    await scrollTo(tab, top)
+    await settle(tab)
+    await slide(tab, { x, y: y - top }, { x, y: y - top - 50 * way })
+    assert((await scrolled(tab) - top) * way > 10, `At ${size.width} by ${size.height}, a swipe on ${name} didn't scroll the page`)
+  }
+}
+
+async function playFootbridge(openTab, size) {
+  const tab = await openTab()
+  await emulate(tab, { ...size, isTouch: true })
+  await openDeal(tab, "footbridge", 3)
+  const starts = { "the sky": ".sun", "the river": ".water", "a bank": ".grass", "a strut": "[data-strut=CD]" }
+  for (const [name, selector] of Object.entries(starts)) {
+    await scrollTo(tab, 0)
+    await expectScrolling(tab, await middleOf(tab, selector), size, name)
+  }
+
+  assert.deepEqual(await tab.run(layout), { stacks: "", gauges: "B E", canUndo: false })
+
+  // From here the page could scroll either way.
+  await scrollTo(tab, 150)
+  await settle(tab)
+  const head = await middleOf(tab, `${joint("C")} .head`)
+  for (let i = 0; i < 3; i++) {
+    await touch(tab, "touchStart", head)
+    await touch(tab, "touchEnd")
+    await settle(tab)
+  }
+
+  for (const [piece, name] of [[".count", "E"], [".gauge-first .case", "D"]]) {
+    await slide(tab, await middleOf(tab, piece), await middleOf(tab, joint(name)))
+  }
+
+  assert.deepEqual(await tab.run(layout), { stacks: "E3", gauges: "D E", canUndo: true })
+  assert.equal(await scrolled(tab), 150)
+  await tab.close()
+}
+
+await withChromium(async openTab => {
+  for (const size of sizes) await playFootbridge(openTab, size)
+})
