@@ -3,7 +3,7 @@
 // page test scrolls by itself to reach whatever it touches.
 import assert from "node:assert/strict"
 import { withChromium } from "./support/chromium.mjs"
-import { emulate, joint, middleOf, openDeal, settle, touch } from "./support/device.mjs"
+import { emulate, joint, middleOf, openDeal, pressButton, settle, touch } from "./support/device.mjs"
 
 const sizes = [{ width: 844, height: 390 }, { width: 390, height: 800 }]
 
@@ -73,6 +73,51 @@ async function playFootbridge(openTab, size) {
   await tab.close()
 }
 
+// Runs in the page. It gives a point of each kind of element that a finger can land on, either those
+// of a stack or a gauge, or all the others. It keeps off their edges, where a touch may be nudged across.
+function startingPoints(isOnPiece) {
+  const found = {}
+  const fits = (x, y) => Boolean(document.elementFromPoint(x, y - scrollY)?.closest(".stack-of-coins, .probe")) === isOnPiece
+  for (let y = 80; y < document.documentElement.scrollHeight - 80; y += 6) {
+    scrollTo({ top: y - innerHeight / 2, behavior: "instant" })
+    for (let x = 3; x < innerWidth; x += 6) {
+      const element = document.elementFromPoint(x, y - scrollY)
+      const name = `${element.localName}.${element.classList[0] ?? ""} in ${element.closest("section")?.classList ?? "the page"}`
+      if (!found[name] && [[0, 0], [-6, -6], [6, -6], [-6, 6], [6, 6]].every(([dx, dy]) => fits(x + dx, y + dy))) found[name] = { x, y }
+    }
+  }
+
+  return found
+}
+
+async function swipeEverywhere(openTab, size) {
+  const tab = await openTab()
+  await emulate(tab, { ...size, isTouch: true })
+  await openDeal(tab, "viaduct", 1)
+  for (const words of ["Hint", "Read the gauges"]) {
+    await tab.run(pressButton, words)
+    await settle(tab)
+  }
+
+  // After a reload, Undo is disabled until there's a move.
+  await openDeal(tab, "viaduct", 1)
+  const before = await tab.run(layout)
+  for (const [name, point] of Object.entries(await tab.run(startingPoints, false))) await expectScrolling(tab, point, size, name)
+  assert.deepEqual(await tab.run(layout), { ...before, canUndo: false })
+
+  for (const [name, { x, y }] of Object.entries(await tab.run(startingPoints, true))) {
+    await scrollTo(tab, 150)
+    await settle(tab)
+    await slide(tab, { x, y: y - 150 }, await middleOf(tab, joint("G")))
+    const { canUndo } = await tab.run(layout)
+    assert(canUndo && await scrolled(tab) === 150, `At ${size.width} by ${size.height}, ${name} couldn't be dragged`)
+    await tab.run(pressButton, "Undo")
+  }
+
+  await tab.close()
+}
+
 await withChromium(async openTab => {
   for (const size of sizes) await playFootbridge(openTab, size)
+  await Promise.all([...sizes, { width: 1280, height: 600 }].map(size => swipeEverywhere(openTab, size)))
 })
