@@ -22,6 +22,8 @@ It's a web page of HTML and SVG, written in Stet. Stet's pages are experimental,
 
 **Clicks or taps in one place** go on hanging coins on the joint that the first one hit, or lifting them from its stack until that's gone, however the bridge bends. With the purse empty, one more only says so. Each is a move of its own. One place is within 8 px of the first click, or 12 px for a finger, and a drag has to go further than that. Pointing anywhere else ends it at once, and so does scrolling.
 
+**A swipe** that starts on no stack or gauge scrolls the page, and makes no move. One that starts on a stack or a gauge drags it, and doesn't scroll.
+
 The struts can also be colored for either gauge, as six coins on its joint would color them. That's free, and moves nothing. A lone soft strut adds to a gauge's sag if it has the same color for the coins and for that gauge, takes from it if they differ, and hardly moves it if it's bare for either.
 
 Once the cart's trip is over, the result explains the round. For each spare in a strut that the readings had cleared, it gives the first reading that cleared it. If several suspects still fitted, it counts them, names up to six, and gives the test that a hint would have set up next.
@@ -162,6 +164,7 @@ The proofs are about the rules in site/src/rules, and the page can change its ga
 - **The suspects are complete,** with each strut or pair that a bridge could hide listed once. The dealer's check of par agrees with playing the hints, for every fair suspect.
 - **The picture is the surveyed truss.** On all six bridges, each joint and strut is read back at rest, under coins, and once they're off again. Coins and gauges are offered every joint but the supports, and on a phone no gauge covers a stack.
 - **Clicks in one place change nothing else.** test/clicks.mjs hangs and lifts six coins on every dark joint of every bridge, with a still mouse, a shaky one and a shaky finger.
+- **A finger can scroll from anywhere but a stack or a gauge.** test/swipes.mjs swipes on each kind of element, at three sizes. The touch is emulated.
 - **The page shows** the colors, figures and stars that the rules give it, and copes with drags that are interrupted. Blue and red are looked up in the style sheets, and not on the screen.
 - **The forecast's labels.** Every square of the footbridge has one, for every test, and so do six theories in generated places. No line runs through a label. On a 390 by 800 phone, the first screen has the bridge, Undo and Read the gauges.
 - **Undo on the page.** The button and the keys take back each kind of move, say which it was, and keep what's left. The keys do nothing while a dialog is open. Generated games are compared with a plain pile of earlier positions.

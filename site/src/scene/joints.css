@@ -10,6 +10,10 @@
 .pin[role="button"]:hover .reach { fill: #f0b93a66; }
 :focus-visible > .reach { stroke: var(--foreground); stroke-width: 2.5; }
 
+/* A finger drags these, and anywhere else it scrolls the page. A group is inline by default, and then
+   its touch-action is ignored. */
+.stack-of-coins, .probe { display: block; touch-action: pinch-zoom; }
+
 .stack-of-coins { cursor: grab; }
 .thread { stroke: var(--foreground); stroke-width: 2; stroke-linecap: round; }
 .coin { fill: var(--brass); stroke: #7d5610; stroke-width: 1.2; }

@@ -2,7 +2,7 @@ svg {
   --piece-scale: 1;
   display: block;
   width: 100%;
-  touch-action: pinch-zoom;
+  touch-action: pan-y pinch-zoom;
   user-select: none;
   -webkit-tap-highlight-color: transparent;
 }
