@@ -1,4 +1,4 @@
-import test_tabs { BrowserTab, css, open_tab, wait }
+import test_tabs { BrowserTab, TabStorageArea, css, open_tab, wait }
 import ./helpers { measure, name_theories, open_footbridge, open_solo, send_cart, stars }
 
 with test_tabs
@@ -76,10 +76,16 @@ test "once the cart is sent, its stars are kept, however and whenever the player
   expect stars(later, "Footbridge") == "2 stars" and stars(later, "Arch") == "0 stars"
 }
 
+fn lose_progress(tab: BrowserTab) {
+  for area in [TabStorageArea.local, :unsent] {
+    tab.store(area, "soft-strut-progress", none, is_heard: false)
+  }
+}
+
 test "stars that the browser has lost come back with their round" {
   tab = open_footbridge()
   send_cart(tab, ["BC"])
-  tab.store(:local, "soft-strut-progress", none, is_heard: false)
+  lose_progress(tab)
   tab.reload()
   expect stars(tab, "Footbridge") == "3 stars"
 }
@@ -191,6 +197,22 @@ test "stars that were saved before there were medals stay, and a lost medal come
   tab.store(:local, "soft-strut-progress", `{"best":{"footbridge":3,"arch":2}}`, is_heard: false)
   tab.reload()
   expect stars(tab, "Footbridge") == "3 stars and the medal" and stars(tab, "Arch") == "2 stars"
+}
+
+test "a kept round gives back the stars and the medal that were lost, whichever puzzle is opened" {
+  set_time_limit(120s)
+  tab = open_solved()
+  send_cart(tab, [])
+  for (address, strut) in [("/?bridge=arch&deal=0", "FH"), ("/?bridge=camelback&deal=0", "AB")] {
+    tab.visit(address)
+    send_cart(tab, [strut])
+  }
+
+  lose_progress(tab)
+  tab.visit("/?bridge=viaduct&deal=1")
+  wait(1s)
+  expect stars(tab, "Footbridge") == "3 stars and the medal"
+  expect stars(tab, "Arch") == "3 stars" and stars(tab, "Camelback") == "0 stars"
 }
 
 test "on the viaduct, the medal needs a spare in each strut that might still be soft" {

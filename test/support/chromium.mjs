@@ -37,7 +37,8 @@ function connect(chromium) {
   }
 }
 
-// Calls `use` with a function that opens a tab in a fresh browser.
+// Calls `use` with a function that opens a tab in a fresh browser, and one that kills Chromium and
+// starts it again. Only a tab that `isKept` has its storage on disk, and finds it there afterward.
 export async function withChromium(use) {
   const server = serve(process.env.SITE)
   await once(server, "listening")
@@ -47,11 +48,21 @@ export async function withChromium(use) {
   // Stet's own tests go by the same variable.
   if (process.env.STET_NO_BROWSER_SANDBOX === "1") flags.push("--no-sandbox")
   const program = process.env.CHROME_PATH ?? process.env.CHROME ?? "chromium"
-  const chromium = spawn(program, flags, { stdio: ["ignore", "ignore", "ignore", "pipe", "pipe"] })
-  const send = connect(chromium)
+  let chromium, send
+  function start() {
+    chromium = spawn(program, flags, { stdio: ["ignore", "ignore", "ignore", "pipe", "pipe"], detached: true })
+    send = connect(chromium)
+  }
 
-  async function openTab() {
-    const { browserContextId } = await send("Target.createBrowserContext")
+  // Its whole group of processes goes at once, so that none of them can save anything.
+  async function killAndRestart() {
+    process.kill(-chromium.pid, "SIGKILL")
+    await once(chromium, "exit")
+    start()
+  }
+
+  async function openTab({ isKept = false } = {}) {
+    const { browserContextId } = isKept ? {} : await send("Target.createBrowserContext")
     const { targetId } = await send("Target.createTarget", { url: "about:blank", browserContextId })
     const { sessionId } = await send("Target.attachToTarget", { targetId, flatten: true })
     const command = (method, params) => send(method, params, sessionId)
@@ -71,8 +82,9 @@ export async function withChromium(use) {
     }
   }
 
+  start()
   try {
-    await use(openTab)
+    await use(openTab, killAndRestart)
   } finally {
     send("Browser.close")
     await once(chromium, "exit")
