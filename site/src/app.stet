@@ -13,9 +13,15 @@ import ./panels/result { Result }
 import ./panels/theories { Theories }
 import ./panels/ways { Ways }
 import ./play
+import ./preference
+import ./progress
+import ./saves
 import ./scene/clicking
 import ./scene/dragging
 import ./scene/scene { Scene }
+
+// Nothing else saves, and saves.tests checks that what these save outlasts a browser that's killed.
+claim never uses Storage.set except [saves.keep, progress.record, preference.record]
 
 type Shortcut = undo
 

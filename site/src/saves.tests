@@ -1,5 +1,5 @@
-import test_tabs { css, open_tab }
-import ./helpers { hang, measure, open_footbridge, send_cart, stacks, stars }
+import test_tabs { TabStorageArea, css, open_tab }
+import ./helpers { hang, measure, open_footbridge, open_solo, send_cart, stacks, stars }
 
 with test_tabs
 
@@ -65,4 +65,15 @@ test "saved text that isn't a list of rounds is ignored" {
   hang(tab, "C")
   tab.reload()
   expect stacks(tab) == "C1"
+}
+
+test "the way, the round and what it wins are all saved where a killed browser can't lose them" {
+  set_time_limit(120s)
+  tab = open_solo()
+  send_cart(tab, ["BC"])
+  for other in [TabStorageArea.local, :session, :device, :tab] {
+    expect tab.stored_keys(other) == []
+  }
+
+  expect tab.stored_keys(:unsent) == ["soft-strut-progress", key, "soft-strut-way"]
 }
