@@ -72,7 +72,9 @@ Those steps are the Guided way. Solo has the same puzzles, readings, par, spares
 - **Looking isn't playing.** A puzzle is played when a move changes its round, so browsing the bridges pushes no round out.
 - **Leaving asks first** only if the cart hasn't been sent and there are readings or theories that couldn't be saved, as when the browser's storage is full. The next move tries to save them again, and until one does, a reload goes back to what was last saved.
 - **The 50 most recently played puzzles are kept.** An older one starts over, and so does one whose saved round the rules couldn't have produced. The stars and medals stay.
-- **Someone who clears the browser's data can still start over,** as they can in another browser. A browser that's killed keeps the way, the readings, the hint, the theories and the cart, but may forget its last minute of coins, gauges, spares and marks.
+- **The header shows all that's been won,** whichever puzzle is opened. If a kept round won more than is on record, that comes back a moment after the page opens.
+- **A browser that's killed** keeps the stars, the medals, the way, the readings, the hint, the theories and the cart, but may forget its last minute of coins, gauges, spares and marks. What it keeps comes back a moment after the page opens. So if the first puzzle afterward has no kept round, it may be chosen and started as it would have been a minute before.
+- **Someone who clears the browser's data can still start over,** as they can in another browser.
 
 ### Limits when the browser's storage is full
 
@@ -175,7 +177,8 @@ The proofs are about the rules in site/src/rules, and the page can change its ga
 - **A solo page draws no conclusion.** test/solo.mjs plays deals that read differently side by side, on four bridges. Their whole documents have to agree, but for the bridge's shape, the readings' figures and whether each theory fits. The chart is left out while it has cross hairs.
 - **Screen readers** get a name and a state for each new control, which the tests read back. None has been listened to.
 - **The best stars are kept,** however and whenever the player leaves after sending the cart, and a link names the puzzle that was played. A medal is kept too, and is hidden while the cart rolls. Leaving asks first just when it would lose readings or theories.
-- **The page keeps its rounds.** Drawn moves give the same page with and without reloads, closed tabs and visits elsewhere, except that those disable Undo. Two tabs share a round even if one slept through the other's moves, a bridge goes back to the right round, and a damaged round costs only its own puzzle. Killing the browser was tried once, by hand.
+- **The page keeps its rounds.** Drawn moves give the same page with and without reloads, closed tabs and visits elsewhere, except that those disable Undo. Two tabs share a round even if one slept through the other's moves, a bridge goes back to the right round, and a damaged round costs only its own puzzle.
+- **A killed browser keeps what was won.** test/killed.mjs kills Chromium after a win, and opens another puzzle. The compiler checks that only three functions save anything, and a test checks that they use the storage that outlasts a kill. Stars, medals and the way that earlier versions saved are still read.
 
 The sag is drawn magnified. A soft strut snaps where the cart works it hardest, and the collapse that follows is only an animation.
 

@@ -276,23 +276,37 @@ pub action send_cart() {
 
   // The stars and the medal are saved at once, since the player may not stay to watch.
   @earlier_honors = progress.honors_on(@bridge)
-  record_honors()
+  record_honors(@round)
   Window.scroll_into_view("scene")
 }
 
-fn record_honors() {
-  progress.record(@bridge, @round.stars().size, @round.has_medal())
+fn record_honors(ended: Round) {
+  progress.record(ended.puzzle.survey.bridge, ended.stars().size, ended.has_medal())
 }
 
-fn outdoes(best: Honors) -> Bool {
-  @round.stars().size > best.stars or (@round.has_medal() and not best.has_medal)
+fn outdoes(ended: Round, best: Honors) -> Bool {
+  ended.stars().size > best.stars or (ended.has_medal() and not best.has_medal)
 }
 
-// A browser that's killed can keep a round and lose its stars or its medal.
+var ended_rounds = saves.ended()
+live endings = storage.watch(saves.key, on.outside_change: @ended_rounds = saves.ended())
+
+// A round can be kept without its stars or its medal, as when there was no room for them, or an
+// earlier version of the page lost them.
 task restore_honors {
-  run while @is_finished and outdoes(progress.honors_on(@bridge))
+  restart on @ended_rounds
 
-  record_honors()
+  for ended in copy @ended_rounds {
+    best = progress.honors_on(ended.deal.bridge)
+    if best.stars == 3 and (best.has_medal or ended.game.round.way != :solo) { continue }
+    if Game.resume(puzzle_for(ended.deal), ended.game) is some(resumed)
+        and outdoes(resumed.round, best) {
+      record_honors(resumed.round)
+    }
+
+    // Dealing fifty puzzles at once would hold the page up.
+    await sleep(1ms)
+  }
 }
 
 pub fn finish() { @is_finished = true }

@@ -2,7 +2,10 @@
 import storage
 import ./rules/round { Way }
 
-live saved = storage.slot("soft-strut-way", Way.guided)
+live saved = storage.slot("soft-strut-way", Way.guided, area: :unsent)
 
-pub fn way() -> Way { @saved.value }
+// Earlier versions of the page saved here. It's only read, and counts until the next pick.
+live earlier = storage.slot("soft-strut-way", Way.guided, area: :local)
+
+pub fn way() -> Way { @saved.found else @earlier.value }
 pub fn record(picked: Way) { @saved.set(picked) }

@@ -1,5 +1,6 @@
 import test_tabs { BrowserTab, TabStorageArea, css, open_tab, wait }
 import ./helpers { measure, name_theories, open_footbridge, open_solo, send_cart, stars }
+import ./saves
 
 with test_tabs
 
@@ -99,7 +100,7 @@ test "two tabs keep each other's stars" {
 
 test "saved stars that make no sense are ignored" {
   tab = open_footbridge()
-  tab.store(:local, "soft-strut-progress", `{"best":{"footbridge":9}}`)
+  tab.store(each(TabStorageArea.local, :unsent), "soft-strut-progress", `{"best":{"footbridge":9}}`)
   tab.reload()
   expect stars(tab, "Footbridge") == "0 stars"
 }
@@ -194,6 +195,7 @@ test "a medal isn't lost by leaving while the cart rolls" {
 test "stars that were saved before there were medals stay, and a lost medal comes back with its round" {
   tab = open_solved()
   send_cart(tab, [])
+  lose_progress(tab)
   tab.store(:local, "soft-strut-progress", `{"best":{"footbridge":3,"arch":2}}`, is_heard: false)
   tab.reload()
   expect stars(tab, "Footbridge") == "3 stars and the medal" and stars(tab, "Arch") == "2 stars"
@@ -213,6 +215,67 @@ test "a kept round gives back the stars and the medal that were lost, whichever 
   wait(1s)
   expect stars(tab, "Footbridge") == "3 stars and the medal"
   expect stars(tab, "Arch") == "3 stars" and stars(tab, "Camelback") == "0 stars"
+}
+
+test "stars that come back from a round outlast it, even if the round itself comes back late" {
+  elsewhere = open_tab("/?bridge=arch&deal=0", browser: "elsewhere")
+  send_cart(elsewhere, ["FH"])
+  tab = open_footbridge()
+  tab.store(:unsent, saves.key, elsewhere.stored(:unsent, saves.key))
+  expect stars(tab, "Arch") == "3 stars"
+
+  tab.store(:unsent, saves.key, none)
+  tab.reload()
+  expect stars(tab, "Arch") == "3 stars"
+}
+
+test "a won round that the rules couldn't have produced gives no stars" {
+  tab = open_footbridge()
+  send_cart(tab, ["BC"])
+  rounds = tab.stored(:unsent, saves.key) else ""
+  lose_progress(tab)
+  tab.store(
+    :unsent,
+    saves.key,
+    rounds.replace(`"replaced":[6]`, `"replaced":[6,7]`),
+    is_heard: false,
+  )
+  tab.visit("/?bridge=arch&deal=0")
+  wait(1s)
+  expect stars(tab, "Footbridge") == "0 stars"
+}
+
+test "what an earlier version kept stays, beside what's won since" {
+  tab = open_footbridge()
+  tab.store(
+    :local,
+    "soft-strut-progress",
+    `{"best":{"footbridge":1,"camelback":2},"medals":["footbridge"]}`,
+  )
+  tab.store(:local, "soft-strut-way", `"solo"`)
+  tab.reload()
+  expect stars(tab, "Footbridge") == "1 star and the medal" and tab.is_checked("Solo")
+
+  tab.click("Guided")
+  send_cart(tab, ["BC"])
+  tab.visit("/")
+  expect stars(tab, "Footbridge") == "3 stars and the medal"
+    and stars(tab, "Camelback") == "2 stars"
+  expect tab.address().starts_with("/?bridge=cantilever&") and tab.is_checked("Guided")
+}
+
+test "a tab that once couldn't save doesn't wipe out what another has won since" {
+  (first, second) = (open_footbridge(), open_tab("/?bridge=arch&deal=0"))
+  first.set_storage_full(true)
+  send_cart(first, ["BC"])
+  first.set_storage_full(false)
+  send_cart(second, ["FH"])
+  first.click("Play again")
+  send_cart(first, ["BC"])
+
+  first.store(:unsent, saves.key, none)
+  first.reload()
+  expect stars(first, "Arch") == "3 stars"
 }
 
 test "on the viaduct, the medal needs a spare in each strut that might still be soft" {

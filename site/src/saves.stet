@@ -17,6 +17,7 @@ pub fn all() -> List<Kept> {
   rounds.filter_map(round => json.try_decode<Kept>(round.text()))
 }
 
+pub fn ended() -> List<Kept> { all().filter(kept => kept.game.round.is_cart_sent) }
 pub fn find(deal: Deal) -> SavedGame? { all().first_where(kept => kept.deal == deal)?.game }
 
 // Returns false if the browser's storage is full or refused.
