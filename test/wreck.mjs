@@ -3,22 +3,22 @@
 // a script because a page test can't see what's drawn over what.
 import assert from "node:assert/strict"
 import { withChromium } from "./support/chromium.mjs"
-import { count, emulate, openDeal, pressButton, settle, waitFor } from "./support/device.mjs"
+import { bridges, count, emulate, openDeal, pressButton, settle, waitFor } from "./support/device.mjs"
 import { withPixels } from "./support/pixels.mjs"
 
-// Runs in the page. It gives the share of each strut's length that's yellow, and counts the yellow
-// points of the picture that are on none of them.
+// Runs in the page. It gives the share of each strut's length that's yellow, in its wood or its glow,
+// and counts the yellow points of the picture that are on none of them.
 function findYellow(names) {
-  const isYellow = ({ x, y }) => { const [red, green, blue] = colorAt(x, y); return red > 220 && green > 180 && blue < 120 }
+  const isYellow = ({ x, y }) => { const [red, green, blue] = colorAt(x, y); return red > 180 && green > 150 && blue < red - 110 }
   const shares = {}, onStruts = []
   for (const name of names) {
-    const points = [...document.querySelectorAll(`[data-strut=${name}] .wood`)].flatMap(wood => {
+    const slices = [...document.querySelectorAll(`[data-strut=${name}] .wood`)].flatMap(wood => {
       const { x, width } = wood.getBBox()
-      return Array.from({ length: 21 }, (_, i) => new DOMPoint(x + width * i / 20, 0).matrixTransform(wood.getScreenCTM()))
+      return Array.from({ length: 21 }, (_, i) => [-11, 0, 11].map(y => new DOMPoint(x + width * i / 20, y).matrixTransform(wood.getScreenCTM())))
     })
 
-    shares[name] = points.filter(isYellow).length / points.length
-    onStruts.push(...points)
+    shares[name] = slices.filter(points => points.some(isYellow)).length / slices.length
+    onStruts.push(...slices.flat())
   }
 
   let strays = 0
@@ -64,4 +64,11 @@ await withChromium(async openTab => {
     await openDeal(tab, bridge, deal)
     await expectYellow(tab, `the ${bridge}'s deal ${deal}, after a reload`, spare)
   }
+
+  // On the bridges that hide a pair, both struts are missed.
+  await Promise.all(bridges.map(async bridge => {
+    const tab = await openTab()
+    await emulate(tab)
+    for (let deal = 0; deal < 12; deal++) await fall(tab, bridge, deal)
+  }))
 })
