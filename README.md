@@ -26,6 +26,8 @@ It's a web page of HTML and SVG, written in Stet. Stet's pages are experimental,
 
 The struts can also be colored for either gauge, as six coins on its joint would color them. That's free, and moves nothing. A lone soft strut adds to a gauge's sag if it has the same color for the coins and for that gauge, takes from it if they differ, and hardly moves it if it's bare for either.
 
+After a fall, each soft strut that was missed is yellow, and is drawn in front of the wreck and the river, with the letters at its ends.
+
 Once the cart's trip is over, the result explains the round. For each spare in a strut that the readings had cleared, it gives the first reading that cleared it. If several suspects still fitted, it counts them, names up to six, and gives the test that a hint would have set up next.
 
 With the keyboard, tab to a joint. Enter hangs a coin, Backspace lifts one, and 1 or 2 brings a gauge. In a gauge's list, the arrows skip the other gauge's joint. Choosing that joint in any other way, even with Enter in the opened list, changes the two over. In the forecast, the left and right arrows go from square to square, and a strut's button lights up its squares. The way, the colors and the pencil are radio buttons, which the arrows go through.
@@ -167,6 +169,7 @@ The proofs are about the rules in site/src/rules, and the page can change its ga
 - **The picture is the surveyed truss.** On all six bridges, each joint and strut is read back at rest, under coins, and once they're off again. Coins and gauges are offered every joint but the supports, and on a phone no gauge covers a stack.
 - **Clicks in one place change nothing else.** test/clicks.mjs hangs and lifts six coins on every dark joint of every bridge, with a still mouse, a shaky one and a shaky finger.
 - **A finger can scroll from anywhere but a stack or a gauge.** test/swipes.mjs swipes on each kind of element, at three sizes. The touch is emulated.
+- **A missed strut can be seen.** test/wreck.mjs looks at the screen after twelve falls of each bridge, in the light and the dark. At least half of each missed strut is yellow, and nothing else is.
 - **The page shows** the colors, figures and stars that the rules give it, and copes with drags that are interrupted. Blue and red are looked up in the style sheets, and not on the screen.
 - **The forecast's labels.** Every square of the footbridge has one, for every test, and so do six theories in generated places. No line runs through a label. On a 390 by 800 phone, the first screen has the bridge, Undo and Read the gauges.
 - **Undo on the page.** The button and the keys take back each kind of move, say which it was, and keep what's left. The keys do nothing while a dialog is open. Generated games are compared with a plain pile of earlier positions.

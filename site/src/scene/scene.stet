@@ -30,8 +30,8 @@ pub view Scene() {
         <Trial verdict={verdict}/>
       } else {
         <Bench key={play.bridge}/>
+        <River/>
       }
-      <River/>
     </g>
   </svg>
 }

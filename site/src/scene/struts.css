@@ -1,6 +1,7 @@
 .glow { fill: var(--lit); fill-opacity: 0; }
 .lit .glow { fill-opacity: 0.75; }
 .wood { fill: var(--wood); stroke: var(--outline); stroke-width: 1.5; }
+.missed .wood { fill: var(--lit); }
 .tint { fill: var(--wood); transition: opacity 0.25s, fill 0.25s; }
 .stretched .tint { fill: var(--stretched); }
 .squeezed .tint { fill: var(--squeezed); }

@@ -17,12 +17,14 @@ pub view Strut(
   strain: Strain = Strain { work: :spared, force: 0.0 },
   is_replaced: Bool = false,
   is_lit: Bool = false,
+  is_missed: Bool = false,
 ) {
   live half = (to - from).length() / 2.0
 
   <g
     class="strut {strain.work.name}"
-    class.lit={is_lit}
+    class.lit={is_lit or is_missed}
+    class.missed={is_missed}
     role="img"
     aria-label="Strut {name}, {strain.description()}"
     data-strut={name}

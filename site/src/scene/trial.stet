@@ -7,6 +7,7 @@ import ../rules/strain
 import ../rules/vector { Vector }
 import ./cart { Cart, parking_place }
 import ./joints { Bearing, Pin }
+import ./landscape { River }
 import ./stage
 import ./struts { Strut }
 import ./wreck { Debris, Wreck, steps_per_second }
@@ -28,6 +29,17 @@ pub view Trial(verdict: Verdict) {
   } else {
     stage.wheels_at(play.truss, @bent, @cart_x)
   }
+
+  live debris = @wreck?.debris() else []
+
+  // Where two pieces lie together, the shorter is on top.
+  live missed = @debris
+    .filter(piece => verdict.missed.has(piece.strut))
+    .sorted_by(piece => -(piece.to - piece.from).length())
+  live ends_of_missed = @missed.flat_map(piece => [
+    play.truss.struts[piece.strut].from,
+    play.truss.struts[piece.strut].to,
+  ])
 
   fn roll_to(stop: F64) {
     began = await Window.next_frame()
@@ -62,17 +74,25 @@ pub view Trial(verdict: Verdict) {
   }
 
   <Cart wheels={@wheels}/>
-  if @wreck is some(wreck) {
-    <Broken debris={wreck.debris()} missed={verdict.missed}/>
-  } else {
-    <Whole places={@places} weights={@weights}/>
+  if @wreck is none { <Whole places={@places} weights={@weights}/> }
+  <Broken debris={@debris.filter(piece => not verdict.missed.has(piece.strut))}/>
+  for joint in 0..play.truss.joints.size if not @ends_of_missed.has(joint) {
+    <Joint joint={joint} place={@places[joint]}/>
   }
-  for i, joint in play.truss.joints key i {
-    <g transform={stage.moved_to(@places[i])}>
-      <Bearing support={joint.support}/>
-      <Pin name={joint.name}/>
-    </g>
+  <River/>
+
+  // What was missed is in front of all else, with the letters at its ends, wherever it has fallen.
+  <Broken debris={@missed} is_missed={true}/>
+  for joint in 0..play.truss.joints.size if @ends_of_missed.has(joint) {
+    <Joint joint={joint} place={@places[joint]}/>
   }
+}
+
+view Joint(joint: Int, place: Vector) {
+  <g transform={stage.moved_to(place)}>
+    <Bearing support={play.truss.joints[joint].support}/>
+    <Pin name={play.truss.joints[joint].name}/>
+  </g>
 }
 
 // Waits for the next frame. Time skips to the end for someone who has asked for less motion, or who
@@ -100,14 +120,13 @@ view Whole(places: List<Vector>, weights: List<F64>) {
   }
 }
 
-// The struts that were soft are lit up.
-view Broken(debris: List<Debris>, missed: List<Int>) {
+view Broken(debris: List<Debris>, is_missed: Bool = false) {
   for i, piece in debris key i {
     <Strut
       name={play.truss.struts[piece.strut].name}
       from={piece.from}
       to={piece.to}
-      is_lit={missed.has(piece.strut)}
+      is_missed={is_missed}
     />
   }
 }
