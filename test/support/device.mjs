@@ -4,8 +4,8 @@ import { setTimeout as sleep } from "node:timers/promises"
 
 export const bridges = ["footbridge", "camelback", "cantilever", "arch", "fish_belly", "viaduct"]
 
-export async function emulate(tab, { width = 1280, height = 800, isTouch = false, scheme = "light", motion = "reduce", colors = "none" } = {}) {
-  await tab.command("Emulation.setDeviceMetricsOverride", { width, height, deviceScaleFactor: 1, mobile: isTouch })
+export async function emulate(tab, { width = 1280, height = 800, pixelRatio = 1, isTouch = false, scheme = "light", motion = "reduce", colors = "none" } = {}) {
+  await tab.command("Emulation.setDeviceMetricsOverride", { width, height, deviceScaleFactor: pixelRatio, mobile: isTouch })
   await tab.command("Emulation.setTouchEmulationEnabled", { enabled: isTouch })
   await tab.command("Emulation.setFocusEmulationEnabled", { enabled: true })
   const features = { "prefers-color-scheme": scheme, "prefers-reduced-motion": motion, "forced-colors": colors }

@@ -6,7 +6,7 @@ async function decode(png) {
   const pen = new OffscreenCanvas(picture.width, picture.height).getContext("2d")
   pen.drawImage(picture, 0, 0)
   const { data, width } = pen.getImageData(0, 0, picture.width, picture.height)
-  window.colorAt = (x, y) => data.subarray((Math.round(y) * width + Math.round(x)) * 4).slice(0, 3)
+  window.colorAt = (x, y) => data.subarray((Math.round(y * devicePixelRatio) * width + Math.round(x * devicePixelRatio)) * 4).slice(0, 3)
 }
 
 // Takes a picture of the window, and runs `code` in the page, where `colorAt(x, y)` then gives a
