@@ -60,7 +60,7 @@ Those steps are the Guided way. Solo has the same puzzles, readings, par, spares
 - A test has been read once both of its joints have been, under the same coins. It doesn't matter which gauge read them, or whether that was in one reading or two.
 - The first four bridges hide one soft strut, the fish belly two, and the viaduct one or two. Par is two readings, or three on the viaduct.
 - There's a spare for each strut that might be soft. Spares go in when the cart is sent, so they don't change a reading.
-- The stars are for getting the cart across, for keeping to par, and for taking no hint. The last two need the cart to cross. The browser keeps your best on each bridge, from the moment that the cart is sent.
+- The stars are for getting the cart across, for keeping to par, and for taking no hint. The last two need the cart to cross. The browser keeps your best on each bridge, from the moment that the cart is sent. In the header, a star is solid if it's been won, and hollow if not.
 - A gauge's colors and the pencil's tool aren't kept. A round opens with the coins' colors, and with a click fitting a spare.
 - In the forecast, a label with no room beside its square goes further off, with a thin line to it. With more than 30 squares there are no labels.
 - The address names only the puzzle, so a link shares its faults and nothing of your round.
@@ -170,6 +170,7 @@ The proofs are about the rules in site/src/rules, and the page can change its ga
 - **Clicks in one place change nothing else.** test/clicks.mjs hangs and lifts six coins on every dark joint of every bridge, with a still mouse, a shaky one and a shaky finger.
 - **A finger can scroll from anywhere but a stack or a gauge.** test/swipes.mjs swipes on each kind of element, at three sizes. The touch is emulated.
 - **A missed strut can be seen.** test/wreck.mjs looks at the screen after twelve falls of each bridge, in the light and the dark. At least half of each missed strut is yellow, and nothing else is.
+- **High contrast.** test/contrast.mjs looks at the screen with forced colors and without, in the light and the dark. Just the stars that were won are solid, no list is cut off, and the purse and the key keep their colors. The forcing is emulated.
 - **The page shows** the colors, figures and stars that the rules give it, and copes with drags that are interrupted. Blue and red are looked up in the style sheets, and not on the screen.
 - **The forecast's labels.** Every square of the footbridge has one, for every test, and so do six theories in generated places. No line runs through a label. On a 390 by 800 phone, the first screen has the bridge, Undo and Read the gauges.
 - **Undo on the page.** The button and the keys take back each kind of move, say which it was, and keep what's left. The keys do nothing while a dialog is open. Generated games are compared with a plain pile of earlier positions.

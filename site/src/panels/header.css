@@ -28,7 +28,7 @@ nav { display: flex; gap: 0.25rem; }
   font-weight: 600;
 }
 
-.stars { color: color-mix(in srgb, var(--foreground) 15%, transparent); line-height: 1; }
+.stars { color: color-mix(in srgb, var(--foreground) 35%, transparent); line-height: 1; }
 .won { color: light-dark(#d1920a, var(--brass)); }
 .stars { display: flex; align-items: center; }
 .medal { display: flex; margin-block: -2px; color: light-dark(#8d6414, var(--brass)); }

@@ -45,7 +45,7 @@ view Choice(bridge: Bridge) {
     <span class="name">{bridge.title}</span>
     <span class="stars">
       <span class="won">{"★".repeat(@stars)}</span>
-      {"★".repeat(3 - @stars)}
+      {"☆".repeat(3 - @stars)}
       if @honors.has_medal { <span class="medal"><Icon name={icons.award}/></span> }
     </span>
   </button>

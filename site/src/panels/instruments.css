@@ -22,6 +22,11 @@ label {
 
 select { width: 3.4rem; }
 
+/* With forced colors the browser draws its own arrow, which needs the room that was kept for ours. */
+@media (forced-colors: active) {
+  select { padding-inline-end: 0; }
+}
+
 dl {
   display: grid;
   grid-template-columns: 1fr auto;

@@ -39,6 +39,9 @@ li { display: flex; align-items: center; gap: 0.3rem; margin: 0; }
 .stretched { background: var(--stretched); }
 .squeezed { background: var(--squeezed); }
 
+/* These match the picture, which keeps its colors when the page's are forced. */
+.slot.full, .swatch { forced-color-adjust: none; }
+
 @media (max-width: 40rem) {
   .strip { column-gap: 0.4rem; padding-inline: 0.6rem; }
   button { padding-inline: 0.5rem; font-size: 0.85rem; }
