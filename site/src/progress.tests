@@ -278,6 +278,21 @@ test "a tab that once couldn't save doesn't wipe out what another has won since"
   expect stars(first, "Arch") == "3 stars"
 }
 
+test "with the storage full, the cart is sent and the page says so, and a reload forgets it" {
+  had_won = each(false, true)
+  tab = open_tab("/?bridge=footbridge&deal=4")
+  if had_won { send_cart(tab, ["AB"]) }
+  tab.visit("/?bridge=footbridge&deal=3")
+  tab.set_storage_full(true)
+  send_cart(tab, ["BC"])
+  expect tab.is_visible("The cart is safely across") and stars(tab, "Footbridge") == "3 stars"
+  expect tab.has_text(css("body"), "couldn't be saved")
+
+  tab.reload()
+  expect tab.is_enabled("Send the cart")
+  expect stars(tab, "Footbridge") == if had_won { "3 stars" } else { "0 stars" }
+}
+
 test "on the viaduct, the medal needs a spare in each strut that might still be soft" {
   set_time_limit(120s)
   tab = open_tab("/?bridge=viaduct&deal=54975")
