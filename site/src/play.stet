@@ -277,6 +277,10 @@ pub action send_cart() {
   // The stars and the medal are saved at once, since the player may not stay to watch.
   @earlier_honors = progress.honors_on(@bridge)
   record_honors(@round)
+  if @kept?.round.is_cart_sent != true and not progress.has_failed_to_save() {
+    toasts.show("The end of this round couldn't be saved.", kind: :error, duration: 0s)
+  }
+
   Window.scroll_into_view("scene")
 }
 

@@ -25,6 +25,9 @@ pub fn honors_on(bridge: Bridge) -> Honors {
   Honors { stars: stars_on(bridge), has_medal }
 }
 
+// The page then has a notice that says so.
+pub fn has_failed_to_save() -> Bool { @saved.has_failed }
+
 pub fn first_uncrossed() -> Bridge {
   Bridge.all.first_where(bridge => stars_on(bridge) == 0) else :footbridge
 }
