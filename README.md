@@ -10,7 +10,6 @@ It's a web page of HTML and SVG, written in Stet. Stet's pages are experimental,
 
 ## Open questions
 
-- **Should Undo take back a hint's test?** Hint isn't among the moves that were asked for, but it moves the coins and gauges. Here that's one move, so Undo puts them back. The hint still costs its star, and still settles the way.
 - **Should one click too many on a stack do nothing?** Clicks in one place lift coins until the stack is gone. Here the rest of a double or triple click then does nothing, but a slower click goes to whatever is there, which may be a strut.
 
 ## How to play
@@ -37,6 +36,7 @@ With the keyboard, tab to a joint. Enter hangs a coin, Backspace lifts one, and 
 Undo is beside Lift all. It takes back the last move, and puts every coin, gauge, spare and mark where it was. Pressing it again goes further back, as far as when the puzzle was opened, and there's no redo. Ctrl+Z or Cmd+Z does the same, unless a dialog is open. A screen reader hears what was taken back.
 
 - **A move** is a click on a joint, a stack or a strut, or its key. So are Lift all, Set up again, a choice in a gauge's list, a whole drag, and the test that a hint sets up. One that changes nothing isn't counted, and neither is picking the colors or the pencil's tool.
+- **Undo takes back a hint's test,** and the hint still costs its star.
 - **Undo gives nothing back that was spent.** Readings, the hint's star, theories and the way stay as they are, and Undo goes past them to the move before. It's disabled once the cart is sent, and when there's nothing to take back.
 - **During a drag,** Undo ends the drag, and takes it back if it had moved anything. Any other change to the coins or gauges ends a drag too, and then the two are separate moves.
 - **A pencil mark is still a move after the round has turned guided.** Undo takes it back in its turn, and says so, since the mark can't be seen.
@@ -68,7 +68,7 @@ Those steps are the Guided way. Solo has the same puzzles, readings, par, spares
 ## Leaving, and coming back
 
 - **The browser keeps each puzzle's round,** and its address carries on from there: the way, the notebook, the hint, the theories, the coins, gauges, spares and marks, and the cart. A drag that wasn't finished is called off.
-- **The cart is sent once.** After that the address shows how the round ended, without the trip. Play again deals a puzzle that has no kept round.
+- **The cart is sent once,** within the limits below. After that the address shows how the round ended, without the trip. Play again deals a puzzle that has no kept round.
 - **Two tabs on one puzzle** share its way, its readings, its hint, its theories and its cart. Each has its own coins, gauges, spares and marks, and a reload gets those that were saved last.
 - **Going to a bridge** from the header, by Next bridge or by an address with no deal returns to its most recently played round that has a reading, a hint or a theory, and no cart yet. If there's none, it deals afresh.
 - **Looking isn't playing.** A puzzle is played when a move changes its round, so browsing the bridges pushes no round out.
@@ -78,8 +78,13 @@ Those steps are the Guided way. Solo has the same puzzles, readings, par, spares
 - **A browser that's killed** keeps the stars, the medals, the way, the readings, the hint, the theories and the cart, but may forget its last minute of coins, gauges, spares and marks. What it keeps comes back a moment after the page opens. So if the first puzzle afterward has no kept round, it may be chosen and started as it would have been a minute before.
 - **Someone who clears the browser's data can still start over,** as they can in another browser.
 
-### Limits when the browser's storage is full
+### Limits of the browser's storage
 
+**Two tabs that save at the very same instant can lose one of the saves,** even on different puzzles.
+
+When the storage is full or blocked:
+
+- **The cart can still be sent,** and the page says that it couldn't save. A reload then reopens the round, so the cart can be sent again, and forgets what it won.
 - **A theory is treated like a reading.** It's named, and leaving asks first until it's been saved. Someone who leaves anyway gets it back, and it's dropped if another tab has meanwhile saved all that the round allows.
 - **A kept solo round refuses to turn guided,** since a reload would make it solo again, with the medal in reach.
 - **A guided reading or hint that couldn't be saved is forgotten on a reload.** If it was the round's first, Solo can then be picked.
@@ -180,7 +185,7 @@ The proofs are about the rules in site/src/rules, and the page can change its ga
 - **The page hides what it should.** test/secrets.mjs plays deals with different faults side by side, on all six bridges and with every strut of the footbridge. Their whole documents have to agree, but for where the joints are, until a reading differs. That covers the moves that it makes, and not a difference that's gone in a few seconds. How far the shape can give a fault away is worked out for every suspect.
 - **A solo page draws no conclusion.** test/solo.mjs plays deals that read differently side by side, on four bridges. Their whole documents have to agree, but for the bridge's shape, the readings' figures and whether each theory fits. The chart is left out while it has cross hairs.
 - **Screen readers** get a name and a state for each new control, which the tests read back. None has been listened to.
-- **The best stars are kept,** however and whenever the player leaves after sending the cart, and a link names the puzzle that was played. A medal is kept too, and is hidden while the cart rolls. Leaving asks first just when it would lose readings or theories.
+- **The best stars are kept,** within the storage's limits, however and whenever the player leaves after sending the cart, and a link names the puzzle that was played. A medal is kept too, and is hidden while the cart rolls. Leaving asks first just when it would lose readings or theories.
 - **The page keeps its rounds.** Drawn moves give the same page with and without reloads, closed tabs and visits elsewhere, except that those disable Undo. Two tabs share a round even if one slept through the other's moves, a bridge goes back to the right round, and a damaged round costs only its own puzzle.
 - **A killed browser keeps what was won.** test/killed.mjs kills Chromium after a win, and opens another puzzle. The compiler checks that only three functions save anything, and a test checks that they use the storage that outlasts a kill. Stars, medals and the way that earlier versions saved are still read.
 
