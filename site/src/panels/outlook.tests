@@ -228,3 +228,16 @@ test "on any screen, all that a star depends on is said at its button, and in Ho
   tab.click("How to play")
   for words in ["A hint costs a star", "par"] { expect tab.has_text(css(".help .stars"), words) }
 }
+
+// Reduced motion moves this to Chromium, which lets Tab stop on more than the simulated browser
+// does.
+test "the forecast is one stop for Tab, even where its squares overlap" {
+  set_time_limit(120s)
+  tab = open_tab("/?bridge={each("footbridge", "viaduct")}&deal=0")
+  tab.set_reduced_motion(true)
+  hang(tab, "C")
+  tab.press_in("Hint", "tab")
+  expect tab.count(css(".square:focus:not([aria-hidden=true])")) == 1
+  tab.press("tab")
+  expect tab.is_focused("Replace AB")
+}
