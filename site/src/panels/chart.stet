@@ -63,7 +63,7 @@ pub view Chart(title: Str, squares: List<Square>, measured: Reading?) {
         role="img"
         aria-label={tip}
         aria-hidden={stop is none}
-        tabindex={stop.map(position => if position == @current { 0 } else { -1 })}
+        tabindex={if stop == @current { 0 } else { -1 }}
         class="square"
         class.alone={square.is_alone}
         class.cleared={square.is_cleared}
