@@ -8,10 +8,6 @@ It's a web page of HTML and SVG, written in Stet. Stet's pages are experimental,
     stet test --scripts
     stet prove
 
-## Open questions
-
-- **Should one click too many on a stack do nothing?** Clicks in one place lift coins until the stack is gone. Here the rest of a double or triple click then does nothing, but a slower click goes to whatever is there, which may be a strut.
-
 ## How to play
 
 1. **Hang coins.** Click a dark joint to add one, click a stack to lift one, or drag a stack. Blue struts would be stretched in a sound bridge, red ones squeezed, and bare ones spared.
@@ -19,7 +15,7 @@ It's a web page of HTML and SVG, written in Stet. Stet's pages are experimental,
 3. **Read the gauges.** You get four readings, or five on the viaduct. Each crosses off the suspects that don't fit it.
 4. **Click a strut to replace it,** and send the cart.
 
-**Clicks or taps in one place** go on hanging coins on the joint that the first one hit, or lifting them from its stack until that's gone, however the bridge bends. With the purse empty, one more only says so. Each is a move of its own. One place is within 8 px of the first click, or 12 px for a finger, and a drag has to go further than that. Pointing anywhere else ends it at once, and so does scrolling.
+**Clicks or taps in one place** go on hanging coins on the joint that the first one hit, or lifting them from its stack until that's gone, however the bridge bends. With the purse empty, one more only says so. Once a stack is gone, the rest of a double or triple click does nothing, but a slower click goes to whatever is there, which may be a strut. Each click is a move of its own. One place is within 8 px of the first click, or 12 px for a finger, and a drag has to go further than that. Pointing anywhere else ends it at once, and so does scrolling.
 
 **A swipe** that starts on no stack or gauge scrolls the page, and makes no move. One that starts on a stack or a gauge drags it, and doesn't scroll.
 
@@ -88,6 +84,10 @@ When the storage is full or blocked:
 - **A theory is treated like a reading.** It's named, and leaving asks first until it's been saved. Someone who leaves anyway gets it back, and it's dropped if another tab has meanwhile saved all that the round allows.
 - **A kept solo round refuses to turn guided,** since a reload would make it solo again, with the medal in reach.
 - **A guided reading or hint that couldn't be saved is forgotten on a reload.** If it was the round's first, Solo can then be picked.
+
+## A known limit
+
+At 390 by 800, a gauge on the viaduct's F is mostly outside the picture. It has to be moved by its list, the keyboard or the sliver that shows.
 
 ## What's hidden, and what isn't
 
