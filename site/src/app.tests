@@ -1,32 +1,27 @@
 import test_tabs { BrowserTab, css, open_tab, wait }
-import ./helpers { hang, measure, name_theories, open_footbridge, place_gauges, send_cart }
+import ./helpers {
+  Colors, colors, hang, measure, name_theories, open_footbridge, place_gauges, send_cart,
+}
 
 with test_tabs
-
-fn struts_that_are(tab: BrowserTab, work: Str) -> Text {
-  names = "AB AC BC BD CD CE DE DF EF EG FG".words().list()
-  names.filter(name => tab.count(css(".{work}[data-strut={name}]")) == 1).join(" ")
-}
 
 test "the colors show which struts are stretched, squeezed and spared" {
   tab = open_tab("/")
   expect tab.count(css(".strut.spared")) == 11
 
   tab.click("Hang a coin from C")
-  expect struts_that_are(tab, "stretched") == "AC BC CD CE EF EG"
-  expect struts_that_are(tab, "squeezed") == "AB BD DE DF FG"
+  expect colors(tab) == Colors { stretched: "AC BC CD CE EF EG", squeezed: "AB BD DE DF FG" }
 
   // Equal loads on each side leave no shear in the middle.
   tab.click("Hang a coin from E")
-  expect struts_that_are(tab, "spared") == "CD DE"
+  expect colors(tab).spared == "CD DE"
 }
 
 // rules/strain.tests works these out by hand. EG's is only an eighth of a coin.
 test "a light force is colored too" {
   tab = open_footbridge()
   hang(tab, "B")
-  expect struts_that_are(tab, "stretched") == "AC CD CE EF EG"
-  expect struts_that_are(tab, "squeezed") == "AB BC BD DE DF FG"
+  expect colors(tab) == Colors { stretched: "AC CD CE EF EG", squeezed: "AB BC BD DE DF FG" }
   expect tab.attribute(css("[data-strut=EG]"), "aria-label") == "Strut EG, stretched by 0.1 coins"
 }
 

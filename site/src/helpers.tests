@@ -1,11 +1,22 @@
 // Steps that the page's tests share.
 import test_tabs { BrowserTab, css, open_tab, wait }
+import ./rules/bridges { Bridge }
 import ./rules/vector { Vector }
 import ./saves
 import ./scene/stage
 
 // The footbridge, with BC soft.
 pub fn open_footbridge() -> BrowserTab { open_tab("/?bridge=footbridge&deal=3") }
+
+// With reduced motion the bridge takes each new shape at once. Only Chromium has that, so it also
+// moves a test there.
+pub type Motion = full | reduced
+
+pub fn open_deal(bridge: Bridge, seed: Int, motion: Motion) -> BrowserTab {
+  tab = open_tab("/?bridge={bridge.name}&deal={seed}")
+  tab.set_reduced_motion(motion == :reduced)
+  tab
+}
 
 // Hangs one coin for each letter. It uses the keyboard, since a click in the picture has a place,
 // and so would move the test to Chromium.
@@ -25,6 +36,31 @@ pub fn stacks(tab: BrowserTab) -> Text {
   names = tab.texts(css("g:has(> g > .stack-of-coins) > .pin text"))
   counts = tab.texts(css(".stack-of-coins .count"))
   List.filled_by(names.size, i => "{names[i]}{counts[i]}").join(" ")
+}
+
+// The struts that have a spare. Their buttons are pressed too, unless the pencil is out, when a
+// pressed button stands for a mark.
+pub fn spares(tab: BrowserTab) -> List<Text> {
+  fitted = tab.texts(css(".strut-chip.replaced"))
+  if tab.count(css("[aria-label='Struts to mark']")) == 0 {
+    expect tab.texts(css(".strut-chip[aria-pressed=true]")) == fitted
+  }
+
+  fitted
+}
+
+pub const footbridge_struts = "AB AC BC BD CD CE DE DF EF EG FG"
+
+// The struts that have each color, such as "AB BC".
+pub data Colors { stretched: Text = "", squeezed: Text = "", spared: Text = "" }
+
+pub fn colors(tab: BrowserTab, struts: Str = footbridge_struts) -> Colors {
+  names = struts.words().list()
+  found = ["stretched", "squeezed", "spared"].map(work => {
+    names.filter(name => tab.count(css(".{work}[data-strut={name}]")) == 1).join(" ")
+  })
+
+  Colors { stretched: found[0], squeezed: found[1], spared: found[2] }
 }
 
 // What the header says of the bridge, such as "2 stars".
@@ -81,6 +117,23 @@ pub fn open_solo() -> BrowserTab {
   tab.click("Solo")
   measure(tab, "CCCCCC", "C", "E")
   tab
+}
+
+pub type WayOut = reload | close | other_deal | other_address | other_bridge | hide
+
+// Leaves a round on the footbridge.
+pub fn leave(tab: BrowserTab, way_out: WayOut) {
+  match way_out {
+    :reload => tab.reload()
+    :close => tab.close()
+    :other_deal => {
+      tab.visit("/?bridge=footbridge&deal=4")
+      tab.click("Hang a coin from B")
+    }
+    :other_address => tab.visit("/?bridge=arch")
+    :other_bridge => tab.click("Arch")
+    :hide => tab.hide()
+  }
 }
 
 // Gives the tab what another browser has saved, as if it had slept while another tab did that.

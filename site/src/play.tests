@@ -1,9 +1,9 @@
-// Leaving a round and coming back to it, and playing it in two tabs.
+// Leaving a round and coming back to it, playing it in two tabs, and asking before work is lost.
 import random
 import test_tabs { BrowserTab, css, open_tab, wait }
 import ./helpers {
-  gauge_joints, hang, measure, name_theories, open_footbridge, send_cart, sleep_through, stacks,
-  stars,
+  WayOut, gauge_joints, hang, leave, measure, name_theories, open_deal, open_footbridge, send_cart,
+  sleep_through, stacks, stars,
 }
 
 with test_tabs
@@ -69,22 +69,15 @@ fn play_in(tab: BrowserTab, move: Move, choice: Int) {
   }
 }
 
-type Break = reload | close | other_address
+const breaks = [WayOut.reload, :close, :other_deal]
 
 // Leaves the round, and returns the tab that has come back to it.
-fn after_break(tab: BrowserTab, way: Break) -> BrowserTab {
+fn after_break(tab: BrowserTab, way_out: WayOut) -> BrowserTab {
   address = tab.address()
-  match way {
-    :reload => tab.reload()
-    :close => tab.close()
-    :other_address => {
-      tab.visit("/?bridge=footbridge&deal=4")
-      tab.click("Hang a coin from B")
-      tab.visit(address)
-    }
-  }
-
-  if way == :close { open_tab(address) } else { tab }
+  leave(tab, way_out)
+  if way_out == :close { return open_tab(address) }
+  if way_out != :reload { tab.visit(address) }
+  tab
 }
 
 // The page's words and controls, and where the coins are.
@@ -100,8 +93,8 @@ fn round_after_break_in(tab: BrowserTab) -> (Text, Text, Text?) {
 
 test "whatever is played, and however it's left, a round goes on as it would without a break" {
   set_time_limit(120s)
-  (way, seed) = (each(Break.all), each(0..2))
-  var rng = random.new(seed * Break.all.size + Int(way))
+  (way_out, seed) = (each(breaks), each(0..2))
+  var rng = random.new(seed * breaks.size + Int(way_out))
   steady = open_tab("/?bridge=footbridge&deal=3", browser: "steady")
   var broken = open_footbridge()
   for _ in 0..3 {
@@ -113,7 +106,7 @@ test "whatever is played, and however it's left, a round goes on as it would wit
       for tab in [steady, broken] { play_in(tab, move, choice) }
     }
 
-    broken = after_break(broken, way)
+    broken = after_break(broken, way_out)
     expect round_in(broken) == round_after_break_in(steady)
   }
 
@@ -123,15 +116,14 @@ test "whatever is played, and however it's left, a round goes on as it would wit
     if tab.is_visible("Send it") { tab.click("Send it") }
   }
 
-  broken = after_break(broken, way)
+  broken = after_break(broken, way_out)
   wait(9s)
   expect round_in(broken) == round_in(steady) and broken.is_visible("Play again")
 }
 
 test "a reload calls off a drag that wasn't finished, and keeps one that was" {
   (piece, is_dropped) = (each("Lift a coin from C", css(".probe.gauge-first")), each(false, true))
-  tab = open_footbridge()
-  tab.set_reduced_motion(true)
+  tab = open_deal(:footbridge, 3, :reduced)
   hang(tab, "CC")
   tab.hover(piece)
   tab.pointer_down()
@@ -304,7 +296,7 @@ test "a reading that couldn't be saved joins another tab's, once there's room" {
 
 test "however a solo round is left, it goes on with its way, its theories and its marks" {
   set_time_limit(120s)
-  way = each(Break.all)
+  way_out = each(breaks)
   steady = open_tab("/?bridge=footbridge&deal=3", browser: "steady")
   var broken = open_footbridge()
   for tab in [steady, broken] { tab.click("Solo") }
@@ -315,10 +307,64 @@ test "however a solo round is left, it goes on with its way, its theories and it
       measure(tab, "CCC", gauge, "E")
     }
 
-    broken = after_break(broken, way)
+    broken = after_break(broken, way_out)
     expect round_in(broken) == round_after_break_in(steady)
     expect broken.count(css(".penciled")) == broken.count(css(".theory"))
   }
 
   expect broken.is_visible("0 theories left") and broken.is_checked("Solo")
+}
+
+test "a bridge with readings that couldn't be saved isn't left without asking" {
+  tab = open_footbridge()
+  tab.set_storage_full(true)
+  measure(tab, "C", "C", "E")
+  tab.click("Footbridge")
+  tab.click("Arch")
+  tab.click("Cancel")
+  expect tab.is_visible("3 readings left · par is 2")
+  tab.click("Arch")
+  tab.click("Leave")
+  expect tab.count(css(".strut")) == 17 and tab.is_visible("4 readings left · par is 2")
+}
+
+test "the browser asks before a reload wipes a notebook that couldn't be saved" {
+  tab = open_footbridge()
+  tab.set_storage_full(true)
+  measure(tab, "C", "C", "E")
+  tab.reload()
+  expect tab.browser_messages() == ["Leave site?"]
+}
+
+test "only the readings that weren't saved are asked about, and the next move saves them" {
+  tab = open_footbridge()
+  measure(tab, "C", "C", "E")
+  tab.set_storage_full(true)
+  tab.click("Hang a coin from D")
+  tab.reload()
+  expect tab.is_visible("3 readings left · par is 2")
+
+  measure(tab, "D", "C", "E")
+  tab.set_storage_full(false)
+  tab.click("Lift all")
+  tab.reload()
+  expect tab.is_visible("2 readings left · par is 2") and tab.browser_messages().is_empty()
+}
+
+type Stage = set_up | read | cart_sent | next_round
+
+test "every way out of a round asks first, just when there are readings to lose" {
+  set_time_limit(120s)
+  (way_out, stage) = (each(WayOut.reload, :other_address, :other_bridge), each(Stage.all))
+  is_full = each(false, true)
+  tab = open_footbridge()
+  tab.set_storage_full(is_full)
+  tab.click("Hint")
+  if stage != :set_up { tab.click("Read the gauges") }
+  if stage is :cart_sent | :next_round { send_cart(tab, ["BC"]) }
+  if stage == :next_round { tab.click("Play again") }
+
+  leave(tab, way_out)
+  questions = tab.browser_messages().size + tab.count(css("dialog"))
+  expect questions == if stage == :read and is_full { 1 } else { 0 }
 }

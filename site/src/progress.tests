@@ -1,5 +1,7 @@
 import test_tabs { BrowserTab, TabStorageArea, css, open_tab, wait }
-import ./helpers { measure, name_theories, open_footbridge, open_solo, send_cart, stars }
+import ./helpers {
+  WayOut, leave, measure, name_theories, open_footbridge, open_solo, send_cart, stars,
+}
 import ./saves
 
 with test_tabs
@@ -50,18 +52,6 @@ test "a reload while the cart is rolling keeps the stars" {
   expect stars(tab, "Footbridge") == "3 stars"
 }
 
-type WayOut = reload | close | other_address | other_bridge | hide
-
-fn leave(tab: BrowserTab, way_out: WayOut) {
-  match way_out {
-    :reload => tab.reload()
-    :close => tab.close()
-    :other_address => tab.visit("/?bridge=arch")
-    :other_bridge => tab.click("Arch")
-    :hide => tab.hide()
-  }
-}
-
 test "once the cart is sent, its stars are kept, however and whenever the player leaves" {
   set_time_limit(120s)
   (way_out, delay) = (each(WayOut.all), each(0s, 2s, 9s))
@@ -103,60 +93,6 @@ test "saved stars that make no sense are ignored" {
   tab.store(each(TabStorageArea.local, :unsent), "soft-strut-progress", `{"best":{"footbridge":9}}`)
   tab.reload()
   expect stars(tab, "Footbridge") == "0 stars"
-}
-
-test "a bridge with readings that couldn't be saved isn't left without asking" {
-  tab = open_footbridge()
-  tab.set_storage_full(true)
-  measure(tab, "C", "C", "E")
-  tab.click("Footbridge")
-  tab.click("Arch")
-  tab.click("Cancel")
-  expect tab.is_visible("3 readings left · par is 2")
-  tab.click("Arch")
-  tab.click("Leave")
-  expect tab.count(css(".strut")) == 17 and tab.is_visible("4 readings left · par is 2")
-}
-
-test "the browser asks before a reload wipes a notebook that couldn't be saved" {
-  tab = open_footbridge()
-  tab.set_storage_full(true)
-  measure(tab, "C", "C", "E")
-  tab.reload()
-  expect tab.browser_messages() == ["Leave site?"]
-}
-
-test "only the readings that weren't saved are asked about, and the next move saves them" {
-  tab = open_footbridge()
-  measure(tab, "C", "C", "E")
-  tab.set_storage_full(true)
-  tab.click("Hang a coin from D")
-  tab.reload()
-  expect tab.is_visible("3 readings left · par is 2")
-
-  measure(tab, "D", "C", "E")
-  tab.set_storage_full(false)
-  tab.click("Lift all")
-  tab.reload()
-  expect tab.is_visible("2 readings left · par is 2") and tab.browser_messages().is_empty()
-}
-
-type Stage = set_up | read | cart_sent | next_round
-
-test "every way out of a round asks first, just when there are readings to lose" {
-  set_time_limit(120s)
-  (way_out, stage) = (each(WayOut.reload, :other_address, :other_bridge), each(Stage.all))
-  is_full = each(false, true)
-  tab = open_footbridge()
-  tab.set_storage_full(is_full)
-  tab.click("Hint")
-  if stage != :set_up { tab.click("Read the gauges") }
-  if stage is :cart_sent | :next_round { send_cart(tab, ["BC"]) }
-  if stage == :next_round { tab.click("Play again") }
-
-  leave(tab, way_out)
-  questions = tab.browser_messages().size + tab.count(css("dialog"))
-  expect questions == if stage == :read and is_full { 1 } else { 0 }
 }
 
 fn open_solved() -> BrowserTab {

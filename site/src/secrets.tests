@@ -1,7 +1,7 @@
 // What the page keeps hidden until it's paid for, and what it doesn't. Each test plays the same
 // moves on two deals that hide different faults.
 import test_tabs { BrowserTab, css, open_tab }
-import ./helpers { hang, joint_place, measure, place_gauges }
+import ./helpers { hang, joint_place, measure, open_deal, place_gauges }
 import ./rules/bridges { Bridge }
 import ./rules/helpers as rules_helpers { culprit_of }
 import ./rules/puzzle { Puzzle }
@@ -9,12 +9,10 @@ import ./rules/survey { Survey }
 
 with test_tabs
 
-fn open_deal(bridge: Bridge, seed: Int, soft: Str) -> BrowserTab {
+// Comparing two deals is only worth anything if their faults really differ.
+fn faults_of(bridge: Bridge, seeds: [Int]) -> Text {
   survey = Frozen.of(Survey(bridge))
-  expect survey.name_of(culprit_of(Puzzle.deal(survey, seed))) == soft
-  tab = open_tab("/?bridge={bridge.name}&deal={seed}")
-  tab.set_reduced_motion(true)
-  tab
+  seeds.map(seed => survey.name_of(culprit_of(Puzzle.deal(survey, seed)))).join(" ")
 }
 
 // The page's words and controls, and all that's drawn of the struts, the dials and the forecast but
@@ -44,10 +42,10 @@ fn all_but_the_shape(tab: BrowserTab, bridge: Bridge) -> List<Text> {
 // On these two bridges a soft strut changes the forces in the others.
 test "before a reading, only the bridge's shape depends on the faults, even after a hint" {
   set_time_limit(120s)
-  (bridge, seeds, soft) =
-    each((Bridge.arch, [0, 2], ["FH", "DF"]), (Bridge.viaduct, [1, 2], ["FG+HI", "IJ"]))
+  (bridge, seeds, soft) = each((Bridge.arch, [0, 2], "FH DF"), (Bridge.viaduct, [1, 2], "FG+HI IJ"))
 
-  (one, other) = (open_deal(bridge, seeds[0], soft[0]), open_deal(bridge, seeds[1], soft[1]))
+  expect faults_of(bridge, seeds) == soft
+  (one, other) = (open_deal(bridge, seeds[0], :reduced), open_deal(bridge, seeds[1], :reduced))
   for tab in [one, other] { hang(tab, "HHHHII") }
   expect all_but_the_shape(one, bridge) == all_but_the_shape(other, bridge)
   expect (joint_place(one, "H") - joint_place(other, "H")).length() > 0.5
@@ -62,7 +60,8 @@ test "before a reading, only the bridge's shape depends on the faults, even afte
 // AB and BC read alike with the gauges on C and E, and apart with them on B and E.
 test "paying for one test shows nothing of another, and a spare doesn't say if it's right" {
   set_time_limit(120s)
-  (one, other) = (open_deal(:footbridge, 3, "BC"), open_deal(:footbridge, 4, "AB"))
+  expect faults_of(:footbridge, [3, 4]) == "BC AB"
+  (one, other) = (open_deal(:footbridge, 3, :reduced), open_deal(:footbridge, 4, :reduced))
   for tab in [one, other] {
     measure(tab, "CCCCCC", "C", "E")
     place_gauges(tab, "B", "E")

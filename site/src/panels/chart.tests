@@ -1,5 +1,5 @@
 import test_tabs { BoundingBox, BrowserTab, css }
-import ../helpers { measure, open_footbridge }
+import ../helpers { measure, open_deal, open_footbridge }
 import ../rules/forecast
 import ../rules/gauges { Gauges, Setup }
 import ../rules/helpers as rules_helpers { all_loads }
@@ -59,8 +59,7 @@ fn pieces_of(tab: BrowserTab, path: Str) -> List<BoundingBox> {
 
 test "EF and FG get a label, and no zero line or cross hair runs through one" with test_tabs {
   set_time_limit(120s)
-  tab = open_footbridge()
-  tab.set_reduced_motion(true)
+  tab = open_deal(:footbridge, 3, :reduced)
   measure(tab, each("CCCCCC", "CCCEEE", "CC"), "E", "C")
   names = tab.texts(css("text.name"))
   expect names.any(name => name.contains("EF, FG")) and names.any(name => name.contains("AB, BC"))

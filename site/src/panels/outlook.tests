@@ -1,5 +1,5 @@
 import test_tabs { BoundingBox, BrowserTab, css, open_blank_tab, open_tab, role, wait }
-import ../helpers { hang, measure, open_footbridge, place_gauges }
+import ../helpers { hang, measure, open_deal, open_footbridge, place_gauges }
 import ../rules/bridges { Bridge }
 
 with test_tabs
@@ -57,8 +57,7 @@ test "figures from two notes get cross hairs, and the forecast promises nothing 
 }
 
 test "the cross hairs are on the culprit's square, and gauge 1 runs across" {
-  tab = open_footbridge()
-  tab.set_reduced_motion(true)
+  tab = open_deal(:footbridge, 3, :reduced)
   measure(tab, "CCCCCC", "C", "E")
   sight = tab.bounding_box(css(".sight rect"))
   for square in tab.bounding_boxes(css(".square:not(.cleared)")) {
@@ -162,8 +161,7 @@ test "the arrow keys visit every square once, and the focus lights up what the p
 }
 
 test "a strut's glow goes out with the square that the pointer was on" {
-  tab = open_footbridge()
-  tab.set_reduced_motion(true)
+  tab = open_deal(:footbridge, 3, :reduced)
   measure(tab, "CCCCCC", "C", "E")
   tab.hover(css(".square[data-tip^='BD']"))
   expect tab.attribute(css(".strut.lit"), "data-strut") == "BD"
@@ -178,8 +176,7 @@ test "nothing stays lit once the pointer has left, whatever a key did meanwhile"
   set_time_limit(120s)
   pointed_at = each(".square[data-tip^='BD']", "[data-strut=BD]", "[aria-label='Replace BD']")
   pressed = each("Lift all", "Hint", "Send the cart")
-  tab = open_footbridge()
-  tab.set_reduced_motion(true)
+  tab = open_deal(:footbridge, 3, :reduced)
   measure(tab, "CCCCCC", "C", "E")
   tab.click("Replace BC")
   tab.hover(css(pointed_at))
@@ -233,8 +230,7 @@ test "on any screen, all that a star depends on is said at its button, and in Ho
 // does.
 test "the forecast is one stop for Tab, even where its squares overlap" {
   set_time_limit(120s)
-  tab = open_tab("/?bridge={each("footbridge", "viaduct")}&deal=0")
-  tab.set_reduced_motion(true)
+  tab = open_deal(each(Bridge.footbridge, :viaduct), 0, :reduced)
   hang(tab, "C")
   tab.press_in("Hint", "tab")
   expect tab.count(css(".square:focus:not([aria-hidden=true])")) == 1

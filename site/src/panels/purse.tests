@@ -1,38 +1,31 @@
 import test_tabs { BrowserTab, css, open_tab }
-import ../helpers { gauge_joints, hang, joint_place, open_footbridge, place_gauges, stacks }
+import ../helpers {
+  Colors, colors, gauge_joints, hang, joint_place, open_deal, open_footbridge, place_gauges, stacks,
+}
 
 with test_tabs
-
-fn works(tab: BrowserTab, struts: Str) -> List<Text> {
-  struts.words().list().map(name => {
-    ["stretched", "squeezed", "spared"]
-      .filter(work => { tab.count(css(".{work}[data-strut={name}]")) == 1 })
-      .join("")
-  })
-}
 
 fn legend(tab: BrowserTab) -> Text { tab.texts(css(".whose")).join("") }
 
 test "a gauge's colors are those of six coins on its joint, and cost and move nothing" {
-  tab = open_footbridge()
-  tab.set_reduced_motion(true)
+  tab = open_deal(:footbridge, 3, :reduced)
   hang(tab, "CCCCCC")
   place_gauges(tab, "B", "E")
   bent = joint_place(tab, "C")
-  expect works(tab, "AB BC") == ["squeezed", "stretched"]
+  expect colors(tab, "AB BC") == Colors { squeezed: "AB", stretched: "BC" }
   expect legend(tab) == "The coins' colors, in a sound bridge"
 
   tab.click("Gauge 1")
-  expect works(tab, "AB BC") == ["squeezed", "squeezed"]
+  expect colors(tab, "AB BC") == Colors { squeezed: "AB BC" }
   expect tab.attribute(css("[data-strut=BD]"), "aria-label") == "Strut BD, squeezed by 3.0 coins"
   expect legend(tab) == "Gauge 1's colors, as for six coins on B"
   expect stacks(tab) == "C6" and gauge_joints(tab) == ["B", "E"] and joint_place(tab, "C") == bent
   expect tab.is_visible("4 readings left · par is 2")
 
   tab.click("Gauge 2")
-  expect works(tab, "CD DE") == ["squeezed", "stretched"]
+  expect colors(tab, "CD DE") == Colors { squeezed: "CD", stretched: "DE" }
   tab.type("Gauge 2 on", "C")
-  expect works(tab, "CD DE") == ["stretched", "squeezed"]
+  expect colors(tab, "CD DE") == Colors { stretched: "CD", squeezed: "DE" }
   expect legend(tab) == "Gauge 2's colors, as for six coins on C"
 }
 
@@ -56,9 +49,9 @@ test "the cart has its own colors, whoever's were showing" {
 test "the example in How to play is what the footbridge does" {
   tab = open_footbridge()
   hang(tab, "CCCEEE")
-  expect works(tab, "AB BC CD") == ["squeezed", "stretched", "spared"]
+  expect colors(tab, "AB BC CD") == Colors { squeezed: "AB", stretched: "BC", spared: "CD" }
   tab.click("Gauge 1")
-  expect works(tab, "AB BC") == ["squeezed", "squeezed"]
+  expect colors(tab, "AB BC") == Colors { squeezed: "AB BC" }
 
   tips = ["AB: +8 and", "BC: −2 and", "CD, DE: 0 and"]
   for tip in tips { expect tab.count(css(".square[data-tip^='{tip}']")) > 0 }

@@ -1,9 +1,9 @@
 import test_tabs { BrowserTab, css, open_tab }
-import ../helpers { measure, name_theories, open_footbridge, send_cart, stars }
+import ../helpers {
+  footbridge_struts, measure, name_theories, open_footbridge, send_cart, spares, stars,
+}
 
 with test_tabs
-
-fn fitted(tab: BrowserTab) -> List<Text> { tab.texts(css(".strut-chip[aria-pressed=true]")) }
 
 test "readings cross off struts, in the list and on the bridge" {
   tab = open_footbridge()
@@ -24,22 +24,22 @@ test "a single spare moves to the latest strut, and a second click takes it back
   tab = open_footbridge()
   tab.click("Replace AB")
   tab.click(css("[data-strut=CE]"))
-  expect fitted(tab) == ["CE"] and tab.count(css("[data-strut=CE] .splint")) == 1
+  expect spares(tab) == ["CE"] and tab.count(css("[data-strut=CE] .splint")) == 1
   expect tab.is_visible("0 spare struts left")
   tab.click("Replace CE")
-  expect fitted(tab).is_empty() and tab.is_visible("1 spare strut left")
+  expect spares(tab).is_empty() and tab.is_visible("1 spare strut left")
 }
 
 test "a third strut can't be replaced" {
   tab = open_tab("/?bridge=fish_belly&deal=0")
   for name in ["AB", "CD", "EF"] { tab.click("Replace {name}") }
-  expect fitted(tab) == ["AB", "CD"]
+  expect spares(tab) == ["AB", "CD"]
   expect tab.is_visible("Both spares are in use. Take one back first.")
 }
 
 // The marks on the bridge, and then those in the list.
 fn marks(tab: BrowserTab) -> (Text, Text) {
-  names = "AB AC BC BD CD CE DE DF EF EG FG".words().list()
+  names = footbridge_struts.words().list()
   drawn =
     names.flat_map(name => tab.texts(css(".penciled[data-tagged={name}]")).map(sign => name + sign))
   (
@@ -82,7 +82,7 @@ test "a wrong mark isn't corrected, doesn't stop a spare, and isn't shown in a g
   expect tab.attribute("Mark BC suspect", "aria-description") == "marked sound, replaced"
   tab.click("Guided")
   tab.click("Turn guided")
-  expect marks(tab) == ("", "") and fitted(tab) == ["BC"]
+  expect marks(tab) == ("", "") and spares(tab) == ["BC"]
 }
 
 test "marks are kept with the round, and each tab has its own, even once the cart is sent" {

@@ -1,5 +1,5 @@
 import test_tabs { BrowserTab, css, open_tab, wait }
-import ../helpers { hang, measure, open_footbridge, open_solo, send_cart, stars }
+import ../helpers { hang, measure, open_deal, open_footbridge, open_solo, send_cart, stars }
 
 with test_tabs
 
@@ -82,8 +82,7 @@ test "the repair can't be changed once the cart is rolling, and leaving stops it
 }
 
 test "with less motion, the ending comes at once" {
-  tab = open_footbridge()
-  tab.set_reduced_motion(true)
+  tab = open_deal(:footbridge, 3, :reduced)
   tab.click("Replace AB")
   tab.click("Send the cart")
   wait(200ms)

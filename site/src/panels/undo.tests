@@ -1,7 +1,7 @@
 import test_tabs { BrowserTab, css, open_tab, wait }
 import ../helpers {
-  gauge_joints, hang, measure, name_theories, open_footbridge, open_solo, send_cart, sleep_through,
-  stacks, stars,
+  gauge_joints, hang, measure, name_theories, open_deal, open_footbridge, open_solo, send_cart,
+  sleep_through, spares, stacks, stars,
 }
 
 with test_tabs
@@ -13,7 +13,6 @@ fn undo(tab: BrowserTab) -> Text {
 }
 
 fn heard(tab: BrowserTab) -> Text { tab.texts(css(".undone[aria-live=polite]")).join("") }
-fn spares(tab: BrowserTab) -> List<Text> { tab.texts(css(".strut-chip.replaced")) }
 
 // Picks the piece up and takes it over the joints, without letting go.
 fn carry(tab: BrowserTab, piece: Str, path: Str) {
@@ -217,17 +216,12 @@ test "a joint's keys are one move each, and no other Z undoes or redoes one" {
   }
 }
 
-// Where the focus goes is up to a real browser, and only that has reduced motion.
-fn open_in_chromium() -> BrowserTab {
-  tab = open_footbridge()
-  tab.set_reduced_motion(true)
-  tab
-}
-
+// Where the focus goes is up to a real browser, so reduced motion moves these two tests to
+// Chromium.
 test "Ctrl+Z does nothing while a question is open, wherever the focus is" {
   set_time_limit(120s)
   is_on_toast = each(false, true)
-  tab = open_in_chromium()
+  tab = open_deal(:footbridge, 3, :reduced)
   hang(tab, "CCCCCCC")
   tab.click("Send the cart")
   if is_on_toast { tab.focus(css(".toast button")) }
@@ -238,7 +232,7 @@ test "Ctrl+Z does nothing while a question is open, wherever the focus is" {
 
 test "Ctrl+Z works when the button that had the focus has just been disabled" {
   set_time_limit(120s)
-  tab = open_in_chromium()
+  tab = open_deal(:footbridge, 3, :reduced)
   hang(tab, "CC")
   tab.click(each("Lift all", "Read the gauges"))
   before = stacks(tab)

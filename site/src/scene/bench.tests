@@ -1,5 +1,5 @@
 import test_tabs { BrowserTab, css, wait }
-import ../helpers { gauge_joints, hang, open_footbridge, place_gauges, stacks }
+import ../helpers { gauge_joints, hang, open_deal, open_footbridge, place_gauges, stacks }
 
 with test_tabs
 
@@ -75,8 +75,7 @@ test "Escape before a stack has reached another joint loses no coin" {
 test "a drag that's called off changes nothing, wherever it had got to, and the next click works" {
   set_time_limit(120s)
   (piece, path) = (each("Lift a coin from C", css(".probe.gauge-first")), each("", "D", "DC"))
-  tab = open_footbridge()
-  tab.set_reduced_motion(true)
+  tab = open_deal(:footbridge, 3, :reduced)
   hang(tab, "CCD")
   place_gauges(tab, "C", "D")
   tab.hover(piece)

@@ -1,25 +1,17 @@
 // Clicks in one place, while the bridge bends under the pointer.
 import test_tabs { BrowserTab, css, open_tab, wait }
-import ../helpers { gauge_joints, hang, send_cart, spot_of, stacks }
+import ../helpers { Motion, gauge_joints, hang, open_deal, send_cart, spares, spot_of, stacks }
 import ../rules/vector { Vector }
 
 with test_tabs
 
 type Pointer = mouse | finger
 
-fn open_deal(bridge: Str, seed: Int, pointer: Pointer, is_still: Bool) -> BrowserTab {
-  tab = open_tab("/?bridge={bridge}&deal={seed}")
-  if pointer == :finger { tab.resize(390, 800) }
-  tab.set_reduced_motion(is_still)
-  tab.set_frame_rate(10)
-  tab
-}
-
 fn head_of(joint: Str) -> Text { css("[aria-label='Hang a coin from {joint}'] .head") }
-fn spares(tab: BrowserTab) -> List<Text> { tab.texts(css(".strut-chip[aria-pressed=true]")) }
 
 // Clicks whatever is at the spot, every half a second.
 fn click_at(tab: BrowserTab, pointer: Pointer, spot: Vector, times: Int = 1) {
+  tab.set_frame_rate(10)
   if pointer == :mouse { tab.point_at(css("#scene"), spot.x, spot.y) }
   for _ in 0..times {
     match pointer {
@@ -39,7 +31,7 @@ fn click_at(tab: BrowserTab, pointer: Pointer, spot: Vector, times: Int = 1) {
 
 test "seven clicks on the arch's G hang six coins, each a move, and leave the spare alone" {
   set_time_limit(120s)
-  tab = open_deal("arch", 0, :mouse, each(false, true))
+  tab = open_deal(:arch, 0, each(Motion.all))
   tab.click("Replace FH")
   click_at(tab, :mouse, spot_of(tab, head_of("G")), times: 7)
   expect stacks(tab) == "G6" and spares(tab) == ["FH"]
@@ -53,7 +45,7 @@ test "seven clicks on the arch's G hang six coins, each a move, and leave the sp
 
 test "six clicks on the camelback's stack lift it, and a click on a strut then goes there" {
   set_time_limit(120s)
-  tab = open_deal("camelback", 1, :mouse, each(false, true))
+  tab = open_deal(:camelback, 1, each(Motion.all))
   tab.click("Replace FG")
   hang(tab, "DDDDDD")
   wait(1s)
@@ -67,7 +59,8 @@ test "six clicks on the camelback's stack lift it, and a click on a strut then g
 test "six clicks or taps on the viaduct's I hang six coins, though a gauge sinks under them" {
   set_time_limit(120s)
   pointer = each(Pointer.all)
-  tab = open_deal("viaduct", 1, pointer, each(false, true))
+  tab = open_deal(:viaduct, 1, each(Motion.all))
+  if pointer == :finger { tab.resize(390, 800) }
   click_at(tab, pointer, spot_of(tab, head_of("I")), times: 6)
   expect stacks(tab) == "I6" and gauge_joints(tab) == ["B", "I"]
 }
@@ -84,7 +77,7 @@ type Detour = in_the_picture | out_of_it | tap_elsewhere
 
 test "once the player has pointed elsewhere, a click in the old place goes to what's there now" {
   set_time_limit(120s)
-  tab = open_deal("arch", 0, :mouse, true)
+  tab = open_deal(:arch, 0, :reduced)
   spot = load_the_arch(tab)
   match each(Detour.all) {
     :in_the_picture => tab.point_at(css("#scene"), spot.x + 15.0, spot.y)
@@ -98,7 +91,7 @@ test "once the player has pointed elsewhere, a click in the old place goes to wh
 
 test "scrolling under a resting pointer is pointing elsewhere" {
   set_time_limit(120s)
-  tab = open_deal("arch", 0, :mouse, true)
+  tab = open_deal(:arch, 0, :reduced)
   _ = load_the_arch(tab)
   tab.scroll_by(css("#scene"), 0.0, 100.0)
   wait(1s)
@@ -109,7 +102,7 @@ test "scrolling under a resting pointer is pointing elsewhere" {
 
 test "clicks in one place outlast Ctrl+Z, but not the puzzle" {
   set_time_limit(120s)
-  tab = open_deal("arch", 0, :mouse, true)
+  tab = open_deal(:arch, 0, :reduced)
   spot = load_the_arch(tab)
   tab.press("ctrl+z")
   expect stacks(tab) == "G4"
@@ -124,7 +117,7 @@ test "clicks in one place outlast Ctrl+Z, but not the puzzle" {
 
 test "once a stack is gone, a later click in its place goes to the strut there" {
   set_time_limit(120s)
-  tab = open_deal("camelback", 1, :mouse, true)
+  tab = open_deal(:camelback, 1, :reduced)
   hang(tab, "DDDDDD")
   wait(1s)
   click_at(tab, :mouse, spot_of(tab, css(".count")), times: 7)
@@ -133,7 +126,7 @@ test "once a stack is gone, a later click in its place goes to the strut there" 
 
 test "a double click on a last coin doesn't reach the strut behind it" {
   set_time_limit(120s)
-  tab = open_deal("camelback", 1, :mouse, true)
+  tab = open_deal(:camelback, 1, :reduced)
   hang(tab, "D")
   wait(2s)
   tab.double_click("Lift a coin from D")
@@ -143,7 +136,7 @@ test "a double click on a last coin doesn't reach the strut behind it" {
 test "a gauge that has sunk under the clicks can be dragged from there, or the drag called off" {
   set_time_limit(120s)
   is_called_off = each(false, true)
-  tab = open_deal("viaduct", 1, :mouse, true)
+  tab = open_deal(:viaduct, 1, :reduced)
   click_at(tab, :mouse, spot_of(tab, head_of("I")), times: 5)
   tab.pointer_down()
   if is_called_off { tab.press("escape") } else { tab.hover("Hang a coin from E") }

@@ -1,6 +1,6 @@
 // No claim can say what a view draws, so these read each bridge's picture back.
 import test_tabs { BrowserTab, css, open_tab }
-import ../helpers { hang, joint_place, place_gauges, placing_of }
+import ../helpers { hang, joint_place, open_deal, place_gauges, placing_of }
 import ../rules/bridges { Bridge }
 import ../rules/framework { Framework }
 import ../rules/helpers as rules_helpers { soft_struts_of }
@@ -10,12 +10,6 @@ import ../rules/truss { Truss }
 import ../rules/vector { Vector }
 
 with test_tabs
-
-fn open_still(bridge: Bridge) -> BrowserTab {
-  tab = open_tab("/?bridge={bridge.name}&deal=0")
-  tab.set_reduced_motion(true)
-  tab
-}
 
 // Expects each joint to be at 40 units for each of the truss's, and 0.45 for each mark that it has
 // moved, with each strut between its own two joints. The first joint's place at rest is `origin`.
@@ -42,7 +36,7 @@ test "the picture is the surveyed truss, bends by its real faults, and comes bac
   bridge = each(Bridge.all)
   puzzle = Puzzle.deal(Frozen.of(Survey(bridge)), 0)
   truss = puzzle.survey.truss
-  tab = open_still(bridge)
+  tab = open_deal(bridge, 0, :reduced)
   origin = joint_place(tab, "A")
   at_rest = List.filled(truss.joints.size, Vector {})
   expect_shape(tab, truss, origin, at_rest)
@@ -68,7 +62,7 @@ table free_joints_of(bridge: Bridge) -> Str {
 
 test "coins and gauges are offered every joint but the supports" {
   bridge = each(Bridge.all)
-  tab = open_still(bridge)
+  tab = open_deal(bridge, 0, :reduced)
   expect tab.texts(css(".pin[role=button]")).join("") == free_joints_of(bridge)
   for gauge in ["first", "second"] {
     expect tab.texts(css(".gauge-{gauge} option")).join("") == free_joints_of(bridge)
@@ -76,7 +70,7 @@ test "coins and gauges are offered every joint but the supports" {
 }
 
 test "the coins and gauges are drawn on their own joints" {
-  tab = open_still(:cantilever)
+  tab = open_deal(:cantilever, 0, :reduced)
   hang(tab, "JCJ")
   place_gauges(tab, "H", "D")
   expect placing_of(tab, css("g:has(> .probe.gauge-first)")).0 == joint_place(tab, "H")
@@ -88,14 +82,14 @@ test "the coins and gauges are drawn on their own joints" {
 
 // The cantilever's roller, G, is in the middle, with free joints all round it.
 test "a stack that's dropped on a support lands on a free joint instead" {
-  tab = open_still(:cantilever)
+  tab = open_deal(:cantilever, 0, :reduced)
   hang(tab, "CC")
   tab.drag("Lift a coin from C", css(".pin", text: "G"))
   expect tab.count("Lift a coin from C") == 0 and tab.count(css(".coin")) == 2
 }
 
 test "on a phone, a coin can be lifted from over a gauge" {
-  tab = open_still(:camelback)
+  tab = open_deal(:camelback, 0, :reduced)
   tab.resize(390, 800)
   hang(tab, "B")
   place_gauges(tab, "C", "H")
@@ -107,7 +101,7 @@ test "on a phone, a coin can be lifted from over a gauge" {
 test "wherever they are, a gauge's case is clear of the coins, and both can be reached" {
   set_time_limit(120s)
   bridge = each(Bridge.all)
-  tab = open_still(bridge)
+  tab = open_deal(bridge, 0, :reduced)
   tab.resize(390, 800)
   truss = bridge.truss()
   joints = truss.free_joints().map(joint => truss.joints[joint])
@@ -136,7 +130,7 @@ test "wherever they are, a gauge's case is clear of the coins, and both can be r
 test "on a phone, no tag or mark covers a stack's count" {
   set_time_limit(120s)
   bridge = each(Bridge.all)
-  tab = open_still(bridge)
+  tab = open_deal(bridge, 0, :reduced)
   tab.resize(390, 800)
   for control in ["Solo", "Suspect"] { tab.click(control) }
   for strut in bridge.truss().struts { tab.click("Mark {strut.name} suspect") }
@@ -152,7 +146,7 @@ test "a stack's count is on its disk, where it would fall on a strut" {
   set_time_limit(120s)
   (bridge, coins) =
     each((Bridge.viaduct, "DD"), (Bridge.viaduct, "FFFFFF"), (Bridge.camelback, "B"))
-  tab = open_still(bridge)
+  tab = open_deal(bridge, 0, :reduced)
   hang(tab, coins)
   (disk, count) = (tab.bounding_box(css(".count-disk")), tab.bounding_box(css(".count")))
   expect disk.x < count.x and count.x + count.width < disk.x + disk.width
