@@ -4,7 +4,7 @@
 // come quickly, and be counted by the browser as double and triple ones.
 import assert from "node:assert/strict"
 import { withChromium } from "./support/chromium.mjs"
-import { bridges, emulate, joint, middleOf, openDeal, pickRadio, settle, touch } from "./support/device.mjs"
+import { bridges, emulate, joint, layout, middleOf, mouse, openDeal, pick, settle, touch } from "./support/device.mjs"
 
 // How far each click is from the first, in pixels.
 const still = Array(6).fill([0, 0])
@@ -16,25 +16,13 @@ const hands = [
   { name: "a shaky finger", above: 3, shakes: shaky, device: { width: 390, isTouch: true } },
 ]
 
-// Runs in the page.
-function layout() {
-  const all = selector => [...document.querySelectorAll(selector)]
-  return {
-    stacks: all(".stack-of-coins").map(stack => stack.ariaLabel.at(-1) + stack.textContent).join(" "),
-    gauges: all(".instrument select").map(select => select.selectedOptions[0].text),
-    marksAndSpares: all(".penciled, .splint").length,
-  }
-}
-
 async function click(tab, hand, place, index) {
   const [dx, dy] = hand.shakes[index], point = { x: place.x + dx, y: place.y + dy }
   if (hand.device?.isTouch) {
     await touch(tab, "touchStart", point)
     await touch(tab, "touchEnd")
   } else {
-    for (const type of ["mousePressed", "mouseReleased"]) {
-      await tab.command("Input.dispatchMouseEvent", { type, ...point, button: "left", clickCount: index + 1 })
-    }
+    for (const type of ["mousePressed", "mouseReleased"]) await mouse(tab, type, point, { clickCount: index + 1 })
   }
 
   await settle(tab)
@@ -49,10 +37,7 @@ async function play(openTab, bridge, hand) {
   await tab.run(() => { document.documentElement.style.opacity = 0 })
 
   // With the pencil out, any click that reaches a strut leaves a mark.
-  for (const words of ["Solo", "Suspect"]) {
-    await tab.run(pickRadio, words)
-    await settle(tab)
-  }
+  for (const words of ["Solo", "Suspect"]) await pick(tab, words)
 
   const empty = await tab.run(layout)
   for (const name of await tab.run(() => [...document.querySelectorAll(".pin[role=button]")].map(pin => pin.textContent))) {
@@ -60,7 +45,7 @@ async function play(openTab, bridge, hand) {
       for (const [index, count] of counts.entries()) {
         await click(tab, hand, place, index)
         const seen = await tab.run(layout)
-        assert.deepEqual(seen, { ...empty, stacks: count ? name + count : "" },
+        assert.deepEqual(seen, { ...empty, stacks: count ? name + count : "", canUndo: true },
           `With ${hand.name}, the ${bridge}'s ${name} should have ${count} coins, and all else be as it was: ${JSON.stringify(seen)}`)
       }
     }

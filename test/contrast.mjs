@@ -3,7 +3,7 @@
 // script because a page test can't force colors, or look at the screen.
 import assert from "node:assert/strict"
 import { withChromium } from "./support/chromium.mjs"
-import { emulate, openDeal, pickRadio, pressButton, settle, waitFor } from "./support/device.mjs"
+import { dispatch, emulate, openDeal, pickRadio, pressButton, sendCart, settle } from "./support/device.mjs"
 import { withPixels } from "./support/pixels.mjs"
 
 // Runs in the page. For each bridge it gives a * for a star that looks solid, and a - for any other.
@@ -41,10 +41,9 @@ async function playFootbridge(openTab, scheme) {
   assert.deepEqual(await withPixels(tab, listsWithLetters), [true, true])
 
   await tab.run(pressButton, "Hint")
-  await tab.run(() => document.querySelector("[aria-label='Replace BC']").click())
-  await tab.run(pressButton, "Send the cart")
-  await waitFor(tab, ".truth")
-  await tab.run(() => document.querySelector("nav [aria-label=Arch]").click())
+  await tab.run(dispatch, "[aria-label='Replace BC']", "click")
+  await sendCart(tab)
+  await tab.run(dispatch, "nav [aria-label=Arch]", "click")
   await tab.run(() => scrollTo(0, 0))
   await settle(tab)
   assert.equal(await withPixels(tab, starsSeen), "**- --- --- --- --- ---")

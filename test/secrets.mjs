@@ -6,7 +6,7 @@
 import assert from "node:assert/strict"
 import { withChromium } from "./support/chromium.mjs"
 import { look, pointAt, sideBySide } from "./support/deals.mjs"
-import { count, joint, pressButton, waitFor } from "./support/device.mjs"
+import { joint, sendCart, waitFor } from "./support/device.mjs"
 
 // The struts that are soft, by deal. The first table has every strut of the footbridge.
 const tables = [
@@ -57,11 +57,7 @@ async function play(openTab, table) {
   // The comparison is only worth anything if the faults really differ.
   await Promise.all(tabs.map(async tab => {
     await tab.command("Emulation.setEmulatedMedia", { features: [{ name: "prefers-reduced-motion", value: "reduce" }] })
-    await tab.run(pressButton, "Send the cart")
-    await waitFor(tab, "dialog, .result")
-    if (await tab.run(count, "dialog")) await tab.run(pressButton, "Send it")
-    await waitFor(tab, ".truth")
-    assert.match(await tab.run(() => document.querySelector(".truth").innerText), new RegExp(`^${tab.soft} (was|were) soft`))
+    assert.match(await sendCart(tab), new RegExp(`^${tab.soft} (was|were) soft`))
     await tab.close()
   }))
 }

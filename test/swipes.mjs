@@ -3,22 +3,12 @@
 // page test scrolls by itself to reach whatever it touches.
 import assert from "node:assert/strict"
 import { withChromium } from "./support/chromium.mjs"
-import { emulate, joint, middleOf, openDeal, pressButton, settle, touch } from "./support/device.mjs"
+import { emulate, joint, layout, middleOf, openDeal, press, pressButton, settle, touch } from "./support/device.mjs"
 
 const sizes = [{ width: 844, height: 390 }, { width: 390, height: 800 }]
 
 const scrolled = tab => tab.run(() => scrollY)
 const scrollTo = (tab, top) => tab.run(top => scrollTo({ top, behavior: "instant" }), top)
-
-// Runs in the page.
-function layout() {
-  const all = selector => [...document.querySelectorAll(selector)]
-  return {
-    stacks: all(".stack-of-coins").map(stack => stack.ariaLabel.at(-1) + stack.textContent).join(" "),
-    gauges: all(".instrument select").map(select => select.selectedOptions[0].text).join(" "),
-    canUndo: !all("button").find(button => button.innerText.trim() === "Undo").disabled,
-  }
-}
 
 // The finger rests before it lifts, so that the page doesn't go on scrolling.
 async function slide(tab, from, to) {
@@ -52,7 +42,7 @@ async function playFootbridge(openTab, size) {
     await expectScrolling(tab, await middleOf(tab, selector), size, name)
   }
 
-  assert.deepEqual(await tab.run(layout), { stacks: "", gauges: "B E", canUndo: false })
+  assert.deepEqual(await tab.run(layout), { stacks: "", gauges: "B E", marksAndSpares: 0, canUndo: false })
 
   // From here the page could scroll either way.
   await scrollTo(tab, 150)
@@ -68,7 +58,7 @@ async function playFootbridge(openTab, size) {
     await slide(tab, await middleOf(tab, piece), await middleOf(tab, joint(name)))
   }
 
-  assert.deepEqual(await tab.run(layout), { stacks: "E3", gauges: "D E", canUndo: true })
+  assert.deepEqual(await tab.run(layout), { stacks: "E3", gauges: "D E", marksAndSpares: 0, canUndo: true })
   assert.equal(await scrolled(tab), 150)
   await tab.close()
 }
@@ -94,10 +84,7 @@ async function swipeEverywhere(openTab, size) {
   const tab = await openTab()
   await emulate(tab, { ...size, isTouch: true })
   await openDeal(tab, "viaduct", 1)
-  for (const words of ["Hint", "Read the gauges"]) {
-    await tab.run(pressButton, words)
-    await settle(tab)
-  }
+  for (const words of ["Hint", "Read the gauges"]) await press(tab, words)
 
   // After a reload, Undo is disabled until there's a move.
   await openDeal(tab, "viaduct", 1)

@@ -3,7 +3,7 @@
 // a script because a page test can't see what's drawn over what.
 import assert from "node:assert/strict"
 import { withChromium } from "./support/chromium.mjs"
-import { bridges, count, emulate, openDeal, pressButton, settle, waitFor } from "./support/device.mjs"
+import { bridges, dispatch, emulate, openDeal, sendCart, settle, truthOf } from "./support/device.mjs"
 import { withPixels } from "./support/pixels.mjs"
 
 // Runs in the page. It gives the share of each strut's length that's yellow, in its wood or its glow,
@@ -33,9 +33,8 @@ function findYellow(names) {
 }
 
 async function expectYellow(tab, title, spare) {
-  await waitFor(tab, ".truth")
+  const truth = await truthOf(tab)
   await settle(tab)
-  const truth = await tab.run(() => document.querySelector(".truth").innerText)
   const missed = truth.split(" soft")[0].match(/\b[A-Z]{2}\b/g).filter(name => name !== spare)
   for (const scheme of ["light", "dark"]) {
     await emulate(tab, { scheme })
@@ -49,10 +48,8 @@ async function expectYellow(tab, title, spare) {
 
 async function fall(tab, bridge, deal, spare) {
   await openDeal(tab, bridge, deal)
-  if (spare) await tab.run(spare => document.querySelector(`[aria-label='Replace ${spare}']`).click(), spare)
-  await tab.run(pressButton, "Send the cart")
-  await waitFor(tab, "dialog, .result")
-  if (await tab.run(count, "dialog")) await tab.run(pressButton, "Send it")
+  if (spare) await tab.run(dispatch, `[aria-label='Replace ${spare}']`, "click")
+  await sendCart(tab)
   return expectYellow(tab, `the ${bridge}'s deal ${deal}`, spare)
 }
 

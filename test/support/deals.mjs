@@ -1,7 +1,7 @@
 // Plays the same moves on deals with different faults, and compares their whole documents.
 import assert from "node:assert/strict"
 import { setTimeout as sleep } from "node:timers/promises"
-import { emulate, middleOf, pressButton, waitFor } from "./device.mjs"
+import { dispatch, emulate, middleOf, mouse, pressButton, waitFor } from "./device.mjs"
 
 // Runs in the page. It gives the figures that were paid for, and a line for each tag of the document.
 // The bent shape is where the joints are. So their places are dropped, and whatever is drawn on or
@@ -59,21 +59,8 @@ export async function look(blanksFigures) {
   return { paid: blanksFigures ? "" : paid.join(), lines: [...said.split(/(?=<)/), states.join()] }
 }
 
-// Runs in the page. It sends an event to the first match, `times` times.
-async function act(selector, type, { times = 1, key }) {
-  for (let i = 0; i < times; i++) {
-    const target = document.querySelector(selector)
-    if (!target) throw new Error(`nothing matches ${selector}`)
-    if (type === "click") target.dispatchEvent(new PointerEvent(type, { bubbles: true }))
-    else if (type === "keydown") target.dispatchEvent(new KeyboardEvent(type, { bubbles: true, key }))
-    else if (type === "focus") target.dispatchEvent(new FocusEvent(type))
-    else target.dispatchEvent(new PointerEvent(type))
-    await new Promise(resolve => setTimeout(resolve))
-  }
-}
-
 export async function pointAt(tab, selector, type) {
-  await tab.command("Input.dispatchMouseEvent", { type, ...await middleOf(tab, selector), button: "left", clickCount: 1 })
+  await mouse(tab, type, await middleOf(tab, selector))
 }
 
 // Describes the first difference between two tabs that have paid for the same figures.
@@ -104,7 +91,7 @@ export async function sideBySide(openTab, { bridge, deals, isPhone = false, isSo
     }
   }
 
-  const send = (selector, type, options = {}) => step(`${type} at ${selector}`, tab => tab.run(act, selector, type, options))
+  const send = (selector, type, options = {}) => step(`${type} at ${selector}`, tab => tab.run(dispatch, selector, type, options))
   const press = words => step(words, tab => tab.run(pressButton, words))
   const open = () => step("opening", async tab => { await tab.visit(tab.address); await waitFor(tab, "#scene") })
 

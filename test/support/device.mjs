@@ -46,4 +46,55 @@ export const middleOf = (tab, selector) => tab.run(selector => {
   return { x: box.x + box.width / 2, y: box.y + box.height / 2 }
 }, selector)
 
+export const mouse = (tab, type, place, { button = "left", clickCount = 1 } = {}) =>
+  tab.command("Input.dispatchMouseEvent", { type, ...place, button, clickCount })
+
 export const touch = (tab, type, ...touchPoints) => tab.command("Input.dispatchTouchEvent", { type, touchPoints })
+
+export async function press(tab, words) {
+  await tab.run(pressButton, words)
+  await settle(tab)
+}
+
+export async function pick(tab, words) {
+  await tab.run(pickRadio, words)
+  await settle(tab)
+}
+
+// Runs in the page. It sends an event to the first match, `times` times. A click of this kind has no
+// place, like a screen reader's.
+export async function dispatch(selector, type, { times = 1, key } = {}) {
+  for (let i = 0; i < times; i++) {
+    const target = document.querySelector(selector)
+    if (!target) throw new Error(`nothing matches ${selector}`)
+    if (type === "click") target.dispatchEvent(new PointerEvent(type, { bubbles: true }))
+    else if (type === "keydown") target.dispatchEvent(new KeyboardEvent(type, { bubbles: true, key }))
+    else if (type === "focus") target.dispatchEvent(new FocusEvent(type))
+    else target.dispatchEvent(new PointerEvent(type))
+    await new Promise(resolve => setTimeout(resolve))
+  }
+}
+
+// Sends the cart, even over a bridge that isn't repaired, and returns what the result says was soft.
+export async function sendCart(tab) {
+  await tab.run(pressButton, "Send the cart")
+  await waitFor(tab, "dialog, .result")
+  if (await tab.run(count, "dialog")) await tab.run(pressButton, "Send it")
+  return truthOf(tab)
+}
+
+export async function truthOf(tab) {
+  await waitFor(tab, ".truth")
+  return tab.run(() => document.querySelector(".truth").innerText)
+}
+
+// Runs in the page.
+export function layout() {
+  const all = selector => [...document.querySelectorAll(selector)]
+  return {
+    stacks: all(".stack-of-coins").map(stack => stack.ariaLabel.at(-1) + stack.textContent).join(" "),
+    gauges: all(".instrument select").map(select => select.selectedOptions[0].text).join(" "),
+    marksAndSpares: all(".penciled, .splint").length,
+    canUndo: !all("button").find(button => button.textContent.trim() === "Undo").disabled,
+  }
+}
