@@ -179,6 +179,26 @@ test "a bridge goes back to its most recently played round with a reading or a h
   }
 }
 
+test "an address with no bridge opens the first that has no star, and after the last, a new footbridge" {
+  set_time_limit(120s)
+  tab = open_tab("/")
+  for (deal, soft, next) in [
+    ("footbridge&deal=3", "BC", "camelback"),
+    ("camelback&deal=0", "EG", "cantilever"),
+    ("cantilever&deal=982169", "FG", "arch"),
+    ("arch&deal=0", "FH", "fish_belly"),
+    ("fish_belly&deal=720123", "CD HI", "viaduct"),
+    ("viaduct&deal=54975", "EF", "footbridge"),
+  ] {
+    tab.visit("/?bridge={deal}")
+    send_cart(tab, soft.words().list())
+    tab.visit("/")
+    expect tab.address().starts_with("/?bridge={next}&deal=")
+  }
+
+  expect tab.address() != "/?bridge=footbridge&deal=3"
+}
+
 test "a bridge with no such round deals afresh" {
   tab = open_footbridge()
   hang(tab, "C")

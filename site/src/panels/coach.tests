@@ -1,5 +1,5 @@
 import test_tabs { BrowserTab, css, open_tab }
-import ../helpers { hang, measure, open_footbridge, send_cart }
+import ../helpers { hang, measure, open_footbridge, open_solo, send_cart }
 
 with test_tabs
 
@@ -41,6 +41,19 @@ test "someone who has run out of readings is told to guess" {
   expect headline(tab) == "No readings are left."
   send_cart(tab, ["FG"])
   expect headline(tab) == "It didn't hold."
+}
+
+test "a solo round repeats each reading, and says when it was the last" {
+  set_time_limit(120s)
+  tab = open_solo()
+  expect tab.texts(css(".coach")) == [
+    "Reading 1: 36 at C (+8), 23 at E (+4). Which struts could do that? Test again, or make your repair.",
+  ]
+
+  for joint in ["B", "D", "F"] { measure(tab, "CCCCCC", joint, "E") }
+  expect tab.texts(css(".coach")) == [
+    "Reading 4: 12 at F (+2), 23 at E (+4). That was the last. Replace what you suspect, and send the cart.",
+  ]
 }
 
 test "the later bridges say how many struts are soft" {

@@ -93,6 +93,19 @@ test "a hint sets up a test that tells the last suspects apart" {
   expect tab.is_visible("This reading left 1 of 2 suspects.") and tab.is_disabled("Hint")
 }
 
+test "the fish belly's 105 squares have no labels, and the two that a reading leaves do" {
+  set_time_limit(120s)
+  tab = open_tab("/?bridge=fish_belly&deal=720123")
+  measure(tab, "EEEEEE", "C", "G")
+  expect tab.count(css(".square")) == 105 and tab.count(css("text.name")) == 0
+  expect tab.is_visible("This reading left 2 of 105 suspects.")
+
+  place_gauges(tab, "B", "H")
+  expect tab.count(css(".square")) == 2
+  expect tab.texts(css("text.name")).sorted() == ["CD+HI", "DE+GI"]
+  expect tab.is_visible("This test is sure to find the answer.")
+}
+
 test "a strut and its square light up together" {
   tab = open_footbridge()
   hang(tab, "CCCCCC")

@@ -89,6 +89,13 @@ test "with less motion, the ending comes at once" {
   expect tab.is_visible("The bridge gave way")
 }
 
+test "the last bridge has no next one" {
+  tab = open_tab("/?bridge=viaduct&deal=54975")
+  send_cart(tab, ["EF"])
+  expect tab.is_visible("EF was soft. You took 0 readings.")
+  expect tab.texts(css(".result button")) == ["Play again", "Share this puzzle"]
+}
+
 test "the link that's shared names the puzzle that was played" {
   tab = open_footbridge()
   send_cart(tab, ["BC"])

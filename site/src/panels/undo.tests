@@ -250,3 +250,16 @@ test "Ctrl+Z ends a drag, and letting go then moves nothing" {
   tab.pointer_up()
   expect stacks(tab) == left
 }
+
+test "Ctrl+Z keeps a press from lifting a coin, even with nothing to take back" {
+  set_time_limit(120s)
+  tab = open_footbridge()
+  hang(tab, "CCC")
+  tab.reload()
+  carry(tab, "Lift a coin from C", "")
+  tab.press("ctrl+z")
+  tab.pointer_up()
+  expect stacks(tab) == "C3"
+  tab.click("Lift a coin from C")
+  expect stacks(tab) == "C2"
+}

@@ -120,6 +120,15 @@ test "the keys hang and lift coins, and place the gauges" {
   expect stacks(tab) == "D2" and gauge_joints(tab) == ["F", "D"]
 }
 
+test "Delete lifts a coin too, and a joint's keys do nothing with Ctrl or Alt" {
+  tab = open_footbridge()
+  hang(tab, "CCC")
+  for key in ["delete", "ctrl+enter", "alt+backspace", "alt+1"] {
+    tab.press_in("Hang a coin from C", key)
+    expect stacks(tab) == "C2" and gauge_joints(tab) == ["B", "E"]
+  }
+}
+
 test "a finger drags a stack, and a second finger doesn't disturb it" {
   tab = open_footbridge()
   hang(tab, "CCC")

@@ -73,6 +73,26 @@ fn load_the_arch(tab: BrowserTab) -> Vector {
   spot
 }
 
+test "a sixth click that's 7 px from the others hangs a coin, and one that's 9 px away fits a spare" {
+  set_time_limit(120s)
+  (pixels, coins, fitted) = each((7.0, "G6", ""), (9.0, "G5", "GH"))
+  tab = open_deal(:arch, 0, :reduced)
+  beside = spot_of(tab, head_of("G"), pixels: Vector { x: pixels })
+  _ = load_the_arch(tab)
+  click_at(tab, :mouse, beside)
+  expect stacks(tab) == coins and spares(tab).join(" ") == fitted
+}
+
+test "on the narrowest phone, a tap on the coin that was just hung lifts it" {
+  set_time_limit(120s)
+  tab = open_deal(:footbridge, 3, :reduced)
+  tab.resize(320, 800)
+  click_at(tab, :finger, spot_of(tab, head_of("C")))
+  expect stacks(tab) == "C1"
+  click_at(tab, :finger, spot_of(tab, css(".coin")))
+  expect stacks(tab) == "" and spares(tab).is_empty()
+}
+
 type Detour = in_the_picture | out_of_it | tap_elsewhere
 
 test "once the player has pointed elsewhere, a click in the old place goes to what's there now" {
