@@ -124,7 +124,7 @@ The proofs are about the rules in site/src/rules, and the page can change its ga
 
 - **A puzzle has one or two soft struts,** as many as its bridge says.
 - **Faults are fair.** For each soft strut, a player can set up a test in which that strut, if it alone were soft, would read at least two marks from every other single strut, and from a sound bridge. This says nothing of telling one pair from another.
-- **Only readings tell.** The rules give out a test's figures just when it's been read or has no coins on. Until the cart is sent, two rounds with the same notebook get the same figures, suspects, cleared struts, hints and verdicts on theories, whatever their faults. The answer itself is given out only after the cart, though the picture always bends by the real faults.
+- **Only readings tell.** The rules give out a test's figures just when it's been read or has no coins on. Until the cart is sent, two rounds with the same notebook get the same figures, suspects, cleared struts, hints and fitting theories, whatever their faults. The answer itself is given out only after the cart, though the picture always bends by the real faults.
 - **The notebook never misleads.** It keeps just the suspects that are within a mark of every reading, and the true one is always among them. It clears a strut just when none of those has it, and calls it guilty just when all do. So it never clears a soft strut, or calls a sound one guilty.
 - **The forecast** has each suspect's extra sag, and how many of the suspects would be within a mark of its reading.
 - **A hint is never a test that's been read.** No proof says that it's the best test.

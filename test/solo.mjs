@@ -1,7 +1,7 @@
 #!/usr/bin/env node
 // In a solo round, until the cart is sent, the page draws no conclusion from the readings, except
 // whether the player's own theories fit. So deals that read differently, and leave different
-// suspects, have the same whole document but for those figures and verdicts.
+// suspects, have the same whole document but for those figures, and for whether the theories fit.
 import assert from "node:assert/strict"
 import { withChromium } from "./support/chromium.mjs"
 import { look, sideBySide } from "./support/deals.mjs"

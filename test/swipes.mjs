@@ -67,7 +67,7 @@ async function playFootbridge(openTab, size) {
 // of a stack or a gauge, or all the others. It keeps off their edges, where a touch may be nudged across.
 function startingPoints(isOnPiece) {
   const found = {}
-  const fits = (x, y) => Boolean(document.elementFromPoint(x, y - scrollY)?.closest(".stack-of-coins, .probe")) === isOnPiece
+  const fits = (x, y) => Boolean(document.elementFromPoint(x, y - scrollY)?.closest(".stack-of-coins, .gauge")) === isOnPiece
   for (let y = 80; y < document.documentElement.scrollHeight - 80; y += 6) {
     scrollTo({ top: y - innerHeight / 2, behavior: "instant" })
     for (let x = 3; x < innerWidth; x += 6) {

@@ -22,7 +22,7 @@ main {
 @media (max-width: 60rem) {
   main { grid-template-columns: minmax(0, 1fr); }
   .column { display: contents; }
-  .outlook, .theories { order: 1; }
+  .forecast, .theories { order: 1; }
   .repair { order: 3; }
   .notebook { order: 4; }
 }

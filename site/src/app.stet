@@ -6,7 +6,7 @@ import ./panels/coach { Coach }
 import ./panels/header { Header }
 import ./panels/instruments { Instruments }
 import ./panels/notebook { Notebook }
-import ./panels/outlook { Outlook }
+import ./panels/forecast { Forecast }
 import ./panels/purse { Purse }
 import ./panels/repair { Repair }
 import ./panels/result { Result }
@@ -54,7 +54,7 @@ view Page() {
         <div class="notebook"><Notebook/></div>
       </div>
       <div class="column">
-        <div class="outlook"><Outlook/></div>
+        <div class="forecast"><Forecast/></div>
         if play.round.way == :solo { <div class="theories"><Theories/></div> }
         <div class="repair"><Repair/></div>
       </div>

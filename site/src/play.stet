@@ -38,7 +38,7 @@ var kept: SavedGame? = saves.find(@deal)
 pub var is_finished = @game.round.is_cart_sent
 
 // The bridge's best from before the cart was sent.
-var earlier_honors = Honors {}
+var honors_before_cart = Honors {}
 
 // The struts that the pointer or the focus is on, which light up on the bridge and in the forecast.
 pub var lit_struts: List<Int> = []
@@ -275,7 +275,7 @@ pub action send_cart() {
   make_move(game => game.send_cart())
 
   // The stars and the medal are saved at once, since the player may not stay to watch.
-  @earlier_honors = progress.honors_on(@bridge)
+  @honors_before_cart = progress.honors_on(@bridge)
   record_honors(@round)
   if @kept?.round.is_cart_sent != true and not progress.has_failed_to_save() {
     toasts.show("The end of this round couldn't be saved.", kind: :error, duration: 0s)
@@ -318,7 +318,7 @@ pub fn finish() { @is_finished = true }
 // New stars or a medal would give the ending away, so they don't show while the cart is rolling.
 pub fn honors_to_show(shown: Bridge) -> Honors {
   is_rolling = shown == @bridge and @round.is_cart_sent and not @is_finished
-  if is_rolling { @earlier_honors } else { progress.honors_on(shown) }
+  if is_rolling { @honors_before_cart } else { progress.honors_on(shown) }
 }
 
 pub fn color_for(gauge: Gauge?) { @colored_gauge = gauge }

@@ -122,7 +122,7 @@ test "whatever is played, and however it's left, a round goes on as it would wit
 }
 
 test "a reload calls off a drag that wasn't finished, and keeps one that was" {
-  (piece, is_dropped) = (each("Lift a coin from C", css(".probe.gauge-first")), each(false, true))
+  (piece, is_dropped) = (each("Lift a coin from C", css(".gauge.gauge-first")), each(false, true))
   tab = open_deal(:footbridge, 3, :reduced)
   hang(tab, "CC")
   tab.hover(piece)

@@ -12,16 +12,16 @@ Progress is Json
 live saved = storage.slot("soft-strut-progress", Progress {}, area: :unsent)
 
 // Earlier versions of the page saved here. It's only read, and still counts.
-live earlier = storage.slot("soft-strut-progress", Progress {}, area: :local)
+live legacy = storage.slot("soft-strut-progress", Progress {}, area: :local)
 
 fn stars_on(bridge: Bridge) -> Int {
-  max(@saved.value.best.get(bridge.name) else 0, @earlier.value.best.get(bridge.name) else 0)
+  max(@saved.value.best.get(bridge.name) else 0, @legacy.value.best.get(bridge.name) else 0)
 }
 
 pub data Honors { stars: Int = 0, has_medal: Bool = false }
 
 pub fn honors_on(bridge: Bridge) -> Honors {
-  has_medal = @saved.value.medals.has(bridge.name) or @earlier.value.medals.has(bridge.name)
+  has_medal = @saved.value.medals.has(bridge.name) or @legacy.value.medals.has(bridge.name)
   Honors { stars: stars_on(bridge), has_medal }
 }
 

@@ -23,7 +23,7 @@ export async function look(blanksFigures) {
     shift(joint, "transform", [...place])
   }
 
-  for (const [i, gauge] of all("#scene g:has(> .probe)").entries()) {
+  for (const [i, gauge] of all("#scene g:has(> .gauge)").entries()) {
     shift(gauge, "transform", [...joints[document.querySelectorAll("select")[i].selectedOptions[0].text]])
   }
 
@@ -45,7 +45,7 @@ export async function look(blanksFigures) {
     for (const square of all(".square")) square.classList.remove("cleared")
 
     // The chart's scale and labels make room for the cross hairs.
-    if (page.querySelector(".sight")) for (const shown of all(".outlook svg, .needle, dd")) shown.remove()
+    if (page.querySelector(".sight")) for (const shown of all(".forecast svg, .needle, dd")) shown.remove()
   }
 
   // Markup doesn't say what has the focus, or what's in a field.

@@ -19,7 +19,7 @@ test "three theories get squares, and each says that it fits or which reading it
 
   tab.type("Gauge 1 on", "B")
   expect has_square(tab, "AB: +11 and +4") and has_square(tab, "BC: −2 and +4")
-  expect tab.count(css(".alone, .verdict, .sight")) == 0
+  expect tab.count(css(".alone, .rating, .sight")) == 0
   tab.click("Read the gauges")
   expect tab.texts(css(".coach strong")) == ["Reading 2: 13 at B (−2), 23 at E (+4)."]
   expect theories(tab) == ["BD misses reading 1", "AB misses reading 2", "BC fits"]

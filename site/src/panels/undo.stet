@@ -21,7 +21,7 @@ fn description_of(step: Step) -> Text {
     :lift_all => "lifting all the coins"
     :place(gauge, joint) => "moving gauge {gauge.number} to {joints[joint].name}"
     :drag(:stack(joint)) => "dragging the stack from {joints[joint].name}"
-    :drag(:probe(gauge)) =>
+    :drag(:gauge(gauge)) =>
       "dragging gauge {gauge.number} from {joints[step.before.setup.gauges.joint_of(gauge)].name}"
     :set_up_again(note) => "setting up reading {note + 1} again"
     :hint => "setting up the hint's test. The hint still costs a star"

@@ -61,7 +61,7 @@ test "a click on a stack is one move, and a drag that ends where it began is non
   set_time_limit(120s)
   tab = open_footbridge()
   hang(tab, "CC")
-  carry(tab, css(".probe.gauge-first"), "DE")
+  carry(tab, css(".gauge.gauge-first"), "DE")
   tab.pointer_up()
   tab.click("Lift a coin from C")
   carry(tab, "Lift a coin from C", "DC")

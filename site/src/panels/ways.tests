@@ -12,7 +12,7 @@ test "a solo round has its reading, and no count, tag, crossing off, square or H
   tab = open_solo()
   expect tab.texts(css(".notebook tbody tr")) == ["1 6 on C 36 at C (+8) 23 at E (+4)"]
   expect tab.texts(css(".coach strong")) == ["Reading 1: 36 at C (+8), 23 at E (+4)."]
-  expect tab.count(css(".tag, .cleared, .suspected, .narrowed, .square, .verdict, .finding")) == 0
+  expect tab.count(css(".tag, .cleared, .suspected, .narrowed, .square, .rating, .finding")) == 0
   expect tab.count(css(".strut-chip[aria-description]")) == 0 and tab.count(css(".sight")) == 1
   expect not tab.is_visible("Hint") and not tab.has_text(css(".notebook"), "Suspects")
   expect tab.is_visible("3 readings left · par is 2")

@@ -274,7 +274,7 @@ pub fn Game.pick_up(edit self, piece: Piece) {
 spec fn is_carried_to(grip: Grip, joint: Int, setup: Setup) -> Bool {
   before = grip.before
   match grip.piece {
-    :probe(gauge) =>
+    :gauge(gauge) =>
       setup.coins == before.coins and setup.gauges == before.gauges.moved(gauge, joint)
     :stack(from) => setup.gauges == before.gauges and every j, stack in setup.coins.stacks {
       stack

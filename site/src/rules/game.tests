@@ -14,7 +14,7 @@ test "a support, or a joint that isn't there, takes no coin and no gauge" {
   game.hang_coin(joint)
   game.lift_coin(joint)
   game.move_gauge(:first, joint)
-  for piece in [Piece.stack(2), :probe(:second)] {
+  for piece in [Piece.stack(2), :gauge(:second)] {
     game.pick_up(piece)
     game.drag_to(joint)
     game.let_go()
@@ -84,7 +84,7 @@ fn make_move(edit game: Game, move: Deed) {
     :turn_guided => game.turn_guided()
     :send_cart => game.send_cart()
     :lift_all => game.lift_all_coins()
-    :pick_up_gauge(gauge) => game.pick_up(:probe(gauge))
+    :pick_up_gauge(gauge) => game.pick_up(:gauge(gauge))
     :put_back => game.put_back()
     :set_up_again(note) => if note % 4 < game.round.notes.size { game.set_up_again(note % 4) }
     :undo => _ = game.undo()
@@ -253,7 +253,7 @@ fn play_out(edit game: Game, play: Play) {
     :once(:pick_up(_) | :pick_up_gauge(_) | :send_cart) => {}
     :once(deed) => make_move(edit game, deed)
     :drag(from, is_gauge, path, is_dropped) => {
-      game.pick_up(if is_gauge { :probe(Gauge.all[from % 2]) } else { :stack(from % 7) })
+      game.pick_up(if is_gauge { :gauge(Gauge.all[from % 2]) } else { :stack(from % 7) })
       for joint in path { game.drag_to(joint % 7) }
       if is_dropped { game.let_go() } else { game.put_back() }
     }

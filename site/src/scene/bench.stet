@@ -6,7 +6,7 @@ import ../rules/vector { Vector }
 import ./cart { Cart, parking_place }
 import ./clicking
 import ./dragging
-import ./joints { Bearing, Pin, Probe, Stack }
+import ./joints { Bearing, Pin, PlacedGauge, Stack }
 import ./stage
 import ./struts { PencilMark, Strut, Tag }
 
@@ -49,12 +49,12 @@ pub view Bench() {
   for gauge in Gauge.all {
     joint = play.setup.gauges.joint_of(gauge)
     <g transform={stage.moved_to(@places[joint])} aria-hidden="true">
-      <Probe
+      <PlacedGauge
         gauge={gauge}
         is_leaning={has_coins_overhead(joint)}
         role="presentation"
         data-allow-double-press={clicking.double_press}
-        on.pointerdown={dragging.press(:probe(gauge), event)}
+        on.pointerdown={dragging.press(:gauge(gauge), event)}
         on.pointermove={}
         on.click={clicking.click(:gauge, event)}
       />

@@ -74,7 +74,7 @@ test "Escape before a stack has reached another joint loses no coin" {
 
 test "a drag that's called off changes nothing, wherever it had got to, and the next click works" {
   set_time_limit(120s)
-  (piece, path) = (each("Lift a coin from C", css(".probe.gauge-first")), each("", "D", "DC"))
+  (piece, path) = (each("Lift a coin from C", css(".gauge.gauge-first")), each("", "D", "DC"))
   tab = open_deal(:footbridge, 3, :reduced)
   hang(tab, "CCD")
   place_gauges(tab, "C", "D")
@@ -92,18 +92,18 @@ test "a drag that's called off changes nothing, wherever it had got to, and the 
 test "a gauge is dragged to a joint, but never to a support" {
   tab = open_footbridge()
   place_gauges(tab, "B", "E")
-  tab.drag(css(".probe.gauge-first"), "Hang a coin from D")
+  tab.drag(css(".gauge.gauge-first"), "Hang a coin from D")
   expect gauge_joints(tab) == ["D", "E"]
-  tab.drag(css(".probe.gauge-first"), "Hang a coin from E")
+  tab.drag(css(".gauge.gauge-first"), "Hang a coin from E")
   expect gauge_joints(tab) == ["E", "D"]
-  tab.drag(css(".probe.gauge-second"), css(".pin", text: "G"))
+  tab.drag(css(".gauge.gauge-second"), css(".pin", text: "G"))
   expect gauge_joints(tab) == ["E", "F"] and stacks(tab) == ""
 }
 
 test "a touch that's interrupted puts the gauge back" {
   tab = open_footbridge()
   place_gauges(tab, "B", "E")
-  tab.finger_down(css(".probe.gauge-first"), 20, 20)
+  tab.finger_down(css(".gauge.gauge-first"), 20, 20)
   tab.finger_move("Hang a coin from F", 20, 20)
   expect gauge_joints(tab) == ["F", "E"]
   tab.cancel_touch()
@@ -135,7 +135,7 @@ test "a finger drags a stack, and a second finger doesn't disturb it" {
   wait(1s)
   tab.finger_down("Lift a coin from C", 20, 40)
   tab.finger_move("Hang a coin from D", 20, 20)
-  tab.finger_down(css(".probe.gauge-first"), 20, 20, finger: 2)
+  tab.finger_down(css(".gauge.gauge-first"), 20, 20, finger: 2)
   tab.finger_up(finger: 2)
   tab.finger_move("Hang a coin from F", 20, 20)
   tab.finger_up()

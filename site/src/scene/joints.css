@@ -1,4 +1,4 @@
-.pin, .stack-of-coins, .probe { scale: var(--piece-scale); outline: none; }
+.pin, .stack-of-coins, .gauge { scale: var(--piece-scale); outline: none; }
 .reach { fill: transparent; }
 .head { fill: light-dark(#8b8890, #7b7984); stroke: var(--outline); stroke-width: 1.5; }
 .bearing { fill: light-dark(#6c6a70, #9a99a3); stroke: var(--outline); stroke-linejoin: round; }
@@ -12,7 +12,7 @@
 
 /* A finger drags these, and anywhere else it scrolls the page. A group is inline by default, and then
    its touch-action is ignored. */
-.stack-of-coins, .probe { display: block; touch-action: pinch-zoom; }
+.stack-of-coins, .gauge { display: block; touch-action: pinch-zoom; }
 
 .stack-of-coins { cursor: grab; }
 .thread { stroke: var(--foreground); stroke-width: 2; stroke-linecap: round; }
@@ -21,12 +21,12 @@
 .count-disk { fill: var(--card); stroke: #7d5610; stroke-width: 1.2; }
 .count { fill: var(--foreground); font-size: 16px; font-weight: 700; text-anchor: middle; }
 
-.probe { cursor: grab; }
+.gauge { cursor: grab; }
 .plunger { stroke: var(--gauge); stroke-width: 5; stroke-linecap: round; }
 .case { fill: var(--gauge); stroke: var(--outline); stroke-width: 1.2; }
 .face { fill: var(--card); }
-.probe text { fill: var(--gauge); font-size: 17px; font-weight: 700; text-anchor: middle; }
-.probe:hover .reach { fill: color-mix(in srgb, var(--gauge) 25%, transparent); }
+.gauge text { fill: var(--gauge); font-size: 17px; font-weight: 700; text-anchor: middle; }
+.gauge:hover .reach { fill: color-mix(in srgb, var(--gauge) 25%, transparent); }
 
 @media (prefers-reduced-motion: no-preference) {
   .coin { animation: drop 0.18s ease-out; }

@@ -51,10 +51,10 @@ pub view Stack(count: Int, is_on_post: Bool, ...g) {
 }
 
 // One that's leaning leaves room for the coins that hang over it.
-pub view Probe(gauge: Gauge, is_leaning: Bool, ...g) {
+pub view PlacedGauge(gauge: Gauge, is_leaning: Bool, ...g) {
   live lean = if is_leaning { -60 } else { 0 }
 
-  <g class="probe gauge-{gauge.name}" ...>
+  <g class="gauge gauge-{gauge.name}" ...>
     <path class="plunger" d="M0 -32V-14" transform="rotate({@lean})"/>
     <g transform="rotate({@lean}) translate(0 -46) rotate({-@lean})">
       <circle class="reach" r="26"/>

@@ -5,7 +5,7 @@ import ./clicking
 import ./dragging
 import ./landscape { Backdrop, Ground, River }
 import ./stage
-import ./trial { Trial }
+import ./trip { Trip }
 
 pub view Scene() {
   <svg
@@ -27,7 +27,7 @@ pub view Scene() {
       <Backdrop/>
       <Ground truss={play.truss}/>
       if play.verdict is some(verdict) {
-        <Trial verdict={verdict}/>
+        <Trip verdict={verdict}/>
       } else {
         <Bench key={play.bridge}/>
         <River/>

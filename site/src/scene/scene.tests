@@ -73,8 +73,8 @@ test "the coins and gauges are drawn on their own joints" {
   tab = open_deal(:cantilever, 0, :reduced)
   hang(tab, "JCJ")
   place_gauges(tab, "H", "D")
-  expect placing_of(tab, css("g:has(> .probe.gauge-first)")).0 == joint_place(tab, "H")
-  expect placing_of(tab, css("g:has(> .probe.gauge-second)")).0 == joint_place(tab, "D")
+  expect placing_of(tab, css("g:has(> .gauge.gauge-first)")).0 == joint_place(tab, "H")
+  expect placing_of(tab, css("g:has(> .gauge.gauge-second)")).0 == joint_place(tab, "D")
   for (joint, count) in [("C", 1), ("J", 2)] {
     expect tab.count(css("g:has(> [aria-label='Hang a coin from {joint}']) .coin")) == count
   }
@@ -118,7 +118,7 @@ test "wherever they are, a gauge's case is clear of the coins, and both can be r
       case = tab.bounding_box(css(".gauge-first .case"))
       expect not tab.bounding_boxes(css(".coin")).any(coin => coin.overlaps(case))
       expect not tab.bounding_box(css(".count")).overlaps(case)
-      tab.hover(css(".probe.gauge-first"))
+      tab.hover(css(".gauge.gauge-first"))
       tab.hover("Lift a coin from {loaded.name}")
     }
 

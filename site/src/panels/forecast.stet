@@ -50,7 +50,7 @@ live theory_squares = List.filled_by(play.round.theories.size, id => {
   }
 })
 
-pub view Outlook() {
+pub view Forecast() {
   <section class="panel" aria-labelledby="forecast-title">
     <header>
       <h2 id="forecast-title">"Forecast"</h2>
@@ -66,7 +66,7 @@ pub view Outlook() {
         squares={@suspect_squares}
         measured={@measured}
       />
-      <p class="verdict">{verdict(guidance)}</p>
+      <p class="rating">{rating(guidance)}</p>
     } else {
       <p class="muted">
         "Each theory that you name gets a square, at what you'd read if it were true."
@@ -100,7 +100,7 @@ fn kind_of_suspect() -> Str {
   if play.bridge.fewest == 2 { "pair" } else { "strut or pair" }
 }
 
-fn verdict(guidance: Guidance) -> Text {
+fn rating(guidance: Guidance) -> Text {
   count = @suspects.size
   if @note is some(index) {
     return "This reading left {guidance.suspects_after[index + 1].size} of {count.with_noun("suspect", "suspects")}."

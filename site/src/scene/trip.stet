@@ -16,7 +16,7 @@ import ./wreck { Debris, Wreck, steps_per_second }
 const cart_speed = 5.0
 const collapse_seconds = 3.0
 
-pub view Trial(verdict: Verdict) {
+pub view Trip(verdict: Verdict) {
   var cart_x = parking_place
   var wreck: Wreck? = none
 
