@@ -6,7 +6,7 @@ import widgets/toasts
 import ./preference
 import ./progress { Honors }
 import ./rules/bridges { Bridge }
-import ./rules/game { Game, Mark, SavedGame }
+import ./rules/game { Game, SavedGame }
 import ./rules/gauges { Gauge }
 import ./rules/grip { Piece }
 import ./rules/history { Step }
@@ -17,6 +17,7 @@ import ./rules/strain
 import ./rules/survey { Survey }
 import ./rules/theory { Theory }
 import ./saves
+import ./rules/mark { Mark }
 
 const deal_count = 1_000_000
 

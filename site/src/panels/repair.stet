@@ -1,9 +1,9 @@
 // The list of struts, which shows who's still suspected or penciled, and where the spares go.
 import icons { Icon }
 import ../play { Tool }
-import ../rules/game { Mark }
 import ../words
 import ./segments { Segment, Segments }
+import ../rules/mark { Mark }
 
 pub view Repair() {
   live spares = play.round.spares_left()

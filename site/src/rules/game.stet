@@ -6,6 +6,7 @@ import ./framework { Framework }
 import ./gauges { Gauge, Gauges, Setup }
 import ./grip { Grip, Piece }
 import ./history { Layout, Move, Step }
+import ./mark { Mark }
 import ./puzzle { Puzzle }
 import ./round {
   Round, SavedRound, Way, could_be_fitted, could_be_played, is_same_but_for_spares, shared_way,
@@ -14,10 +15,6 @@ import ./round {
 import ./survey { is_available, is_free }
 import ./theory { Theory }
 import ./vector { Vector }
-
-// What a solo player has penciled on a strut. No rule reads it.
-pub type Mark = suspect | sound
-Mark is Json
 
 pub type Game {
   pub readonly round: Round,

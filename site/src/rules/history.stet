@@ -1,7 +1,7 @@
 // What Undo remembers of a move.
-import ./game { Mark }
 import ./gauges { Gauge, Setup }
 import ./grip { Piece }
+import ./mark { Mark }
 
 // Where every coin, gauge, spare and mark is.
 pub data Layout { setup: Setup, replaced: List<Int>, marks: Map<Int, Mark> }
