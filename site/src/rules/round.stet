@@ -42,12 +42,7 @@ pub type Round {
       }
     }
   }
-  claim @replaced.size <= @puzzle.survey.bridge.most
-  // Each spare is in a strut of its own.
-  claim every strut in @replaced { 0 <= strut < @puzzle.survey.truss.struts.size }
-  claim every later in 0..@replaced.size {
-    every earlier in 0..later { @replaced[earlier] != @replaced[later] }
-  }
+  claim could_be_fitted(@puzzle.survey.value, @replaced)
   claim @way == :guided or not @was_helped
   claim every method { stays_guided(old self, self) }
   claim could_be_named(@puzzle.survey.value, @theories)
@@ -107,21 +102,18 @@ pub fn Round.saved(self) -> SavedRound {
   }
 }
 
-// Each test was one that could be set up and was worth a reading, there weren't too many, and each
-// spare is in a strut of its own. A solo round has had no hint.
+// Each test was one that could be set up and was worth a reading, and there weren't too many. The
+// spares and the theories keep to their own rules, and a solo round has had no hint.
 pub spec fn could_be_played(survey: Survey, saved: SavedRound) -> Bool {
-  (tried, replaced) = (saved.tried, saved.replaced)
+  tried = saved.tried
   tried.size <= survey.bridge.readings_allowed()
-    and replaced.size <= survey.bridge.most
+    and could_be_fitted(survey, saved.replaced)
     and (saved.way == :guided or not saved.was_helped)
     and could_be_named(survey, saved.theories)
-    and (every i, setup in tried {
+    and every i, setup in tried {
       is_available(survey.truss, setup) and setup.coins.hung() > 0 and any gauge: Gauge {
         every earlier in 0..i { not gives_figure(tried[earlier], setup, gauge) }
       }
-    })
-    and every i, strut in replaced {
-      0 <= strut < survey.truss.struts.size and every earlier in 0..i { replaced[earlier] != strut }
     }
 }
 
