@@ -2,6 +2,7 @@ import widgets/dialog
 import widgets/shortcuts
 import widgets/toasts
 import widgets/tooltips
+import ./honors
 import ./panels/coach { Coach }
 import ./panels/header { Header }
 import ./panels/instruments { Instruments }
@@ -14,14 +15,13 @@ import ./panels/theories { Theories }
 import ./panels/ways { Ways }
 import ./play
 import ./preference
-import ./progress
 import ./saves
 import ./scene/clicking
 import ./scene/dragging
 import ./scene/scene { Scene }
 
 // Nothing else saves, and saves.tests checks that what these save outlasts a browser that's killed.
-claim never uses Storage.set except [saves.keep, progress.record, preference.record]
+claim never uses Storage.set except [saves.keep, honors.record, preference.record]
 
 type Shortcut = undo
 

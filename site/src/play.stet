@@ -3,8 +3,8 @@ import router
 import storage
 import widgets/dialog
 import widgets/toasts
+import ./honors
 import ./preference
-import ./progress { Honors }
 import ./rules/bridges { Bridge }
 import ./rules/game { Game, SavedGame }
 import ./rules/gauges { Gauge }
@@ -35,11 +35,8 @@ var game = game_for(@deal)
 // What the browser had kept of the game when this tab last looked.
 var kept: SavedGame? = saves.find(@deal)
 
-// Whether the cart's trip is over. It only plays out on the page that sent the cart.
-pub var is_finished = @game.round.is_cart_sent
-
-// The bridge's best from before the cart was sent.
-var honors_before_cart = Honors {}
+// The cart's trip only plays out on the page that sent it.
+pub var is_cart_rolling = false
 
 // The struts that the pointer or the focus is on, which light up on the bridge and in the forecast.
 pub var lit_struts: List<Int> = []
@@ -88,14 +85,14 @@ fn unsaved_in(played: Round, saved: SavedGame?) -> Text? {
 }
 
 fn deal_in_address() -> Deal {
-  named = Bridge.from_name(router.query("bridge") else "") else progress.first_uncrossed()
+  named = Bridge.from_name(router.query("bridge") else "") else honors.first_uncrossed()
   Deal { bridge: named, seed: router.query("deal")?.to_int() else seed_to_play(named) }
 }
 
 // The bridge's latest round that was left unfinished, or else a new one.
 fn seed_to_play(chosen: Bridge) -> Int {
   for left in shelf.unfinished(saves.all(), chosen) {
-    if Game.resume(puzzle_for(left.deal), left.game) is not none { return left.deal.seed }
+    if left.resumed() is not none { return left.deal.seed }
   }
 
   unplayed_seed()
@@ -122,11 +119,9 @@ task ask_before_losing_work {
   await router.ask_before_leaving("Leave this bridge? Your {lost} will be lost.")
 }
 
-fn puzzle_for(dealt: Deal) -> Puzzle { Puzzle.deal(Frozen.of(Survey(dealt.bridge)), dealt.seed) }
-
 // Carries on the deal's round, if one has been kept.
 fn game_for(dealt: Deal) -> Game {
-  puzzle = puzzle_for(dealt)
+  puzzle = dealt.puzzle()
   if saves.find(dealt) is some(saved) and Game.resume(puzzle, saved) is some(resumed) {
     return resumed
   }
@@ -143,14 +138,19 @@ fn open(dealt: Deal) {
   @deal = dealt
   @game = game_for(@deal)
   @kept = saves.find(@deal)
-  @is_finished = @round.is_cart_sent
+  @is_cart_rolling = false
   @lit_struts = []
   @colored_gauge = none
   @picked_tool = :spare
   @undone = none
 }
 
-live other_tabs = storage.watch(saves.key, on.outside_change: catch_up())
+live other_tabs = storage.watch(saves.key, on.outside_change: hear_other_tab())
+
+fn hear_other_tab() {
+  catch_up()
+  honors.catch_up()
+}
 
 fn catch_up() {
   found = saves.find(@deal)
@@ -161,10 +161,7 @@ fn catch_up() {
   saved = found else return
   if @round.is_cart_sent { return }
   @game.catch_up(saved)
-  if @round.is_cart_sent {
-    @lit_struts = []
-    @is_finished = true
-  }
+  if @round.is_cart_sent { @lit_struts = [] }
 }
 
 // Moves are made through here, so that none goes unsaved. A tab that was asleep may not have heard
@@ -273,54 +270,20 @@ pub action send_cart() {
   }
 
   @lit_struts = []
-  make_move(game => game.send_cart())
+  make_move(game => {
+    game.send_cart()
+    @is_cart_rolling = true
+  })
 
-  // The stars and the medal are saved at once, since the player may not stay to watch.
-  @honors_before_cart = progress.honors_on(@bridge)
-  record_honors(@round)
-  if @kept?.round.is_cart_sent != true and not progress.has_failed_to_save() {
+  honors.award(@round)
+  if @kept?.round.is_cart_sent != true and not honors.has_failed_to_save() {
     toasts.show("The end of this round couldn't be saved.", kind: :error, duration: 0s)
   }
 
   Window.scroll_into_view("scene")
 }
 
-fn record_honors(ended: Round) {
-  progress.record(ended.puzzle.survey.bridge, ended.stars().size, ended.has_medal())
-}
-
-fn outdoes(ended: Round, best: Honors) -> Bool {
-  ended.stars().size > best.stars or (ended.has_medal() and not best.has_medal)
-}
-
-var ended_rounds = saves.ended()
-live endings = storage.watch(saves.key, on.outside_change: @ended_rounds = saves.ended())
-
-// A round can be kept without its stars or its medal, as when there was no room for them, or an
-// earlier version of the page lost them.
-task restore_honors {
-  restart on @ended_rounds
-
-  for ended in copy @ended_rounds {
-    best = progress.honors_on(ended.deal.bridge)
-    if best.stars == 3 and (best.has_medal or ended.game.round.way != :solo) { continue }
-    if Game.resume(puzzle_for(ended.deal), ended.game) is some(resumed)
-        and outdoes(resumed.round, best) {
-      record_honors(resumed.round)
-    }
-
-    // Dealing fifty puzzles at once would hold the page up.
-    await sleep(1ms)
-  }
-}
-
-pub fn finish() { @is_finished = true }
-
-// New stars or a medal would give the ending away, so they don't show while the cart is rolling.
-pub fn honors_to_show(shown: Bridge) -> Honors {
-  is_rolling = shown == @bridge and @round.is_cart_sent and not @is_finished
-  if is_rolling { @honors_before_cart } else { progress.honors_on(shown) }
-}
+pub fn end_trip() { @is_cart_rolling = false }
 
 pub fn color_for(gauge: Gauge?) { @colored_gauge = gauge }
 

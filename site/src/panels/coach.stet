@@ -86,7 +86,7 @@ fn repair_advice(suspect: Int) -> (Text, Text) {
 }
 
 fn ending(verdict: Verdict) -> (Text, Text) {
-  if not play.is_finished {
+  if play.is_cart_rolling {
     return ("Here comes the cart.", "It's heavier than all of your coins.")
   }
 

@@ -1,6 +1,7 @@
 // The title, the choice of bridge, and the way to the help.
 import icons { Icon }
 import widgets/dialog
+import ../honors
 import ../play
 import ../rules/bridges { Bridge }
 import ./help { Help }
@@ -31,13 +32,13 @@ action choose(bridge: Bridge) {
 }
 
 view Choice(bridge: Bridge) {
-  live honors = play.honors_to_show(bridge)
-  live stars = @honors.stars
+  live best = honors.shown_on(bridge, bridge == play.bridge and play.is_cart_rolling)
+  live stars = @best.stars
 
   <button
     class="plain choice"
     aria-label={bridge.title}
-    aria-description="{@stars.with_noun("star", "stars")}{if @honors.has_medal { " and the medal" } else { "" }}"
+    aria-description="{@stars.with_noun("star", "stars")}{if @best.has_medal { " and the medal" } else { "" }}"
     aria-current={if bridge == play.bridge { "true" }}
     on.click={choose(bridge)}
   >
@@ -46,7 +47,7 @@ view Choice(bridge: Bridge) {
     <span class="stars">
       <span class="won">{"★".repeat(@stars)}</span>
       {"☆".repeat(3 - @stars)}
-      if @honors.has_medal { <span class="medal"><Icon name={icons.award}/></span> }
+      if @best.has_medal { <span class="medal"><Icon name={icons.award}/></span> }
     </span>
   </button>
 }

@@ -8,10 +8,10 @@ import ../words
 
 pub view Result(verdict: Verdict) {
   <section class="panel result" aria-label="Result">
-    if play.is_finished {
-      <Ending verdict={verdict}/>
-    } else {
+    if play.is_cart_rolling {
       <p class="waiting">"The cart is on its way…"</p>
+    } else {
+      <Ending verdict={verdict}/>
     }
   </section>
 }

@@ -1,7 +1,9 @@
 // The rounds that are kept, with the most recently played first.
 import json { Json }
 import ./bridges { Bridge }
-import ./game { SavedGame }
+import ./game { Game, SavedGame }
+import ./puzzle { Puzzle }
+import ./survey { Survey }
 
 const most_kept = 50
 
@@ -9,8 +11,13 @@ const most_kept = 50
 pub data Deal { bridge: Bridge, seed: Int }
 Deal is Json
 
+pub fn Deal.puzzle(self) -> Puzzle { Puzzle.deal(Frozen.of(Survey(@bridge)), @seed) }
+
 pub data Kept { deal: Deal, game: SavedGame }
 Kept is Json { is_saved = true }
+
+// Returns none if the rules couldn't have produced this round.
+pub fn Kept.resumed(self) -> Game? { Game.resume(@deal.puzzle(), @game) }
 
 // The bridge's rounds that have a reading, a hint or a theory, and no cart yet.
 pub fn unfinished(shelf: [Kept], bridge: Bridge) -> List<Kept> {

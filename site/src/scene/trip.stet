@@ -70,7 +70,7 @@ pub view Trip(verdict: Verdict) {
       await roll_to(play.truss.length() - parking_place)
     }
 
-    play.finish()
+    play.end_trip()
   }
 
   <Cart wheels={@wheels}/>
@@ -99,7 +99,7 @@ view Joint(joint: Int, place: Vector) {
 // has come back to a round that's over.
 fn seconds_since(began: F64) -> F64 {
   now = await Window.next_frame()
-  if stage.is_motion_reduced() or play.is_finished {
+  if stage.is_motion_reduced() or not play.is_cart_rolling {
     F64.infinity()
   } else {
     (now - began) / 1000.0

@@ -2,7 +2,6 @@ import test_tabs { BrowserTab, TabStorageArea, css, open_tab, wait }
 import ./helpers {
   WayOut, leave, measure, name_theories, open_footbridge, open_solo, send_cart, stars,
 }
-import ./saves
 
 with test_tabs
 
@@ -67,7 +66,7 @@ test "once the cart is sent, its stars are kept, however and whenever the player
   expect stars(later, "Footbridge") == "2 stars" and stars(later, "Arch") == "0 stars"
 }
 
-fn lose_progress(tab: BrowserTab) {
+fn lose_honors(tab: BrowserTab) {
   for area in [TabStorageArea.local, :unsent] {
     tab.store(area, "soft-strut-progress", none, is_heard: false)
   }
@@ -76,7 +75,7 @@ fn lose_progress(tab: BrowserTab) {
 test "stars that the browser has lost come back with their round" {
   tab = open_footbridge()
   send_cart(tab, ["BC"])
-  lose_progress(tab)
+  lose_honors(tab)
   tab.reload()
   expect stars(tab, "Footbridge") == "3 stars"
 }
@@ -131,7 +130,7 @@ test "a medal isn't lost by leaving while the cart rolls" {
 test "stars that were saved before there were medals stay, and a lost medal comes back with its round" {
   tab = open_solved()
   send_cart(tab, [])
-  lose_progress(tab)
+  lose_honors(tab)
   tab.store(:local, "soft-strut-progress", `{"best":{"footbridge":3,"arch":2}}`, is_heard: false)
   tab.reload()
   expect stars(tab, "Footbridge") == "3 stars and the medal" and stars(tab, "Arch") == "2 stars"
@@ -146,7 +145,7 @@ test "a kept round gives back the stars and the medal that were lost, whichever 
     send_cart(tab, [strut])
   }
 
-  lose_progress(tab)
+  lose_honors(tab)
   tab.visit("/?bridge=viaduct&deal=1")
   wait(1s)
   expect stars(tab, "Footbridge") == "3 stars and the medal"
@@ -169,7 +168,7 @@ test "a won round that the rules couldn't have produced gives no stars" {
   tab = open_footbridge()
   send_cart(tab, ["BC"])
   rounds = tab.stored(:unsent, saves.key) else ""
-  lose_progress(tab)
+  lose_honors(tab)
   tab.store(
     :unsent,
     saves.key,
