@@ -21,15 +21,7 @@ import ./rules/mark { Mark }
 
 const deal_count = 1_000_000
 
-// What a click on a strut does.
-pub table Tool | title: Str | mark: Mark? {
-  spare        | "Replace"  | none
-  suspect      | "Suspect"  | :suspect
-  sound        | "Sound"    | :sound
-  eraser       | "Rub out"  | none
-}
-
-var deal = deal_in_address()
+pub var deal = deal_in_address()
 var game = game_for(@deal)
 
 // What the browser had kept of the game when this tab last looked.
@@ -37,14 +29,6 @@ var kept: SavedGame? = saves.find(@deal)
 
 // The cart's trip only plays out on the page that sent it.
 pub var is_cart_rolling = false
-
-// The struts that the pointer or the focus is on, which light up on the bridge and in the forecast.
-pub var lit_struts: List<Int> = []
-
-// The gauge that the struts are colored for, or none for the coins.
-pub var colored_gauge: Gauge? = none
-
-var picked_tool = Tool.spare
 
 // The move that Undo last took back in this puzzle, and how many it has taken back in all.
 pub var undone: Step? = none
@@ -57,12 +41,10 @@ pub live can_undo = @game.can_undo()
 
 // Only a solo round has the pencil.
 pub live marks = if @round.way == :solo { @game.marks } else { Map() }
-pub live tool = if @round.way == :solo and not @round.is_cart_sent { @picked_tool } else { :spare }
 
 pub live survey = @round.puzzle.survey
 pub live bridge = @survey.bridge
 pub live truss = @survey.truss
-pub live strains = strain.strains(@truss, strain.load_for(@setup, @colored_gauge).weights())
 
 pub live guidance = @round.guidance()
 pub live misses = @round.theories.map(theory => @round.first_miss(theory))
@@ -139,9 +121,6 @@ fn open(dealt: Deal) {
   @game = game_for(@deal)
   @kept = saves.find(@deal)
   @is_cart_rolling = false
-  @lit_struts = []
-  @colored_gauge = none
-  @picked_tool = :spare
   @undone = none
 }
 
@@ -158,10 +137,7 @@ fn catch_up() {
   // Taking in the same game again would undo a pick that couldn't be saved.
   if found == @kept { return }
   @kept = found
-  saved = found else return
-  if @round.is_cart_sent { return }
-  @game.catch_up(saved)
-  if @round.is_cart_sent { @lit_struts = [] }
+  if found is some(saved) { @game.catch_up(saved) }
 }
 
 // Moves are made through here, so that none goes unsaved. A tab that was asleep may not have heard
@@ -244,16 +220,9 @@ pub fn name_theory(theory: Theory) {
   })
 }
 
-pub fn pick_tool(picked: Tool) { @picked_tool = picked }
+pub fn pencil(strut: Int, mark: Mark?) { make_move(game => game.pencil(strut, mark)) }
 
-// A second click takes a mark off again, as it does a spare.
-pub fn use_tool(strut: Int) {
-  if @tool == :spare { return toggle_spare(strut) }
-  mark = if @marks.get(strut) == @tool.mark { none } else { @tool.mark }
-  make_move(game => game.pencil(strut, mark))
-}
-
-fn toggle_spare(strut: Int) {
+pub fn toggle_spare(strut: Int) {
   make_move(game => {
     if not game.toggle_spare(strut) { toasts.show("Both spares are in use. Take one back first.") }
   })
@@ -269,7 +238,6 @@ pub action send_cart() {
     }
   }
 
-  @lit_struts = []
   make_move(game => {
     game.send_cart()
     @is_cart_rolling = true
@@ -284,14 +252,3 @@ pub action send_cart() {
 }
 
 pub fn end_trip() { @is_cart_rolling = false }
-
-pub fn color_for(gauge: Gauge?) { @colored_gauge = gauge }
-
-pub fn light(take struts: List<Int>) { @lit_struts = struts }
-
-// Leaves alone any other struts that have been lit since.
-pub fn put_out(struts: [Int]) {
-  if @lit_struts == struts { @lit_struts = [] }
-}
-
-pub fn is_lit(struts: [Int]) -> Bool { struts.any(strut => @lit_struts.has(strut)) }

@@ -4,6 +4,7 @@ import widgets/list_keys
 import ../play
 import ../rules/gauges { Reading }
 import ../rules/vector { Vector }
+import ../selection
 import ../words
 import ./plot { Label, Scale, line_between, side }
 
@@ -42,7 +43,7 @@ pub view Chart(title: Str, squares: List<Square>, measured: Reading?) {
 
   fn leave_square() {
     @pointed_at = none
-    play.light([])
+    selection.light([])
   }
 
   fn press_key(event: KeyEvent) {
@@ -67,7 +68,7 @@ pub view Chart(title: Str, squares: List<Square>, measured: Reading?) {
         class="square"
         class.alone={square.is_alone}
         class.cleared={square.is_cleared}
-        class.lit={play.is_lit(square.struts)}
+        class.lit={selection.is_lit(square.struts)}
         x={-@size / 2.0}
         y={-@size / 2.0}
         width={@size}
@@ -77,14 +78,14 @@ pub view Chart(title: Str, squares: List<Square>, measured: Reading?) {
         data-tip={tip}
         on.pointerenter={
           @pointed_at = square.id
-          play.light(struts_at(square.extra, squares))
+          selection.light(struts_at(square.extra, squares))
         }
         on.pointerleave={leave_square()}
         on.focus={
           @visited = square.id
-          play.light(struts_at(square.extra, squares))
+          selection.light(struts_at(square.extra, squares))
         }
-        on.blur={play.put_out(struts_at(square.extra, squares))}
+        on.blur={selection.put_out(struts_at(square.extra, squares))}
         on.keydown={press_key(event)}
       />
     }

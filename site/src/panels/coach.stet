@@ -1,15 +1,16 @@
 // One line above the picture that says what's going on, and what to do next.
-import ../play { Tool }
+import ../play
 import ../rules/bridges { Bridge }
 import ../rules/gauges { Gauge }
 import ../rules/round { Verdict }
+import ../selection { Tool }
 import ../words
 
 pub view Coach() {
   live advice = advice_now()
 
   <p class="coach" role="status">
-    <strong>{@advice.0}</strong> " {pencil_advice(play.tool) else @advice.1}"
+    <strong>{@advice.0}</strong> " {pencil_advice(selection.tool) else @advice.1}"
   </p>
 }
 

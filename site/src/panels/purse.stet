@@ -2,6 +2,7 @@
 import ../play
 import ../rules/coins { purse }
 import ../rules/gauges { Gauge }
+import ../selection
 import ./segments { Segment, Segments }
 import ./undo { Undo }
 
@@ -33,15 +34,15 @@ view ColorChoice() {
     <Segment
       name="colors"
       label="Coins"
-      is_picked={play.colored_gauge is none}
-      on.pick={play.color_for(none)}
+      is_picked={selection.colored_gauge is none}
+      on.pick={selection.color_for(none)}
     />
     for gauge in Gauge.all {
       <Segment
         name="colors"
         label="Gauge {gauge.number}"
-        is_picked={play.colored_gauge == gauge}
-        on.pick={play.color_for(gauge)}
+        is_picked={selection.colored_gauge == gauge}
+        on.pick={selection.color_for(gauge)}
       />
     }
   </Segments>
@@ -49,7 +50,7 @@ view ColorChoice() {
 
 fn whose_colors() -> Text {
   if play.round.is_cart_sent { return "The cart's colors, in a sound bridge" }
-  gauge = play.colored_gauge else return "The coins' colors, in a sound bridge"
+  gauge = selection.colored_gauge else return "The coins' colors, in a sound bridge"
   joint = play.truss.joints[play.setup.gauges.joint_of(gauge)]
   "Gauge {gauge.number}'s colors, as for six coins on {joint.name}"
 }

@@ -1,9 +1,10 @@
 // The list of struts, which shows who's still suspected or penciled, and where the spares go.
 import icons { Icon }
-import ../play { Tool }
+import ../play
 import ../words
 import ./segments { Segment, Segments }
 import ../rules/mark { Mark }
+import ../selection { Tool }
 
 pub view Repair() {
   live spares = play.round.spares_left()
@@ -20,7 +21,7 @@ pub view Repair() {
     <div
       class="chips"
       role="group"
-      aria-label="Struts to {if play.tool == :spare { "replace" } else { "mark" }}"
+      aria-label="Struts to {if selection.tool == :spare { "replace" } else { "mark" }}"
     >
       for strut in play.truss.struts_by_name() { <Chip strut={strut}/> }
     </div>
@@ -42,8 +43,8 @@ view Tools() {
       <Segment
         name="tool"
         label={tool.title}
-        is_picked={tool == play.tool}
-        on.pick={play.pick_tool(tool)}
+        is_picked={tool == selection.tool}
+        on.pick={selection.pick_tool(tool)}
       />
     }
   </Segments>
@@ -59,21 +60,21 @@ view Chip(strut: Int) {
     class="plain strut-chip {@standing?.name else ""}"
     class.narrowed={@standing is not none and not play.round.notes.is_empty()}
     class.replaced={@is_replaced}
-    aria-label={deed_of(play.tool, @name)}
+    aria-label={deed_of(selection.tool, @name)}
     aria-description={
       if @standing is some(found) { found.name } else { solo_description(@mark, @is_replaced) }
     }
-    aria-pressed={match play.tool {
+    aria-pressed={match selection.tool {
       :spare => @is_replaced
-      :suspect | :sound => @mark == play.tool.mark
+      :suspect | :sound => @mark == selection.tool.mark
       :eraser => none
     }}
     disabled={play.round.is_cart_sent}
-    on.click={play.use_tool(strut)}
-    on.pointerenter={play.light([strut])}
-    on.pointerleave={play.light([])}
-    on.focus={play.light([strut])}
-    on.blur={play.put_out([strut])}
+    on.click={selection.use_tool(strut)}
+    on.pointerenter={selection.light([strut])}
+    on.pointerleave={selection.light([])}
+    on.focus={selection.light([strut])}
+    on.blur={selection.put_out([strut])}
   >
     {@name}
     if @mark is some(made) {
@@ -93,7 +94,7 @@ fn deed_of(tool: Tool, strut: Str) -> Text {
 fn solo_description(mark: Mark?, is_replaced: Bool) -> Text? {
   var facts = List<Text>()
   if mark is some(made) { facts.push("marked {made.name}") }
-  if is_replaced and play.tool != :spare { facts.push("replaced") }
+  if is_replaced and selection.tool != :spare { facts.push("replaced") }
   if facts.is_empty() { none } else { facts.join(", ") }
 }
 

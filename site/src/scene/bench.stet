@@ -3,6 +3,7 @@ import ../play
 import ../rules/deduction { Standing }
 import ../rules/gauges { Gauge }
 import ../rules/vector { Vector }
+import ../selection
 import ./cart { Cart, parking_place }
 import ./clicking
 import ./dragging
@@ -112,16 +113,16 @@ view Member(strut: Int, from: Vector, to: Vector) {
     style.cursor="pointer"
     data-allow-double-press={clicking.double_press}
     on.click={clicking.click(:strut(strut), event)}
-    on.pointerenter={play.light([strut])}
-    on.pointerleave={play.light([])}
+    on.pointerenter={selection.light([strut])}
+    on.pointerleave={selection.light([])}
   >
     <Strut
       name={play.truss.struts[strut].name}
       from={from}
       to={to}
-      strain={play.strains[strut]}
+      strain={selection.strains[strut]}
       is_replaced={play.round.replaced.has(strut)}
-      is_lit={play.lit_struts.has(strut)}
+      is_lit={selection.lit_struts.has(strut)}
     />
   </g>
 }

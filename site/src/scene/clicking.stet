@@ -3,6 +3,7 @@
 import browser
 import ../play
 import ../rules/vector { Vector }
+import ../selection
 import ./dragging
 
 pub type Target = joint(Int) | stack(joint: Int) | gauge | strut(Int) | scenery
@@ -59,7 +60,7 @@ fn act_on(target: Target) {
   match target {
     :joint(joint) => play.hang_coin(joint)
     :stack(joint) => play.lift_coin(joint)
-    :strut(strut) => play.use_tool(strut)
+    :strut(strut) => selection.use_tool(strut)
     :gauge | :scenery => {}
   }
 }
