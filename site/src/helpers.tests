@@ -63,6 +63,8 @@ pub fn colors(tab: BrowserTab, struts: Str = footbridge_struts) -> Colors {
   Colors { stretched: found[0], squeezed: found[1], spared: found[2] }
 }
 
+pub fn notebook(tab: BrowserTab) -> List<Text> { tab.texts(css(".notebook tbody tr")) }
+
 // What the header says of the bridge, such as "2 stars".
 pub fn stars(tab: BrowserTab, bridge: Str) -> Text? {
   tab.attribute(css("nav [aria-label={bridge}]"), "aria-description")

@@ -3,6 +3,7 @@ import router
 import storage
 import widgets/dialog
 import widgets/toasts
+import ./deals
 import ./honors
 import ./preference
 import ./rules/bridges { Bridge }
@@ -19,9 +20,7 @@ import ./rules/theory { Theory }
 import ./saves
 import ./rules/mark { Mark }
 
-const deal_count = 1_000_000
-
-pub var deal = deal_in_address()
+pub var deal = deals.in_address()
 var game = game_for(@deal)
 
 // What the browser had kept of the game when this tab last looked.
@@ -66,32 +65,10 @@ fn unsaved_in(played: Round, saved: SavedGame?) -> Text? {
   if lost.is_empty() { none } else { lost.join(" and ") }
 }
 
-fn deal_in_address() -> Deal {
-  named = Bridge.from_name(router.query("bridge") else "") else honors.first_uncrossed()
-  Deal { bridge: named, seed: router.query("deal")?.to_int() else seed_to_play(named) }
-}
-
-// The bridge's latest round that was left unfinished, or else a new one.
-fn seed_to_play(chosen: Bridge) -> Int {
-  for left in shelf.unfinished(saves.all(), chosen) {
-    if left.resumed() is not none { return left.deal.seed }
-  }
-
-  unplayed_seed()
-}
-
-fn unplayed_seed() -> Int {
-  played = saves.all().map(round => round.deal.seed)
-  loop {
-    seed = Random.below(deal_count)
-    if not played.has(seed) { return seed }
-  }
-}
-
 task keep_deal_in_address {
   restart on @deal
 
-  router.replace("?bridge={@deal.bridge.name}&deal={@deal.seed}")
+  deals.put_in_address(@deal)
 }
 
 task ask_before_losing_work {
@@ -113,8 +90,8 @@ fn game_for(dealt: Deal) -> Game {
   fresh
 }
 
-pub fn go_to(chosen: Bridge) { open(Deal { bridge: chosen, seed: seed_to_play(chosen) }) }
-pub fn play_again() { open(Deal { bridge: @bridge, seed: unplayed_seed() }) }
+pub fn go_to(chosen: Bridge) { open(deals.to_play(chosen)) }
+pub fn play_again() { open(deals.unplayed(@bridge)) }
 
 fn open(dealt: Deal) {
   @deal = dealt
