@@ -1,45 +1,27 @@
-// The game that's being played, and what the views need of it.
-import router
-import storage
+// What the views show of the game, and the moves that they make in it, with the questions and
+// notices that go with those.
 import widgets/dialog
 import widgets/toasts
 import ./deals
 import ./honors
 import ./preference
 import ./rules/bridges { Bridge }
-import ./rules/game { Game, SavedGame }
 import ./rules/gauges { Gauge }
 import ./rules/grip { Piece }
 import ./rules/history { Step }
-import ./rules/puzzle { Puzzle }
-import ./rules/round { Round, Way }
-import ./rules/shelf { Deal }
-import ./rules/strain
-import ./rules/survey { Survey }
-import ./rules/theory { Theory }
-import ./saves
 import ./rules/mark { Mark }
+import ./rules/round { Way }
+import ./rules/shelf { Deal }
+import ./rules/theory { Theory }
+import ./session { make_move }
 
-pub var deal = deals.in_address()
-var game = game_for(@deal)
-
-// What the browser had kept of the game when this tab last looked.
-var kept: SavedGame? = saves.find(@deal)
-
-// The cart's trip only plays out on the page that sent it.
-pub var is_cart_rolling = false
-
-// The move that Undo last took back in this puzzle, and how many it has taken back in all.
-pub var undone: Step? = none
-pub var undo_count = 0
-
-pub live round = @game.round
-pub live setup = @game.setup
-pub live grip = @game.grip
-pub live can_undo = @game.can_undo()
+pub live round = session.game.round
+pub live setup = session.game.setup
+pub live grip = session.game.grip
+pub live can_undo = session.game.can_undo()
 
 // Only a solo round has the pencil.
-pub live marks = if @round.way == :solo { @game.marks } else { Map() }
+pub live marks = if @round.way == :solo { session.game.marks } else { Map() }
 
 pub live survey = @round.puzzle.survey
 pub live bridge = @survey.bridge
@@ -49,83 +31,29 @@ pub live guidance = @round.guidance()
 pub live misses = @round.theories.map(theory => @round.first_miss(theory))
 pub live sound_reading = @survey.sound.reading(@setup)
 pub live reading = @round.known_reading(@setup)
-
-// What leaving would lose, such as "readings and theories".
-pub live unsaved: Text? = unsaved_in(@round, @kept)
-
-pub live movements = @game.movements()
+pub live movements = session.game.movements()
 pub live verdict = @round.verdict()
 
-fn unsaved_in(played: Round, saved: SavedGame?) -> Text? {
-  if played.is_cart_sent { return none }
-  (tried, named) = (saved?.round.tried else [], saved?.round.theories else [])
-  var lost = List<Text>()
-  if played.notes.any(note => not tried.has(note.setup)) { lost.push("readings") }
-  if played.theories.any(theory => not named.has(theory)) { lost.push("theories") }
-  if lost.is_empty() { none } else { lost.join(" and ") }
+// What has just happened in this puzzle, on this page alone.
+data Recent {
+  // The move that Undo last took back, and how many it has taken back in all.
+  undone: Step? = none,
+  undo_count: Int = 0,
+  is_cart_rolling: Bool = false,
 }
 
-task keep_deal_in_address {
-  restart on @deal
+var recent = Recent {}
 
-  deals.put_in_address(@deal)
-}
-
-task ask_before_losing_work {
-  restart on @unsaved
-
-  lost = copy (@unsaved else return)
-  await router.ask_before_leaving("Leave this bridge? Your {lost} will be lost.")
-}
-
-// Carries on the deal's round, if one has been kept.
-fn game_for(dealt: Deal) -> Game {
-  puzzle = dealt.puzzle()
-  if saves.find(dealt) is some(saved) and Game.resume(puzzle, saved) is some(resumed) {
-    return resumed
-  }
-
-  var fresh = Game(puzzle)
-  fresh.pick_way(preference.way())
-  fresh
-}
+pub live undone = @recent.undone
+pub live undo_count = @recent.undo_count
+pub live is_cart_rolling = @recent.is_cart_rolling
 
 pub fn go_to(chosen: Bridge) { open(deals.to_play(chosen)) }
 pub fn play_again() { open(deals.unplayed(@bridge)) }
 
-fn open(dealt: Deal) {
-  @deal = dealt
-  @game = game_for(@deal)
-  @kept = saves.find(@deal)
-  @is_cart_rolling = false
-  @undone = none
-}
-
-live other_tabs = storage.watch(saves.key, on.outside_change: hear_other_tab())
-
-fn hear_other_tab() {
-  catch_up()
-  honors.catch_up()
-}
-
-fn catch_up() {
-  found = saves.find(@deal)
-
-  // Taking in the same game again would undo a pick that couldn't be saved.
-  if found == @kept { return }
-  @kept = found
-  if found is some(saved) { @game.catch_up(saved) }
-}
-
-// Moves are made through here, so that none goes unsaved. A tab that was asleep may not have heard
-// what another has done, so it catches up first.
-fn make_move(move: fn(edit Game)) {
-  catch_up()
-  if @round.is_cart_sent { return }
-  before = @game.saved()
-  move(edit @game)
-  after = @game.saved()
-  if after != before and saves.keep(@deal, after) { @kept = after }
+fn open(deal: Deal) {
+  session.open(deal)
+  @recent = Recent {}
 }
 
 pub fn hang_coin(joint: Int) {
@@ -139,11 +67,9 @@ pub fn move_gauge(gauge: Gauge, joint: Int) { make_move(game => game.move_gauge(
 pub fn set_up_again(note: Int) { make_move(game => game.set_up_again(note)) }
 
 pub fn pick_up(piece: Piece) { make_move(game => game.pick_up(piece)) }
+pub fn drag_to(joint: Int) { session.drag_to(joint) }
 pub fn let_go() { make_move(game => game.let_go()) }
 pub fn put_back() { make_move(game => game.put_back()) }
-
-// This comes with every move of the pointer, and changes nothing that's saved.
-pub fn drag_to(joint: Int) { @game.drag_to(joint) }
 
 pub fn undo() {
   make_move(game => {
@@ -152,8 +78,8 @@ pub fn undo() {
       toasts.show("That took back a pencil mark, which a guided round doesn't show.")
     }
 
-    @undone = step
-    @undo_count += 1
+    @recent.undone = step
+    @recent.undo_count += 1
   })
 }
 
@@ -169,18 +95,11 @@ pub action pick_way(way: Way) {
   if way == @round.way or way == :solo or @round.is_cart_sent { return }
 
   detail = "The page will show the suspects. This round can't go back to Solo, or earn the medal."
-  if await dialog.confirm("Turn this round guided?", detail: detail, accept: "Turn guided") {
-    turn_guided()
+  if not await dialog.confirm("Turn this round guided?", detail: detail, accept: "Turn guided") {
+    return
   }
-}
 
-// If the kept round stayed solo, a reload would bring it back with its suspects known.
-fn turn_guided() {
-  catch_up()
-  before = copy @game
-  make_move(game => game.turn_guided())
-  if @kept?.round.way == :solo and before.round.way != @round.way {
-    @game = before
+  if not session.turn_guided() {
     toasts.show("The browser couldn't save that, so this round is still solo.")
   }
 }
@@ -217,15 +136,15 @@ pub action send_cart() {
 
   make_move(game => {
     game.send_cart()
-    @is_cart_rolling = true
+    @recent.is_cart_rolling = true
   })
 
   honors.award(@round)
-  if @kept?.round.is_cart_sent != true and not honors.has_failed_to_save() {
+  if not session.is_cart_saved() and not honors.has_failed_to_save() {
     toasts.show("The end of this round couldn't be saved.", kind: :error, duration: 0s)
   }
 
   Window.scroll_into_view("scene")
 }
 
-pub fn end_trip() { @is_cart_rolling = false }
+pub fn end_trip() { @recent.is_cart_rolling = false }

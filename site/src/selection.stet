@@ -4,6 +4,7 @@ import ./play
 import ./rules/gauges { Gauge }
 import ./rules/mark { Mark }
 import ./rules/strain
+import ./session
 
 // What a click on a strut does.
 pub table Tool | title: Str | mark: Mark? {
@@ -26,7 +27,7 @@ var selection = Selection {}
 
 // The cart removes or disables what the pointer was on, and that never hears it leave.
 task start_afresh {
-  restart on play.deal, play.round.is_cart_sent
+  restart on session.deal, play.round.is_cart_sent
 
   @selection = Selection {}
 }

@@ -4,6 +4,7 @@ import widgets/dialog
 import ../honors
 import ../play
 import ../rules/bridges { Bridge }
+import ../session
 import ./help { Help }
 
 pub view Header() {
@@ -23,7 +24,7 @@ action choose(bridge: Bridge) {
   skip if running
 
   if bridge == play.bridge { return }
-  if play.unsaved is some(lost) {
+  if session.unsaved is some(lost) {
     detail = "Your {lost} will be lost."
     if not await dialog.confirm("Leave this bridge?", detail: detail, accept: "Leave") { return }
   }

@@ -1,7 +1,10 @@
 // Leaving a round and coming back to it, playing it in two tabs, and asking before work is lost.
 import random
 import test_tabs { BrowserTab, css, open_tab, wait }
-import ./helpers { WayOut, gauge_joints, hang, leave, measure, name_theories, notebook, open_deal, open_footbridge, send_cart, sleep_through, stacks, stars }
+import ./helpers {
+  WayOut, gauge_joints, hang, leave, measure, name_theories, notebook, open_deal, open_footbridge,
+  send_cart, sleep_through, stacks, stars,
+}
 
 with test_tabs
 
