@@ -16,8 +16,7 @@ import ./panels/ways { Ways }
 import ./play
 import ./preference
 import ./saves
-import ./scene/clicking
-import ./scene/dragging
+import ./scene/pointer { Surroundings }
 import ./scene/scene { Scene }
 
 // Nothing else saves, and saves.tests checks that what these save outlasts a browser that's killed.
@@ -30,12 +29,9 @@ const commands = [shortcuts.Command { id: Shortcut.undo, label: "Undo", keys: "m
 view Page() {
   var listener = shortcuts.Listener()
 
-  <div
+  <Surroundings
     class="page"
-    on.keydown.escape={dragging.call_off()}
-    on.keydown={if @listener.press(event, commands) == :undo { dragging.undo() }}
-    on.pointermove={clicking.follow(event)}
-    on.pointerup={clicking.follow(event)}
+    on.keydown={if @listener.press(event, commands) == :undo { play.undo() }}
   >
     <Header/>
     <main>
@@ -62,5 +58,5 @@ view Page() {
     <dialog.ConfirmDialog/>
     <tooltips.Tooltips/>
     <toasts.ToastList/>
-  </div>
+  </Surroundings>
 }

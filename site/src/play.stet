@@ -66,12 +66,25 @@ pub fn lift_all_coins() { make_move(game => game.lift_all_coins()) }
 pub fn move_gauge(gauge: Gauge, joint: Int) { make_move(game => game.move_gauge(gauge, joint)) }
 pub fn set_up_again(note: Int) { make_move(game => game.set_up_again(note)) }
 
-pub fn pick_up(piece: Piece) { make_move(game => game.pick_up(piece)) }
+// Whether the latest drag was called off, so that letting go of it mustn't count as a click.
+pub var is_drag_called_off = false
+
+pub fn pick_up(piece: Piece) {
+  @is_drag_called_off = false
+  make_move(game => game.pick_up(piece))
+}
+
 pub fn drag_to(joint: Int) { session.drag_to(joint) }
 pub fn let_go() { make_move(game => game.let_go()) }
-pub fn put_back() { make_move(game => game.put_back()) }
+
+pub fn call_off_drag() {
+  if @grip is none { return }
+  @is_drag_called_off = true
+  make_move(game => game.put_back())
+}
 
 pub fn undo() {
+  if @grip is not none { @is_drag_called_off = true }
   make_move(game => {
     step = game.undo() else return
     if step.move is :pencil(_, _) and game.round.way == :guided {

@@ -1,10 +1,9 @@
 // The Undo button, and what a screen reader hears of it.
 import ../play
 import ../rules/history { Step }
-import ../scene/dragging
 
 pub view Undo() {
-  <button class="small" disabled={not play.can_undo} on.click={dragging.undo()}>"Undo"</button>
+  <button class="small" disabled={not play.can_undo} on.click={play.undo()}>"Undo"</button>
   <p class="sr-only undone" aria-live="polite">
     if play.undone is some(step) {
       // The key has the same words read out again, when two moves in a row were alike.

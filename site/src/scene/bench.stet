@@ -5,9 +5,8 @@ import ../rules/gauges { Gauge }
 import ../rules/vector { Vector }
 import ../selection
 import ./cart { Cart, parking_place }
-import ./clicking
-import ./dragging
-import ./joints { Bearing, Pin, PlacedGauge, Stack }
+import ./joints { Bearing, DarkPin, Pin, PlacedGauge, Stack }
+import ./pointer { Clickable, Draggable }
 import ./stage
 import ./struts { PencilMark, Strut, Tag }
 
@@ -50,15 +49,7 @@ pub view Bench() {
   for gauge in Gauge.all {
     joint = play.setup.gauges.joint_of(gauge)
     <g transform={stage.moved_to(@places[joint])} aria-hidden="true">
-      <PlacedGauge
-        gauge={gauge}
-        is_leaning={has_coins_overhead(joint)}
-        role="presentation"
-        data-allow-double-press={clicking.double_press}
-        on.pointerdown={dragging.press(:gauge(gauge), event)}
-        on.pointermove={}
-        on.click={clicking.click(:gauge, event)}
-      />
+      <PlacedGauge gauge={gauge} is_leaning={has_coins_overhead(joint)}/>
     </g>
   }
 
@@ -108,11 +99,9 @@ view Tags(places: List<Vector>, standings: List<Standing>) {
 
 // The repair panel has a button for each strut, which serves the keyboard.
 view Member(strut: Int, from: Vector, to: Vector) {
-  <g
-    role="presentation"
+  <Clickable
+    target={:strut(strut)}
     style.cursor="pointer"
-    data-allow-double-press={clicking.double_press}
-    on.click={clicking.click(:strut(strut), event)}
     on.pointerenter={selection.light([strut])}
     on.pointerleave={selection.light([])}
   >
@@ -124,7 +113,7 @@ view Member(strut: Int, from: Vector, to: Vector) {
       is_replaced={play.round.replaced.has(strut)}
       is_lit={selection.lit_struts.has(strut)}
     />
-  </g>
+  </Clickable>
 }
 
 view Hook(joint: Int) {
@@ -132,32 +121,15 @@ view Hook(joint: Int) {
   live count = play.setup.coins.stacks[joint]
 
   // This group stays when its coins are dragged away, so that it keeps hold of the pointer.
-  <g
-    role="presentation"
-    data-allow-double-press={clicking.double_press}
-    on.pointerdown={dragging.press(:stack(joint), event)}
-    on.pointermove={}
-    on.click={clicking.click(:stack(joint), event)}
-  >
+  <Draggable piece={:stack(joint)}>
     if @count > 0 {
-      <Stack
-        count={@count}
-        is_on_post={has_post_below(joint)}
-        role="button"
-        tabindex="-1"
-        aria-label="Lift a coin from {@name}"
-        data-allow-double-press={clicking.double_press}
-      />
+      <Stack joint={@name} count={@count} is_on_post={has_post_below(joint)}/>
     }
-  </g>
-  <Pin
+  </Draggable>
+  <DarkPin
+    joint={joint}
     name={@name}
     is_beckoning={play.setup.coins.hung() == 0 and play.round.notes.is_empty()}
-    role="button"
-    tabindex="0"
-    aria-label="Hang a coin from {@name}"
-    data-allow-double-press={clicking.double_press}
-    on.click={clicking.click(:joint(joint), event)}
     on.keydown={press_key(joint, event)}
   />
 }

@@ -1,17 +1,34 @@
 // The joints, and the coins and gauges on them. Each is drawn with its joint at the origin.
 import ../rules/gauges { Gauge }
 import ../rules/truss { Support }
+import ./pointer { Clickable, Control, Draggable }
 
 const thread_length = 30
 const coin_thickness = 7
 
-pub view Pin(name: Str, is_beckoning: Bool = false, ...g) {
-  <g class="pin" ...>
+pub view Pin(name: Str) {
+  <g class="pin"><Head name={name}/></g>
+}
+
+// The pin of a joint that takes coins.
+pub view DarkPin(joint: Int, name: Str, is_beckoning: Bool, ...Clickable) {
+  <Clickable
+    target={:joint(joint)}
+    class="pin"
+    role="button"
+    tabindex="0"
+    aria-label="Hang a coin from {name}"
+    ...
+  >
     if is_beckoning { <circle class="ripple" r="14"/> }
-    <circle class="reach" r="24"/>
-    <circle class="head" r="13"/>
-    <text dy="0.36em">{name}</text>
-  </g>
+    <Head name={name}/>
+  </Clickable>
+}
+
+view Head(name: Str) {
+  <circle class="reach" r="24"/>
+  <circle class="head" r="13"/>
+  <text dy="0.36em">{name}</text>
 }
 
 pub view Bearing(support: Support) {
@@ -27,10 +44,10 @@ pub view Bearing(support: Support) {
 
 // The count has a disk of its own, so that no strut shows through it. It's kept clear of the tags
 // at the struts' middles: on the top coin, or beside that if a post runs down behind the stack.
-pub view Stack(count: Int, is_on_post: Bool, ...g) {
+pub view Stack(joint: Str, count: Int, is_on_post: Bool) {
   live bottom = thread_length + count * coin_thickness
 
-  <g class="stack-of-coins" ...>
+  <Control class="stack-of-coins" role="button" tabindex="-1" aria-label="Lift a coin from {joint}">
     <rect class="reach" x="-26" y="20" width="52" height={@bottom - 8}/>
     <path class="thread" d="M0 0V{@bottom + 4}m-9 0h18"/>
     for i in 0..count {
@@ -47,14 +64,14 @@ pub view Stack(count: Int, is_on_post: Bool, ...g) {
       <circle class="count-disk" r="9"/>
       <text class="count" dy="0.36em">"{count}"</text>
     </g>
-  </g>
+  </Control>
 }
 
 // One that's leaning leaves room for the coins that hang over it.
-pub view PlacedGauge(gauge: Gauge, is_leaning: Bool, ...g) {
+pub view PlacedGauge(gauge: Gauge, is_leaning: Bool) {
   live lean = if is_leaning { -60 } else { 0 }
 
-  <g class="gauge gauge-{gauge.name}" ...>
+  <Draggable piece={:gauge(gauge)} class="gauge gauge-{gauge.name}">
     <path class="plunger" d="M0 -32V-14" transform="rotate({@lean})"/>
     <g transform="rotate({@lean}) translate(0 -46) rotate({-@lean})">
       <circle class="reach" r="26"/>
@@ -62,5 +79,5 @@ pub view PlacedGauge(gauge: Gauge, is_leaning: Bool, ...g) {
       <circle class="face" r="12"/>
       <text dy="0.36em">"{gauge.number}"</text>
     </g>
-  </g>
+  </Draggable>
 }

@@ -1,4 +1,4 @@
-svg {
+.scene {
   --piece-scale: 1;
   display: block;
   width: 100%;
@@ -7,9 +7,9 @@ svg {
   -webkit-tap-highlight-color: transparent;
 }
 
-svg.dragging, svg.dragging :global(*) { cursor: grabbing; }
+.scene.dragging, .scene.dragging :global(*) { cursor: grabbing; }
 
 /* On a phone the picture shrinks, so the things that a finger has to hit are drawn larger. */
 @media (max-width: 40rem) {
-  svg { --piece-scale: 1.55; }
+  .scene { --piece-scale: 1.55; }
 }
