@@ -5,7 +5,7 @@ import ../rules/gauges { Gauge }
 import ../rules/vector { Vector }
 import ../selection
 import ./cart { Cart, parking_place }
-import ./joints { Bearing, DarkPin, Pin, PlacedGauge, Stack }
+import ./joints { DarkPin, PlacedGauge, PlainJoint, Stack }
 import ./pointer { Clickable, Draggable }
 import ./stage
 import ./struts { PencilMark, Strut, Tag }
@@ -37,14 +37,11 @@ pub view Bench() {
     <Member strut={i} from={@places[strut.from]} to={@places[strut.to]}/>
   }
   for i, place in @places key i {
-    <g transform={stage.moved_to(place)}>
-      if play.truss.joints[i].support == :free {
-        <Hook joint={i}/>
-      } else {
-        <Bearing support={play.truss.joints[i].support}/>
-        <Pin name={play.truss.joints[i].name}/>
-      }
-    </g>
+    if play.truss.joints[i].support == :free {
+      <g transform={stage.moved_to(place)}><Hook joint={i}/></g>
+    } else {
+      <PlainJoint joint={play.truss.joints[i]} place={place}/>
+    }
   }
   for gauge in Gauge.all {
     joint = play.setup.gauges.joint_of(gauge)

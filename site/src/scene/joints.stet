@@ -1,13 +1,20 @@
-// The joints, and the coins and gauges on them. Each is drawn with its joint at the origin.
+// The joints, and the coins and gauges on them. Any that isn't given a place is drawn with its
+// joint at the origin.
 import ../rules/gauges { Gauge }
-import ../rules/truss { Support }
+import ../rules/truss { Joint, Support }
+import ../rules/vector { Vector }
 import ./pointer { Clickable, Control, Draggable }
+import ./stage
 
 const thread_length = 30
 const coin_thickness = 7
 
-pub view Pin(name: Str) {
-  <g class="pin"><Head name={name}/></g>
+// A joint that takes no coins: a support, or any joint once the cart has been sent.
+pub view PlainJoint(joint: Joint, place: Vector) {
+  <g transform={stage.moved_to(place)}>
+    <Bearing support={joint.support}/>
+    <g class="pin"><Head name={joint.name}/></g>
+  </g>
 }
 
 // The pin of a joint that takes coins.
@@ -31,7 +38,7 @@ view Head(name: Str) {
   <text dy="0.36em">{name}</text>
 }
 
-pub view Bearing(support: Support) {
+view Bearing(support: Support) {
   match support {
     :pin => <path class="bearing" d="M0 0l16 28h-32z"/>
     :roller => {

@@ -25,7 +25,6 @@ pub view Backdrop() {
   <rect class="far-water" y={stage.water_level - 14.0} width={stage.width} height="80"/>
 }
 
-// It's drawn in front of the bridge, so that whatever falls in is under water.
 pub view River() {
   <g transform="translate(0 {stage.water_level})">
     <path class="water" d="M-80 4{"q20 -8 40 0t40 0".repeat(14)}V60H-80z"/>

@@ -1,9 +1,11 @@
 // The picture of the bridge, which is also where it's played with.
 import ../play
 import ./bench { Bench }
+import ./cart { Cart }
 import ./landscape { Backdrop, Ground, River }
 import ./pointer { Picture }
-import ./trip { Trip }
+import ./trip
+import ./under_cart { Broken, Whole }
 
 pub view Scene() {
   <Picture
@@ -15,11 +17,21 @@ pub view Scene() {
   >
     <Backdrop/>
     <Ground truss={play.truss}/>
-    if play.verdict is some(verdict) {
-      <Trip verdict={verdict}/>
-    } else {
-      <Bench key={play.bridge}/>
-      <River/>
+    match trip.phase {
+      :waiting => <Bench key={play.bridge}/>
+      :rolling(pose) => {
+        <Cart wheels={pose.wheels}/>
+        <Whole pose={pose}/>
+      }
+      :falling(wheels, layers) => {
+        <Cart wheels={wheels}/>
+        <Broken layer={layers.rest}/>
+      }
     }
+
+    // The river is in front of the bridge, so that whatever falls in is under water. Only what was
+    // missed is in front of that, since the player has to see it wherever it has fallen.
+    <River/>
+    if trip.phase is :falling(_, layers) { <Broken layer={layers.missed} is_missed={true}/> }
   </Picture>
 }

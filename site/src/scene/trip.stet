@@ -1,98 +1,64 @@
-// The bridge while the cart crosses it, and afterward.
+// Times the cart's trip. It rolls over the repaired bridge, which falls if a soft strut snaps.
 import ../play
 import ../rules/crossing
 import ../rules/framework { Framework }
-import ../rules/round { Verdict }
-import ../rules/strain
 import ../rules/vector { Vector }
-import ./cart { Cart, parking_place }
-import ./joints { Bearing, Pin }
-import ./landscape { River }
+import ./cart { parking_place }
 import ./stage
-import ./struts { Strut }
-import ./wreck { Debris, Wreck, steps_per_second }
+import ./wreck { Layers, Wreck }
 
 // In the truss's units a second.
 const cart_speed = 5.0
-const collapse_seconds = 3.0
 
-pub view Trip(verdict: Verdict) {
-  var cart_x = parking_place
-  var wreck: Wreck? = none
+// The bridge and the cart at one point of the trip, and the cart's weight on each joint.
+pub data Pose { places: List<Vector>, wheels: (Vector, Vector), weights: List<F64> }
 
-  live weights = crossing.cart_weights(play.truss, @cart_x)
-  live repaired = Framework(play.truss, verdict.missed)
-  live bent = stage.bent_places(play.truss, @repaired.movements(@weights))
-  live places = if @wreck is some(wreck) { wreck.places() } else { @bent }
-  live wheels = if @wreck is some(wreck) {
-    wreck.wheels()
+pub type Phase = waiting | rolling(Pose) | falling(wheels: (Vector, Vector), Layers)
+
+pub var phase = Phase.waiting
+
+task play_out {
+  restart on play.verdict
+
+  @phase = :waiting
+  verdict = copy (play.verdict else return)
+  repaired = Framework(play.truss, verdict.missed)
+  if verdict.snap is some(snap) {
+    pose = await roll_to(play.truss.joints[snap.joint].place.x, repaired)
+    await collapse(Wreck(play.truss, pose.places, snap.strut, pose.wheels), verdict.missed)
   } else {
-    stage.wheels_at(play.truss, @bent, @cart_x)
+    _ = await roll_to(play.truss.length() - parking_place, repaired)
   }
 
-  live debris = @wreck?.debris() else []
-
-  // Where two pieces lie together, the shorter is on top.
-  live missed = @debris
-    .filter(piece => verdict.missed.has(piece.strut))
-    .sorted_by(piece => -(piece.to - piece.from).length())
-  live ends_of_missed = @missed.flat_map(piece => [
-    play.truss.struts[piece.strut].from,
-    play.truss.struts[piece.strut].to,
-  ])
-
-  fn roll_to(stop: F64) {
-    began = await Window.next_frame()
-    while @cart_x < stop {
-      @cart_x = min(parking_place + cart_speed * await seconds_since(began), stop)
-    }
-  }
-
-  fn collapse(snapped: Int) {
-    var falling = Wreck(play.truss, @bent, snapped, @wheels), steps = 0
-    began = await Window.next_frame()
-    while F64(steps) < collapse_seconds * F64(steps_per_second) {
-      seconds = min(await seconds_since(began), collapse_seconds)
-      while F64(steps) < seconds * F64(steps_per_second) {
-        falling.step()
-        steps += 1
-      }
-
-      @wreck = falling
-    }
-  }
-
-  task play_out {
-    if verdict.snap is some(snap) {
-      await roll_to(play.truss.joints[snap.joint].place.x)
-      await collapse(snap.strut)
-    } else {
-      await roll_to(play.truss.length() - parking_place)
-    }
-
-    play.end_trip()
-  }
-
-  <Cart wheels={@wheels}/>
-  if @wreck is none { <Whole places={@places} weights={@weights}/> }
-  <Broken debris={@debris.filter(piece => not verdict.missed.has(piece.strut))}/>
-  for joint in 0..play.truss.joints.size if not @ends_of_missed.has(joint) {
-    <Joint joint={joint} place={@places[joint]}/>
-  }
-  <River/>
-
-  // What was missed is in front of all else, with the letters at its ends, wherever it has fallen.
-  <Broken debris={@missed} is_missed={true}/>
-  for joint in 0..play.truss.joints.size if @ends_of_missed.has(joint) {
-    <Joint joint={joint} place={@places[joint]}/>
-  }
+  play.end_trip()
 }
 
-view Joint(joint: Int, place: Vector) {
-  <g transform={stage.moved_to(place)}>
-    <Bearing support={play.truss.joints[joint].support}/>
-    <Pin name={play.truss.joints[joint].name}/>
-  </g>
+// Returns the pose in which the cart stops.
+fn roll_to(stop: F64, repaired: Framework) -> Pose {
+  var cart_x = parking_place
+  @phase = :rolling(pose_at(cart_x, repaired))
+  began = await Window.next_frame()
+  while cart_x < stop {
+    cart_x = min(parking_place + cart_speed * await seconds_since(began), stop)
+    @phase = :rolling(pose_at(cart_x, repaired))
+  }
+
+  pose_at(cart_x, repaired)
+}
+
+fn pose_at(cart_x: F64, repaired: Framework) -> Pose {
+  weights = crossing.cart_weights(play.truss, cart_x)
+  places = stage.bent_places(play.truss, repaired.movements(weights))
+  Pose { places, wheels: stage.wheels_at(play.truss, places, cart_x), weights }
+}
+
+fn collapse(take wreck: Wreck, missed: [Int]) {
+  began = await Window.next_frame()
+  while not wreck.has_settled() {
+    seconds = await seconds_since(began)
+    wreck.fall_until(seconds)
+    @phase = :falling(wreck.wheels(), wreck.layers(play.truss, missed))
+  }
 }
 
 // Waits for the next frame. Time skips to the end for someone who has asked for less motion, or who
@@ -103,30 +69,5 @@ fn seconds_since(began: F64) -> F64 {
     F64.infinity()
   } else {
     (now - began) / 1000.0
-  }
-}
-
-view Whole(places: List<Vector>, weights: List<F64>) {
-  live strains = strain.strains(play.truss, weights)
-
-  for i, strut in play.truss.struts key i {
-    <Strut
-      name={strut.name}
-      from={places[strut.from]}
-      to={places[strut.to]}
-      strain={@strains[i]}
-      is_replaced={play.round.replaced.has(i)}
-    />
-  }
-}
-
-view Broken(debris: List<Debris>, is_missed: Bool = false) {
-  for i, piece in debris key i {
-    <Strut
-      name={play.truss.struts[piece.strut].name}
-      from={piece.from}
-      to={piece.to}
-      is_missed={is_missed}
-    />
   }
 }

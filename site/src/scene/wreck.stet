@@ -4,8 +4,8 @@ import ../rules/truss { Support, Truss }
 import ../rules/vector { Vector }
 import ./stage
 
-pub const steps_per_second = 120
-
+const steps_per_second = 120
+const seconds_to_settle = 3.0
 const gravity = 520.0
 const riverbed = 458.0
 
@@ -21,7 +21,7 @@ type Stick { strut: Int?, from: Int, to: Int, length: F64 }
 pub data Debris { strut: Int, from: Vector, to: Vector }
 
 // The points begin with the truss's joints, and go on to the broken ends and the cart's wheels.
-pub type Wreck { points: List<Point>, sticks: List<Stick>, walls: (F64, F64) }
+pub type Wreck { points: List<Point>, sticks: List<Stick>, walls: (F64, F64), steps: Int = 0 }
 
 // The snapped strut takes with it the others in its slice of the bridge.
 pub fn Wreck.new(truss: Truss, places: [Vector], snapped: Int, wheels: (Vector, Vector)) -> Wreck {
@@ -83,7 +83,7 @@ pub fn Wreck.wheels(self) -> (Vector, Vector) {
   (@points[@points.size - 2].place, @points[@points.size - 1].place)
 }
 
-pub fn Wreck.debris(self) -> List<Debris> {
+fn Wreck.debris(self) -> List<Debris> {
   @sticks.filter_map(stick => Debris {
     strut: try stick.strut,
     from: @points[stick.from].place,
@@ -91,9 +91,44 @@ pub fn Wreck.debris(self) -> List<Debris> {
   })
 }
 
-pub fn Wreck.places(self) -> List<Vector> { @points.map(point => point.place) }
+// Pieces of strut, from back to front, and the places of the joints that are drawn over them.
+pub data Layer { debris: List<Debris> = [], joints: Map<Int, Vector> = Map() }
 
-pub fn Wreck.step(edit self) {
+// The struts that were missed have a layer of their own, with the joints at their ends.
+pub data Layers { missed: Layer = Layer {}, rest: Layer = Layer {} }
+
+pub fn Wreck.layers(self, truss: Truss, missed: [Int]) -> Layers {
+  var layers = Layers {}
+  for piece in @debris() {
+    edit layer = if missed.has(piece.strut) { layers.missed } else { layers.rest }
+    layer.debris.push(piece)
+  }
+
+  // Where two missed pieces lie together, the shorter is on top.
+  layers.missed.debris.sort_by(piece => -(piece.to - piece.from).length())
+
+  ends = missed.flat_map(strut => [truss.struts[strut].from, truss.struts[strut].to])
+  for joint in 0..truss.joints.size {
+    edit layer = if ends.has(joint) { layers.missed } else { layers.rest }
+    layer.joints[joint] = @points[joint].place
+  }
+
+  layers
+}
+
+pub fn Wreck.has_settled(self) -> Bool { @has_fallen_for(seconds_to_settle) }
+
+fn Wreck.has_fallen_for(self, seconds: F64) -> Bool {
+  F64(@steps) >= seconds * F64(steps_per_second)
+}
+
+// The seconds are counted from the snap.
+pub fn Wreck.fall_until(edit self, seconds: F64) {
+  while not @has_fallen_for(seconds) and not @has_settled() { @step() }
+}
+
+fn Wreck.step(edit self) {
+  @steps += 1
   for edit point in @points { point.fall() }
 
   // Setting one stick's length upsets its neighbors', so it takes several passes.
