@@ -1,9 +1,36 @@
 import test_tabs { BrowserTab, css, open_tab, wait }
 import ./helpers {
-  Colors, colors, hang, measure, name_theories, open_footbridge, place_gauges, send_cart,
+  Colors, colors, gauge_joints, hang, measure, name_theories, notebook, open_footbridge,
+  place_gauges, send_cart, stars,
 }
 
 with test_tabs
+
+test "the round in README.md plays as it's shown" {
+  set_time_limit(120s)
+  tab = open_footbridge()
+  tab.set_frame_rate(10)
+  expect tab.is_visible("One strut is soft.") and gauge_joints(tab) == ["B", "E"]
+  for _ in 0..6 { tab.click("Hang a coin from C") }
+  wait(1s)
+
+  tab.drag(css(".gauge.gauge-first"), "Hang a coin from C")
+  expect tab.is_visible("At worst, this test leaves 2 of 11 suspects.")
+  tab.click("Read the gauges")
+  expect notebook(tab) == ["1 6 on C 36 at C (+8) 23 at E (+4) 2"]
+  expect tab.is_visible("Still possible: AB, BC.")
+
+  tab.drag(css(".gauge.gauge-first"), "Hang a coin from B")
+  expect tab.is_visible("This test is sure to find the answer.")
+  tab.click("Read the gauges")
+  expect notebook(tab)[1] == "2 6 on C 13 at B (−2) 23 at E (+4) 1"
+  expect tab.is_visible("It must be BC.")
+
+  tab.click(css("[data-strut=BC]"))
+  send_cart(tab, [])
+  expect tab.is_visible("The cart is safely across") and stars(tab, "Footbridge") == "3 stars"
+  expect tab.is_visible("BC was soft. You took 2 readings.")
+}
 
 test "the colors show which struts are stretched, squeezed and spared" {
   tab = open_tab("/")
