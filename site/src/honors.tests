@@ -1,6 +1,6 @@
 import test_tabs { BrowserTab, TabStorageArea, css, open_tab, wait }
 import ./helpers {
-  WayOut, leave, measure, name_theories, open_footbridge, open_solo, send_cart, stars,
+  WayOut, leave, measure, name_theories, notebook, open_footbridge, open_solo, send_cart, stars,
 }
 
 with test_tabs
@@ -234,7 +234,7 @@ test "on the viaduct, the medal needs a spare in each strut that might still be 
   tab.click("Solo")
   measure(tab, "DDDDDD", "C", "H")
   measure(tab, "DDDDDD", "I", "J")
-  expect tab.texts(css(".notebook tbody tr"))
+  expect notebook(tab)
     == ["1 6 on D 37 at C (+4) −13 at H (−7)", "2 6 on D −10 at I (−5) −6 at J (−3)"]
 
   is_covered = each(true, false)

@@ -1,5 +1,7 @@
 import test_tabs { BrowserTab, css, open_tab }
-import ../helpers { measure, name_theories, open_footbridge, open_solo, sleep_through, theories }
+import ../helpers {
+  measure, name_theories, notebook, open_footbridge, open_solo, sleep_through, theories,
+}
 
 with test_tabs
 
@@ -31,7 +33,7 @@ test "the fish belly allows six theories, of one strut or two in either order" {
   tab = open_tab("/?bridge=fish_belly&deal=720123")
   tab.click("Solo")
   measure(tab, "EEEEEE", "C", "G")
-  expect tab.texts(css(".notebook tbody tr")) == ["1 6 on E 34 at C (0) 43 at G (+9)"]
+  expect notebook(tab) == ["1 6 on E 34 at C (0) 43 at G (+9)"]
   name_theories(tab, "HI CD CD+HI DE+GI HI+CD CD+CD")
   expect has_square(tab, "HI: +3 and +8") and has_square(tab, "CD: −3 and +1")
   expect theories(tab) == ["HI misses reading 1", "CD misses reading 1", "CD+HI fits", "DE+GI fits"]

@@ -1,5 +1,7 @@
 import test_tabs { BrowserTab, css, open_tab }
-import ../helpers { hang, measure, open_footbridge, open_solo, send_cart, sleep_through, stars }
+import ../helpers {
+  hang, measure, notebook, open_footbridge, open_solo, send_cart, sleep_through, stars,
+}
 import ../saves
 
 with test_tabs
@@ -10,7 +12,7 @@ fn way_of(tab: BrowserTab) -> Text {
 
 test "a solo round has its reading, and no count, tag, crossing off, square or Hint" {
   tab = open_solo()
-  expect tab.texts(css(".notebook tbody tr")) == ["1 6 on C 36 at C (+8) 23 at E (+4)"]
+  expect notebook(tab) == ["1 6 on C 36 at C (+8) 23 at E (+4)"]
   expect tab.texts(css(".coach strong")) == ["Reading 1: 36 at C (+8), 23 at E (+4)."]
   expect tab.count(css(".tag, .cleared, .suspected, .narrowed, .square, .rating, .finding")) == 0
   expect tab.count(css(".strut-chip[aria-description]")) == 0 and tab.count(css(".sight")) == 1
