@@ -1,4 +1,4 @@
-.scene {
+svg {
   --piece-scale: 1;
   display: block;
   width: 100%;
@@ -7,9 +7,9 @@
   -webkit-tap-highlight-color: transparent;
 }
 
-.scene.dragging, .scene.dragging :global(*) { cursor: grabbing; }
+svg.dragging, svg.dragging :global(*) { cursor: grabbing; }
 
 /* On a phone the picture shrinks, so the things that a finger has to hit are drawn larger. */
 @media (max-width: 40rem) {
-  .scene { --piece-scale: 1.55; }
+  svg { --piece-scale: 1.55; }
 }

@@ -8,6 +8,7 @@ import ./trip
 import ./under_cart { Broken, Whole }
 
 pub view Scene() {
+  // The element is another file's, so it needs a class for scene.css to reach it.
   <Picture
     id="scene"
     class="scene"
