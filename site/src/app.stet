@@ -4,10 +4,10 @@ import widgets/toasts
 import widgets/tooltips
 import ./honors
 import ./panels/coach { Coach }
+import ./panels/forecast { Forecast }
 import ./panels/header { Header }
 import ./panels/instruments { Instruments }
 import ./panels/notebook { Notebook }
-import ./panels/forecast { Forecast }
 import ./panels/purse { Purse }
 import ./panels/repair { Repair }
 import ./panels/result { Result }

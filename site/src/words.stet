@@ -1,10 +1,10 @@
 // Ways of writing numbers and names that several panels share.
 import ./rules/coins { Coins }
 import ./rules/gauges { Gauge }
+import ./rules/mark { Mark }
 import ./rules/round { Note }
 import ./rules/survey { Survey }
 import ./rules/truss { Truss }
-import ./rules/mark { Mark }
 
 // Such as "+3", "0" or "−2".
 pub fn signed(number: Int) -> Text {

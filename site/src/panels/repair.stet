@@ -1,10 +1,10 @@
 // The list of struts, which shows who's still suspected or penciled, and where the spares go.
 import icons { Icon }
 import ../play
-import ../words
-import ./segments { Segment, Segments }
 import ../rules/mark { Mark }
 import ../selection { Tool }
+import ../words
+import ./segments { Segment, Segments }
 
 pub view Repair() {
   live spares = play.round.spares_left()

@@ -1,10 +1,10 @@
 // The struts, colored by the work that they'd do in a sound bridge.
 import ../rules/deduction { Standing }
+import ../rules/mark { Mark }
 import ../rules/strain { Strain }
 import ../rules/vector { Vector }
 import ../words
 import ./stage
-import ../rules/mark { Mark }
 
 // A force of this many coins gets the full color.
 const full_force = 7.0
